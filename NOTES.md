@@ -1,0 +1,34 @@
+# Notes
+
+## Open questions for the owner
+- **What is the response rate divided by?** We divide completed interviews by every house in play: the sample and the reserves that have opened. So replacing a house never hides its refusal. The rate of the original sample alone is shown beside it.
+- **Does every unanswered knock use up an attempt?** We say no, or three knocks in five minutes would swap a hard house for an easier one. See "Attempts" below.
+- **Can a refusal be undone?** We say no, since its reserve has opened and someone may be on their way there. The app asks before it records any visit that gives a house up.
+- **What if the adults were listed wrongly?** The list and the draw stand, since a correction would be a way to redraw. The interviewer can say so in a visit's note.
+- **What about an empty house?** The brief has three outcomes, so it's recorded as "nobody available" until its attempts are used up.
+- **What if reserves are added after they ran out?** They open at once for the houses that went without, earliest first.
+
+## Rules that always hold
+A house is *given up* when it refuses or uses up its required attempts.
+
+1. A house's resident is drawn once. Nobody can redraw them or change the list that they were drawn from. If two interviewers list a house at once, the first list to be saved stands, and both are shown the same resident.
+2. The server makes the draw, and each listed adult has the same chance.
+3. Each house that's given up opens exactly one reserve, the next in the listed order, until the reserves run out. Nothing else opens one, and one that has opened never closes. A reserve that's given up is replaced in the same way.
+4. Once fieldwork starts, the sample, the order of the reserves and the number of attempts are fixed. More reserves can only go at the end.
+5. A house is only listed or visited during fieldwork, while it's in play and isn't completed or given up.
+6. No interview is completed before its resident is drawn.
+7. An unanswered visit only uses up an attempt if the house was due for one.
+8. A visit is recorded in the name of whoever recorded it, and is never edited. Only the latest at a house can be taken back, by that person or a coordinator, and not if it gave the house up.
+
+### Who may see and do what
+- **A visitor** can only sign in. Nobody joins without an invitation.
+- **An interviewer** sees the polls whose team she is on. There she sees the houses in play, with their adults and visits, lists adults and records visits. She can't see which houses are waiting in reserve, or the response rate.
+- **A coordinator** can do that in every poll. Only a coordinator sets up a poll, chooses its team, starts and closes it, and sees its progress. Coordinators invite and disable interviewers.
+- **An admin** is a coordinator who also gives out roles.
+
+## Other rules that a user would notice
+### Attempts
+- Morning is before noon, afternoon is from noon until 5 PM, and evening is from then until midnight, all in the poll's time zone.
+- A poll requires from 1 to 6 attempts. A house is due at any time of day that it hasn't been tried in, once two hours have passed since its last attempt.
+- After all three times of day have been tried, a new round begins, but not with the time of day that was tried last.
+- A visit when the house isn't due is still recorded. An interview or a refusal counts whenever it happens.
