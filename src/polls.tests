@@ -1,0 +1,37 @@
+import test_tabs { css }
+import server/scenarios { wait }
+import ./account { joined, signed_in }
+import ./main { play }
+
+with scenarios
+
+test "a coordinator creates a poll, once its mistakes are mended" with test_tabs {
+  play(() => {
+    admin = signed_in("admin")
+    tab = admin.open_tab("/")
+    tab.click("New poll")
+    tab.type("Name", "Ferry poll")
+    tab.type("The village's time zone", "Mars/Olympus")
+    tab.type("Attempts before a house is given up", "0")
+    tab.click("Create poll")
+    expect tab.is_visible("Choose from 1 to 6 attempts.")
+    tab.type("Attempts before a house is given up", "4")
+    tab.click("Create poll")
+    expect tab.is_visible("Choose a time zone from the list.")
+    tab.type("The village's time zone", "phnom penh")
+    wait(1s)
+    tab.click(css("[role=option]", text: "Asia/Phnom_Penh"))
+    tab.click("Create poll")
+    expect admin.send(Server.polls.list()).map(it => it.settings)
+      == [Settings { name: "Ferry poll", zone: "Asia/Phnom_Penh", required_attempts: 4 }]
+  })
+}
+
+test "an interviewer can't create a poll" with test_tabs {
+  play(() => {
+    ann = joined("ann")
+    expect not ann.open_tab("/").is_visible("New poll")
+    settings = Settings { name: "Mine", zone: "UTC", required_attempts: 3 }
+    expect ann.send(Server.polls.create(settings)) fails e and e.kind is :forbidden
+  })
+}
