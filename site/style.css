@@ -16,7 +16,13 @@
   padding: 0;
   list-style: none;
 }
-.cards > li { margin: 0 }
+.cards > li { position: relative; margin: 0; --gap: 0.5rem; overflow-wrap: anywhere }
+.cards > li:hover { border-color: var(--primary) }
+
+/* This link makes its whole card a target. */
+.covers { color: inherit; text-decoration: none }
+.covers::after { content: ""; position: absolute; inset: 0 }
+
 .short-form { max-width: 30rem }
 .emblem { width: 2.5rem; height: 2.5rem; color: var(--primary-text) }
 

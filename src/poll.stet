@@ -9,4 +9,7 @@ pub type AttemptCount = Int where 1 <= it <= 6, "Choose from 1 to 6 attempts."
 // `zone` names the village's time zone, which decides the time of day of each visit.
 pub data Settings { name: PollName, zone: Text, required_attempts: AttemptCount }
 
-pub data Poll { settings: Settings }
+pub data Poll {
+  settings: Settings,
+  team: List<Text> = [],  // the interviewers' ids
+}

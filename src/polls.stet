@@ -1,5 +1,5 @@
 // The polls that someone works on.
-import calls
+import calls { Edit }
 import text_search
 import tzdata
 import server/backend { Staff, Tx, User }
@@ -9,8 +9,14 @@ import ./state { State }
 
 pub data PollSummary { key id: Text, settings: Settings }
 
+fn summarize(id: Str, saved: Poll) -> PollSummary { PollSummary { id, settings: saved.settings } }
+
 export query list(user: User, db: State) -> List<PollSummary> {
-  access.polls(db, user).map(((id, saved)) => PollSummary { id, settings: saved.settings })
+  access.polls(db, user).map(((id, saved)) => summarize(id, saved))
+}
+
+export query one(user: User, db: State, poll_id: Text) -> PollSummary {
+  summarize(poll_id, access.poll_to_work_on(db, user, poll_id))
 }
 
 export mutation create(_: Staff, edit db: State, edit tx: Tx, settings: Settings) -> Text {
@@ -18,6 +24,20 @@ export mutation create(_: Staff, edit db: State, edit tx: Tx, settings: Settings
   id = tx.new_id()
   db.polls.insert(id, Poll { settings })
   id
+}
+
+export mutation change_settings(
+  staff: Staff,
+  edit db: State,
+  poll_id: Text,
+  change: Edit<Settings>,
+) -> Settings {
+  var saved = access.poll_to_coordinate(db, staff, poll_id)
+  settings = change.over(saved.settings)
+  check_zone(settings.zone)
+  saved.settings = settings
+  db.polls.put(poll_id, saved)
+  settings
 }
 
 // Zones' names have underscores where people type spaces.

@@ -2,6 +2,7 @@ import test_tabs { css }
 import server/scenarios { wait }
 import ./account { joined, signed_in }
 import ./main { play }
+import ./village { new_village }
 
 with scenarios
 
@@ -33,5 +34,19 @@ test "an interviewer can't create a poll" with test_tabs {
     expect not ann.open_tab("/").is_visible("New poll")
     settings = Settings { name: "Mine", zone: "UTC", required_attempts: 3 }
     expect ann.send(Server.polls.create(settings)) fails e and e.kind is :forbidden
+  })
+}
+
+test "settings from a screen that's out of date don't overwrite newer ones" with test_tabs {
+  play(() => {
+    village = new_village()
+    seen = village.coordinator.send(Server.polls.one(village.id)).settings
+    tab = village.coordinator.open_tab("/polls/{village.id}/setup")
+    tab.type("Name", "Bridge poll")
+    tab.click("Save settings")
+    late = Edit.of(seen, Settings { ..seen, name: "Well poll" })
+    expect village.coordinator.send(Server.polls.change_settings(village.id, late)) fails e
+      and e.code == "changed_elsewhere"
+    expect tab.texts(css("h1")) == ["Bridge poll"]
   })
 }

@@ -35,5 +35,7 @@ view PollsScreen() at "/" in Shell {
 }
 
 view PollCard(summary: PollSummary) {
-  <li class="card stack"><h2>{summary.settings.name}</h2></li>
+  <li class="card stack">
+    <h2><a class="covers" href="/polls/{summary.id}/setup">{summary.settings.name}</a></h2>
+  </li>
 }

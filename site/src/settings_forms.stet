@@ -1,10 +1,12 @@
 // The forms for a poll's name, time zone and required attempts.
 import editing { Draft }
 import locale
+import router
 import widgets/combobox
 import widgets/dialog
+import widgets/toasts
 import ../../src/poll { Settings }
-import ../../src/polls
+import ../../src/polls { PollSummary }
 import ./layout { Field }
 
 pub view NewPollDialog(on.close) {
@@ -19,8 +21,8 @@ pub view NewPollDialog(on.close) {
       edits={edit @draft}
       key={1}
       on.submit={
-        _ = await Server.polls.create(form)
-        await on.close()
+        id = await Server.polls.create(form)
+        router.push("/polls/{id}/setup")
       }
     >
       <SettingsFields settings={edit @draft}/>
@@ -30,6 +32,22 @@ pub view NewPollDialog(on.close) {
       </footer>
     </form>
   </dialog.Dialog>
+}
+
+pub view SettingsForm(summary: PollSummary) {
+  var draft = Draft.of(summary.settings)
+
+  <form
+    edits={edit @draft}
+    key={summary.id}
+    on.submit={
+      await Server.polls.change_settings(summary.id, form)
+      toasts.show("The settings are saved.", kind: :success)
+    }
+  >
+    <SettingsFields settings={edit @draft}/>
+    <footer><button>"Save settings"</button></footer>
+  </form>
 }
 
 view SettingsFields(edit settings: Draft<Settings>) {

@@ -1,0 +1,33 @@
+// Which interviewers work on a poll.
+import calls
+import server/backend { Staff, Tx }
+import ./access
+import ./account
+import ./state { State }
+
+pub data Teammate { key id: Text, name: Text }
+
+export query list(staff: Staff, db: State, poll_id: Text) -> List<Teammate> {
+  saved = access.poll_to_coordinate(db, staff, poll_id)
+  saved.team.map(id => Teammate { id, name: account.name_of(db, id) })
+}
+
+// This takes the difference and not the whole team, so that a screen that's out of date can't undo
+// another coordinator's choice.
+export mutation change(
+  staff: Staff,
+  edit db: State,
+  edit tx: Tx,
+  poll_id: Text,
+  joining: List<Text>,
+  leaving: List<Text>,
+) {
+  var saved = access.poll_to_coordinate(db, staff, poll_id)
+  for id in joining {
+    if tx.members.get(id) is none { fail calls.invalid("That person no longer has an account.") }
+    if not saved.team.has(id) { saved.team.push(id) }
+  }
+
+  saved.team.retain(id => not leaving.has(id))
+  db.polls.put(poll_id, saved)
+}
