@@ -32,3 +32,8 @@ A house is *given up* when it refuses or uses up its required attempts.
 - A poll requires from 1 to 6 attempts. A house is due at any time of day that it hasn't been tried in, once two hours have passed since its last attempt.
 - After all three times of day have been tried, a new round begins, but not with the time of day that was tried last.
 - A visit when the house isn't due is still recorded. An interview or a refusal counts whenever it happens.
+
+### Houses
+- A poll has up to 2,000 houses, and no address twice, whatever its case or spacing. A pasted list with one bad line adds nothing.
+- A house's code is its place in its list, such as S4 in the sample or R2 in the reserves.
+- A coordinator can correct an address or its directions at any time.

@@ -26,6 +26,24 @@
 .short-form { max-width: 30rem }
 .emblem { width: 2.5rem; height: 2.5rem; color: var(--primary-text) }
 
+/* A house's code, such as S4 or R2, is drawn as a door plate. */
+.code {
+  flex: none;
+  min-width: 2.6rem;
+  padding: 0.1rem 0.35rem;
+  border: 1px solid var(--border);
+  border-radius: 5px;
+  background: var(--muted);
+  font: 600 0.8rem/1.5 var(--font-sans);
+  text-align: center;
+}
+
+.house-list { display: grid; gap: 0; max-height: 26rem; overflow-y: auto; padding: 0; list-style: none }
+.house-list > li { margin: 0; padding: 0.3rem 0; border: 0; border-bottom: 1px solid var(--border); border-radius: 0; background: none }
+.house-row { display: flex; flex: 1; align-items: center; gap: 0.5rem }
+.house-row > div { display: grid; flex: 1; overflow-wrap: anywhere }
+.house-row small { color: var(--muted-foreground) }
+
 .sign-in { width: 100%; max-width: 24rem; margin-inline: auto }
 .signed-out { visibility: hidden }
 .sign-in-again { width: 26rem; border: 0; background: none; box-shadow: none }

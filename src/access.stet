@@ -2,6 +2,7 @@
 // test the user themselves.
 import calls
 import server/backend { Staff, User }
+import ./house { House }
 import ./poll { Poll }
 import ./roles { Role }
 import ./state { State }
@@ -27,4 +28,8 @@ pub fn poll_to_work_on(db: State, user: User, id: Str) -> Poll {
 // Only a coordinator's call has a `Staff` to pass.
 pub fn poll_to_coordinate(db: State, _: Staff, id: Str) -> Poll {
   db.polls.get(id) else fail calls.not_found(no_such_poll)
+}
+
+pub fn house_to_coordinate(db: State, _: Staff, poll_id: Str, id: Str) -> House {
+  db.houses.get((poll_id, id)) else fail calls.not_found("That house has been removed.")
 }

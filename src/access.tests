@@ -7,6 +7,7 @@ import ./people { invited }
 import ./poll { Settings }
 import ./polls
 import ./team
+import ./sample
 
 // This fails if a user can see or change what's another's, or use what's only for staff. It finds
 // each export by itself, and here each user is an interviewer with a poll of her own.
@@ -38,6 +39,7 @@ const only_for_coordinators: List<Text> = [
   "/_calls/polls/change_settings",
   "/_calls/polls/create",
   "/_calls/polls/time_zones",
+  "/_calls/sample/*",
   "/_calls/team/*",
 ]
 
@@ -57,6 +59,8 @@ fn set_up_users(name: Str) -> Customer {
   settings = Settings { name: "{name}'s poll", zone: "UTC", required_attempts: 3 }
   poll_id = admin.send(Server.polls.create(settings))
   admin.send(Server.team.change(poll_id, [user_id, leaver_id], []))
+  admin.send(Server.sample.add(poll_id, :sampled, "1 {name} Road\n2 {name} Road"))
+  admin.send(Server.sample.add(poll_id, :reserve, "1 {name} Lane\n2 {name} Lane"))
   Customer {
     people: [user],
     staff: [copy admin, copy clerk],  // They may see every user's data.

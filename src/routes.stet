@@ -6,6 +6,7 @@ import ./account_mail
 import ./people
 import ./polls
 import ./reset
+import ./sample
 import ./state { database }
 import ./team
 
@@ -22,6 +23,7 @@ pub fn add(edit router: backend.Router) {
   people.add_routes(edit router)
   polls.add_routes(edit router)
   reset.add_routes(edit router)
+  sample.add_routes(edit router)
   team.add_routes(edit router)
   backend.add_sign_out(edit router, database)
   router.background(() => account_mail.send_codes(database))

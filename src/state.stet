@@ -3,16 +3,20 @@
 import server/members
 import server/saved_state
 import server/store
+import ./house { House }
 import ./poll { Poll }
 import ./roles { Role }
 
 pub type UserName = Text
   where not it.is_blank() and it.char_count() <= 100, "Enter a name of up to 100 characters."
 
+pub type HouseKey = (Text, Text)  // the poll's id, and then the house's
+
 pub type State {
   // By user id. Show these to others, and not email addresses.
   pub names: store.Table<Text, UserName> = store.Table(),
   pub polls: store.Table<Text, Poll> = store.Table(),  // by id
+  pub houses: store.Table<HouseKey, House> = store.Table(),
 }
 
 pub State is store.Tables
@@ -36,13 +40,14 @@ pub State is saved_state.Stored {
 
   // This runs after every change. If a rule is broken, nothing is saved.
   fn rules(before: State, after: State, edit tx: saved_state.Tx) {
-    State { names, polls } = after
+    State { names, polls, houses } = after
     is_coordinator = tx.role >= Role.coordinator.rank()
 
     only_own_name = names.all_changes(before.names, (member_id, _, _) => member_id == tx.user_id)
     tx.guard_rule("only a coordinator sets someone else's name", only_own_name or is_coordinator)
 
     same_plans = polls.all_changes(before.polls, (_, _, _) => false)
+      and houses.all_changes(before.houses, (_, was, now) => was?.location == now?.location)
     tx.guard_rule("only a coordinator plans a poll", same_plans or is_coordinator)
   }
 }

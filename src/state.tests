@@ -1,6 +1,11 @@
 // These tests break each rule on purpose. The mutations never do, so nothing else would notice if a
 // rule were weakened or removed.
+import ./house { Location }
 import ./poll { Settings }
+
+fn new_house() -> House {
+  House { location: Location { address: "Mill", directions: "" } }
+}
 
 fn village() -> State {
   var db = State {}
@@ -28,4 +33,6 @@ test "only a coordinator sets someone else's name" {
 test "only a coordinator plans a poll" {
   expect broken_rule("cora", db => db.polls.remove("poll")) is none
   expect broken_rule("ann", db => db.polls.remove("poll")) == "only a coordinator plans a poll"
+  expect broken_rule("ann", db => db.houses.put(("poll", "new"), new_house()))
+    == "only a coordinator plans a poll"
 }

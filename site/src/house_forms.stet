@@ -1,0 +1,50 @@
+// The forms that add houses to a poll, and correct one.
+import editing { Draft }
+import widgets/dialog
+import ../../src/sample { HouseKind, ListedHouse }
+import ./layout { Field }
+
+pub view AddHousesForm(poll_id: Text, kind: HouseKind, noun: Str) {
+  <form
+    on.submit={
+      await Server.sample.add(poll_id, kind, form)
+      form.reset()
+    }
+  >
+    <label>
+      "New {noun}"
+      <textarea
+        name="lines"
+        placeholder="4 Ferry Road; blue door, past the well"
+        required
+      ></textarea>
+    </label>
+    <div class="row">
+      <button>"Add {noun}"</button>
+      <small class="muted">"One on each line, with any directions after a semicolon."</small>
+    </div>
+  </form>
+}
+
+pub view LocationDialog(poll_id: Text, house: ListedHouse, on.close) {
+  var draft = Draft.of(house.location)
+
+  <dialog.Dialog aria-label="Correct a house" on.close={on.close()}>
+    <h2>"Correct a house"</h2>
+    <form
+      edits={edit @draft}
+      key={house.id}
+      on.submit={
+        await Server.sample.correct(poll_id, house.id, form)
+        await on.close()
+      }
+    >
+      <Field label="Address" value={edit @draft.address} required/>
+      <Field label="Directions" value={edit @draft.directions}/>
+      <footer>
+        <button type="button" on.click={on.close()}>"Cancel"</button>
+        <button class="primary">"Save"</button>
+      </footer>
+    </form>
+  </dialog.Dialog>
+}

@@ -1,0 +1,32 @@
+// Reads the houses that a coordinator has typed, or pasted from a spreadsheet.
+import calls
+import unicode
+import ./house { Address, Location, Remark }
+
+// Each line is an address, which may be followed by a tab or a semicolon and then directions.
+pub fn read_lines(text: Str) -> List<Location> {
+  var locations = List<Location>()
+  for index, line in text.lines() {
+    if unicode.trim(line).is_empty() { continue }
+    (first, rest) = line.cut(if line.has('\t') { '\t' } else { ';' })
+    address = Address.of(unicode.trim(first))
+      else fail calls.invalid("Line {index + 1} needs an address of up to 100 characters.")
+    directions = Remark.of(unicode.trim(rest else ""))
+      else fail calls.invalid("Keep the directions on line {index + 1} to 300 characters.")
+    locations.push(Location { address, directions })
+  }
+
+  if locations.is_empty() { fail calls.invalid("Enter at least one address.") }
+  locations
+}
+
+// A house that was in a poll twice could be drawn from twice, or be its own reserve.
+pub fn check_distinct(locations: [Location]) {
+  var seen = Set<Text>()
+  for location in locations {
+    words = unicode.name_key(location.address).words().list().join(" ")
+    if not seen.add(words) {
+      fail calls.invalid("“{location.address}” would be in this poll twice, so nothing was saved.")
+    }
+  }
+}

@@ -1,0 +1,16 @@
+expect read_lines(" 1 Ferry Road \r\n\n2 Ferry Road; blue door; dog\nMill; rear\tpast the weir")
+  == [
+    Location { address: "1 Ferry Road", directions: "" },
+    Location { address: "2 Ferry Road", directions: "blue door; dog" },
+    Location { address: "Mill; rear", directions: "past the weir" },
+  ]
+
+expect read_lines(" \n\u{a0}\n") fails e and e.message == "Enter at least one address."
+expect read_lines("Mill\n\n; blue door") fails e and e.message.starts_with("Line 3 needs")
+expect read_lines("a".repeat(101)) fails e and e.message.starts_with("Line 1 needs")
+expect read_lines("Mill;" + "a".repeat(301)) fails e and e.message.contains("directions on line 1")
+
+test "addresses that differ only in case or spacing are the same house" {
+  check_distinct(read_lines("1 Écluse Road\n11 Écluse Road"))
+  expect check_distinct(read_lines("1 Écluse Road\n1  écluse road; blue door")) fails _
+}

@@ -1,0 +1,95 @@
+// A coordinator's lists of the sampled houses and the reserves.
+import calls { Edit, Seen }
+import server/backend { Staff, Tx }
+import ../share/ordering
+import ./access
+import ./addresses
+import ./house { House, Location }
+import ./state { State }
+
+// Each interviewer's phone is sent every house that's in play.
+const max_houses = 2_000
+
+pub type HouseKind = sampled | reserve
+pub data ListedHouse { key id: Text, location: Location }
+pub data Lists { sample: List<ListedHouse>, reserves: List<ListedHouse> }
+
+export query lists(staff: Staff, db: State, poll_id: Text) -> Lists {
+  saved = access.poll_to_coordinate(db, staff, poll_id)
+  Lists {
+    sample: saved.sample.map(id => listed(db, staff, poll_id, id)),
+    reserves: saved.reserves.map(id => listed(db, staff, poll_id, id)),
+  }
+}
+
+fn listed(db: State, staff: Staff, poll_id: Str, id: Str) -> ListedHouse {
+  ListedHouse { id, location: access.house_to_coordinate(db, staff, poll_id, id).location }
+}
+
+export mutation add(
+  staff: Staff,
+  edit db: State,
+  edit tx: Tx,
+  poll_id: Text,
+  kind: HouseKind,
+  lines: Text,
+) {
+  var saved = access.poll_to_coordinate(db, staff, poll_id)
+  for location in addresses.read_lines(lines) {
+    id = tx.new_id()
+    db.houses.insert((poll_id, id), House { location })
+    match kind {
+      :sampled => saved.sample.push(id)
+      :reserve => saved.reserves.push(id)
+    }
+  }
+
+  if saved.sample.size + saved.reserves.size > max_houses {
+    fail calls.invalid("A poll can have up to {max_houses.with_commas()} houses.")
+  }
+
+  check_addresses(db, poll_id)
+  db.polls.put(poll_id, saved)
+}
+
+export mutation correct(
+  staff: Staff,
+  edit db: State,
+  poll_id: Text,
+  house_id: Text,
+  change: Edit<Location>,
+) -> Location {
+  saved = access.house_to_coordinate(db, staff, poll_id, house_id)
+  location = change.over(saved.location)
+  db.houses.put((poll_id, house_id), House { location })
+  check_addresses(db, poll_id)
+  location
+}
+
+export mutation remove(staff: Staff, edit db: State, poll_id: Text, seen: Seen<ListedHouse>) {
+  var saved = access.poll_to_coordinate(db, staff, poll_id)
+  house_id = seen.value.id
+  seen.check_unchanged(listed(db, staff, poll_id, house_id))
+  saved.sample.retain(id => id != house_id)
+  saved.reserves.retain(id => id != house_id)
+  db.houses.remove((poll_id, house_id))
+  db.polls.put(poll_id, saved)
+}
+
+// Puts a reserve just ahead of another, or last if `ahead_of` is none.
+export mutation move_reserve(
+  staff: Staff,
+  edit db: State,
+  poll_id: Text,
+  house_id: Text,
+  ahead_of: Text?,
+) {
+  var saved = access.poll_to_coordinate(db, staff, poll_id)
+  saved.reserves = ordering.moved(saved.reserves, house_id, ahead_of)
+    else fail calls.invalid("The reserves have changed since you saw them. Try again.")
+  db.polls.put(poll_id, saved)
+}
+
+fn check_addresses(db: State, poll_id: Text) {
+  addresses.check_distinct(db.houses.all().under(poll_id).map(row => row.value().location))
+}

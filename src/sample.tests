@@ -1,0 +1,54 @@
+import test_tabs { css }
+import server/scenarios { wait }
+import ./main { play }
+import ./village { new_village }
+
+with scenarios
+
+test "a coordinator lists houses, corrects one and removes another" with test_tabs {
+  play(() => {
+    village = new_village()
+    tab = village.coordinator.open_tab("/polls/{village.id}/setup")
+    tab.type("New sampled houses", "1 Ferry Road\n2 Fery Road; blue door\n3 Ferry Road")
+    tab.click("Add sampled houses")
+    tab.click("Correct 2 Fery Road")
+    tab.type("Address", "3 ferry road")
+    tab.click("Save")
+    expect tab.has_text(css("dialog"), "would be in this poll twice")
+    tab.type("Address", "2 Ferry Road")
+    tab.click("Save")
+    tab.click("Remove 1 Ferry Road")
+    expect tab.texts(css("#sample .address")) == ["2 Ferry Road", "3 Ferry Road"]
+    expect tab.texts(css("#sample .code")) == ["S1", "S2"]
+    expect tab.is_visible("2 sampled houses") and tab.is_visible("blue door")
+  })
+}
+
+test "a coordinator puts the reserves in order" with test_tabs {
+  play(() => {
+    village = new_village()
+    village.coordinator.send(Server.sample.add(village.id, :reserve, "Mill\nWeir\nLock"))
+    tab = village.coordinator.open_tab("/polls/{village.id}/setup")
+    tab.press_in("Move Mill", "space")
+    tab.press("down")
+    tab.press("space")
+    wait(1s)
+    tab.reload()
+    expect tab.texts(css("#reserves .address")) == ["Weir", "Mill", "Lock"]
+    expect tab.texts(css("#reserves .code")) == ["R1", "R2", "R3"]
+  })
+}
+
+test "a list with a repeated house, or with too many, adds nothing" {
+  play(() => {
+    village = new_village()
+    office = village.coordinator
+    office.send(Server.sample.add(village.id, :sampled, "Mill"))
+    expect office.send(Server.sample.add(village.id, :reserve, "Weir\nMILL")) fails e
+      and e.message == "“MILL” would be in this poll twice, so nothing was saved."
+    crowd = List.filled_by(2_000, n => "House {n}").join("\n")
+    expect office.send(Server.sample.add(village.id, :reserve, crowd)) fails e
+      and e.message == "A poll can have up to 2,000 houses."
+    expect office.send(Server.sample.lists(village.id)).reserves.is_empty()
+  })
+}
