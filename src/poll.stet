@@ -1,4 +1,5 @@
 // A poll, as it's saved.
+import ../share/terms { Stage }
 
 // A form shows the message that follows each `where`.
 pub type PollName = Text
@@ -11,6 +12,7 @@ pub data Settings { name: PollName, zone: Text, required_attempts: AttemptCount 
 
 pub data Poll {
   settings: Settings,
+  stage: Stage = :planning,
   team: List<Text> = [],      // the interviewers' ids
   sample: List<Text> = [],    // the sampled houses' ids
   reserves: List<Text> = [],  // the reserves' ids, in the order that they open

@@ -3,13 +3,16 @@ import calls { Edit }
 import text_search
 import tzdata
 import server/backend { Staff, Tx, User }
+import ../share/terms { Stage }
 import ./access
 import ./poll { Poll, Settings }
 import ./state { State }
 
-pub data PollSummary { key id: Text, settings: Settings }
+pub data PollSummary { key id: Text, settings: Settings, stage: Stage }
 
-fn summarize(id: Str, saved: Poll) -> PollSummary { PollSummary { id, settings: saved.settings } }
+fn summarize(id: Str, saved: Poll) -> PollSummary {
+  PollSummary { id, settings: saved.settings, stage: saved.stage }
+}
 
 export query list(user: User, db: State) -> List<PollSummary> {
   access.polls(db, user).map(((id, saved)) => summarize(id, saved))
@@ -35,6 +38,13 @@ export mutation change_settings(
   var saved = access.poll_to_coordinate(db, staff, poll_id)
   settings = change.over(saved.settings)
   check_zone(settings.zone)
+  if saved.stage is not :planning
+      and settings.required_attempts != saved.settings.required_attempts {
+    fail calls.invalid(
+      "Fieldwork has started, so the number of attempts is fixed at {saved.settings.required_attempts}."
+    )
+  }
+
   saved.settings = settings
   db.polls.put(poll_id, saved)
   settings

@@ -7,6 +7,7 @@ import ./people
 import ./polls
 import ./reset
 import ./sample
+import ./stages
 import ./state { database }
 import ./team
 
@@ -24,6 +25,7 @@ pub fn add(edit router: backend.Router) {
   polls.add_routes(edit router)
   reset.add_routes(edit router)
   sample.add_routes(edit router)
+  stages.add_routes(edit router)
   team.add_routes(edit router)
   backend.add_sign_out(edit router, database)
   router.background(() => account_mail.send_codes(database))

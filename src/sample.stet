@@ -5,6 +5,7 @@ import ../share/ordering
 import ./access
 import ./addresses
 import ./house { House, Location }
+import ./poll { Poll }
 import ./state { State }
 
 // Each interviewer's phone is sent every house that's in play.
@@ -12,13 +13,18 @@ const max_houses = 2_000
 
 pub type HouseKind = sampled | reserve
 pub data ListedHouse { key id: Text, location: Location }
-pub data Lists { sample: List<ListedHouse>, reserves: List<ListedHouse> }
 
-export query lists(staff: Staff, db: State, poll_id: Text) -> Lists {
+// What starting fieldwork fixes.
+pub data Plan { sample: List<ListedHouse>, reserves: List<ListedHouse>, required_attempts: Int }
+
+export query plan(staff: Staff, db: State, poll_id: Text) -> Plan { plan_of(db, staff, poll_id) }
+
+pub fn plan_of(db: State, staff: Staff, poll_id: Str) -> Plan {
   saved = access.poll_to_coordinate(db, staff, poll_id)
-  Lists {
+  Plan {
     sample: saved.sample.map(id => listed(db, staff, poll_id, id)),
     reserves: saved.reserves.map(id => listed(db, staff, poll_id, id)),
+    required_attempts: saved.settings.required_attempts,
   }
 }
 
@@ -35,6 +41,7 @@ export mutation add(
   lines: Text,
 ) {
   var saved = access.poll_to_coordinate(db, staff, poll_id)
+  if kind is :sampled { check_planning(saved) }
   for location in addresses.read_lines(lines) {
     id = tx.new_id()
     db.houses.insert((poll_id, id), House { location })
@@ -68,6 +75,7 @@ export mutation correct(
 
 export mutation remove(staff: Staff, edit db: State, poll_id: Text, seen: Seen<ListedHouse>) {
   var saved = access.poll_to_coordinate(db, staff, poll_id)
+  check_planning(saved)
   house_id = seen.value.id
   seen.check_unchanged(listed(db, staff, poll_id, house_id))
   saved.sample.retain(id => id != house_id)
@@ -85,9 +93,16 @@ export mutation move_reserve(
   ahead_of: Text?,
 ) {
   var saved = access.poll_to_coordinate(db, staff, poll_id)
+  check_planning(saved)
   saved.reserves = ordering.moved(saved.reserves, house_id, ahead_of)
     else fail calls.invalid("The reserves have changed since you saw them. Try again.")
   db.polls.put(poll_id, saved)
+}
+
+fn check_planning(saved: Poll) {
+  if saved.stage is not :planning {
+    fail calls.invalid("Fieldwork has started, so the sample and the reserves' order are fixed.")
+  }
 }
 
 fn check_addresses(db: State, poll_id: Text) {

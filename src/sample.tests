@@ -49,6 +49,6 @@ test "a list with a repeated house, or with too many, adds nothing" {
     crowd = List.filled_by(2_000, n => "House {n}").join("\n")
     expect office.send(Server.sample.add(village.id, :reserve, crowd)) fails e
       and e.message == "A poll can have up to 2,000 houses."
-    expect office.send(Server.sample.lists(village.id)).reserves.is_empty()
+    expect village.plan().reserves.is_empty()
   })
 }

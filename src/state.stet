@@ -6,6 +6,7 @@ import server/store
 import ./house { House }
 import ./poll { Poll }
 import ./roles { Role }
+import ./rules
 
 pub type UserName = Text
   where not it.is_blank() and it.char_count() <= 100, "Enter a name of up to 100 characters."
@@ -40,14 +41,16 @@ pub State is saved_state.Stored {
 
   // This runs after every change. If a rule is broken, nothing is saved.
   fn rules(before: State, after: State, edit tx: saved_state.Tx) {
-    State { names, polls, houses } = after
+    // A new table won't compile until it's listed here, as a reminder to give it rules.
+    State { names, polls: _, houses: _ } = after
     is_coordinator = tx.role >= Role.coordinator.rank()
 
     only_own_name = names.all_changes(before.names, (member_id, _, _) => member_id == tx.user_id)
     tx.guard_rule("only a coordinator sets someone else's name", only_own_name or is_coordinator)
 
-    same_plans = polls.all_changes(before.polls, (_, _, _) => false)
-      and houses.all_changes(before.houses, (_, was, now) => was?.location == now?.location)
+    same_plans = rules.plans_are_unchanged(before, after)
     tx.guard_rule("only a coordinator plans a poll", same_plans or is_coordinator)
+
+    tx.guard_rule("fieldwork fixes the plan", rules.started_plans_are_kept(before, after))
   }
 }

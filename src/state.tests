@@ -7,12 +7,23 @@ fn new_house() -> House {
   House { location: Location { address: "Mill", directions: "" } }
 }
 
+// Fieldwork has started, with two sampled houses and two reserves. Ann and Bo are the team.
 fn village() -> State {
   var db = State {}
   settings = Settings { name: "Ferry poll", zone: "UTC", required_attempts: 2 }
-  db.polls.insert("poll", Poll { settings })
+  db.polls.insert("poll", Poll {
+    settings,
+    stage: :fieldwork,
+    team: ["ann", "bo"],
+    sample: ["s1", "s2"],
+    reserves: ["r1", "r2"],
+  })
+
+  for id in ["s1", "s2", "r1", "r2"] { db.houses.insert(("poll", id), new_house()) }
   db
 }
+
+fn edit_poll(edit db: State, change: fn(edit Poll)) { expect db.polls.update("poll", change) }
 
 // Returns the name of the rule that stops this edit of `village()`, if any does. Cora coordinates.
 fn broken_rule(user_id: Str, make_edit: fn(edit State)) -> Text? {
@@ -31,8 +42,21 @@ test "only a coordinator sets someone else's name" {
 }
 
 test "only a coordinator plans a poll" {
-  expect broken_rule("cora", db => db.polls.remove("poll")) is none
-  expect broken_rule("ann", db => db.polls.remove("poll")) == "only a coordinator plans a poll"
+  expect broken_rule("cora", db => edit_poll(edit db, it => it.team.push("cy"))) is none
+  expect broken_rule("ann", db => edit_poll(edit db, it => it.team.push("cy")))
+    == "only a coordinator plans a poll"
   expect broken_rule("ann", db => db.houses.put(("poll", "new"), new_house()))
     == "only a coordinator plans a poll"
+}
+
+test "fieldwork fixes the plan" {
+  rule = "fieldwork fixes the plan"
+  expect broken_rule("cora", db => edit_poll(edit db, it => it.reserves.push("r3"))) is none
+  expect broken_rule("cora", db => edit_poll(edit db, it => it.reserves.reverse())) == rule
+  expect broken_rule("cora", db => edit_poll(edit db, it => it.sample.push("s3"))) == rule
+  expect broken_rule("cora", db => edit_poll(edit db, it => { it.stage = :planning })) == rule
+  expect broken_rule("cora", db => edit_poll(edit db, it => { it.settings.required_attempts = 5 }))
+    == rule
+  expect broken_rule("cora", db => db.houses.remove(("poll", "s2"))) == rule
+  expect broken_rule("cora", db => db.polls.remove("poll")) == rule
 }

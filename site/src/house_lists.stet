@@ -6,30 +6,42 @@ import ../../share/ordering
 import ../../src/sample { ListedHouse }
 import ./house_forms { AddHousesForm, LocationDialog }
 
-pub view SampleList(poll_id: Text, houses: List<ListedHouse>) {
+pub view SampleList(poll_id: Text, houses: List<ListedHouse>, is_fixed: Bool) {
   <section id="sample">
     <hgroup>
       <h2>{houses.size.with_noun("sampled house", "sampled houses")}</h2>
       <p>"The poll aims for one interview for each of these."</p>
     </hgroup>
-    <ul class="house-list">
-      for i, house in houses {
-        <li><HouseRow poll_id={poll_id} code="S{i + 1}" house={house}/></li>
-      }
-    </ul>
-    <AddHousesForm poll_id={poll_id} kind={:sampled} noun="sampled houses"/>
+    <HouseList poll_id={poll_id} letter="S" houses={houses} is_fixed={is_fixed}/>
+    if not is_fixed {
+      <AddHousesForm poll_id={poll_id} kind={:sampled} noun="sampled houses"/>
+    }
   </section>
 }
 
-pub view ReserveList(poll_id: Text, houses: List<ListedHouse>) {
+pub view ReserveList(poll_id: Text, houses: List<ListedHouse>, is_fixed: Bool) {
   <section id="reserves">
     <hgroup>
       <h2>{houses.size.with_noun("reserve", "reserves")}</h2>
       <p>"One opens, in this order, for each house that's given up."</p>
     </hgroup>
-    <MovableReserves poll_id={poll_id} houses={houses}/>
+    if is_fixed {
+      <HouseList poll_id={poll_id} letter="R" houses={houses} is_fixed={true}/>
+    } else {
+      <MovableReserves poll_id={poll_id} houses={houses}/>
+    }
     <AddHousesForm poll_id={poll_id} kind={:reserve} noun="reserves"/>
   </section>
+}
+
+view HouseList(poll_id: Text, letter: Str, houses: List<ListedHouse>, is_fixed: Bool) {
+  <ul class="house-list">
+    for i, house in houses {
+      <li>
+        <HouseRow poll_id={poll_id} code="{letter}{i + 1}" house={house} is_fixed={is_fixed}/>
+      </li>
+    }
+  </ul>
 }
 
 view MovableReserves(poll_id: Text, houses: List<ListedHouse>) {
@@ -56,12 +68,12 @@ view MovableReserves(poll_id: Text, houses: List<ListedHouse>) {
   >
     view row(house) {
       position = @order.find(house.id) else return
-      <HouseRow poll_id={poll_id} code="R{position + 1}" house={house}/>
+      <HouseRow poll_id={poll_id} code="R{position + 1}" house={house} is_fixed={false}/>
     }
   </Sortable>
 }
 
-view HouseRow(poll_id: Text, code: Str, house: ListedHouse) {
+view HouseRow(poll_id: Text, code: Str, house: ListedHouse, is_fixed: Bool) {
   live address = house.location.address
   live decision = calls.deciding_on(house)
   var is_editing = false
@@ -72,13 +84,15 @@ view HouseRow(poll_id: Text, code: Str, house: ListedHouse) {
     <button class="ghost icon" aria-label="Correct {@address}" on.click={@is_editing = true}>
       <Icon name={icons.pencil}/>
     </button>
-    <button
-      class="ghost icon"
-      aria-label="Remove {@address}"
-      on.click={await Server.sample.remove(poll_id, @decision.seen)}
-    >
-      <Icon name={icons.x}/>
-    </button>
+    if not is_fixed {
+      <button
+        class="ghost icon"
+        aria-label="Remove {@address}"
+        on.click={await Server.sample.remove(poll_id, @decision.seen)}
+      >
+        <Icon name={icons.x}/>
+      </button>
+    }
   </div>
   if @is_editing {
     <LocationDialog poll_id={poll_id} house={house} on.close={@is_editing = false}/>

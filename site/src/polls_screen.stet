@@ -2,6 +2,7 @@
 import icons { Icon }
 import ../../src/account
 import ../../src/polls { PollSummary }
+import ./badges { StageBadge }
 import ./layout { Shell }
 import ./settings_forms { NewPollDialog }
 
@@ -37,5 +38,6 @@ view PollsScreen() at "/" in Shell {
 view PollCard(summary: PollSummary) {
   <li class="card stack">
     <h2><a class="covers" href="/polls/{summary.id}/setup">{summary.settings.name}</a></h2>
+    <div class="row"><StageBadge stage={summary.stage}/></div>
   </li>
 }

@@ -25,7 +25,7 @@ pub view NewPollDialog(on.close) {
         router.push("/polls/{id}/setup")
       }
     >
-      <SettingsFields settings={edit @draft}/>
+      <SettingsFields settings={edit @draft} has_started={false}/>
       <footer>
         <button type="button" on.click={on.close()}>"Cancel"</button>
         <button class="primary">"Create poll"</button>
@@ -39,18 +39,18 @@ pub view SettingsForm(summary: PollSummary) {
 
   <form
     edits={edit @draft}
-    key={summary.id}
+    key={(summary.id, summary.stage)}
     on.submit={
       await Server.polls.change_settings(summary.id, form)
       toasts.show("The settings are saved.", kind: :success)
     }
   >
-    <SettingsFields settings={edit @draft}/>
+    <SettingsFields settings={edit @draft} has_started={summary.stage is not :planning}/>
     <footer><button>"Save settings"</button></footer>
   </form>
 }
 
-view SettingsFields(edit settings: Draft<Settings>) {
+view SettingsFields(edit settings: Draft<Settings>, has_started: Bool) {
   live zones = Server.polls.time_zones(@settings.zone.text())
 
   <Field label="Name" value={edit @settings.name} required/>
@@ -71,6 +71,7 @@ view SettingsFields(edit settings: Draft<Settings>) {
     label="Attempts before a house is given up"
     type="number"
     value={edit @settings.required_attempts}
+    disabled={has_started}
     required
   />
 }

@@ -1,0 +1,7 @@
+// The words that the server and the page both use.
+
+pub table Stage | label: Str {
+  planning      | "Being set up"
+  fieldwork     | "In the field"
+  closed        | "Closed"
+}

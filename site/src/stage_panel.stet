@@ -1,0 +1,42 @@
+// Says what stage a poll is at, and moves it on to the next.
+import calls
+import widgets/dialog
+import ../../share/terms { Stage }
+import ../../src/sample { Plan }
+import ../../src/stages
+
+pub view StagePanel(poll_id: Text, stage: Stage, plan: Plan) {
+  <div class="card stage-panel">
+    match stage {
+      :planning => {
+        <p>"List the houses and choose a team. Interviewers see the sample once you start."</p>
+        <StartButton poll_id={poll_id} plan={plan}/>
+      }
+      :fieldwork => {
+        <p>
+          "The sample and the reserves' order are fixed. You can still add reserves at the end."
+        </p>
+        <button on.click={await Server.stages.set_closed(poll_id, true)}>"Close the poll"</button>
+      }
+      :closed => {
+        <p>"This poll is closed, so nobody can record a visit."</p>
+        <button on.click={await Server.stages.set_closed(poll_id, false)}>"Reopen the poll"</button>
+      }
+    }
+  </div>
+}
+
+view StartButton(poll_id: Text, plan: Plan) {
+  live decision = calls.deciding_on(plan)
+
+  action start() {
+    skip if running
+
+    detail = "The sample, the order of the reserves and the number of attempts will then be fixed."
+    if await dialog.confirm("Start fieldwork?", detail: detail, accept: "Start") {
+      await Server.stages.start(poll_id, @decision.seen)
+    }
+  }
+
+  <button class="primary" on.click={start()}>"Start fieldwork"</button>
+}

@@ -1,0 +1,23 @@
+// Starting a poll's fieldwork, closing it and reopening it.
+import calls { Seen }
+import server/backend { Staff }
+import ./access
+import ./sample { Plan }
+import ./state { State }
+
+// Starting fixes the plan for good, so it has to be the one that the coordinator saw.
+export mutation start(staff: Staff, edit db: State, poll_id: Text, seen: Seen<Plan>) {
+  var saved = access.poll_to_coordinate(db, staff, poll_id)
+  if saved.stage is not :planning { fail calls.invalid("Fieldwork has already started.") }
+  seen.check_unchanged(sample.plan_of(db, staff, poll_id))
+  if saved.sample.is_empty() { fail calls.invalid("List at least one sampled house first.") }
+  saved.stage = :fieldwork
+  db.polls.put(poll_id, saved)
+}
+
+export mutation set_closed(staff: Staff, edit db: State, poll_id: Text, is_closed: Bool) {
+  var saved = access.poll_to_coordinate(db, staff, poll_id)
+  if saved.stage is :planning { fail calls.invalid("Fieldwork hasn't started yet.") }
+  saved.stage = if is_closed { :closed } else { :fieldwork }
+  db.polls.put(poll_id, saved)
+}

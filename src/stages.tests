@@ -1,0 +1,66 @@
+import calls { Edit }
+import test_tabs { css }
+import server/scenarios
+import ./main { play }
+import ./poll { Settings }
+import ./polls
+import ./village { new_village, started_village }
+
+with scenarios
+
+test "a coordinator starts a poll once it has a sample, closes it and reopens it" with test_tabs {
+  play(() => {
+    village = new_village()
+    tab = village.coordinator.open_tab("/polls/{village.id}/setup")
+    tab.click("Start fieldwork")
+    tab.click("Start")
+    expect tab.has_text(css("body"), "List at least one sampled house first.")
+
+    tab.type("New sampled houses", "Mill")
+    tab.click("Add sampled houses")
+    tab.click("Start fieldwork")
+    tab.click("Start")
+    expect tab.is_visible("In the field") and not tab.is_visible("Remove Mill")
+    tab.click("Close the poll")
+    expect tab.is_visible("Closed")
+    tab.click("Reopen the poll")
+    expect tab.is_visible("In the field")
+  })
+}
+
+test "a plan that has changed since the coordinator saw it isn't started" {
+  play(() => {
+    village = new_village()
+    (office, id) = (village.coordinator, village.id)
+    office.send(Server.sample.add(id, :sampled, "Mill"))
+    seen = Seen.of(village.plan())
+    office.send(Server.sample.add(id, :sampled, "Weir"))
+    expect office.send(Server.stages.start(id, seen)) fails e and e.code == "changed_elsewhere"
+    expect office.send(Server.stages.set_closed(id, false)) fails e
+      and e.message == "Fieldwork hasn't started yet."
+  })
+}
+
+test "once fieldwork has started, the plan only takes more reserves at the end" {
+  play(() => {
+    village = started_village(sampled: 1, reserves: 2)
+    (office, id, plan) = (village.coordinator, village.id, village.plan())
+    for call in [
+      Server.sample.add(id, :sampled, "Mill"),
+      Server.sample.remove(id, Seen.of(plan.sample[0])),
+      Server.sample.remove(id, Seen.of(plan.reserves[0])),
+      Server.sample.move_reserve(id, plan.reserves[0].id, none),
+    ] {
+      expect office.send(call) fails e and e.message.starts_with("Fieldwork has started")
+    }
+
+    settings = office.send(Server.polls.one(id)).settings
+    fewer = Edit.of(settings, Settings { ..settings, required_attempts: 1 })
+    expect office.send(Server.polls.change_settings(id, fewer)) fails e
+      and e.message.starts_with("Fieldwork has started")
+
+    office.send(Server.sample.add(id, :reserve, "Mill"))
+    expect village.plan().reserves.map(it => it.location.address)
+      == ["1 Weir Lane", "2 Weir Lane", "Mill"]
+  })
+}
