@@ -37,4 +37,4 @@ A house is *given up* when it refuses or uses up its required attempts.
 - A poll has up to 2,000 houses, and no address twice, whatever its case or spacing. A pasted list with one bad line adds nothing.
 - A house's code is its place in its list, such as S4 in the sample or R2 in the reserves.
 - A coordinator can correct an address or its directions at any time.
-- A coordinator can close a poll and reopen it. Nothing in it changes meanwhile, apart from their own edits.
+- A coordinator can close a poll and reopen it. Its team can still read it while it's closed.

@@ -5,3 +5,27 @@ pub table Stage | label: Str {
   fieldwork     | "In the field"
   closed        | "Closed"
 }
+
+pub table DayPart | label: Str {
+  morning         | "Morning"
+  afternoon       | "Afternoon"
+  evening         | "Evening"
+}
+
+pub table Outcome | label: Str {
+  completed       | "Completed"
+  refused         | "Refused"
+  nobody          | "Nobody available"
+}
+
+pub table Standing | label: Str {
+  completed        | "Completed"
+  revisit          | "To revisit"
+  unvisited        | "Not visited"
+  refused          | "Refused"
+  unreached        | "Never reached"
+  waiting          | "In reserve"
+}
+
+pub fn Standing.takes_visits(self) -> Bool { self is :unvisited | :revisit }
+pub fn Standing.is_given_up(self) -> Bool { self is :refused | :unreached }

@@ -1,4 +1,6 @@
-// A house, as it's saved.
+// A house and its visits, as they're saved. Its standing follows from those.
+import ../share/terms { DayPart, Outcome, Standing }
+import ./attempts { Attempt }
 
 pub type Address = Text
   where not it.is_blank() and it.char_count() <= 100, "Enter an address of up to 100 characters."
@@ -8,4 +10,39 @@ pub type Remark = Text where it.char_count() <= 300, "Keep this to 300 character
 // Many village houses have no number, so `directions` says how to find one.
 pub data Location { address: Address, directions: Remark }
 
-pub data House { location: Location }
+// `part` is saved, so that correcting a poll's time zone can't change a house's standing.
+pub data Visit {
+  at: Moment,
+  part: DayPart,
+  outcome: Outcome,
+  is_attempt: Bool,
+  note: Remark,
+  recorder_id: Text,
+  recorded_at: Moment,
+}
+
+pub data House { location: Location, visits: List<Visit> = [] }
+
+pub fn House.attempts_made(self) -> List<Attempt> {
+  @visits.filter(visit => visit.is_attempt).map(visit => Attempt { at: visit.at, part: visit.part })
+}
+
+pub fn House.would_use_attempt(self, outcome: Outcome, at: Moment, part: DayPart) -> Bool {
+  outcome is :nobody and attempts.is_due(@attempts_made(), at, part)
+}
+
+// This is for a house that's in play, which only its poll can tell.
+pub fn House.standing(self, required_attempts: Int) -> Standing {
+  spec outcome = @visits.last()?.outcome
+  claim (result is :completed) == (outcome == :completed)
+  claim result.is_given_up()
+    == (outcome == :refused or (outcome == :nobody and @attempts_made().size >= required_attempts))
+
+  latest = @visits.last() else return :unvisited
+  match latest.outcome {
+    :completed => :completed
+    :refused => :refused
+    :nobody if @visits.count(visit => visit.is_attempt) >= required_attempts => :unreached
+    :nobody => :revisit
+  }
+}

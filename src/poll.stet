@@ -1,4 +1,4 @@
-// A poll, as it's saved.
+// A poll as it's saved, and which of its reserves have opened.
 import ../share/terms { Stage }
 
 // A form shows the message that follows each `where`.
@@ -16,4 +16,45 @@ pub data Poll {
   team: List<Text> = [],      // the interviewers' ids
   sample: List<Text> = [],    // the sampled houses' ids
   reserves: List<Text> = [],  // the reserves' ids, in the order that they open
+
+  // The ids of the houses that have been given up, earliest first. The reserve at the same position
+  // replaces each, so there's no flag on a reserve that could fall out of step.
+  given_up: List<Text> = [],
+}
+
+pub fn Poll.open_reserves(self) -> [Text] {
+  claim result.size == min(@given_up.size, @reserves.size) and @reserves.starts_with(result)
+
+  @reserves[..min(@given_up.size, @reserves.size)]
+}
+
+pub fn Poll.give_up(edit self, house_id: Str) {
+  // Exactly the next reserve opens, if one is left.
+  spec opened = (old self).open_reserves()
+  claim if opened.size < @reserves.size {
+    @open_reserves() == opened + [@reserves[opened.size]]
+  } else {
+    @open_reserves() == opened
+  }
+
+  // No house loses the reserve that it was given.
+  claim every id in old @given_up { @reserve_for(id) == (old self).reserve_for(id) }
+
+  @given_up.push(house_id)
+}
+
+pub fn Poll.houses_in_play(self) -> List<Text> { @sample + @open_reserves() }
+
+pub fn Poll.is_in_play(self, house_id: Str) -> Bool {
+  @sample.has(house_id) or @open_reserves().has(house_id)
+}
+
+// Returns the reserve that replaces this house.
+pub fn Poll.reserve_for(self, house_id: Str) -> Text? {
+  @reserves.get(try @given_up.find(house_id))
+}
+
+// Returns the house that this reserve replaces.
+pub fn Poll.opened_for(self, reserve_id: Str) -> Text? {
+  @given_up.get(try @reserves.find(reserve_id))
 }

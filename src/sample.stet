@@ -68,7 +68,7 @@ export mutation correct(
 ) -> Location {
   saved = access.house_to_coordinate(db, staff, poll_id, house_id)
   location = change.over(saved.location)
-  db.houses.put((poll_id, house_id), House { location })
+  db.houses.put((poll_id, house_id), House { ..saved, location })
   check_addresses(db, poll_id)
   location
 }

@@ -1,11 +1,7 @@
 // These tests break each rule on purpose. The mutations never do, so nothing else would notice if a
 // rule were weakened or removed.
-import ./house { Location }
+import ./house { new_house }
 import ./poll { Settings }
-
-fn new_house() -> House {
-  House { location: Location { address: "Mill", directions: "" } }
-}
 
 // Fieldwork has started, with two sampled houses and two reserves. Ann and Bo are the team.
 fn village() -> State {

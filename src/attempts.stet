@@ -1,0 +1,44 @@
+// When to return to a house where nobody was available.
+import time
+import ../share/terms { DayPart }
+
+// Without a rest, knocks just before and after noon would count as two times of day.
+const rest = 2h
+
+// An unanswered visit that counts toward giving a house up.
+pub data Attempt { at: Moment, part: DayPart }
+
+pub table part_of_day(hour: time.Hour) -> DayPart {
+  0..=11  => :morning
+  12..=16 => :afternoon
+  else    => :evening
+}
+
+// Attempts go in rounds, each of which has every time of day once.
+pub fn parts_to_try(made: [Attempt]) -> List<DayPart> {
+  // There's always some time to return, and it's never the one that has just failed.
+  claim not result.is_empty()
+  claim if made.last() is some(latest) { not result.has(latest.part) }
+  claim if made.size < 3 {
+    every part: DayPart {
+      result.has(part) == made.all(attempt => attempt.part != part)
+    }
+  }
+
+  last = made.last() else return DayPart.all.list()
+  this_round = made[made.size - made.size % 3..]
+  DayPart.all.filter(part => part != last.part and this_round.all(it => it.part != part))
+}
+
+pub fn rests_until(made: [Attempt]) -> Moment? { made.last().map(latest => latest.at + rest) }
+
+pub fn is_due(made: [Attempt], at: Moment, part: DayPart) -> Bool {
+  // Knocking again and again can't hurry a house out of the sample.
+  claim if made.last() is some(latest) {
+    if result { at >= latest.at + 2h and part != latest.part }
+  } else {
+    result
+  }
+
+  parts_to_try(made).has(part) and at >= (rests_until(made) else at)
+}

@@ -1,0 +1,39 @@
+pub fn new_house() -> House {
+  House { location: Location { address: "Mill", directions: "" } }
+}
+
+// Adds Ann's visit at this hour, counted from a midnight.
+pub fn knock(edit home: House, hour: Size, outcome: Outcome) {
+  (at, part) = (Moment.epoch() + 1h * hour, attempts.part_of_day(hour % 24))
+  is_attempt = home.would_use_attempt(outcome, at, part)
+  home.visits.push(Visit {
+    at,
+    part,
+    outcome,
+    is_attempt,
+    note: "",
+    recorder_id: "ann",
+    recorded_at: at,
+  })
+}
+
+test "a house is given up at its last required attempt, and extra knocks don't count" {
+  var mill = new_house()
+  expect mill.standing(3) == :unvisited
+  for hour in [9, 11, 13, 16, 33, 38] {
+    knock(edit mill, hour, :nobody)
+    expect mill.standing(3) == :revisit
+  }
+
+  expect mill.attempts_made().map(it => it.part) == [:morning, :afternoon]
+  knock(edit mill, 42, :nobody)
+  expect mill.standing(3) == :unreached and mill.standing(4) == :revisit
+}
+
+test "an interview or a refusal counts even when the house isn't due" {
+  var mill = new_house()
+  outcome: Outcome = each(:completed, :refused)
+  knock(edit mill, 9, :nobody)
+  knock(edit mill, 9, outcome)
+  expect mill.standing(2).name == outcome.name and mill.attempts_made().size == 1
+}
