@@ -44,6 +44,24 @@
 .house-row > div { display: grid; flex: 1; overflow-wrap: anywhere }
 .house-row small { color: var(--muted-foreground) }
 
+/* Each standing has one color, wherever it's shown. */
+.is-completed { --tone: light-dark(#1c7548, #62c992) }
+.is-revisit { --tone: light-dark(#9a5b00, #f0b654) }
+.is-unvisited { --tone: light-dark(#14607a, #7cc4de) }
+.is-refused { --tone: light-dark(#b3362b, #f58e83) }
+.is-unreached { --tone: light-dark(#6d4a9c, #c0a3ec) }
+.is-waiting { --tone: var(--muted-foreground) }
+.standing { color: var(--tone); background: color-mix(in srgb, var(--tone) 12%, transparent) }
+
+.doorstep { width: 100%; max-width: 38rem; margin-inline: auto; overflow-wrap: anywhere }
+.doorstep > a { text-decoration: none }
+.doorstep > header { --gap: 0.5rem }
+.chosen { --gap: 0.5rem; border: 2px solid var(--primary); background: color-mix(in srgb, var(--primary) 5%, var(--card)) }
+.eyebrow { color: var(--primary-text); font-size: 0.8rem; font-weight: 600; letter-spacing: 0.08em; text-transform: uppercase }
+.resident { font: 700 2.4rem/1.1 var(--font-heading) }
+.adults { --gap: 0.35rem; padding: 0 }
+.adults > li { margin: 0; white-space: normal }
+
 .sign-in { width: 100%; max-width: 24rem; margin-inline: auto }
 .signed-out { visibility: hidden }
 .sign-in-again { width: 26rem; border: 0; background: none; box-shadow: none }

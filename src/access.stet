@@ -2,7 +2,10 @@
 // test the user themselves.
 import calls
 import server/backend { Staff, User }
+import server/private_rows
+import ../share/terms { Stage, Standing }
 import ./house { House }
+import ./listing { Listing }
 import ./poll { Poll }
 import ./roles { Role }
 import ./state { State }
@@ -18,12 +21,76 @@ pub fn polls(db: State, user: User) -> List<(Text, Poll)> {
   db.polls.all().reversed().to_list().filter(((_, saved)) => works_on(user, saved))
 }
 
-pub fn poll_to_work_on(db: State, user: User, id: Str) -> Poll {
-  claim succeeds == (db.polls.row(id) is some(row) and (user.role >= 1 or row.team.has(user.id)))
+// ## For a poll's team
 
-  if db.polls.get(id) is some(saved) and works_on(user, saved) { return saved }
+// A poll that the caller works on. Only `pass_for` can make one, so no query can skip its test.
+pub check Pass { pub readonly poll_id: Text, pub readonly poll: Poll }
+
+pub fn pass_for(db: State, user: User, poll_id: Str) -> Pass {
+  claim succeeds
+    == (db.polls.row(poll_id) is some(row)
+      and (user.role >= Role.coordinator.rank() or row.team.has(user.id)))
+
+  if db.polls.get(poll_id) is some(saved) and works_on(user, saved) {
+    return Pass { poll_id, poll: saved }
+  }
+
   fail calls.not_found(no_such_poll)
 }
+
+// A house that's in play, with all that's known about it.
+pub data Door { id: Text, code: Text, house: House, listing: Listing? }
+
+// The sample comes first, and then the reserves that have opened.
+pub fn doors(db: State, pass: Pass) -> List<Door> {
+  ids = pass.poll.houses_in_play()
+  List.filled_by(ids.size, position => load_door(db, pass, ids[position], position))
+}
+
+// A waiting reserve gets the same answer as a house that doesn't exist.
+pub fn door(db: State, pass: Pass, house_id: Str) -> Door {
+  claim succeeds == pass.poll.is_in_play(house_id)
+
+  position = pass.poll.houses_in_play().find(house_id)
+    else fail calls.not_found("That house isn't open in this poll.")
+  load_door(db, pass, house_id, position)
+}
+
+fn load_door(db: State, pass: Pass, id: Text, position: Size) -> Door {
+  Door {
+    id,
+    code: pass.poll.code_at(position),
+    house: db.houses.get((pass.poll_id, id)) else panic("a poll only lists houses that exist"),
+    listing: listing_of(db, pass, id),
+  }
+}
+
+pub fn listing_of(db: State, pass: Pass, house_id: Text) -> Listing? {
+  claim if result is not none {
+    db.listings.row((pass.poll_id, house_id))?.owner == pass.poll_id
+  }
+
+  stored = try db.listings.get((pass.poll_id, house_id))
+  copy (try stored.read(private_rows.read_as(pass.poll_id)))
+}
+
+// Says why a house in play can't be listed or visited, if it can't. The page is given this answer
+// too, so that it offers only what the server would allow.
+pub fn work_refusal(saved: Poll, home: House) -> Str? {
+  refusal_at(saved.stage, saved.standing_of(home))
+}
+
+table refusal_at(stage: Stage, standing: Standing) -> Str? {
+  :planning | _                      => "Fieldwork hasn't started yet."
+  :closed   | _                      => "This poll has been closed."
+  _         | :completed             => "This house's interview has already been completed."
+  _         | :refused               => "This house has refused, so it takes no more visits."
+  _         | :unreached             => "This house has used up its attempts, so it takes no more visits."
+  _         | :waiting               => "This reserve hasn't opened."
+  _         | :unvisited or :revisit => none
+}
+
+// ## For coordinators
 
 // Only a coordinator's call has a `Staff` to pass.
 pub fn poll_to_coordinate(db: State, _: Staff, id: Str) -> Poll {

@@ -1,5 +1,6 @@
+import calls { Seen }
 import server/access_test { Customer }
-import server/scenarios { anonymous }
+import server/scenarios { TestClient, anonymous }
 import server/two_worlds
 import ./account { joined, signed_in }
 import ./main { play }
@@ -8,6 +9,8 @@ import ./poll { Settings }
 import ./polls
 import ./team
 import ./sample
+import ./stages
+import ./draws
 
 // This fails if a user can see or change what's another's, or use what's only for staff. It finds
 // each export by itself, and here each user is an interviewer with a poll of her own.
@@ -57,11 +60,11 @@ fn set_up_users(name: Str) -> Customer {
   expect signed_out.post("/_calls/sign_out", "").status() == 204
   ((clerk, _), (leaver, leaver_id)) =
     (invited("clerk-{name}", :coordinator), invited("left-{name}", :coordinator))
-  settings = Settings { name: "{name}'s poll", zone: "UTC", required_attempts: 3 }
-  poll_id = admin.send(Server.polls.create(settings))
-  admin.send(Server.team.change(poll_id, [user_id, leaver_id], []))
-  admin.send(Server.sample.add(poll_id, :sampled, "1 {name} Road\n2 {name} Road"))
-  admin.send(Server.sample.add(poll_id, :reserve, "1 {name} Lane\n2 {name} Lane"))
+  _ = plan_poll(admin, "{name} draft", [user_id, leaver_id])
+  poll_id = plan_poll(admin, name, [user_id, leaver_id])
+  plan = admin.send(Server.sample.plan(poll_id))
+  admin.send(Server.stages.start(poll_id, Seen.of(plan)))
+  _ = user.send(Server.draws.list_adults(poll_id, plan.sample[0].id, ["Ida {name}"]))
   Customer {
     people: [user],
     staff: [copy admin, copy clerk],  // They may see every user's data.
@@ -69,4 +72,15 @@ fn set_up_users(name: Str) -> Customer {
     refused: [(signed_out, "/_calls/account/my_name"), (clerk, only_for_admins)],
     leavers: [(leaver, admin.new_call(Server.people.set_disabled(leaver_id, true)))],
   }
+}
+
+fn plan_poll(admin: TestClient, name: Str, teammates: List<Text>) -> Text {
+  settings = Settings { name: "{name} poll", zone: "UTC", required_attempts: 3 }
+  id = admin.send(Server.polls.create(settings))
+  admin.send(Server.team.change(id, teammates, []))
+  admin.send(Server.sample.add(id, :sampled, "1 {name} Road\n2 {name} Road"))
+  admin.send(Server.sample.add(id, :reserve, "1 {name} Lane\n2 {name} Lane"))
+  reserves = admin.send(Server.sample.plan(id)).reserves
+  admin.send(Server.sample.move_reserve(id, reserves[1].id, reserves[0].id))
+  id
 }

@@ -1,5 +1,6 @@
 // A poll as it's saved, and which of its reserves have opened.
-import ../share/terms { Stage }
+import ../share/terms { Stage, Standing }
+import ./house { House }
 
 // A form shows the message that follows each `where`.
 pub type PollName = Text
@@ -44,6 +45,15 @@ pub fn Poll.give_up(edit self, house_id: Str) {
 }
 
 pub fn Poll.houses_in_play(self) -> List<Text> { @sample + @open_reserves() }
+
+// Returns a code such as S4 or R2, for a position in `houses_in_play`.
+pub fn Poll.code_at(self, position: Size) -> Text {
+  if position < @sample.size { "S{position + 1}" } else { "R{position - @sample.size + 1}" }
+}
+
+pub fn Poll.standing_of(self, home: House) -> Standing {
+  home.standing(@settings.required_attempts)
+}
 
 pub fn Poll.is_in_play(self, house_id: Str) -> Bool {
   @sample.has(house_id) or @open_reserves().has(house_id)

@@ -19,7 +19,7 @@ export query list(user: User, db: State) -> List<PollSummary> {
 }
 
 export query one(user: User, db: State, poll_id: Text) -> PollSummary {
-  summarize(poll_id, access.poll_to_work_on(db, user, poll_id))
+  summarize(poll_id, access.pass_for(db, user, poll_id).poll)
 }
 
 export mutation create(_: Staff, edit db: State, edit tx: Tx, settings: Settings) -> Text {

@@ -3,6 +3,8 @@ import server/backend
 import server/http
 import ./account
 import ./account_mail
+import ./doors
+import ./draws
 import ./people
 import ./polls
 import ./reset
@@ -21,6 +23,8 @@ pub fn config() -> http.Config {
 // A file's add_routes serves its queries and mutations.
 pub fn add(edit router: backend.Router) {
   account.add_routes(edit router)
+  doors.add_routes(edit router)
+  draws.add_routes(edit router)
   people.add_routes(edit router)
   polls.add_routes(edit router)
   reset.add_routes(edit router)

@@ -1,9 +1,11 @@
 // What the server saves. Rows are held in memory, and each change is synced to a log on disk before
 // the reply is sent.
 import server/members
+import server/private_rows { Private }
 import server/saved_state
 import server/store
 import ./house { House }
+import ./listing { Listing }
 import ./poll { Poll }
 import ./roles { Role }
 import ./rules
@@ -18,6 +20,9 @@ pub type State {
   pub names: store.Table<Text, UserName> = store.Table(),
   pub polls: store.Table<Text, Poll> = store.Table(),  // by id
   pub houses: store.Table<HouseKey, House> = store.Table(),
+
+  // Residents' names would hurt most to leak, so each row is private to its poll.
+  pub listings: store.Table<HouseKey, Private<Listing>> = store.Table(),
 }
 
 pub State is store.Tables
@@ -42,7 +47,7 @@ pub State is saved_state.Stored {
   // This runs after every change. If a rule is broken, nothing is saved.
   fn rules(before: State, after: State, edit tx: saved_state.Tx) {
     // A new table won't compile until it's listed here, as a reminder to give it rules.
-    State { names, polls: _, houses: _ } = after
+    State { names, polls: _, houses: _, listings } = after
     is_coordinator = tx.role >= Role.coordinator.rank()
 
     only_own_name = names.all_changes(before.names, (member_id, _, _) => member_id == tx.user_id)
@@ -52,5 +57,8 @@ pub State is saved_state.Stored {
     tx.guard_rule("only a coordinator plans a poll", same_plans or is_coordinator)
 
     tx.guard_rule("fieldwork fixes the plan", rules.started_plans_are_kept(before, after))
+
+    same_draws = listings.all_old_rows(before.listings, _ => false)
+    tx.guard_rule("a resident is never redrawn", same_draws)
   }
 }

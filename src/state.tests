@@ -1,6 +1,7 @@
 // These tests break each rule on purpose. The mutations never do, so nothing else would notice if a
 // rule were weakened or removed.
 import ./house { new_house }
+import ./listing { Draw }
 import ./poll { Settings }
 
 // Fieldwork has started, with two sampled houses and two reserves. Ann and Bo are the team.
@@ -16,7 +17,14 @@ fn village() -> State {
   })
 
   for id in ["s1", "s2", "r1", "r2"] { db.houses.insert(("poll", id), new_house()) }
+  list_adults(edit db, "s1", chosen: 0)
   db
+}
+
+fn list_adults(edit db: State, house_id: Text, chosen: Int) {
+  draw = Draw { adults: ["Ida", "Joel"], chosen }
+  listed = Listing { draw, lister_id: "ann", listed_at: Moment.epoch() }
+  db.listings.put(("poll", house_id), Private("poll", listed))
 }
 
 fn edit_poll(edit db: State, change: fn(edit Poll)) { expect db.polls.update("poll", change) }
@@ -55,4 +63,11 @@ test "fieldwork fixes the plan" {
     == rule
   expect broken_rule("cora", db => db.houses.remove(("poll", "s2"))) == rule
   expect broken_rule("cora", db => db.polls.remove("poll")) == rule
+}
+
+test "a resident is never redrawn" {
+  (rule, user_id) = ("a resident is never redrawn", each("ann", "cora"))
+  expect broken_rule(user_id, db => list_adults(edit db, "s2", chosen: 1)) is none
+  expect broken_rule(user_id, db => list_adults(edit db, "s1", chosen: 1)) == rule
+  expect broken_rule(user_id, db => db.listings.remove(("poll", "s1"))) == rule
 }

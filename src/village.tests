@@ -1,7 +1,9 @@
 // What the scenes share: a poll, and the people who work on it.
 import calls { Seen }
+import test_tabs { BrowserTab }
 import server/scenarios { TestClient }
 import ./account { signed_in }
+import ./doors { HouseDetail }
 import ./people { invited }
 import ./poll { AttemptCount, Settings }
 import ./polls
@@ -45,4 +47,19 @@ pub fn Village.hire(self, name: Str) -> TestClient {
   (interviewer, id) = invited(name)
   @coordinator.send(Server.team.change(@id, [id], []))
   interviewer
+}
+
+// A code is such as S1 or R2.
+pub fn Village.id_of(self, code: Str) -> Text {
+  plan = @plan()
+  number = code[1..].to_int() else panic("that isn't a code")
+  if code.starts_with("S") { plan.sample[number - 1].id } else { plan.reserves[number - 1].id }
+}
+
+pub fn Village.house(self, code: Str) -> HouseDetail {
+  @coordinator.send(Server.doors.one(@id, @id_of(code)))
+}
+
+pub fn Village.open_house(self, person: TestClient, code: Str) -> BrowserTab {
+  person.open_tab("/polls/{@id}/houses/{@id_of(code)}")
 }

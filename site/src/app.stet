@@ -4,6 +4,8 @@ import calls { CallError }
 import site
 import ./layout { Layout }
 import ./account_screen
+import ./house_screen
+import ./next_screen
 import ./people_screen
 import ./polls_screen
 import ./reset_screens

@@ -9,7 +9,7 @@ pub view StagePanel(poll_id: Text, stage: Stage, plan: Plan) {
   <div class="card stage-panel">
     match stage {
       :planning => {
-        <p>"List the houses and choose a team. Interviewers see the sample once you start."</p>
+        <p>"List the houses and choose a team. Nobody can record a visit until you start."</p>
         <StartButton poll_id={poll_id} plan={plan}/>
       }
       :fieldwork => {
