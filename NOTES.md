@@ -32,6 +32,7 @@ A house is *given up* when it refuses or uses up its required attempts.
 - A poll requires from 1 to 6 attempts. A house is due at any time of day that it hasn't been tried in, once two hours have passed since its last attempt.
 - After all three times of day have been tried, a new round begins, but not with the time of day that was tried last.
 - A visit when the house isn't due is still recorded. An interview or a refusal counts whenever it happens.
+- A visit can be recorded later, with the time that it was made. That can't be in the future, before fieldwork started or before the house's latest visit.
 
 ### Houses
 - A poll has up to 2,000 houses, and no address twice, whatever its case or spacing. A pasted list with one bad line adds nothing.

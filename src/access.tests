@@ -8,6 +8,7 @@ import ./people { invited }
 import ./poll { Settings }
 import ./polls
 import ./team
+import ./visits { Report }
 import ./sample
 import ./stages
 import ./draws
@@ -65,6 +66,8 @@ fn set_up_users(name: Str) -> Customer {
   plan = admin.send(Server.sample.plan(poll_id))
   admin.send(Server.stages.start(poll_id, Seen.of(plan)))
   _ = user.send(Server.draws.list_adults(poll_id, plan.sample[0].id, ["Ida {name}"]))
+  knock = Report { outcome: :nobody, note: "{name} has a dog" }
+  _ = user.send(Server.visits.record(poll_id, plan.sample[0].id, Seen.of([]), knock, false))
   Customer {
     people: [user],
     staff: [copy admin, copy clerk],  // They may see every user's data.

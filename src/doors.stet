@@ -5,6 +5,7 @@ import ./access { Door, Pass }
 import ./account
 import ./house { Location }
 import ./state { State }
+import ./visits { VisitRow }
 
 pub data HouseSummary {
   key id: Text,
@@ -15,7 +16,13 @@ pub data HouseSummary {
 }
 
 pub data Household { adults: List<Text>, chosen: Int, listed_by: Text }
-pub data HouseDetail { summary: HouseSummary, household: Household?, takes_visits: Bool }
+
+pub data HouseDetail {
+  summary: HouseSummary,
+  household: Household?,
+  visits: List<VisitRow>,
+  takes_visits: Bool,
+}
 
 export query list(user: User, db: State, poll_id: Text) -> List<HouseSummary> {
   pass = access.pass_for(db, user, poll_id)
@@ -32,6 +39,7 @@ export query one(user: User, db: State, poll_id: Text, house_id: Text) -> HouseD
       chosen: it.draw.chosen,
       listed_by: account.name_of(db, it.lister_id),
     }),
+    visits: visits.history(db, pass.poll, door.house),
     takes_visits: access.work_refusal(pass.poll, door.house) is none,
   }
 }

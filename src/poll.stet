@@ -14,6 +14,7 @@ pub data Settings { name: PollName, zone: Text, required_attempts: AttemptCount 
 pub data Poll {
   settings: Settings,
   stage: Stage = :planning,
+  started_at: Moment? = none,
   team: List<Text> = [],      // the interviewers' ids
   sample: List<Text> = [],    // the sampled houses' ids
   reserves: List<Text> = [],  // the reserves' ids, in the order that they open

@@ -1,9 +1,15 @@
 // The rules that `State.rules` holds every change to. Each compares the data before a change with
 // the data after it.
+import ./poll { Poll }
 import ./state { State }
 
 pub fn plans_are_unchanged(before: State, after: State) -> Bool {
-  after.polls.all_changes(before.polls, (_, _, _) => false)
+  same_polls = after.polls.all_changes(before.polls, (_, old_poll, new_poll) => {
+    (some(was), some(now)) = (old_poll, new_poll) else return false
+    now == Poll { ..was, given_up: now.given_up }
+  })
+
+  same_polls
     and after.houses.all_changes(before.houses, (_, was, now) => was?.location == now?.location)
 }
 

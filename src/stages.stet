@@ -1,17 +1,18 @@
 // Starting a poll's fieldwork, closing it and reopening it.
 import calls { Seen }
-import server/backend { Staff }
+import server/backend { Staff, Tx }
 import ./access
 import ./sample { Plan }
 import ./state { State }
 
 // Starting fixes the plan for good, so it has to be the one that the coordinator saw.
-export mutation start(staff: Staff, edit db: State, poll_id: Text, seen: Seen<Plan>) {
+export mutation start(staff: Staff, edit db: State, edit tx: Tx, poll_id: Text, seen: Seen<Plan>) {
   var saved = access.poll_to_coordinate(db, staff, poll_id)
   if saved.stage is not :planning { fail calls.invalid("Fieldwork has already started.") }
   seen.check_unchanged(sample.plan_of(db, staff, poll_id))
   if saved.sample.is_empty() { fail calls.invalid("List at least one sampled house first.") }
   saved.stage = :fieldwork
+  saved.started_at = tx.now
   db.polls.put(poll_id, saved)
 }
 

@@ -1,15 +1,18 @@
 // What the scenes share: a poll, and the people who work on it.
-import calls { Seen }
+import calls { ExportCall, Seen }
 import test_tabs { BrowserTab }
 import server/scenarios { TestClient }
+import ../share/terms { Outcome }
 import ./account { signed_in }
 import ./doors { HouseDetail }
+import ./draws
 import ./people { invited }
 import ./poll { AttemptCount, Settings }
 import ./polls
 import ./sample { Plan }
 import ./stages
 import ./team
+import ./visits { Receipt, Report }
 
 pub data Village { id: Text, coordinator: TestClient }
 
@@ -62,4 +65,27 @@ pub fn Village.house(self, code: Str) -> HouseDetail {
 
 pub fn Village.open_house(self, person: TestClient, code: Str) -> BrowserTab {
   person.open_tab("/polls/{@id}/houses/{@id_of(code)}")
+}
+
+pub fn Village.codes_in_play(self) -> List<Text> {
+  @coordinator.send(Server.doors.list(@id)).map(it => it.code)
+}
+
+pub fn Village.list_adults(self, person: TestClient, code: Str, names: List<Text>) {
+  reply = person.send(Server.draws.list_adults(@id, @id_of(code), names))
+  expect reply == :drawn
+}
+
+// Returns the call that a screen would send if it had been opened just now.
+pub fn Village.recording(self, code: Str, report: Report) -> ExportCall<Receipt> {
+  Server.visits.record(@id, @id_of(code), Seen.of(@house(code).visits), report, true)
+}
+
+pub fn Village.record(self, person: TestClient, code: Str, outcome: Outcome) -> ignorable Receipt {
+  person.send(@recording(code, Report { outcome }))
+}
+
+pub fn Village.interview(self, person: TestClient, code: Str) {
+  @list_adults(person, code, ["Ida", "Joel"])
+  expect @record(person, code, :completed) == :completed
 }

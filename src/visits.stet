@@ -1,0 +1,120 @@
+// Recording what happened at a door.
+import calls { Seen }
+import server/backend { Tx, User }
+import ../share/terms { DayPart, Outcome }
+import ./access { Door, Pass }
+import ./account
+import ./house { House, Remark, Visit }
+import ./poll { Poll }
+import ./state { State }
+import ./village_time { VillageClock, VillageTime }
+
+// `earlier` is for a visit that couldn't be recorded at the door, as where there's no signal.
+pub data Report { outcome: Outcome, note: Remark = "", earlier: VillageTime? = none }
+
+pub type Receipt =
+  | unconfirmed  // Nothing was saved, since the visit would give the house up.
+  | completed
+  | unanswered(is_attempt: Bool)
+  | replaced(address: Text)
+  | not_replaced
+
+pub data VisitRow {
+  at: VillageTime,
+  part: DayPart,
+  outcome: Outcome,
+  is_attempt: Bool,
+  note: Text,
+  recorder: Text,
+  was_recorded_later: Bool,
+}
+
+pub fn history(db: State, saved: Poll, home: House) -> List<VisitRow> {
+  clock = VillageClock(saved)
+  home.visits.map(visit => VisitRow {
+    at: clock.time_at(visit.at),
+    part: visit.part,
+    outcome: visit.outcome,
+    is_attempt: visit.is_attempt,
+    note: visit.note,
+    recorder: account.name_of(db, visit.recorder_id),
+    was_recorded_later: visit.recorded_at > visit.at,
+  })
+}
+
+const visits_changed = "Someone has just changed this house's visits. Check them, and try again."
+
+// `seen` keeps two interviewers who went together from recording the same visit twice. Only the
+// server knows whether a visit is the last attempt, so it tells the page when to ask first.
+export mutation record(
+  user: User,
+  edit db: State,
+  edit tx: Tx,
+  poll_id: Text,
+  house_id: Text,
+  seen: Seen<List<VisitRow>>,
+  report: Report,
+  may_give_up: Bool,
+) -> Receipt {
+  pass = access.pass_for(db, user, poll_id)
+  door = access.door(db, pass, house_id)
+  check_outcome(pass.poll, door, report.outcome)
+  seen.check_unchanged(history(db, pass.poll, door.house), message: visits_changed)
+
+  var home = copy door.house
+  home.visits.push(new_visit(pass.poll, door.house, report, user.id, tx.now))
+  gives_up = pass.poll.standing_of(home).is_given_up()
+  if gives_up and not may_give_up { return :unconfirmed }
+
+  db.houses.put((poll_id, house_id), home)
+  if gives_up { return replace_house(edit db, pass, house_id) }
+  if report.outcome is :completed { return :completed }
+  :unanswered(home.visits.last()?.is_attempt == true)
+}
+
+fn check_outcome(saved: Poll, door: Door, outcome: Outcome) {
+  if access.work_refusal(saved, door.house) is some(reason) { fail calls.invalid(reason) }
+  if outcome is :completed and door.listing is none {
+    fail calls.invalid("List the adults first, so that the app can draw whom to interview.")
+  }
+}
+
+fn new_visit(saved: Poll, home: House, report: Report, recorder_id: Str, now: Moment) -> Visit {
+  clock = VillageClock(saved)
+  var at = now
+  if report.earlier is some(typed) {
+    at = clock.moment_of(typed)
+    check_earlier_time(saved, home, at, now)
+  }
+
+  (outcome, part) = (report.outcome, clock.part_at(at))
+  is_attempt = home.would_use_attempt(outcome, at, part)
+  Visit { at, part, outcome, is_attempt, note: report.note, recorder_id, recorded_at: now }
+}
+
+fn check_earlier_time(saved: Poll, home: House, at: Moment, now: Moment) {
+  if at > now {
+    fail calls.invalid("That time hasn't come yet in the village.")
+  }
+
+  if saved.started_at is some(start) and at < start {
+    fail calls.invalid("That's before fieldwork started.")
+  }
+
+  if home.visits.last() is some(latest) and at < latest.at {
+    fail calls.invalid(
+      "That's before this house's latest visit. Record it as now, and put the time in the note."
+    )
+  }
+}
+
+fn replace_house(edit db: State, pass: Pass, house_id: Str) -> Receipt {
+  var saved = copy pass.poll
+  saved.give_up(house_id)
+  db.polls.put(pass.poll_id, saved)
+
+  reserve_id = saved.reserve_for(house_id) else return :not_replaced
+  reserve =
+    db.houses.get((pass.poll_id, reserve_id)) else panic("a poll only lists houses that exist")
+  :replaced(reserve.location.address)
+}

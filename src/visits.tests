@@ -1,0 +1,120 @@
+import tasks
+import time
+import server/scenarios { wait }
+import ./main { play }
+import ./stages
+import ./village { new_village, started_village }
+import ./sample
+
+with scenarios
+
+// A scene starts on this day, just after 09:00 UTC.
+fn nobody_at(hour: Int) -> Report {
+  date = time.Date { year: 2027, month: 3, day: 1 }
+  Report {
+    outcome: :nobody,
+    earlier: VillageTime { date, time: time.TimeOfDay.of(hour, 0, 0) else panic("no such hour") },
+  }
+}
+
+test "each house that's given up opens the next reserve, until they run out" {
+  play(() => {
+    village = started_village(sampled: 3, reserves: 3, attempts: 2)
+    ann = village.hire("ann")
+    expect village.record(ann, "S3", :refused) == :replaced("1 Weir Lane")
+    expect village.record(ann, "S1", :nobody) == :unanswered(true)
+    expect village.record(ann, "S1", :nobody) == :unanswered(false)
+    expect village.codes_in_play() == ["S1", "S2", "S3", "R1"]
+    wait(4h)
+    expect village.record(ann, "S1", :nobody) == :replaced("2 Weir Lane")
+    expect village.record(ann, "R1", :refused) == :replaced("3 Weir Lane")
+    expect village.record(ann, "S2", :refused) == :not_replaced
+
+    village.coordinator.send(Server.sample.add(village.id, :reserve, "Mill\nLock"))
+    expect village.codes_in_play() == ["S1", "S2", "S3", "R1", "R2", "R3", "R4"]
+  })
+}
+
+test "four refusals at once, at two houses, open just the first two reserves" {
+  play(() => {
+    village = started_village(sampled: 2, reserves: 4)
+    team = ["ann", "bo", "cy", "di"].map(name => village.hire(name))
+    refusals =
+      ["S1", "S1", "S2", "S2"].map(code => village.recording(code, Report { outcome: :refused }))
+    simulate(only: [], () => {
+      replies = tasks.map_index(4, i => team[i].post_call(refusals[i]))
+      expect replies.count(reply => reply.contains("This house has refused")) == 2
+      expect replies.count(reply => reply.contains("1 Weir Lane")) == 1
+      expect replies.count(reply => reply.contains("2 Weir Lane")) == 1
+      expect village.codes_in_play() == ["S1", "S2", "R1", "R2"]
+    })
+  })
+}
+
+test "a refusal opens one reserve, even if the server crashes or its disk fails" {
+  play(() => {
+    village = started_village(sampled: 1, reserves: 2)
+    same_call = village.hire("ann").with_header("idempotency-key", "refusal")
+    refusal = village.recording("S1", Report { outcome: :refused })
+    _ = simulate(() => same_call.post_call(refusal))
+    expect same_call.send(refusal) == :replaced("1 Weir Lane")
+    expect village.codes_in_play() == ["S1", "R1"] and village.house("S1").visits.size == 1
+  })
+}
+
+test "an interview needs a draw, opens no reserve, and is the house's last visit" {
+  play(() => {
+    village = started_village(sampled: 1, reserves: 1)
+    ann = village.hire("ann")
+    expect village.record(ann, "S1", :completed) fails e
+      and e.message.starts_with("List the adults")
+    village.interview(ann, "S1")
+    expect village.record(ann, "S1", :refused) fails e
+      and e.message == "This house's interview has already been completed."
+    expect village.codes_in_play() == ["S1"]
+  })
+}
+
+test "a visit from a screen that's out of date is refused" {
+  play(() => {
+    village = started_village(sampled: 1, reserves: 0)
+    knock = village.recording("S1", Report { outcome: :nobody })
+    _ = village.hire("ann").send(knock)
+    expect village.hire("bo").send(knock) fails e and e.message == visits_changed
+  })
+}
+
+test "nothing is listed or recorded before fieldwork starts, or after it closes" {
+  play(() => {
+    (early, late) = (new_village(), started_village(sampled: 1, reserves: 0))
+    office = early.coordinator
+    office.send(Server.sample.add(early.id, :sampled, "Mill"))
+    office.send(Server.stages.set_closed(late.id, true))
+    for (village, reason) in [
+      (copy early, "Fieldwork hasn't started yet."),
+      (late, "This poll has been closed."),
+    ] {
+      expect village.record(office, "S1", :nobody) fails e and e.message == reason
+      expect village.list_adults(office, "S1", ["Ida"]) fails e and e.message == reason
+    }
+  })
+}
+
+test "an earlier visit goes by the village's clocks, and has to fit the house's history" {
+  play(() => {
+    // Fieldwork starts at 06:00 in Belém, and it's 18:00 there after the wait.
+    village = started_village(sampled: 1, reserves: 0, attempts: 4, zone: "America/Belem")
+    ann = village.hire("ann")
+    wait(12h)
+    _ = ann.send(village.recording("S1", nobody_at(11)))
+    for (hour, reason) in [(5, "before fieldwork"), (10, "latest visit"), (19, "hasn't come yet")] {
+      expect ann.send(village.recording("S1", nobody_at(hour))) fails e
+        and e.message.contains(reason)
+    }
+
+    expect ann.send(village.recording("S1", nobody_at(12))) == :unanswered(false)
+    expect village.record(ann, "S1", :nobody) == :unanswered(true)
+    expect village.house("S1").visits.map(it => (it.part, it.was_recorded_later))
+      == [(:morning, true), (:afternoon, true), (:evening, false)]
+  })
+}
