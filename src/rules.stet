@@ -1,7 +1,14 @@
 // The rules that `State.rules` holds every change to. Each compares the data before a change with
 // the data after it.
+import server/saved_state { Tx }
+import ./house { House, Visit }
 import ./poll { Poll }
-import ./state { State }
+import ./roles { Role }
+import ./state { HouseKey, State }
+
+pub fn is_by_coordinator(tx: Tx) -> Bool { tx.role >= Role.coordinator.rank() }
+
+// ## The plan
 
 pub fn plans_are_unchanged(before: State, after: State) -> Bool {
   same_polls = after.polls.all_changes(before.polls, (_, old_poll, new_poll) => {
@@ -29,4 +36,81 @@ pub fn started_plans_are_kept(before: State, after: State) -> Bool {
   })
 
   keeps_lists and keeps_houses
+}
+
+// ## Reserves
+// A reserve opens when its poll's `given_up` grows, so these tie that list to the houses' visits.
+
+pub fn each_loss_opens_one_reserve(before: State, after: State) -> Bool {
+  after.houses.all_changes(before.houses, (key, _, _) => {
+    not is_newly_given_up(before, after, key)
+      or given_up_in(after, key.0) == given_up_in(before, key.0) + [key.1]
+  })
+}
+
+pub fn only_losses_open_reserves(before: State, after: State) -> Bool {
+  after.polls.all_changes(before.polls, (poll_id, _, new_poll) => {
+    now = new_poll else return true
+    earlier = given_up_in(before, poll_id)
+    if now.given_up == earlier { return true }
+    house_id = now.given_up.last() else return false
+    now.given_up == earlier + [house_id] and is_newly_given_up(before, after, (poll_id, house_id))
+  })
+}
+
+fn given_up_in(db: State, poll_id: Str) -> List<Text> { db.polls.get(poll_id)?.given_up else [] }
+
+fn is_newly_given_up(before: State, after: State, key: HouseKey) -> Bool {
+  is_given_up(after, key) and not is_given_up(before, key)
+}
+
+fn is_given_up(db: State, key: HouseKey) -> Bool {
+  db.polls.get(key.0) is some(saved)
+    and db.houses.get(key) is some(home)
+    and saved.standing_of(home).is_given_up()
+}
+
+// ## Work at the door
+
+pub fn listings_are_of_open_houses(before: State, after: State, tx: Tx) -> Bool {
+  after.listings.all_changes(before.listings, (key, _, _) => {
+    before.polls.get(key.0) is some(saved)
+      and before.houses.get(key) is some(home)
+      and may_work_at(saved, key.1, tx)
+      and saved.standing_of(home).takes_visits()
+  })
+}
+
+// A house's visits only change by one being added at the end, or by the latest being taken back.
+pub fn visits_are_in_order(before: State, after: State, tx: Tx) -> Bool {
+  after.houses.all_changes(before.houses, (key, old_house, new_house) => {
+    now = new_house else return true
+    was = old_house else return now.visits.is_empty()
+    if now.visits == was.visits { return true }
+    saved = before.polls.get(key.0) else return false
+    if not may_work_at(saved, key.1, tx) { return false }
+
+    if now.visits.last() is some(added) and now.visits == was.visits + [added] {
+      return may_add(saved, was, added, tx)
+        and (added.outcome is not :completed or before.listings.has(key))
+    }
+
+    was.visits.last() is some(removed)
+      and was.visits == now.visits + [removed]
+      and not saved.standing_of(was).is_given_up()
+      and (removed.recorder_id == tx.user_id or is_by_coordinator(tx))
+  })
+}
+
+fn may_work_at(saved: Poll, house_id: Str, tx: Tx) -> Bool {
+  saved.stage is :fieldwork
+    and saved.is_in_play(house_id)
+    and (is_by_coordinator(tx) or saved.team.has(tx.user_id))
+}
+
+fn may_add(saved: Poll, home: House, visit: Visit, tx: Tx) -> Bool {
+  saved.standing_of(home).takes_visits()
+    and visit.recorder_id == tx.user_id
+    and visit.at <= tx.now
+    and visit.is_attempt == home.would_use_attempt(visit.outcome, visit.at, visit.part)
 }

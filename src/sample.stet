@@ -6,7 +6,7 @@ import ./access
 import ./addresses
 import ./house { House, Location }
 import ./poll { Poll }
-import ./state { State }
+import ./state { HouseKey, Houses, State }
 
 // Each interviewer's phone is sent every house that's in play.
 const max_houses = 2_000
@@ -42,13 +42,10 @@ export mutation add(
 ) {
   var saved = access.poll_to_coordinate(db, staff, poll_id)
   if kind is :sampled { check_planning(saved) }
-  for location in addresses.read_lines(lines) {
-    id = tx.new_id()
-    db.houses.insert((poll_id, id), House { location })
-    match kind {
-      :sampled => saved.sample.push(id)
-      :reserve => saved.reserves.push(id)
-    }
+  ids = insert_houses(edit db.houses, edit tx, poll_id, addresses.read_lines(lines))
+  match kind {
+    :sampled => saved.sample += ids
+    :reserve => saved.reserves += ids
   }
 
   if saved.sample.size + saved.reserves.size > max_houses {
@@ -57,6 +54,34 @@ export mutation add(
 
   check_addresses(db, poll_id)
   db.polls.put(poll_id, saved)
+}
+
+fn insert_houses(
+  edit houses: Houses,
+  edit tx: Tx,
+  poll_id: Text,
+  locations: [Location],
+) -> List<Text> {
+  claim only_gained_houses(old houses, houses)
+
+  var ids = List<Text>()
+  for location in locations {
+    invariant only_gained_houses(old houses, houses)
+
+    id = tx.new_id()
+    houses.insert((poll_id, id), House { location })
+    ids.push(id)
+  }
+
+  ids
+}
+
+// The houses that were there are as they were, and the new ones have no visits.
+spec fn only_gained_houses(was: Houses, now: Houses) -> Bool {
+  every key: HouseKey {
+    identical(now.row(key), was.row(key))
+      or (was.row(key) is none and now.row(key) is some(added) and added.visits.is_empty())
+  }
 }
 
 export mutation correct(

@@ -14,12 +14,13 @@ pub type UserName = Text
   where not it.is_blank() and it.char_count() <= 100, "Enter a name of up to 100 characters."
 
 pub type HouseKey = (Text, Text)  // the poll's id, and then the house's
+pub type Houses = store.Table<HouseKey, House>
 
 pub type State {
   // By user id. Show these to others, and not email addresses.
   pub names: store.Table<Text, UserName> = store.Table(),
   pub polls: store.Table<Text, Poll> = store.Table(),  // by id
-  pub houses: store.Table<HouseKey, House> = store.Table(),
+  pub houses: Houses = store.Table(),
 
   // Residents' names would hurt most to leak, so each row is private to its poll.
   pub listings: store.Table<HouseKey, Private<Listing>> = store.Table(),
@@ -48,17 +49,34 @@ pub State is saved_state.Stored {
   fn rules(before: State, after: State, edit tx: saved_state.Tx) {
     // A new table won't compile until it's listed here, as a reminder to give it rules.
     State { names, polls: _, houses: _, listings } = after
-    is_coordinator = tx.role >= Role.coordinator.rank()
+    is_coordinator = rules.is_by_coordinator(tx)
 
     only_own_name = names.all_changes(before.names, (member_id, _, _) => member_id == tx.user_id)
     tx.guard_rule("only a coordinator sets someone else's name", only_own_name or is_coordinator)
 
-    same_plans = rules.plans_are_unchanged(before, after)
-    tx.guard_rule("only a coordinator plans a poll", same_plans or is_coordinator)
+    may_plan = is_coordinator or rules.plans_are_unchanged(before, after)
+    kept_planners = tx.keeps_rule("only a coordinator plans a poll", may_plan)
+    proved require kept_planners
 
-    tx.guard_rule("fieldwork fixes the plan", rules.started_plans_are_kept(before, after))
+    plans_are_fixed = rules.started_plans_are_kept(before, after)
+    kept_plans = tx.keeps_rule("fieldwork fixes the plan", plans_are_fixed)
+    proved require kept_plans
 
     same_draws = listings.all_old_rows(before.listings, _ => false)
-    tx.guard_rule("a resident is never redrawn", same_draws)
+    kept_draws = tx.keeps_rule("a resident is never redrawn", same_draws)
+    proved require kept_draws
+
+    may_list = rules.listings_are_of_open_houses(before, after, tx)
+    kept_listings = tx.keeps_rule("only its team lists an open house", may_list)
+    proved require kept_listings
+
+    may_visit = rules.visits_are_in_order(before, after, tx)
+    kept_visits = tx.keeps_rule("visits are only added or taken back", may_visit)
+    proved require kept_visits
+
+    reserves_match = rules.each_loss_opens_one_reserve(before, after)
+      and rules.only_losses_open_reserves(before, after)
+    kept_reserves = tx.keeps_rule("one reserve opens for each house given up", reserves_match)
+    proved require kept_reserves
   }
 }

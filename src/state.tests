@@ -1,10 +1,12 @@
 // These tests break each rule on purpose. The mutations never do, so nothing else would notice if a
 // rule were weakened or removed.
-import ./house { new_house }
+import ../share/terms { Outcome }
+import ./house { knock, new_house }
 import ./listing { Draw }
 import ./poll { Settings }
 
-// Fieldwork has started, with two sampled houses and two reserves. Ann and Bo are the team.
+// Ann and Bo are the team. Ann has listed s1 and used one of its two attempts. Nobody has been to
+// s2, and s3 has refused, which opened r1.
 fn village() -> State {
   var db = State {}
   settings = Settings { name: "Ferry poll", zone: "UTC", required_attempts: 2 }
@@ -12,12 +14,14 @@ fn village() -> State {
     settings,
     stage: :fieldwork,
     team: ["ann", "bo"],
-    sample: ["s1", "s2"],
+    sample: ["s1", "s2", "s3"],
     reserves: ["r1", "r2"],
   })
 
-  for id in ["s1", "s2", "r1", "r2"] { db.houses.insert(("poll", id), new_house()) }
+  for id in ["s1", "s2", "s3", "r1", "r2"] { db.houses.insert(("poll", id), new_house()) }
   list_adults(edit db, "s1", chosen: 0)
+  visit(edit db, "s1", 9, :nobody)
+  lose(edit db, "s3", 9, :refused)
   db
 }
 
@@ -29,11 +33,29 @@ fn list_adults(edit db: State, house_id: Text, chosen: Int) {
 
 fn edit_poll(edit db: State, change: fn(edit Poll)) { expect db.polls.update("poll", change) }
 
+fn edit_house(edit db: State, id: Text, change: fn(edit House)) {
+  expect db.houses.update(("poll", id), change)
+}
+
+fn visit(edit db: State, id: Text, hour: Size, outcome: Outcome) {
+  edit_house(edit db, id, home => knock(edit home, hour, outcome))
+}
+
+// Records a visit and opens a reserve, whether or not the visit calls for one.
+fn lose(edit db: State, id: Text, hour: Size, outcome: Outcome) {
+  visit(edit db, id, hour, outcome)
+  edit_poll(edit db, it => it.give_up(id))
+}
+
+fn take_back(edit db: State, id: Text) {
+  edit_house(edit db, id, home => { _ = home.visits.pop() })
+}
+
 // Returns the name of the rule that stops this edit of `village()`, if any does. Cora coordinates.
 fn broken_rule(user_id: Str, make_edit: fn(edit State)) -> Text? {
   before = village()
   role: Role = if user_id == "cora" { :coordinator } else { :interviewer }
-  var after = copy before, tx = saved_state.fake_tx(user_id, Moment.epoch(), role.rank())
+  var after = copy before, tx = saved_state.fake_tx(user_id, Moment.epoch() + 20h, role.rank())
   make_edit(edit after)
   saved_state.run_rules(before, after, edit tx)
   tx.broken_rule.map(rule => "{rule.text()}")
@@ -70,4 +92,48 @@ test "a resident is never redrawn" {
   expect broken_rule(user_id, db => list_adults(edit db, "s2", chosen: 1)) is none
   expect broken_rule(user_id, db => list_adults(edit db, "s1", chosen: 1)) == rule
   expect broken_rule(user_id, db => db.listings.remove(("poll", "s1"))) == rule
+}
+
+test "only its team lists an open house" {
+  rule = "only its team lists an open house"
+  expect broken_rule("bo", db => list_adults(edit db, "r1", chosen: 0)) is none
+  expect broken_rule("mal", db => list_adults(edit db, "s2", chosen: 0)) == rule
+  expect broken_rule("ann", db => list_adults(edit db, each("s3", "r2"), chosen: 0)) == rule
+}
+
+const visits_rule = "visits are only added or taken back"
+
+test "a visit is added by its recorder, at an open house, and not ahead of time" {
+  expect broken_rule("ann", db => visit(edit db, "s1", 10, :completed)) is none
+  expect broken_rule("bo", db => visit(edit db, "s1", 10, :completed)) == visits_rule
+  expect broken_rule("ann", db => visit(edit db, "s1", 21, :completed)) == visits_rule
+  expect broken_rule("ann", db => visit(edit db, "s2", 10, :completed)) == visits_rule
+  expect broken_rule("ann", db => visit(edit db, each("s3", "r2"), 10, :nobody)) == visits_rule
+}
+
+test "a visit that isn't due can't be passed off as an attempt" {
+  refusal = broken_rule("ann", db => {
+    lose(edit db, "s1", 11, :nobody)
+    edit_house(edit db, "s1", home => { home.visits[1].is_attempt = true })
+  })
+
+  expect refusal == visits_rule
+}
+
+test "a visit is never edited, and one that gave a house up is never taken back" {
+  expect broken_rule(each("ann", "cora"), db => take_back(edit db, "s1")) is none
+  expect broken_rule("bo", db => take_back(edit db, "s1")) == visits_rule
+  expect broken_rule("cora", db => take_back(edit db, "s3")) == visits_rule
+  expect broken_rule("ann", db => edit_house(edit db, "s1", it => { it.visits[0].note = "Dog" }))
+    == visits_rule
+}
+
+test "one reserve opens for each house given up" {
+  rule = "one reserve opens for each house given up"
+  outcome: Outcome = each(:refused, :nobody)
+  expect broken_rule("ann", db => lose(edit db, "s1", 14, outcome)) is none
+  expect broken_rule("ann", db => visit(edit db, "s1", 14, outcome)) == rule
+  expect broken_rule("ann", db => lose(edit db, "s2", 14, :nobody)) == rule
+  expect broken_rule("cora", db => edit_poll(edit db, it => it.give_up("s3"))) == rule
+  expect broken_rule("cora", db => edit_poll(edit db, it => it.given_up.clear())) == rule
 }
