@@ -39,4 +39,4 @@ A house is *given up* when it refuses or uses up its required attempts.
 - A house's code is its place in its list, such as S4 in the sample or R2 in the reserves.
 - A coordinator can correct an address or its directions at any time.
 - A coordinator can close a poll and reopen it. Its team can still read it while it's closed.
-- A house lists from 1 to 50 adults, whose names have to differ. Names that haven't been sent yet aren't kept on the phone, so a reload clears them.
+- A house lists from 1 to 50 adults, whose names have to differ. Names and notes that haven't been sent yet aren't kept on the phone, so a reload clears them.

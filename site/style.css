@@ -61,6 +61,11 @@
 .resident { font: 700 2.4rem/1.1 var(--font-heading) }
 .adults { --gap: 0.35rem; padding: 0 }
 .adults > li { margin: 0; white-space: normal }
+.outcomes { display: grid; gap: 0.5rem; padding: 0; border: 0 }
+.outcomes > label { width: 100%; padding: 0.75rem; border: 1px solid var(--border); border-radius: var(--radius) }
+.outcomes > label:has(:checked) { border-color: var(--primary); background: color-mix(in srgb, var(--primary) 8%, transparent) }
+.pair:not([hidden]) { display: grid; grid-template-columns: 1fr 1fr; gap: 0.75rem }
+.note { font-family: var(--font-heading); font-style: italic }
 
 .sign-in { width: 100%; max-width: 24rem; margin-inline: auto }
 .signed-out { visibility: hidden }

@@ -1,10 +1,11 @@
 // What an interviewer is shown of the houses in play.
-import server/backend { User }
+import server/backend { Now, User }
 import ../share/terms { Standing }
 import ./access { Door, Pass }
 import ./account
 import ./house { Location }
 import ./state { State }
+import ./village_time { VillageClock, VillageTime }
 import ./visits { VisitRow }
 
 pub data HouseSummary {
@@ -22,6 +23,7 @@ pub data HouseDetail {
   household: Household?,
   visits: List<VisitRow>,
   takes_visits: Bool,
+  now: VillageTime,
 }
 
 export query list(user: User, db: State, poll_id: Text) -> List<HouseSummary> {
@@ -29,7 +31,7 @@ export query list(user: User, db: State, poll_id: Text) -> List<HouseSummary> {
   access.doors(db, pass).map(door => summarize(pass, door))
 }
 
-export query one(user: User, db: State, poll_id: Text, house_id: Text) -> HouseDetail {
+export query one(user: User, db: State, now: Now, poll_id: Text, house_id: Text) -> HouseDetail {
   pass = access.pass_for(db, user, poll_id)
   door = access.door(db, pass, house_id)
   HouseDetail {
@@ -41,6 +43,7 @@ export query one(user: User, db: State, poll_id: Text, house_id: Text) -> HouseD
     }),
     visits: visits.history(db, pass.poll, door.house),
     takes_visits: access.work_refusal(pass.poll, door.house) is none,
+    now: VillageClock(pass.poll).time_at(now),
   }
 }
 

@@ -16,9 +16,10 @@ pub fn VillageClock.new(saved: Poll) -> VillageClock {
   }
 }
 
+// This leaves out the seconds, so that a screen which shows the time only changes once a minute.
 pub fn VillageClock.time_at(self, at: Moment) -> VillageTime {
   local = @zone.to_local(at)
-  VillageTime { date: local.date, time: local.time }
+  VillageTime { date: local.date, time: time.TimeOfDay { ..local.time, second: 0, ms: 0 } }
 }
 
 pub fn VillageClock.part_at(self, at: Moment) -> DayPart {

@@ -4,6 +4,8 @@ import ../../src/doors
 import ./badges { StandingBadge }
 import ./household { ChosenResident, ListingForm }
 import ./layout { Shell }
+import ./visit_form { VisitForm }
+import ./visit_history { VisitHistory }
 
 view HouseScreen(poll_id: Text, house_id: Text) at "/polls/{poll_id}/houses/{house_id}" in Shell {
   live detail = await Server.doors.one(poll_id, house_id)
@@ -24,5 +26,7 @@ view HouseScreen(poll_id: Text, house_id: Text) at "/polls/{poll_id}/houses/{hou
     } else if @detail.takes_visits {
       <ListingForm poll_id={poll_id} house_id={house_id}/>
     }
+    if @detail.takes_visits { <VisitForm poll_id={poll_id} detail={@detail}/> }
+    if not @detail.visits.is_empty() { <VisitHistory detail={@detail}/> }
   </article>
 }

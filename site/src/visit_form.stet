@@ -1,0 +1,110 @@
+// Records what happened at a door.
+import calls
+import time
+import widgets/dialog
+import widgets/toasts
+import ../../share/terms { Outcome }
+import ../../src/doors { HouseDetail }
+import ../../src/house { Remark }
+import ../../src/village_time { VillageTime }
+import ../../src/visits { Receipt, Report }
+import ./layout { Field }
+
+pub view VisitForm(poll_id: Text, detail: HouseDetail) {
+  live decision = calls.deciding_on(detail.visits)
+  var is_earlier = false
+
+  // Returns false if the interviewer thinks better of giving the house up.
+  fn record(outcome: Outcome, note: Remark, day: time.Date?, hour: time.TimeOfDay?) -> Bool {
+    report = Report {
+      outcome,
+      note,
+      earlier: if @is_earlier { typed_time(day, hour) } else { none },
+    }
+
+    (house_id, seen) = (detail.summary.id, @decision.seen)
+    var receipt = await Server.visits.record(poll_id, house_id, seen, report, false)
+    if receipt is :unconfirmed {
+      if not await confirm_giving_up(detail.summary.location.address, outcome) { return false }
+      receipt = await Server.visits.record(poll_id, house_id, seen, report, true)
+    }
+
+    toasts.show(describe(receipt), kind: :success)
+    true
+  }
+
+  <form
+    class="card"
+    data-never-store=""
+    on.submit={
+      if await record(form) {
+        form.reset()
+        @is_earlier = false
+      }
+    }
+  >
+    <h2>"How did this visit go?"</h2>
+    <OutcomeChoice is_listed={detail.household is not none}/>
+    <Field
+      label="Note for the team"
+      name="note"
+      placeholder="Back from the boats by six"
+      autocomplete="off"
+    />
+    <label><input type="checkbox" checked={edit @is_earlier}/> "I made this visit earlier"</label>
+    <div class="pair" hidden={not @is_earlier}>
+      <Field label="Day" name="day" type="date" value={detail.now.date}/>
+      <Field label="Village time" name="hour" type="time"/>
+    </div>
+    <button class.primary={detail.household is not none}>"Record visit"</button>
+  </form>
+}
+
+view OutcomeChoice(is_listed: Bool) {
+  <fieldset class="outcomes" aria-label="Outcome">
+    for outcome in Outcome.all {
+      <label>
+        <input
+          type="radio"
+          name="outcome"
+          value={outcome.name}
+          disabled={outcome is :completed and not is_listed}
+          required
+        />
+        {outcome.label}
+      </label>
+    }
+  </fieldset>
+  if not is_listed {
+    <small class="muted">"To complete an interview, list the adults first."</small>
+  }
+}
+
+fn typed_time(day: time.Date?, hour: time.TimeOfDay?) -> VillageTime {
+  (some(date), some(of_day)) =
+    (day, hour) else fail calls.invalid("Enter the day and time of the visit.")
+  VillageTime { date, time: of_day }
+}
+
+fn confirm_giving_up(address: Text, outcome: Outcome) -> Bool {
+  reason = if outcome is :refused { "A refusal" } else { "This is its last attempt, which" }
+  detail =
+    "{reason} closes the house and opens the next reserve, if one is left. It can't be undone."
+  await dialog.confirm(
+    "Give up {address}?",
+    detail: detail,
+    accept: "Give it up",
+    is_destructive: true,
+  )
+}
+
+fn describe(receipt: Receipt) -> Text {
+  match receipt {
+    :unconfirmed => "Nothing was recorded."
+    :completed => "The interview is recorded."
+    :unanswered(true) => "Recorded as an attempt."
+    :unanswered(false) => "Recorded. The house wasn't due, so no attempt was used."
+    :replaced(address) => "Recorded. The reserve at {address} is now open."
+    :not_replaced => "Recorded. There's no reserve left to open."
+  }
+}

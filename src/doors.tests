@@ -1,0 +1,84 @@
+// Scenes at the door, through the page.
+import test_tabs { BrowserTab, css }
+import server/scenarios { becomes_true, wait }
+import ./draws { list_by_form }
+import ./main { play }
+import ./village { started_village }
+
+with scenarios, test_tabs
+
+fn record_by_form(tab: BrowserTab, outcome: Str) {
+  tab.click(outcome)
+  tab.click("Record visit")
+}
+
+test "an interviewer misses the resident twice, and then completes the interview" {
+  play(() => {
+    village = started_village(sampled: 1, reserves: 0)
+    tab = village.open_house(village.hire("ann"), "S1")
+    expect tab.is_disabled("Completed")
+    list_by_form(tab, ["Ida"])
+    tab.type("Note for the team", "Out fishing")
+    record_by_form(tab, "Nobody available")
+    expect tab.is_visible("Recorded as an attempt.")
+    record_by_form(tab, "Nobody available")
+    expect tab.is_visible("Recorded. The house wasn't due, so no attempt was used.")
+    record_by_form(tab, "Completed")
+
+    expect tab.texts(css(".visits strong")) == ["Completed", "Nobody available", "Nobody available"]
+    expect tab.texts(css(".visits small"))[1] == "Mar 1, 9:00 AM · ann · not an attempt"
+    expect tab.texts(css(".visits .note")) == ["Out fishing"]
+    expect tab.texts(css(".standing")) == ["Completed"] and not tab.is_visible("Record visit")
+  })
+}
+
+test "the page asks before a house is given up, and then names its reserve" {
+  play(() => {
+    village = started_village(sampled: 1, reserves: 2, attempts: 1)
+    tab = village.open_house(village.hire("ann"), "S1")
+    record_by_form(tab, each("Refused", "Nobody available"))
+    expect tab.is_visible("Give up 1 Ferry Road?")
+    tab.click("Cancel")
+    expect village.house("S1").visits.is_empty()
+
+    tab.click("Record visit")
+    tab.set_network(each(:ok, :lost_reply(1), :repeat(1s)))
+    tab.click("Give it up")
+    expect becomes_true(
+      45s,
+      () => tab.is_visible("Recorded. The reserve at 1 Weir Lane is now open."),
+    )
+    wait(5s)
+    expect village.codes_in_play() == ["S1", "R1"]
+  })
+}
+
+test "a visit is recorded later, with the time that it was made" {
+  play(() => {
+    village = started_village(sampled: 1, reserves: 0)
+    wait(9h)
+    tab = village.open_house(village.hire("ann"), "S1")
+    tab.click("I made this visit earlier")
+    record_by_form(tab, "Nobody available")
+    expect tab.is_visible("Enter the day and time of the visit.")
+    tab.type("Village time", "10:30")
+    tab.click("Record visit")
+    expect tab.texts(css(".visits small")) == ["Mar 1, 10:30 AM · ann · recorded later"]
+  })
+}
+
+test "an interviewer whose visit is overtaken by a refusal is told so" {
+  play(() => {
+    village = started_village(sampled: 1, reserves: 1)
+    (tab, bo) = (village.open_house(village.hire("ann"), "S1"), village.hire("bo"))
+    tab.set_network(:late_request(5s))
+    record_by_form(tab, "Nobody available")
+    village.record(bo, "S1", :refused)
+    expect becomes_true(
+      20s,
+      () => tab.is_visible("This house has refused, so it takes no more visits."),
+    )
+    wait(10s)
+    expect village.house("S1").visits.map(it => it.outcome) == [:refused]
+  })
+}
