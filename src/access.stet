@@ -90,6 +90,21 @@ table refusal_at(stage: Stage, standing: Standing) -> Str? {
   _         | :unvisited or :revisit => none
 }
 
+// Says why the user can't take back this house's latest visit, if they can't.
+pub fn take_back_refusal(user: User, saved: Poll, home: House) -> Str? {
+  latest = home.visits.last() else return "This house has no visit to take back."
+  if saved.stage is not :fieldwork { return "This poll has been closed." }
+  if saved.standing_of(home).is_given_up() {
+    return "This house has been given up, and that can't be undone."
+  }
+
+  if latest.recorder_id != user.id and not is_coordinator(user) {
+    return "Only a coordinator can take back someone else's visit."
+  }
+
+  none
+}
+
 // ## For coordinators
 
 // Only a coordinator's call has a `Staff` to pass.

@@ -23,6 +23,7 @@ pub data HouseDetail {
   household: Household?,
   visits: List<VisitRow>,
   takes_visits: Bool,
+  may_take_back: Bool,
   now: VillageTime,
 }
 
@@ -43,6 +44,7 @@ export query one(user: User, db: State, now: Now, poll_id: Text, house_id: Text)
     }),
     visits: visits.history(db, pass.poll, door.house),
     takes_visits: access.work_refusal(pass.poll, door.house) is none,
+    may_take_back: access.take_back_refusal(user, pass.poll, door.house) is none,
     now: VillageClock(pass.poll).time_at(now),
   }
 }

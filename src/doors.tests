@@ -82,3 +82,21 @@ test "an interviewer whose visit is overtaken by a refusal is told so" {
     expect village.house("S1").visits.map(it => it.outcome) == [:refused]
   })
 }
+
+test "taking back an interview reopens the house, with the same resident" {
+  play(() => {
+    village = started_village(sampled: 1, reserves: 0)
+    (ann, bo) = (village.hire("ann"), village.hire("bo"))
+    village.interview(ann, "S1")
+    drawn = village.house("S1").household
+    expect not village.open_house(bo, "S1").is_visible("Take back")
+
+    tab = village.open_house(ann, "S1")
+    tab.click("Take back")
+    tab.click("Take it back")
+    expect tab.is_visible("Record visit") and not tab.is_visible("Adult 1")
+    expect bo.send(Server.draws.list_adults(village.id, village.id_of("S1"), ["Kit"]))
+      == :already_listed("ann")
+    expect village.house("S1").household == drawn
+  })
+}

@@ -118,3 +118,22 @@ fn replace_house(edit db: State, pass: Pass, house_id: Str) -> Receipt {
     db.houses.get((pass.poll_id, reserve_id)) else panic("a poll only lists houses that exist")
   :replaced(reserve.location.address)
 }
+
+// Takes back a house's latest visit. Its resident stays as drawn, even if this reopens the house.
+export mutation take_back(
+  user: User,
+  edit db: State,
+  poll_id: Text,
+  house_id: Text,
+  seen: Seen<List<VisitRow>>,
+) {
+  pass = access.pass_for(db, user, poll_id)
+  var home = access.door(db, pass, house_id).house
+  seen.check_unchanged(history(db, pass.poll, home), message: visits_changed)
+  if access.take_back_refusal(user, pass.poll, home) is some(reason) {
+    fail calls.forbidden(reason)
+  }
+
+  _ = home.visits.pop()
+  db.houses.put((poll_id, house_id), home)
+}

@@ -3,7 +3,7 @@ import time
 import server/scenarios { wait }
 import ./main { play }
 import ./stages
-import ./village { new_village, started_village }
+import ./village { Village, new_village, started_village }
 import ./sample
 
 with scenarios
@@ -116,5 +116,27 @@ test "an earlier visit goes by the village's clocks, and has to fit the house's 
     expect village.record(ann, "S1", :nobody) == :unanswered(true)
     expect village.house("S1").visits.map(it => (it.part, it.was_recorded_later))
       == [(:morning, true), (:afternoon, true), (:evening, false)]
+  })
+}
+
+fn taking_back(village: Village, code: Str) -> calls.ExportCall<()> {
+  Server.visits.take_back(village.id, village.id_of(code), Seen.of(village.house(code).visits))
+}
+
+test "a visit is taken back by its recorder or a coordinator, unless it gave the house up" {
+  play(() => {
+    village = started_village(sampled: 2, reserves: 1)
+    (ann, bo, office) = (village.hire("ann"), village.hire("bo"), village.coordinator)
+    for _ in 0..2 { village.record(ann, "S1", :nobody) }
+    second_knock = taking_back(village, "S1")
+    expect bo.send(second_knock) fails e and e.message.starts_with("Only a coordinator")
+    office.send(second_knock)
+    expect ann.send(second_knock) fails e and e.message == visits_changed
+
+    expect ann.send(taking_back(village, "S2")) fails e and e.message.contains("no visit")
+    village.record(ann, "S2", :refused)
+    expect office.send(taking_back(village, "S2")) fails e and e.message.contains("can't be undone")
+    office.send(Server.stages.set_closed(village.id, true))
+    expect ann.send(taking_back(village, "S1")) fails e and e.message.contains("closed")
   })
 }

@@ -27,6 +27,6 @@ view HouseScreen(poll_id: Text, house_id: Text) at "/polls/{poll_id}/houses/{hou
       <ListingForm poll_id={poll_id} house_id={house_id}/>
     }
     if @detail.takes_visits { <VisitForm poll_id={poll_id} detail={@detail}/> }
-    if not @detail.visits.is_empty() { <VisitHistory detail={@detail}/> }
+    if not @detail.visits.is_empty() { <VisitHistory poll_id={poll_id} detail={@detail}/> }
   </article>
 }

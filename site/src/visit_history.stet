@@ -1,14 +1,39 @@
 // A house's visits, newest first.
+import calls
 import locale
+import widgets/dialog
 import ../../src/doors { HouseDetail }
 import ../../src/visits { VisitRow }
 import ./badges { DayPartIcon }
 
-pub view VisitHistory(detail: HouseDetail) {
+pub view VisitHistory(poll_id: Text, detail: HouseDetail) {
+  live decision = calls.deciding_on(detail.visits)
+
+  action take_back() {
+    skip if running
+
+    explanation =
+      "Do this if it was recorded by mistake. Any resident who was drawn stays the same."
+    if await dialog.confirm(
+      "Take back the latest visit?",
+      detail: explanation,
+      accept: "Take it back",
+    ) {
+      await Server.visits.take_back(poll_id, detail.summary.id, @decision.seen)
+    }
+  }
+
   <section class="stack">
     <h2>"Visits"</h2>
     <ol class="list visits">
-      for i, visit in detail.visits.reversed() key i { <li><VisitLine visit={visit}/></li> }
+      for i, visit in detail.visits.reversed() key i {
+        <li>
+          <VisitLine visit={visit}/>
+          if i == 0 and detail.may_take_back {
+            <button class="ghost small" on.click={take_back()}>"Take back"</button>
+          }
+        </li>
+      }
     </ol>
   </section>
 }
