@@ -53,6 +53,19 @@
 .is-waiting { --tone: var(--muted-foreground) }
 .standing { color: var(--tone); background: color-mix(in srgb, var(--tone) 12%, transparent) }
 
+.poll-nav { display: flex; gap: 0.25rem; padding: 0.25rem; border-radius: var(--radius); background: var(--muted) }
+.poll-nav a { padding: 0.4rem 0.9rem; border-radius: 7px; color: var(--muted-foreground); font-weight: 500; text-decoration: none; white-space: nowrap }
+.poll-nav a[aria-current] { background: var(--card); color: var(--foreground); box-shadow: 0 1px 2px #0003 }
+
+.round-bar > input { flex: 1 1 12rem; width: auto }
+.village-clock { display: flex; flex: 4 1 18rem; align-items: center; gap: 0.6rem; font-size: 1.1rem }
+.village-clock > svg { width: 1.75rem; height: 1.75rem; color: var(--primary-text) }
+.house-card { --gap: 0.4rem; padding: 0.8rem 1rem; border-inline-start: 4px solid var(--tone) }
+.advice { color: var(--tone); font-weight: 600 }
+.attempts { --gap: 0.3rem }
+.attempt { display: grid; place-items: center; width: 1.7rem; height: 1.7rem; border: 1px dashed var(--input); border-radius: 50% }
+.attempt.used { border: 0; color: var(--tone); background: color-mix(in srgb, var(--tone) 15%, transparent) }
+
 .doorstep { width: 100%; max-width: 38rem; margin-inline: auto; overflow-wrap: anywhere }
 .doorstep > a { text-decoration: none }
 .doorstep > header { --gap: 0.5rem }

@@ -12,6 +12,7 @@ import ./visits { Report }
 import ./sample
 import ./stages
 import ./draws
+import ./doors
 
 // This fails if a user can see or change what's another's, or use what's only for staff. It finds
 // each export by itself, and here each user is an interviewer with a poll of her own.
@@ -65,9 +66,7 @@ fn set_up_users(name: Str) -> Customer {
   poll_id = plan_poll(admin, name, [user_id, leaver_id])
   plan = admin.send(Server.sample.plan(poll_id))
   admin.send(Server.stages.start(poll_id, Seen.of(plan)))
-  _ = user.send(Server.draws.list_adults(poll_id, plan.sample[0].id, ["Ida {name}"]))
-  knock = Report { outcome: :nobody, note: "{name} has a dog" }
-  _ = user.send(Server.visits.record(poll_id, plan.sample[0].id, Seen.of([]), knock, false))
+  work_at(user, name, poll_id, plan.sample[0].id)
   Customer {
     people: [user],
     staff: [copy admin, copy clerk],  // They may see every user's data.
@@ -86,4 +85,14 @@ fn plan_poll(admin: TestClient, name: Str, teammates: List<Text>) -> Text {
   reserves = admin.send(Server.sample.plan(id)).reserves
   admin.send(Server.sample.move_reserve(id, reserves[1].id, reserves[0].id))
   id
+}
+
+fn work_at(user: TestClient, name: Str, poll_id: Text, house_id: Text) {
+  _ = user.send(Server.draws.list_adults(poll_id, house_id, ["Ida {name}"]))
+  report = Report { outcome: :nobody, note: "{name} has a dog" }
+  knock = Server.visits.record(poll_id, house_id, Seen.of([]), report, false)
+  _ = user.send(knock)
+  seen = Seen.of(user.send(Server.doors.one(poll_id, house_id)).visits)
+  user.send(Server.visits.take_back(poll_id, house_id, seen))
+  _ = user.send(knock)
 }

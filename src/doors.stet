@@ -1,9 +1,11 @@
 // What an interviewer is shown of the houses in play.
 import server/backend { Now, User }
-import ../share/terms { Standing }
+import ../share/terms { DayPart, Stage, Standing }
 import ./access { Door, Pass }
 import ./account
+import ./advice { Advice }
 import ./house { Location }
+import ./poll { Poll }
 import ./state { State }
 import ./village_time { VillageClock, VillageTime }
 import ./visits { VisitRow }
@@ -14,47 +16,72 @@ pub data HouseSummary {
   location: Location,
   standing: Standing,
   resident: Text?,
+  attempts: List<DayPart>,
+  required_attempts: Int,
+  advice: Advice?,  // only for a house to revisit
+  latest_note: Text?,
 }
 
+pub data Round { stage: Stage, now: VillageTime, part: DayPart, houses: List<HouseSummary> }
 pub data Household { adults: List<Text>, chosen: Int, listed_by: Text }
+pub data HouseLink { id: Text, address: Text }
 
 pub data HouseDetail {
   summary: HouseSummary,
   household: Household?,
   visits: List<VisitRow>,
+  replaces: HouseLink?,
+  replaced_by: HouseLink?,
   takes_visits: Bool,
   may_take_back: Bool,
+  stage: Stage,
   now: VillageTime,
 }
 
-export query list(user: User, db: State, poll_id: Text) -> List<HouseSummary> {
+export query round(user: User, db: State, now: Now, poll_id: Text) -> Round {
   pass = access.pass_for(db, user, poll_id)
-  access.doors(db, pass).map(door => summarize(pass, door))
+  clock = pass.poll.clock()
+  houses = access.doors(db, pass).map(door => summarize(pass.poll, door, clock, now))
+  Round { stage: pass.poll.stage, now: clock.time_at(now), part: clock.part_at(now), houses }
 }
 
 export query one(user: User, db: State, now: Now, poll_id: Text, house_id: Text) -> HouseDetail {
   pass = access.pass_for(db, user, poll_id)
-  door = access.door(db, pass, house_id)
+  (door, clock) = (access.door(db, pass, house_id), pass.poll.clock())
   HouseDetail {
-    summary: summarize(pass, door),
+    summary: summarize(pass.poll, door, clock, now),
     household: door.listing.map(it => Household {
       adults: it.draw.adults.map(name => Text(name)),
       chosen: it.draw.chosen,
       listed_by: account.name_of(db, it.lister_id),
     }),
     visits: visits.history(db, pass.poll, door.house),
+    replaces: link_to(db, pass, pass.poll.opened_for(house_id)),
+    replaced_by: link_to(db, pass, pass.poll.reserve_for(house_id)),
     takes_visits: access.work_refusal(pass.poll, door.house) is none,
     may_take_back: access.take_back_refusal(user, pass.poll, door.house) is none,
-    now: VillageClock(pass.poll).time_at(now),
+    stage: pass.poll.stage,
+    now: clock.time_at(now),
   }
 }
 
-fn summarize(pass: Pass, door: Door) -> HouseSummary {
+fn link_to(db: State, pass: Pass, house_id: Text?) -> HouseLink? {
+  door = access.door(db, pass, try house_id)
+  HouseLink { id: door.id, address: door.house.location.address }
+}
+
+fn summarize(saved: Poll, door: Door, clock: VillageClock, now: Moment) -> HouseSummary {
+  (standing, made) = (saved.standing_of(door.house), door.house.attempts_made())
+  needs_advice = standing is :revisit and saved.stage is :fieldwork
   HouseSummary {
     id: door.id,
     code: door.code,
     location: door.house.location,
-    standing: pass.poll.standing_of(door.house),
+    standing,
     resident: door.listing.map(it => it.draw.resident()),
+    attempts: made.map(attempt => attempt.part),
+    required_attempts: saved.settings.required_attempts,
+    advice: if needs_advice { advice.advise(made, clock, now) } else { none },
+    latest_note: door.house.visits.last_where(visit => not visit.note.is_blank())?.note,
   }
 }

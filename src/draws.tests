@@ -79,7 +79,7 @@ test "any of the adults may be drawn" {
       ]))
     }
 
-    houses = village.coordinator.send(Server.doors.list(village.id))
+    houses = village.coordinator.send(Server.doors.round(village.id)).houses
     for name in ["Ida", "Joel", "Kit"] { expect houses.any(it => it.resident == name) }
   })
 }

@@ -1,6 +1,7 @@
 // A poll as it's saved, and which of its reserves have opened.
 import ../share/terms { Stage, Standing }
 import ./house { House }
+import ./village_time { VillageClock }
 
 // A form shows the message that follows each `where`.
 pub type PollName = Text
@@ -23,6 +24,8 @@ pub data Poll {
   // replaces each, so there's no flag on a reserve that could fall out of step.
   given_up: List<Text> = [],
 }
+
+pub fn Poll.clock(self) -> VillageClock { VillageClock(@settings.zone) }
 
 pub fn Poll.open_reserves(self) -> [Text] {
   claim result.size == min(@given_up.size, @reserves.size) and @reserves.starts_with(result)

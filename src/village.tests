@@ -68,7 +68,7 @@ pub fn Village.open_house(self, person: TestClient, code: Str) -> BrowserTab {
 }
 
 pub fn Village.codes_in_play(self) -> List<Text> {
-  @coordinator.send(Server.doors.list(@id)).map(it => it.code)
+  @coordinator.send(Server.doors.round(@id)).houses.map(it => it.code)
 }
 
 pub fn Village.list_adults(self, person: TestClient, code: Str, names: List<Text>) {

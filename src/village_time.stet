@@ -4,16 +4,13 @@ import tzdata
 import zone { Zone }
 import ../share/terms { DayPart }
 import ./attempts
-import ./poll { Poll }
 
 pub data VillageTime { date: time.Date, time: time.TimeOfDay }
 
 pub type VillageClock { zone: Zone }
 
-pub fn VillageClock.new(saved: Poll) -> VillageClock {
-  VillageClock {
-    zone: tzdata.load(saved.settings.zone) else panic("a zone is checked when it's saved"),
-  }
+pub fn VillageClock.new(zone_name: Str) -> VillageClock {
+  VillageClock { zone: tzdata.load(zone_name) else panic("a zone is checked when it's saved") }
 }
 
 // This leaves out the seconds, so that a screen which shows the time only changes once a minute.

@@ -7,7 +7,7 @@ import ./account
 import ./house { House, Remark, Visit }
 import ./poll { Poll }
 import ./state { State }
-import ./village_time { VillageClock, VillageTime }
+import ./village_time { VillageTime }
 
 // `earlier` is for a visit that couldn't be recorded at the door, as where there's no signal.
 pub data Report { outcome: Outcome, note: Remark = "", earlier: VillageTime? = none }
@@ -30,7 +30,7 @@ pub data VisitRow {
 }
 
 pub fn history(db: State, saved: Poll, home: House) -> List<VisitRow> {
-  clock = VillageClock(saved)
+  clock = saved.clock()
   home.visits.map(visit => VisitRow {
     at: clock.time_at(visit.at),
     part: visit.part,
@@ -80,7 +80,7 @@ fn check_outcome(saved: Poll, door: Door, outcome: Outcome) {
 }
 
 fn new_visit(saved: Poll, home: House, report: Report, recorder_id: Str, now: Moment) -> Visit {
-  clock = VillageClock(saved)
+  clock = saved.clock()
   var at = now
   if report.earlier is some(typed) {
     at = clock.moment_of(typed)

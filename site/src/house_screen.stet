@@ -1,7 +1,9 @@
 // One house, as an interviewer sees it at the door.
 import icons { Icon }
-import ../../src/doors
+import locale
+import ../../src/doors { HouseDetail }
 import ./badges { StandingBadge }
+import ./house_cards { ReturnAdvice }
 import ./household { ChosenResident, ListingForm }
 import ./layout { Shell }
 import ./visit_form { VisitForm }
@@ -21,6 +23,15 @@ view HouseScreen(poll_id: Text, house_id: Text) at "/polls/{poll_id}/houses/{hou
       </div>
       <hgroup><h1>{@house.location.address}</h1><p>{@house.location.directions}</p></hgroup>
     </header>
+    <Situation poll_id={poll_id} detail={@detail}/>
+    if @house.advice is some(advice) {
+      <div class="card stack house-card is-revisit">
+        <ReturnAdvice house={@house} advice={advice}/>
+        <small class="muted">
+          "The next attempt has to be in the {locale.list(advice.parts.map(it => Text(it.name)), :disjunction)}."
+        </small>
+      </div>
+    }
     if @detail.household is some(household) {
       <ChosenResident household={household} is_wanted={@detail.takes_visits}/>
     } else if @detail.takes_visits {
@@ -29,4 +40,23 @@ view HouseScreen(poll_id: Text, house_id: Text) at "/polls/{poll_id}/houses/{hou
     if @detail.takes_visits { <VisitForm poll_id={poll_id} detail={@detail}/> }
     if not @detail.visits.is_empty() { <VisitHistory poll_id={poll_id} detail={@detail}/> }
   </article>
+}
+
+// Says how the house came into play, and why it's out of play if it is.
+view Situation(poll_id: Text, detail: HouseDetail) {
+  if detail.stage is :planning { <p class="alert">"Fieldwork hasn't started yet."</p> }
+  if detail.stage is :closed { <p class="alert">"This poll is closed."</p> }
+  if detail.replaces is some(lost) {
+    <p>"This reserve replaces "<a href="/polls/{poll_id}/houses/{lost.id}">{lost.address}</a>"."</p>
+  }
+  if detail.replaced_by is some(reserve) {
+    <div class="alert">
+      <p>
+        "This house was replaced by "
+        <a href="/polls/{poll_id}/houses/{reserve.id}">{reserve.address}</a>"."
+      </p>
+    </div>
+  } else if detail.summary.standing.is_given_up() {
+    <p class="alert warning">"No reserve is left to replace this house."</p>
+  }
 }

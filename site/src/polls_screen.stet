@@ -30,14 +30,23 @@ view PollsScreen() at "/" in Shell {
     </p>
   }
   <ul class="cards">
-    for summary in @my_polls { <PollCard summary={summary}/> }
+    for summary in @my_polls {
+      <PollCard summary={summary} is_coordinator={@is_coordinator}/>
+    }
   </ul>
   if @is_adding { <NewPollDialog on.close={@is_adding = false}/> }
 }
 
-view PollCard(summary: PollSummary) {
+view PollCard(summary: PollSummary, is_coordinator: Bool) {
   <li class="card stack">
-    <h2><a class="covers" href="/polls/{summary.id}/setup">{summary.settings.name}</a></h2>
+    <h2>
+      <a class="covers" href={first_screen(summary, is_coordinator)}>{summary.settings.name}</a>
+    </h2>
     <div class="row"><StageBadge stage={summary.stage}/></div>
   </li>
+}
+
+fn first_screen(summary: PollSummary, is_coordinator: Bool) -> Href {
+  if not is_coordinator { return "/polls/{summary.id}" }
+  "/polls/{summary.id}/setup"
 }

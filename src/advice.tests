@@ -1,0 +1,83 @@
+import test_tabs { css }
+import server/scenarios { wait }
+import ./main { play }
+import ./stages
+import ./village { started_village }
+
+fn at(hour: Size, minute: Size = 0) -> Moment { Moment.epoch() + 1h * hour + 1m * minute }
+
+fn wait_after(tried: [Moment], now: Moment) -> Opening? {
+  clock = VillageClock("UTC")
+  advise(tried.map(it => Attempt { at: it, part: clock.part_at(it) }), clock, now).wait_for
+}
+
+test "a house is next due at another time of day, after its rest" {
+  expect wait_after([at(8)], at(9)) == Opening { is_tomorrow: false, part: :afternoon }
+  expect wait_after([at(8)], at(12)) is none
+  expect wait_after([at(11, minute: 30) + 20s], at(12))
+    == Opening { is_tomorrow: false, part: :afternoon, not_before: time.TimeOfDay.of(13, 31, 0) }
+  expect wait_after([at(8), at(18)], at(19)) == Opening { is_tomorrow: true, part: :afternoon }
+  expect wait_after([at(8), at(23)], at(23)) == Opening { is_tomorrow: true, part: :afternoon }
+  expect wait_after([at(8), at(13)], at(24 * 400)) == Opening { is_tomorrow: false, part: :evening }
+}
+
+test "the advice names the first hour at which a visit would count" {
+  (tried, delay) = (each(0..24), each(0..26))
+  (now, made) = (tried + delay, [Attempt { at: at(tried), part: attempts.part_of_day(tried) }])
+  var first = now
+  while not attempts.is_due(made, at(first), attempts.part_of_day(first % 24)) { first += 1 }
+
+  advised = wait_after([at(tried)], at(now))
+  expect (advised is none) == (first == now)
+  if advised is some(opening) {
+    hour = opening.not_before?.hour else [0, 12, 17][Int(opening.part)]
+    expect (opening.is_tomorrow, Int(hour)) == (first / 24 > now / 24, first % 24)
+  }
+}
+
+test "an interviewer's list follows the clock, and her teammates' visits"
+    with scenarios, test_tabs {
+  play(() => {
+    village = started_village(sampled: 5, reserves: 2)
+    (ann, bo) = (village.hire("ann"), village.hire("bo"))
+    village.list_adults(bo, "S2", ["Ida"])
+    village.record(bo, "S2", :nobody)
+    village.interview(bo, "S3")
+    wait(179m)
+    village.record(bo, "S1", :nobody)
+
+    tab = ann.open_tab("/")
+    tab.click("Ferry poll")
+    expect tab.texts(css("#later h3")) == ["2 Ferry Road", "1 Ferry Road"]
+    expect tab.texts(css("#later .advice"))
+      == ["Return this afternoon", "Return this afternoon, from 2:00 PM"]
+    expect tab.count(css("#due")) == 0
+
+    village.record(bo, "S4", :refused)
+    wait(70s)
+    expect tab.texts(css(".village-clock strong")) == ["Afternoon"]
+    expect tab.texts(css("#due h3")) == ["2 Ferry Road"]
+      and tab.has_text(css("#due"), "Ask for Ida")
+    expect tab.has_text(css("#due"), "1 of 3 attempts used")
+    expect tab.texts(css("#unvisited h3")) == ["5 Ferry Road", "1 Weir Lane"]
+    expect tab.is_visible("2 finished houses")
+
+    tab.type("Find a house", "weir")
+    expect tab.texts(css(".card h3")) == ["1 Weir Lane"]
+    tab.click("1 Weir Lane")
+    expect tab.is_visible("This reserve replaces 4 Ferry Road.")
+    tab.click("4 Ferry Road")
+    expect tab.is_visible("This house was replaced by 1 Weir Lane.")
+  })
+}
+
+test "a closed poll sends nobody anywhere" with scenarios, test_tabs {
+  play(() => {
+    village = started_village(sampled: 2, reserves: 0)
+    village.record(village.coordinator, "S1", :nobody)
+    village.coordinator.send(Server.stages.set_closed(village.id, true))
+    tab = village.hire("ann").open_tab("/polls/{village.id}")
+    expect tab.is_visible("This poll is closed, so there's nowhere left to go.")
+    expect tab.count(css(".advice")) == 0 and tab.count(css("#unvisited")) == 0
+  })
+}
