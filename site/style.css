@@ -66,6 +66,12 @@
 .attempt { display: grid; place-items: center; width: 1.7rem; height: 1.7rem; border: 1px dashed var(--input); border-radius: 50% }
 .attempt.used { border: 0; color: var(--tone); background: color-mix(in srgb, var(--tone) 15%, transparent) }
 
+.headline dd:first-of-type { color: var(--primary-text) }
+.efforts { display: grid; grid-template-columns: auto 1fr auto; gap: 0.6rem 0.75rem; align-items: center; padding: 0 }
+.efforts > li { display: contents }
+.efforts progress { width: 100%; min-width: 2rem }
+.efforts small { color: var(--muted-foreground); text-align: end }
+
 .doorstep { width: 100%; max-width: 38rem; margin-inline: auto; overflow-wrap: anywhere }
 .doorstep > a { text-decoration: none }
 .doorstep > header { --gap: 0.5rem }
@@ -80,6 +86,7 @@
 .pair:not([hidden]) { display: grid; grid-template-columns: 1fr 1fr; gap: 0.75rem }
 .note { font-family: var(--font-heading); font-style: italic }
 
+.error-page { max-width: 36rem; margin-inline: auto; padding: 12vh 1rem }
 .sign-in { width: 100%; max-width: 24rem; margin-inline: auto }
 .signed-out { visibility: hidden }
 .sign-in-again { width: 26rem; border: 0; background: none; box-shadow: none }

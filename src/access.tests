@@ -44,6 +44,7 @@ const only_for_coordinators: List<Text> = [
   "/_calls/polls/change_settings",
   "/_calls/polls/create",
   "/_calls/polls/time_zones",
+  "/_calls/progress/*",
   "/_calls/sample/*",
   "/_calls/stages/*",
   "/_calls/team/*",

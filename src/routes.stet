@@ -7,6 +7,7 @@ import ./doors
 import ./draws
 import ./people
 import ./polls
+import ./progress
 import ./reset
 import ./sample
 import ./stages
@@ -28,6 +29,7 @@ pub fn add(edit router: backend.Router) {
   draws.add_routes(edit router)
   people.add_routes(edit router)
   polls.add_routes(edit router)
+  progress.add_routes(edit router)
   reset.add_routes(edit router)
   sample.add_routes(edit router)
   stages.add_routes(edit router)

@@ -8,6 +8,7 @@ import ./house_screen
 import ./next_screen
 import ./people_screen
 import ./polls_screen
+import ./progress_screen
 import ./reset_screens
 import ./setup_screen
 import ./sign_in { SignInForm }
@@ -18,7 +19,7 @@ const config = site.Config {}
 // This takes a screen's place if there's no such address, or if a query that the screen awaits is
 // refused.
 view ErrorPage(error: CallError) at else in Layout {
-  <main class="flow narrow">
+  <div class="stack error-page">
     // If a session has just ended, the layout is already offering a sign-in.
     if error.kind is :signed_out and not Server.session_ended {
       <SignInForm/>
@@ -26,5 +27,5 @@ view ErrorPage(error: CallError) at else in Layout {
       <h1>{error.message}</h1>
       <a href="/">"Go to your polls"</a>
     }
-  </main>
+  </div>
 }

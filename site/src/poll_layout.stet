@@ -15,6 +15,9 @@ pub view PollLayout(poll_id: Text, children: view()) at "/polls/{poll_id}" in Sh
     <div class="row"><h1>{@summary.settings.name}</h1><StageBadge stage={@summary.stage}/></div>
     if @is_coordinator {
       <nav class="poll-nav" aria-label="This poll">
+        <a href="/polls/{poll_id}/progress" aria-current={if @screen == "progress" { "page" }}>
+          "Progress"
+        </a>
         <a href="/polls/{poll_id}" aria-current={if @screen == "next" { "page" }}>
           "Where to next"
         </a>

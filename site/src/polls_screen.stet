@@ -48,5 +48,6 @@ view PollCard(summary: PollSummary, is_coordinator: Bool) {
 
 fn first_screen(summary: PollSummary, is_coordinator: Bool) -> Href {
   if not is_coordinator { return "/polls/{summary.id}" }
-  "/polls/{summary.id}/setup"
+  if summary.stage is :planning { return "/polls/{summary.id}/setup" }
+  "/polls/{summary.id}/progress"
 }
