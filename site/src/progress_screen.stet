@@ -3,10 +3,12 @@ import locale
 import ../../src/progress
 import ../../src/tallies { Effort, Rate, Tally }
 import ./poll_layout { PollLayout }
+import ./riverbank { Riverbank }
 import ./standings_table { StandingsTable }
 
 view ProgressScreen(poll_id: Text) at "/polls/{poll_id}/progress" in PollLayout {
   live overview = await Server.progress.overview(poll_id)
+  live sample_size = @overview.tally.of_sample.houses
 
   <Figures tally={@overview.tally}/>
   if @overview.tally.unreplaced > 0 {
@@ -16,6 +18,15 @@ view ProgressScreen(poll_id: Text) at "/polls/{poll_id}/progress" in PollLayout 
         <a href="/polls/{poll_id}/setup">"Add more reserves"</a>
       </p>
     </div>
+  }
+  if @sample_size > 0 {
+    <section>
+      <hgroup>
+        <h2>"The village at a glance"</h2>
+        <p>"Each reserve is drawn across the water from the house that it replaces."</p>
+      </hgroup>
+      <Riverbank poll_id={poll_id} houses={@overview.houses} sample_size={@sample_size}/>
+    </section>
   }
   <div class="columns">
     <Efforts id="times" heading="By time of day" efforts={@overview.by_time_of_day}/>
