@@ -16,6 +16,7 @@
   padding: 0;
   list-style: none;
 }
+details > .cards { margin-block: 0.5rem 1rem }
 .cards > li { position: relative; margin: 0; --gap: 0.5rem; overflow-wrap: anywhere }
 .cards > li:hover { border-color: var(--primary) }
 
@@ -23,6 +24,15 @@
 .covers { color: inherit; text-decoration: none }
 .covers::after { content: ""; position: absolute; inset: 0 }
 
+.spread {
+  display: flex;
+  flex-wrap: wrap;
+  align-items: center;
+  justify-content: space-between;
+  gap: 0.75rem;
+}
+.spread > * { margin: 0 }
+.picker { display: grid; gap: 0.4rem }
 .short-form { max-width: 30rem }
 .emblem { width: 2.5rem; height: 2.5rem; color: var(--primary-text) }
 
@@ -38,8 +48,23 @@
   text-align: center;
 }
 
-.house-list { display: grid; gap: 0; max-height: 26rem; overflow-y: auto; padding: 0; list-style: none }
-.house-list > li { margin: 0; padding: 0.3rem 0; border: 0; border-bottom: 1px solid var(--border); border-radius: 0; background: none }
+.house-list {
+  display: grid;
+  gap: 0;
+  align-content: start;
+  max-height: 32rem;
+  overflow-y: auto;
+  padding: 0;
+  list-style: none;
+}
+.house-list > li {
+  margin: 0;
+  padding: 0.3rem 0;
+  border: 0;
+  border-bottom: 1px solid var(--border);
+  border-radius: 0;
+  background: none;
+}
 .house-row { display: flex; flex: 1; align-items: center; gap: 0.5rem }
 .house-row > div { display: grid; flex: 1; overflow-wrap: anywhere }
 .house-row small { color: var(--muted-foreground) }
@@ -53,39 +78,108 @@
 .is-waiting { --tone: var(--muted-foreground) }
 .standing { color: var(--tone); background: color-mix(in srgb, var(--tone) 12%, transparent) }
 
-.poll-nav { display: flex; gap: 0.25rem; padding: 0.25rem; border-radius: var(--radius); background: var(--muted) }
-.poll-nav a { padding: 0.4rem 0.9rem; border-radius: 7px; color: var(--muted-foreground); font-weight: 500; text-decoration: none; white-space: nowrap }
-.poll-nav a[aria-current] { background: var(--card); color: var(--foreground); box-shadow: 0 1px 2px #0003 }
+/* A poll's screens */
+.poll-nav {
+  display: flex;
+  gap: 0.25rem;
+  padding: 0.25rem;
+  border-radius: var(--radius);
+  background: var(--muted);
+}
+.poll-nav a {
+  padding: 0.4rem 0.9rem;
+  border-radius: 7px;
+  color: var(--muted-foreground);
+  font-weight: 500;
+  text-decoration: none;
+  white-space: nowrap;
+}
+.poll-nav a[aria-current] {
+  background: var(--card);
+  color: var(--foreground);
+  box-shadow: 0 1px 2px #0003;
+}
 
 .round-bar > input { flex: 1 1 12rem; width: auto }
-.village-clock { display: flex; flex: 4 1 18rem; align-items: center; gap: 0.6rem; font-size: 1.1rem }
+.village-clock {
+  display: flex;
+  flex: 4 1 18rem;
+  align-items: center;
+  gap: 0.6rem;
+  font-size: 1.1rem;
+}
 .village-clock > svg { width: 1.75rem; height: 1.75rem; color: var(--primary-text) }
 .house-card { --gap: 0.4rem; padding: 0.8rem 1rem; border-inline-start: 4px solid var(--tone) }
-.advice { color: var(--tone); font-weight: 600 }
+.house-card > .house-row { flex: none; align-items: start }
+.advice { margin-top: auto; color: var(--tone); font-weight: 600 }
 .attempts { --gap: 0.3rem }
-.attempt { display: grid; place-items: center; width: 1.7rem; height: 1.7rem; border: 1px dashed var(--input); border-radius: 50% }
-.attempt.used { border: 0; color: var(--tone); background: color-mix(in srgb, var(--tone) 15%, transparent) }
+.attempt {
+  display: grid;
+  place-items: center;
+  width: 1.7rem;
+  height: 1.7rem;
+  border: 1px dashed var(--input);
+  border-radius: 50%;
+}
+.attempt.used {
+  border: 0;
+  color: var(--tone);
+  background: color-mix(in srgb, var(--tone) 15%, transparent);
+}
 
 .headline dd:first-of-type { color: var(--primary-text) }
-.efforts { display: grid; grid-template-columns: auto 1fr auto; gap: 0.6rem 0.75rem; align-items: center; padding: 0 }
+.efforts {
+  display: grid;
+  grid-template-columns: auto 1fr auto;
+  gap: 0.6rem 0.75rem;
+  align-items: center;
+  padding: 0;
+}
 .efforts > li { display: contents }
 .efforts progress { width: 100%; min-width: 2rem }
 .efforts small { color: var(--muted-foreground); text-align: end }
 
+/* A house's screen */
 .doorstep { width: 100%; max-width: 38rem; margin-inline: auto; overflow-wrap: anywhere }
 .doorstep > a { text-decoration: none }
-.doorstep > header { --gap: 0.5rem }
-.chosen { --gap: 0.5rem; border: 2px solid var(--primary); background: color-mix(in srgb, var(--primary) 5%, var(--card)) }
-.eyebrow { color: var(--primary-text); font-size: 0.8rem; font-weight: 600; letter-spacing: 0.08em; text-transform: uppercase }
+.doorstep form { max-width: none }
+.doorstep form > button, .doorstep input:not([type=radio], [type=checkbox]) {
+  width: 100%;
+  min-height: 2.75rem;
+}
+.doorplate { --gap: 0.5rem }
+.chosen {
+  --gap: 0.5rem;
+  border: 2px solid var(--primary);
+  background: color-mix(in srgb, var(--primary) 5%, var(--card));
+}
+.eyebrow {
+  color: var(--primary-text);
+  font-size: 0.8rem;
+  font-weight: 600;
+  letter-spacing: 0.08em;
+  text-transform: uppercase;
+}
 .resident { font: 700 2.4rem/1.1 var(--font-heading) }
 .adults { --gap: 0.35rem; padding: 0 }
 .adults > li { margin: 0; white-space: normal }
 .outcomes { display: grid; gap: 0.5rem; padding: 0; border: 0 }
-.outcomes > label { width: 100%; padding: 0.75rem; border: 1px solid var(--border); border-radius: var(--radius) }
-.outcomes > label:has(:checked) { border-color: var(--primary); background: color-mix(in srgb, var(--primary) 8%, transparent) }
+.outcomes > label {
+  width: 100%;
+  padding: 0.75rem;
+  border: 1px solid var(--border);
+  border-radius: var(--radius);
+}
+.outcomes > label:has(:checked) {
+  border-color: var(--primary);
+  background: color-mix(in srgb, var(--primary) 8%, transparent);
+}
 .pair:not([hidden]) { display: grid; grid-template-columns: 1fr 1fr; gap: 0.75rem }
+.visits > li { align-items: start; gap: 0.75rem }
+.visits > li > svg { margin-top: 0.25rem }
 .note { font-family: var(--font-heading); font-style: italic }
 
+/* Errors and signing in */
 .error-page { max-width: 36rem; margin-inline: auto; padding: 12vh 1rem }
 .sign-in { width: 100%; max-width: 24rem; margin-inline: auto }
 .signed-out { visibility: hidden }

@@ -39,6 +39,16 @@ test "reopening a house shows the same resident, even after a restart" with test
   })
 }
 
+test "Enter goes on to the next adult, and doesn't draw from half a list" with test_tabs {
+  play(() => {
+    village = started_village(sampled: 1, reserves: 0)
+    tab = village.open_house(village.hire("ann"), "S1")
+    tab.type("Adult 1", "Ida")
+    tab.press_in("Adult 1", "enter")
+    expect tab.is_focused("Adult 2") and not tab.is_visible("Is that everyone?")
+  })
+}
+
 test "the slower of two interviewers is told whose draw stands" with test_tabs {
   play(() => {
     village = started_village(sampled: 1, reserves: 0)

@@ -15,14 +15,16 @@ pub view AddHousesForm(poll_id: Text, kind: HouseKind, noun: Str) {
       "New {noun}"
       <textarea
         name="lines"
+        aria-label="New {noun}"
+        aria-describedby="hint-{kind.name}"
         placeholder="4 Ferry Road; blue door, past the well"
         required
       ></textarea>
+      <small id="hint-{kind.name}">
+        "One on each line, with any directions after a semicolon."
+      </small>
     </label>
-    <div class="row">
-      <button>"Add {noun}"</button>
-      <small class="muted">"One on each line, with any directions after a semicolon."</small>
-    </div>
+    <button>"Add {noun}"</button>
   </form>
 }
 

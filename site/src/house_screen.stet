@@ -16,13 +16,13 @@ view HouseScreen(poll_id: Text, house_id: Text) at "/polls/{poll_id}/houses/{hou
   <title>{@house.location.address}</title>
   <article class="doorstep stack">
     <a href="/polls/{poll_id}"><Icon name={icons.arrow_left}/>" Where to next"</a>
-    <header class="stack">
+    <div class="stack doorplate">
       <div class="row">
         <span class="code">{@house.code}</span>
         <StandingBadge standing={@house.standing}/>
       </div>
       <hgroup><h1>{@house.location.address}</h1><p>{@house.location.directions}</p></hgroup>
-    </header>
+    </div>
     <Situation poll_id={poll_id} detail={@detail}/>
     if @house.advice is some(advice) {
       <div class="card stack house-card is-revisit">

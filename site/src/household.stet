@@ -21,11 +21,17 @@ pub view ListingForm(poll_id: Text, house_id: Text) {
     </hgroup>
     for i in 0..@names.size {
       <input
+        id="adult-{i}"
         aria-label="Adult {i + 1}"
         placeholder="Adult {i + 1}"
         autocomplete="off"
         value={edit @names[i]}
+        enterkeyhint="next"
         on.input={keep_a_spare_line()}
+        on.keydown.enter={
+          event.prevent_default()
+          if i + 1 < @names.size { Window.focus("adult-{i + 1}") }
+        }
       />
     }
     <button class="primary" disabled={@adults.is_empty()}>

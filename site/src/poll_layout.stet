@@ -11,7 +11,7 @@ pub view PollLayout(poll_id: Text, children: view()) at "/polls/{poll_id}" in Sh
   live screen = router.segments().get(2) else "next"
 
   <title>{@summary.settings.name}</title>
-  <header>
+  <header class="spread">
     <div class="row"><h1>{@summary.settings.name}</h1><StageBadge stage={@summary.stage}/></div>
     if @is_coordinator {
       <nav class="poll-nav" aria-label="This poll">

@@ -1,5 +1,17 @@
-.riverbank { display: grid; grid-template-columns: repeat(auto-fit, minmax(3.4rem, 1fr)); gap: 1.5rem 0; padding: 0; list-style: none }
-.riverbank > li { display: grid; align-content: start; justify-items: center; gap: 0.35rem; margin: 0 }
+.riverbank {
+  display: grid;
+  grid-template-columns: repeat(auto-fit, minmax(3.4rem, 1fr));
+  gap: 1.5rem 0;
+  padding: 0;
+  list-style: none;
+}
+.riverbank > li {
+  display: grid;
+  align-content: start;
+  justify-items: center;
+  gap: 0.35rem;
+  margin: 0;
+}
 
 /* Each house has its own stretch of the river, and they join up side by side. */
 .water {
@@ -11,7 +23,14 @@
     light-dark(#a9d6e5, #1d4a5c);
 }
 
-.hut { display: grid; justify-items: center; color: var(--muted-foreground); font-size: 0.75rem; font-weight: 600; text-decoration: none }
+.hut {
+  display: grid;
+  justify-items: center;
+  color: var(--muted-foreground);
+  font-size: 0.75rem;
+  font-weight: 600;
+  text-decoration: none;
+}
 .hut:hover { color: var(--foreground) }
 
 .roof {

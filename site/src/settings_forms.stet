@@ -54,7 +54,7 @@ view SettingsFields(edit settings: Draft<Settings>, has_started: Bool) {
   live zones = Server.polls.time_zones(@settings.zone.text())
 
   <Field label="Name" value={edit @settings.name} required/>
-  <div>
+  <div class="picker">
     <label for="zone">"The village's time zone"</label>
     <combobox.Combobox
       id="zone"

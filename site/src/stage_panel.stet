@@ -6,7 +6,7 @@ import ../../src/sample { Plan }
 import ../../src/stages
 
 pub view StagePanel(poll_id: Text, stage: Stage, plan: Plan) {
-  <div class="card stage-panel">
+  <div class="card spread">
     match stage {
       :planning => {
         <p>"List the houses and choose a team. Nobody can record a visit until you start."</p>

@@ -14,7 +14,7 @@ pub view StandingsTable(poll_id: Text, houses: List<HouseStanding>) {
     data_table.column("replaced_by", "Replaced by"),
     data_table.column("last_visit", "Last visit"),
     data_table.column("last_visitor", "By"),
-    data_table.column("attempts", "Attempts used", numeric: true),
+    data_table.column("attempts", "Failed attempts", numeric: true),
   ]
   live table = data_table.table(houses, house => house.id, @columns)
 

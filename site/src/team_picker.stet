@@ -18,7 +18,7 @@ pub view TeamPicker(poll_id: Text, teammates: List<Teammate>, everyone: List<Per
     Server.team.change(poll_id, joining, shown.filter(id => not wanted.has(id)))
   }
 
-  <div>
+  <div class="picker">
     <label for="team">"Interviewers"</label>
     <combobox.MultiSelect
       id="team"

@@ -48,7 +48,7 @@ pub view VisitForm(poll_id: Text, detail: HouseDetail) {
     <Field
       label="Note for the team"
       name="note"
-      placeholder="Back from the boats by six"
+      placeholder="Optional, such as when they're home"
       autocomplete="off"
     />
     <label><input type="checkbox" checked={edit @is_earlier}/> "I made this visit earlier"</label>

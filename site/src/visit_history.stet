@@ -23,14 +23,14 @@ pub view VisitHistory(poll_id: Text, detail: HouseDetail) {
     }
   }
 
-  <section class="stack">
+  <section>
     <h2>"Visits"</h2>
     <ol class="list visits">
       for i, visit in detail.visits.reversed() key i {
         <li>
           <VisitLine visit={visit}/>
           if i == 0 and detail.may_take_back {
-            <button class="ghost small" on.click={take_back()}>"Take back"</button>
+            <button class="small" on.click={take_back()}>"Take back"</button>
           }
         </li>
       }
