@@ -45,6 +45,7 @@ const only_for_coordinators: List<Text> = [
   "/_calls/polls/create",
   "/_calls/polls/time_zones",
   "/_calls/progress/*",
+  "/_calls/results/*",
   "/_calls/sample/*",
   "/_calls/stages/*",
   "/_calls/team/*",

@@ -68,6 +68,11 @@ pub fn Poll.reserve_for(self, house_id: Str) -> Text? {
   @reserves.get(try @given_up.find(house_id))
 }
 
+pub fn Poll.reserve_code_for(self, house_id: Str) -> Text? {
+  position = try @reserves.find(try @reserve_for(house_id))
+  @code_at(@sample.size + position)
+}
+
 // Returns the house that this reserve replaces.
 pub fn Poll.opened_for(self, reserve_id: Str) -> Text? {
   @given_up.get(try @reserves.find(reserve_id))

@@ -63,11 +63,6 @@ fn describe(
     attempts: home.attempts_made().size,
     last_visit: latest.map(visit => clock.time_at(visit.at).date),
     last_visitor: latest.map(visit => account.name_of(db, visit.recorder_id)),
-    replaced_by: reserve_code_for(saved, id),
+    replaced_by: saved.reserve_code_for(id),
   }
-}
-
-fn reserve_code_for(saved: Poll, house_id: Str) -> Text? {
-  position = try saved.reserves.find(try saved.reserve_for(house_id))
-  saved.code_at(saved.sample.size + position)
 }

@@ -9,6 +9,7 @@ import ./people
 import ./polls
 import ./progress
 import ./reset
+import ./results
 import ./sample
 import ./stages
 import ./state { database }
@@ -31,6 +32,7 @@ pub fn add(edit router: backend.Router) {
   polls.add_routes(edit router)
   progress.add_routes(edit router)
   reset.add_routes(edit router)
+  results.add_routes(edit router)
   sample.add_routes(edit router)
   stages.add_routes(edit router)
   team.add_routes(edit router)

@@ -1,8 +1,11 @@
 // Every house of a poll, to search, filter and sort.
+import browser
+import icons { Icon }
 import locale
 import extra/data_table { DataTable, FilterOption }
 import ../../share/terms { Standing }
 import ../../src/progress { HouseStanding }
+import ../../src/results
 import ./badges { StandingBadge }
 
 pub view StandingsTable(poll_id: Text, houses: List<HouseStanding>) {
@@ -19,6 +22,9 @@ pub view StandingsTable(poll_id: Text, houses: List<HouseStanding>) {
   live table = data_table.table(houses, house => house.id, @columns)
 
   <DataTable table={@table} label="Houses">
+    view buttons() {
+      <button on.click={await download(poll_id)}><Icon name={icons.download}/>"Download"</button>
+    }
     view cell(house, field) {
       match field {
         "address" if house.standing is not :waiting => {
@@ -30,4 +36,10 @@ pub view StandingsTable(poll_id: Text, houses: List<HouseStanding>) {
       }
     }
   </DataTable>
+}
+
+// Without the mark at its start, Excel garbles the file's accented letters.
+fn download(poll_id: Text) {
+  sheet = await Server.results.sheet(poll_id)
+  Files.download(File(["\u{feff}{sheet}"], "houses.csv"))
 }
