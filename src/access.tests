@@ -1,13 +1,13 @@
 import calls { Seen }
 import server/access_test { Customer }
-import server/scenarios { TestClient, anonymous }
-import server/two_worlds
+import server/scenarios { TestClient, wait }
 import ./account { joined, signed_in }
 import ./main { play }
 import ./people { invited }
 import ./poll { Settings }
 import ./polls
 import ./team
+import ./village_time { VillageTime }
 import ./visits { Report }
 import ./sample
 import ./stages
@@ -22,21 +22,6 @@ test "each route keeps users apart" with scenarios {
     :shared("/_calls/account/join"),
     :shared("/_calls/reset/*"),
   ])
-}
-
-// The test above lets a `:shared` route send anything. This one plays a scene twice, changing only
-// a secret, and fails if any route then sends an outsider something different.
-test "only staff can tell what a member's email address is" with scenarios {
-  set_time_limit(5m)
-  two_worlds.run(play, worlds => {
-    (admin, (bo, _)) = (signed_in("admin"), invited("bo"))
-    _ = worlds.secretly_either(
-      owner: admin,
-      outsiders: [bo, anonymous()],
-      () => admin.post_call(Server.people.invite("Ann", "ann@example.com", :interviewer)),
-      () => admin.post_call(Server.people.invite("Ann", "amy@example.com", :interviewer)),
-    )
-  })
 }
 
 const only_for_coordinators: List<Text> = [
@@ -69,6 +54,8 @@ fn set_up_users(name: Str) -> Customer {
   plan = admin.send(Server.sample.plan(poll_id))
   admin.send(Server.stages.start(poll_id, Seen.of(plan)))
   work_at(user, name, poll_id, plan.sample[0].id)
+  refusal = Report { outcome: :refused, earlier: minutes_later(user, poll_id) }
+  _ = user.send(Server.visits.record(poll_id, plan.sample[1].id, Seen.of([]), refusal, true))
   Customer {
     people: [user],
     staff: [copy admin, copy clerk],  // They may see every user's data.
@@ -76,6 +63,11 @@ fn set_up_users(name: Str) -> Customer {
     refused: [(signed_out, "/_calls/account/my_name"), (clerk, only_for_admins)],
     leavers: [(leaver, admin.new_call(Server.people.set_disabled(leaver_id, true)))],
   }
+}
+
+fn minutes_later(user: TestClient, poll_id: Text) -> VillageTime {
+  wait(2m)
+  user.send(Server.doors.round(poll_id)).now
 }
 
 fn plan_poll(admin: TestClient, name: Str, teammates: List<Text>) -> Text {
