@@ -135,5 +135,9 @@ export mutation take_back(
   }
 
   _ = home.visits.pop()
+  if pass.poll.standing_of(home).is_given_up() {
+    panic("no visit follows one that gives a house up")
+  }
+
   db.houses.put((poll_id, house_id), home)
 }

@@ -33,6 +33,7 @@ pub view VisitForm(poll_id: Text, detail: HouseDetail) {
     true
   }
 
+  // allow(unchecked-edit): This only adds a visit, and suggests today's date for it.
   <form
     class="card"
     data-never-store=""
