@@ -70,6 +70,7 @@ fn try_exact_calls(village: Village, outsider: TestClient) {
   _ = outsider.post_call(Server.polls.create(settings))
   _ = outsider.post_call(Server.polls.change_settings(village.id, Edit.of(settings, settings)))
   _ = outsider.post_call(Server.sample.move_reserve(village.id, village.id_of("S1"), none))
+  _ = outsider.post_call(Server.stages.discard(village.id, Seen.of(village.plan())))
   _ = outsider.post_call(Server.stages.start(village.id, Seen.of(village.plan())))
   _ = outsider.post_call(Server.visits.take_back(village.id, village.id_of("S1"), seen))
   _ = outsider.post_call(village.recording("S1", Report { outcome: :nobody }))

@@ -1,4 +1,5 @@
-// Starting a poll's fieldwork, closing it and reopening it.
+// Starting a poll's fieldwork, closing it and reopening it, or discarding a poll that never
+// started.
 import calls { Seen }
 import server/backend { Staff, Tx }
 import ./access
@@ -14,6 +15,17 @@ export mutation start(staff: Staff, edit db: State, edit tx: Tx, poll_id: Text, 
   saved.stage = :fieldwork
   saved.started_at = tx.now
   db.polls.put(poll_id, saved)
+}
+
+export mutation discard(staff: Staff, edit db: State, poll_id: Text, seen: Seen<Plan>) {
+  saved = access.poll_to_coordinate(db, staff, poll_id)
+  if saved.stage is not :planning {
+    fail calls.invalid("Fieldwork has started, so this poll can only be closed.")
+  }
+
+  seen.check_unchanged(sample.plan_of(db, staff, poll_id))
+  _ = db.houses.remove_range(:under(poll_id))
+  db.polls.remove(poll_id)
 }
 
 export mutation set_closed(staff: Staff, edit db: State, poll_id: Text, is_closed: Bool) {

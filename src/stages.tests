@@ -50,6 +50,7 @@ test "once fieldwork has started, the plan only takes more reserves at the end" 
       Server.sample.remove(id, Seen.of(plan.sample[0])),
       Server.sample.remove(id, Seen.of(plan.reserves[0])),
       Server.sample.move_reserve(id, plan.reserves[0].id, none),
+      Server.stages.discard(id, Seen.of(plan)),
     ] {
       expect office.send(call) fails e and e.message.starts_with("Fieldwork has started")
     }
@@ -62,5 +63,15 @@ test "once fieldwork has started, the plan only takes more reserves at the end" 
     office.send(Server.sample.add(id, :reserve, "Mill"))
     expect village.plan().reserves.map(it => it.location.address)
       == ["1 Weir Lane", "2 Weir Lane", "Mill"]
+  })
+}
+
+test "a coordinator discards a poll that hasn't started" with test_tabs {
+  play(() => {
+    tab = new_village().coordinator.open_tab("/")
+    tab.click("Ferry poll")
+    tab.click("Discard poll")
+    tab.click("Discard")
+    expect tab.is_visible("There are no polls yet. Start one, and list its houses.")
   })
 }

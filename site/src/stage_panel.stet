@@ -1,5 +1,6 @@
 // Says what stage a poll is at, and moves it on to the next.
 import calls
+import router
 import widgets/dialog
 import ../../share/terms { Stage }
 import ../../src/sample { Plan }
@@ -10,7 +11,7 @@ pub view StagePanel(poll_id: Text, stage: Stage, plan: Plan) {
     match stage {
       :planning => {
         <p>"List the houses and choose a team. Nobody can record a visit until you start."</p>
-        <StartButton poll_id={poll_id} plan={plan}/>
+        <PlanButtons poll_id={poll_id} plan={plan}/>
       }
       :fieldwork => {
         <p>
@@ -26,7 +27,7 @@ pub view StagePanel(poll_id: Text, stage: Stage, plan: Plan) {
   </div>
 }
 
-view StartButton(poll_id: Text, plan: Plan) {
+view PlanButtons(poll_id: Text, plan: Plan) {
   live decision = calls.deciding_on(plan)
 
   action start() {
@@ -38,5 +39,23 @@ view StartButton(poll_id: Text, plan: Plan) {
     }
   }
 
-  <button class="primary" on.click={start()}>"Start fieldwork"</button>
+  action discard() {
+    skip if running
+
+    detail = "Its houses will be deleted too."
+    if await dialog.confirm(
+      "Discard this poll?",
+      detail: detail,
+      accept: "Discard",
+      is_destructive: true,
+    ) {
+      await Server.stages.discard(poll_id, @decision.seen)
+      router.replace("/")
+    }
+  }
+
+  <div class="row">
+    <button class="ghost" on.click={discard()}>"Discard poll"</button>
+    <button class="primary" on.click={start()}>"Start fieldwork"</button>
+  </div>
 }
