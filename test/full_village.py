@@ -1,0 +1,98 @@
+#!/usr/bin/env python3
+# Runs the largest poll through the built server, from eight threads at once. It then kills the
+# server, and checks that the draws and the reserves come back as they were.
+import json
+import os
+import subprocess
+import time
+import urllib.error
+import urllib.request
+import uuid
+from collections import Counter
+from concurrent.futures import ThreadPoolExecutor
+from contextlib import contextmanager
+
+SAMPLED, RESERVES, REFUSALS = 1400, 600, 500
+ADULTS = ["Ida", "Joel", "Kit", "Lena"]
+EMAIL, PASSWORD = "admin@example.com", str(uuid.uuid4())
+URL = os.environ["URL"]
+client = urllib.request.build_opener(
+    urllib.request.ProxyHandler({}), urllib.request.HTTPCookieProcessor()
+)
+
+
+@contextmanager
+def running_server():
+    settings = {**os.environ, "ADMIN_EMAIL": EMAIL, "ADMIN_PASSWORD": PASSWORD}
+    with open("server.log", "a") as log:
+        server = subprocess.Popen([os.environ["PROGRAM"]], env=settings, stdout=log, stderr=log)
+    try:
+        wait_until_serving()
+        yield
+    finally:
+        server.kill()
+        server.wait()
+
+
+def wait_until_serving():
+    for _ in range(300):
+        try:
+            return client.open(f"{URL}/healthz", timeout=5).close()
+        except OSError:
+            time.sleep(0.1)
+    raise SystemExit("The server didn't start:\n" + open("server.log").read())
+
+
+def call(route, **arguments):
+    headers = {"content-type": "application/json", "origin": URL, "idempotency-key": uuid.uuid4().hex}
+    request = urllib.request.Request(f"{URL}/_calls/{route}", json.dumps(arguments).encode(), headers)
+    with client.open(request, timeout=60) as reply:
+        return json.loads(reply.read() or "null")
+
+
+def start_poll():
+    poll = call("polls/create", settings={"name": "Census", "zone": "UTC", "required_attempts": 3})
+    for kind, count in [("sampled", SAMPLED), ("reserve", RESERVES)]:
+        lines = [f"{kind} {n} ".ljust(100, "x") + ";" + "y" * 300 for n in range(count)]
+        call("sample/add", poll_id=poll, kind=kind, lines="\n".join(lines))
+    plan = call("sample/plan", poll_id=poll)
+    call("stages/start", poll_id=poll, seen=plan)
+    return poll, [house["id"] for house in plan["sample"]]
+
+
+def list_adults(poll, house):
+    return call("draws/list_adults", poll_id=poll, house_id=house, names=ADULTS) == "drawn"
+
+
+def refuse(poll, house):
+    report = {"outcome": "refused", "note": ""}
+    try:
+        call("visits/record", poll_id=poll, house_id=house, seen=[], report=report, may_give_up=True)
+        return True
+    except urllib.error.HTTPError as refusal:
+        assert b"This house has refused" in refusal.read()
+        return False
+
+
+def successes_when_tried_twice(act, poll, houses):
+    with ThreadPoolExecutor(8) as threads:
+        return sum(threads.map(lambda house: act(poll, house), sorted(houses * 2)))
+
+
+with running_server():
+    call("account/sign_in", email=EMAIL, password=PASSWORD)
+    poll, sample = start_poll()
+    assert successes_when_tried_twice(list_adults, poll, sample) == SAMPLED
+    assert successes_when_tried_twice(refuse, poll, sample[:REFUSALS]) == REFUSALS
+    houses = call("doors/round", poll_id=poll)["houses"]
+
+assert [house["code"] for house in houses[SAMPLED:]] == [f"R{n + 1}" for n in range(REFUSALS)]
+
+# Each adult should be drawn about 350 times. A fair draw is off by 110 less than once in a billion.
+draws = Counter(house["resident"] for house in houses[:SAMPLED])
+assert all(abs(draws[name] - SAMPLED / len(ADULTS)) < 110 for name in ADULTS), draws
+
+with running_server():
+    assert call("doors/round", poll_id=poll)["houses"] == houses
+    tally = call("progress/overview", poll_id=poll)["tally"]
+    assert tally["reserves_left"] == RESERVES - REFUSALS
