@@ -22,8 +22,8 @@ A house is *given up* when it refuses or uses up its required attempts.
 
 ### Who may see and do what
 - **A visitor** can only sign in. Nobody joins without an invitation.
-- **An interviewer** sees the polls whose team she is on. There she sees the houses in play, with their adults and visits, lists adults and records visits. She can't see which houses are waiting in reserve, or the response rate.
-- **A coordinator** can do that in every poll. Only a coordinator sets up a poll, chooses its team, starts and closes it, and sees its progress. Coordinators invite and disable interviewers.
+- **An interviewer** sees the polls whose team she is on. There she sees the houses in play, with their adults and visits, lists adults and records visits. She can't see which houses are waiting in reserve.
+- **A coordinator** can do that in every poll. Only a coordinator sets up a poll, chooses its team, starts and closes it, and opens its Progress screen. Coordinators invite and disable interviewers.
 - **An admin** is a coordinator who also gives out roles.
 
 ## Other rules that a user would notice
@@ -32,11 +32,14 @@ A house is *given up* when it refuses or uses up its required attempts.
 - A poll requires from 1 to 6 attempts. A house is due at any time of day that it hasn't been tried in, once two hours have passed since its last attempt.
 - After all three times of day have been tried, a new round begins, but not with the time of day that was tried last.
 - A visit when the house isn't due is still recorded. An interview or a refusal counts whenever it happens.
-- A visit can be recorded later, with the time that it was made. That can't be in the future, before fieldwork started or before the house's latest visit.
+- A visit can be recorded later, with the time that it was made. That can't be in the future, before fieldwork started or before the house's latest visit. At a reserve, it can't be before the house that it replaces was given up.
+- Correcting a poll's time zone doesn't change the time of day that an earlier visit counted as.
 
 ### Houses
 - A poll has up to 2,000 houses, and no address twice, whatever its case or spacing. A pasted list with one bad line adds nothing.
 - A house's code is its place in its list, such as S4 in the sample or R2 in the reserves.
 - A coordinator can correct an address or its directions at any time.
+- A poll can only be discarded before its fieldwork starts.
+- The spreadsheet has the houses in play and how many adults each has, but no names or notes.
 - A coordinator can close a poll and reopen it. Its team can still read it while it's closed.
 - A house lists from 1 to 50 adults, whose names have to differ. Names and notes that haven't been sent yet aren't kept on the phone, so a reload clears them.

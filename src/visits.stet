@@ -62,7 +62,7 @@ export mutation record(
   seen.check_unchanged(history(db, pass.poll, door.house), message: visits_changed)
 
   var home = copy door.house
-  home.visits.push(new_visit(pass.poll, door.house, report, user.id, tx.now))
+  home.visits.push(new_visit(db, pass, door, report, tx))
   gives_up = pass.poll.standing_of(home).is_given_up()
   if gives_up and not may_give_up { return :unconfirmed }
 
@@ -79,33 +79,48 @@ fn check_outcome(saved: Poll, door: Door, outcome: Outcome) {
   }
 }
 
-fn new_visit(saved: Poll, home: House, report: Report, recorder_id: Str, now: Moment) -> Visit {
-  clock = saved.clock()
-  var at = now
+fn new_visit(db: State, pass: Pass, door: Door, report: Report, tx: Tx) -> Visit {
+  clock = pass.poll.clock()
+  var at = tx.now
   if report.earlier is some(typed) {
     at = clock.moment_of(typed)
-    check_earlier_time(saved, home, at, now)
+    if time_refusal(db, pass, door, at, tx.now) is some(reason) { fail calls.invalid(reason) }
   }
 
   (outcome, part) = (report.outcome, clock.part_at(at))
-  is_attempt = home.would_use_attempt(outcome, at, part)
-  Visit { at, part, outcome, is_attempt, note: report.note, recorder_id, recorded_at: now }
+  is_attempt = door.house.would_use_attempt(outcome, at, part)
+  Visit {
+    at,
+    part,
+    outcome,
+    is_attempt,
+    note: report.note,
+    recorder_id: tx.user_id,
+    recorded_at: tx.now,
+  }
 }
 
-fn check_earlier_time(saved: Poll, home: House, at: Moment, now: Moment) {
-  if at > now {
-    fail calls.invalid("That time hasn't come yet in the village.")
+// Says why this house can't have been visited at that time, if it can't.
+fn time_refusal(db: State, pass: Pass, door: Door, at: Moment, now: Moment) -> Text? {
+  if at > now { return "That time hasn't come yet in the village." }
+  if pass.poll.started_at is some(start) and at < start {
+    return "That's before fieldwork started."
   }
 
-  if saved.started_at is some(start) and at < start {
-    fail calls.invalid("That's before fieldwork started.")
+  if reserve_opened_at(db, pass, door.id) is some(opened) and at < opened {
+    return "That's before this reserve opened."
   }
 
-  if home.visits.last() is some(latest) and at < latest.at {
-    fail calls.invalid(
-      "That's before this house's latest visit. Record it as now, and put the time in the note."
-    )
+  if door.house.visits.last() is some(latest) and at < latest.at {
+    return "That's before this house's latest visit. Record it as now, and put the time in the note."
   }
+
+  none
+}
+
+fn reserve_opened_at(db: State, pass: Pass, house_id: Str) -> Moment? {
+  replaced = access.door(db, pass, try pass.poll.opened_for(house_id))
+  replaced.house.visits.last()?.recorded_at
 }
 
 fn replace_house(edit db: State, pass: Pass, house_id: Str) -> Receipt {

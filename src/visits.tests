@@ -119,6 +119,19 @@ test "an earlier visit goes by the village's clocks, and has to fit the house's 
   })
 }
 
+test "a reserve can't have been visited before the house that it replaces was given up" {
+  play(() => {
+    village = started_village(sampled: 1, reserves: 1)
+    ann = village.hire("ann")
+    wait(150m)
+    village.record(ann, "S1", :refused)
+    wait(1h)
+    expect ann.send(village.recording("R1", nobody_at(11))) fails e
+      and e.message == "That's before this reserve opened."
+    expect ann.send(village.recording("R1", nobody_at(12))) == :unanswered(true)
+  })
+}
+
 fn taking_back(village: Village, code: Str) -> calls.ExportCall<()> {
   Server.visits.take_back(village.id, village.id_of(code), Seen.of(village.house(code).visits))
 }
