@@ -2,14 +2,15 @@
 import calls
 import server/backend { Staff, Tx }
 import ./access
-import ./account
 import ./state { State }
 
 pub data Teammate { key id: Text, name: Text }
 
 export query list(staff: Staff, db: State, poll_id: Text) -> List<Teammate> {
   saved = access.poll_to_coordinate(db, staff, poll_id)
-  saved.team.map(id => Teammate { id, name: account.name_of(db, id) })
+
+  // Someone whose invitation was withdrawn has no name any more, and is left out.
+  saved.team.filter_map(id => db.names.get(id).map(name => Teammate { id, name }))
 }
 
 // This takes the difference and not the whole team, so that a screen that's out of date can't undo

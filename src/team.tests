@@ -4,6 +4,7 @@ import ./account { joined }
 import ./main { play }
 import ./polls
 import ./village { new_village }
+import ./people
 
 with scenarios
 
@@ -34,5 +35,17 @@ test "a team has each person once, and only people with accounts" {
     expect office.send(Server.team.change(id, ["nobody"], [])) fails e
       and e.message == "That person no longer has an account."
     expect office.send(Server.team.list(id)).map(it => it.name) == ["ann", "bo"]
+  })
+}
+
+test "withdrawing an invitation takes that person off the team's list" {
+  play(() => {
+    village = new_village()
+    office = village.coordinator
+    office.send(Server.people.invite("Cy", "cy@example.com", :interviewer))
+    invitees = office.send(Server.people.list()).filter(it => it.is_invited).map(it => it.id)
+    office.send(Server.team.change(village.id, invitees, []))
+    office.send(Server.people.withdraw(invitees[0]))
+    expect office.send(Server.team.list(village.id)).is_empty()
   })
 }
