@@ -3,6 +3,7 @@ import server/scenarios { wait }
 import ./main { play }
 import ./stages
 import ./village { started_village }
+import ./visits { Report }
 
 fn at(hour: Size, minute: Size = 0) -> Moment { Moment.epoch() + 1h * hour + 1m * minute }
 
@@ -68,6 +69,25 @@ test "an interviewer's list follows the clock, and her teammates' visits"
     expect tab.is_visible("This reserve replaces 4 Ferry Road.")
     tab.click("4 Ferry Road")
     expect tab.is_visible("This house was replaced by 1 Weir Lane.")
+  })
+}
+
+test "a house that was tried in the village's evening waits for tomorrow"
+    with scenarios, test_tabs {
+  play(() => {
+    village = started_village(sampled: 1, reserves: 0, zone: "Asia/Dili")
+    ann = village.hire("ann")
+    for note in ["Dog", "At the market", ""] {
+      _ = ann.send(village.recording("S1", Report { outcome: :nobody, note }))
+    }
+
+    tab = ann.open_tab("/polls/{village.id}")
+    expect tab.texts(css(".village-clock")) == ["Evening in the village, 6:00 PM"]
+    expect tab.texts(css(".advice")) == ["Return tomorrow morning"]
+    expect tab.texts(css(".note")) == ["At the market"]
+    tab.click("1 Ferry Road")
+    expect tab.texts(css(".attempt")) == ["Evening", "", ""]
+    expect tab.is_visible("The next attempt has to be in the morning or afternoon.")
   })
 }
 

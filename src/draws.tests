@@ -63,6 +63,20 @@ test "the slower of two interviewers is told whose draw stands" with test_tabs {
   })
 }
 
+test "an interviewer who is still checking her list is shown the draw that beat hers"
+    with test_tabs {
+  play(() => {
+    village = started_village(sampled: 1, reserves: 0)
+    (ann, tab) = (village.hire("ann"), village.open_house(village.hire("bo"), "S1"))
+    tab.type("Adult 1", "Joel")
+    tab.click("Draw one at random")
+    village.list_adults(ann, "S1", ["Ida"])
+    wait(5s)
+    expect tab.has_text(css("body"), "This page changed before you could answer")
+    expect tab.texts(css(".resident")) == ["Ida"] and tab.has_text(css(".chosen"), "listed by ann")
+  })
+}
+
 test "when three interviewers list a house at once, just one draw is kept" {
   play(() => {
     village = started_village(sampled: 1, reserves: 0)
