@@ -141,6 +141,7 @@ details > .cards { margin-block: 0.5rem 1rem }
 
 /* A house's screen */
 .doorstep { width: 100%; max-width: 38rem; margin-inline: auto; overflow-wrap: anywhere }
+.doorstep > * { margin-block: 0 }
 .doorstep > a { text-decoration: none }
 .doorstep form { max-width: none }
 .doorstep form > button, .doorstep input:not([type=radio], [type=checkbox]) {

@@ -8,10 +8,10 @@ import ./access
 import ./poll { Poll, Settings }
 import ./state { State }
 
-pub data PollSummary { key id: Text, settings: Settings, stage: Stage }
+pub data PollSummary { key id: Text, settings: Settings, stage: Stage, sample_size: Int }
 
 fn summarize(id: Str, saved: Poll) -> PollSummary {
-  PollSummary { id, settings: saved.settings, stage: saved.stage }
+  PollSummary { id, settings: saved.settings, stage: saved.stage, sample_size: saved.sample.size }
 }
 
 export query list(user: User, db: State) -> List<PollSummary> {

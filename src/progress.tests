@@ -24,6 +24,7 @@ pub fn busy_village() -> Village {
 test "the figures count replaced houses, and not waiting reserves" {
   play(() => {
     tab = busy_village().coordinator.open_tab("/")
+    expect tab.is_visible("5 sampled houses")
     tab.click("Ferry poll")
     expect tab.texts(css(".stats dd")) == [
       "37.5%", "3 of 8 in play", "40%", "2 of 5 sampled", "3 of 5", "2 still to get", "1",

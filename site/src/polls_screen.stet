@@ -42,7 +42,10 @@ view PollCard(summary: PollSummary, is_coordinator: Bool) {
     <h2>
       <a class="covers" href={first_screen(summary, is_coordinator)}>{summary.settings.name}</a>
     </h2>
-    <div class="row"><StageBadge stage={summary.stage}/></div>
+    <div class="row">
+      <StageBadge stage={summary.stage}/>
+      <span class="muted">{summary.sample_size.with_noun("sampled house", "sampled houses")}</span>
+    </div>
   </li>
 }
 
