@@ -28,6 +28,12 @@ pub fn House.attempts_made(self) -> List<Attempt> {
 }
 
 pub fn House.would_use_attempt(self, outcome: Outcome, at: Moment, part: DayPart) -> Bool {
+  // The rules call this too, so only its own claims would notice a mistake in it.
+  claim if result { outcome is :nobody }
+  claim if result and @visits.filter(visit => visit.is_attempt).last() is some(latest) {
+    at >= latest.at + 2h and part != latest.part
+  }
+
   outcome is :nobody and attempts.is_due(@attempts_made(), at, part)
 }
 
@@ -35,7 +41,7 @@ pub fn House.would_use_attempt(self, outcome: Outcome, at: Moment, part: DayPart
 pub fn House.standing(self, required_attempts: Int) -> Standing {
   spec outcome = @visits.last()?.outcome
   claim (result is :completed) == (outcome == :completed)
-  claim result.is_given_up()
+  claim (result is :refused | :unreached)
     == (outcome == :refused or (outcome == :nobody and @attempts_made().size >= required_attempts))
 
   latest = @visits.last() else return :unvisited

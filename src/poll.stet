@@ -56,6 +56,12 @@ pub fn Poll.code_at(self, position: Size) -> Text {
 }
 
 pub fn Poll.standing_of(self, home: House) -> Standing {
+  // The rules call this too, so it says in full which houses are given up.
+  spec outcome = home.visits.last()?.outcome
+  spec has_used_all = home.visits.count(visit => visit.is_attempt) >= @settings.required_attempts
+  claim result.is_given_up() == (outcome == :refused or (outcome == :nobody and has_used_all))
+  claim result.takes_visits() == (outcome != :completed and not result.is_given_up())
+
   home.standing(@settings.required_attempts)
 }
 
