@@ -29,6 +29,7 @@ test "reopening a house shows the same resident, even after a restart" with test
     list_by_form(tab, ["Ida", "Joel", "Kit", "Lena"])
     resident = village.house("S1").summary.resident else panic("nobody was drawn")
     expect tab.texts(css(".resident")) == [copy resident]
+    expect tab.texts(css(".adults .primary")) == [copy resident]
     expect tab.texts(css(".adults li")) == ["Ida", "Joel", "Kit", "Lena"]
     expect tab.has_text(css(".chosen"), "Drawn from 4 adults listed by ann.")
 
