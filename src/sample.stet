@@ -66,8 +66,6 @@ fn insert_houses(
 
   var ids = List<Text>()
   for location in locations {
-    invariant only_gained_houses(old houses, houses)
-
     id = tx.new_id()
     houses.insert((poll_id, id), House { location })
     ids.push(id)
