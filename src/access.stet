@@ -30,6 +30,9 @@ pub fn pass_for(db: State, user: User, poll_id: Str) -> Pass {
   claim succeeds
     == (db.polls.row(poll_id) is some(row)
       and (user.role >= Role.coordinator.rank() or row.team.has(user.id)))
+  claim if succeeds {
+    result.poll_id == poll_id and db.polls.row(poll_id) == result.poll
+  }
 
   if db.polls.get(poll_id) is some(saved) and works_on(user, saved) {
     return Pass { poll_id, poll: saved }
