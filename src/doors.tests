@@ -7,7 +7,7 @@ import ./village { started_village }
 
 with scenarios, test_tabs
 
-fn record_by_form(tab: BrowserTab, outcome: Str) {
+pub fn record_by_form(tab: BrowserTab, outcome: Str) {
   tab.click(outcome)
   tab.click("Record visit")
 }

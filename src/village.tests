@@ -1,6 +1,7 @@
 // What the scenes share: a poll, and the people who work on it.
 import calls { ExportCall, Seen }
 import test_tabs { BrowserTab }
+import time
 import server/scenarios { TestClient }
 import ../share/terms { Outcome }
 import ./account { signed_in }
@@ -12,6 +13,7 @@ import ./polls
 import ./sample { Plan }
 import ./stages
 import ./team
+import ./village_time { VillageTime }
 import ./visits { Receipt, Report }
 
 pub data Village { id: Text, coordinator: TestClient }
@@ -76,6 +78,13 @@ pub fn Village.list_adults(self, person: TestClient, code: Str, names: List<Text
   expect reply == :drawn
 }
 
+// Reports a visit that was made earlier. A scene starts on this day, just after 09:00 UTC.
+pub fn made_at(outcome: Outcome, hour: Int, minute: Int) -> Report {
+  date = time.Date { year: 2027, month: 3, day: 1 }
+  of_day = time.TimeOfDay.of(hour, minute, 0) else panic("no such time")
+  Report { outcome, earlier: VillageTime { date, time: of_day } }
+}
+
 // Returns the call that a screen would send if it had been opened just now.
 pub fn Village.recording(self, code: Str, report: Report) -> ExportCall<Receipt> {
   Server.visits.record(@id, @id_of(code), Seen.of(@house(code).visits), report, true)
@@ -83,6 +92,10 @@ pub fn Village.recording(self, code: Str, report: Report) -> ExportCall<Receipt>
 
 pub fn Village.record(self, person: TestClient, code: Str, outcome: Outcome) -> ignorable Receipt {
   person.send(@recording(code, Report { outcome }))
+}
+
+pub fn Village.taking_back(self, code: Str) -> ExportCall<()> {
+  Server.visits.take_back(@id, @id_of(code), Seen.of(@house(code).visits))
 }
 
 pub fn Village.interview(self, person: TestClient, code: Str) {

@@ -1,21 +1,13 @@
 import tasks
-import time
 import server/scenarios { wait }
 import ./main { play }
 import ./stages
-import ./village { Village, new_village, started_village }
+import ./village { Village, made_at, new_village, started_village }
 import ./sample
 
 with scenarios
 
-// A scene starts on this day, just after 09:00 UTC.
-fn nobody_at(hour: Int) -> Report {
-  date = time.Date { year: 2027, month: 3, day: 1 }
-  Report {
-    outcome: :nobody,
-    earlier: VillageTime { date, time: time.TimeOfDay.of(hour, 0, 0) else panic("no such hour") },
-  }
-}
+fn nobody_at(hour: Int) -> Report { made_at(:nobody, hour, 0) }
 
 test "each house that's given up opens the next reserve, until they run out" {
   play(() => {
@@ -132,24 +124,20 @@ test "a reserve can't have been visited before the house that it replaces was gi
   })
 }
 
-fn taking_back(village: Village, code: Str) -> calls.ExportCall<()> {
-  Server.visits.take_back(village.id, village.id_of(code), Seen.of(village.house(code).visits))
-}
-
 test "a visit is taken back by its recorder or a coordinator, unless it gave the house up" {
   play(() => {
     village = started_village(sampled: 2, reserves: 1)
     (ann, bo, office) = (village.hire("ann"), village.hire("bo"), village.coordinator)
     for _ in 0..2 { village.record(ann, "S1", :nobody) }
-    second_knock = taking_back(village, "S1")
+    second_knock = village.taking_back("S1")
     expect bo.send(second_knock) fails e and e.message.starts_with("Only a coordinator")
     office.send(second_knock)
     expect ann.send(second_knock) fails e and e.message == visits_changed
 
-    expect ann.send(taking_back(village, "S2")) fails e and e.message.contains("no visit")
+    expect ann.send(village.taking_back("S2")) fails e and e.message.contains("no visit")
     village.record(ann, "S2", :refused)
-    expect office.send(taking_back(village, "S2")) fails e and e.message.contains("can't be undone")
+    expect office.send(village.taking_back("S2")) fails e and e.message.contains("can't be undone")
     office.send(Server.stages.set_closed(village.id, true))
-    expect ann.send(taking_back(village, "S1")) fails e and e.message.contains("closed")
+    expect ann.send(village.taking_back("S1")) fails e and e.message.contains("closed")
   })
 }

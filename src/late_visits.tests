@@ -1,0 +1,79 @@
+// Scenes in which visits are entered later, with the times that they were made.
+import test_tabs { css }
+import server/scenarios { wait }
+import ./doors { record_by_form }
+import ./draws { list_by_form }
+import ./main { play }
+import ./progress
+import ./tallies { Rate }
+import ./village { Village, made_at, started_village }
+
+with scenarios
+
+const before_draw =
+  "That's before this house's resident was drawn. Only an interview made after the draw counts."
+
+fn response_rate(village: Village) -> Rate {
+  village.coordinator.send(Server.progress.overview(village.id)).tally.overall
+}
+
+test "an interview from before the draw is refused, and the draw stands" with test_tabs {
+  play(() => {
+    village = started_village(sampled: 3, reserves: 2)
+    wait(9h)
+    tab = village.open_house(village.hire("ann"), "S1")
+    list_by_form(tab, ["Ida", "Joel", "Kit"])
+    resident = village.house("S1").summary.resident else panic("nobody was drawn")
+    tab.click("I made this visit earlier")
+    tab.type("Village time", "10:00")
+    record_by_form(tab, "Completed")
+    expect tab.is_visible(before_draw)
+
+    tab.reload()
+    expect tab.texts(css(".standing")) == ["Not visited"] and tab.count(css(".visits li")) == 0
+    expect tab.texts(css(".resident")) == [resident]
+    expect response_rate(village) == Rate { completed: 0, houses: 3 }
+  })
+}
+
+test "an interview may be in the minute of the draw, but not the one before" {
+  play(() => {
+    village = started_village(sampled: 3, reserves: 2)
+    ann = village.hire("ann")
+    wait(5h + 30s)
+    village.list_adults(ann, "S1", ["Ida", "Joel", "Kit"])
+    wait(4h - 30s)
+    expect ann.send(village.recording("S1", made_at(:completed, 13, 59))) fails e
+      and e.message == before_draw
+    expect ann.send(village.recording("S1", made_at(:completed, 14, 0))) == :completed
+    expect response_rate(village) == Rate { completed: 1, houses: 3 }
+  })
+}
+
+test "a refusal or an unanswered visit may be from before the draw" {
+  play(() => {
+    village = started_village(sampled: 3, reserves: 2)
+    ann = village.hire("ann")
+    wait(5h)
+    village.list_adults(ann, "S1", ["Ida", "Joel", "Kit"])
+    wait(4h)
+    expect ann.send(village.recording("S1", made_at(:nobody, 10, 0))) == :unanswered(true)
+    expect village.house("S1").summary.attempts == [:morning]
+    expect ann.send(village.recording("S1", made_at(:refused, 11, 0))) == :replaced("1 Weir Lane")
+    expect village.codes_in_play() == ["S1", "S2", "S3", "R1"]
+  })
+}
+
+test "an interview has to follow the draw, whoever drew and whoever records it" {
+  play(() => {
+    village = started_village(sampled: 3, reserves: 2)
+    (ann, bo) = (village.hire("ann"), village.hire("bo"))
+    wait(5h)
+    village.list_adults(bo, "S1", ["Ida", "Joel", "Kit"])
+    wait(30m)
+    expect village.record(ann, "S1", :completed) == :completed
+    ann.send(village.taking_back("S1"))
+    expect village.coordinator.send(village.recording("S1", made_at(:completed, 13, 0))) fails e
+      and e.message == before_draw
+  })
+}
