@@ -16,7 +16,7 @@ A house is *given up* when it refuses or uses up its required attempts.
 3. Each house that's given up opens exactly one reserve, the next in the listed order, until the reserves run out. Nothing else opens one, and one that has opened never closes. A reserve that's given up is replaced in the same way.
 4. Once fieldwork starts, the sample, the order of the reserves and the number of attempts are fixed. More reserves can only go at the end.
 5. A house is only listed or visited during fieldwork, while it's in play and isn't completed or given up.
-6. No interview is completed before its resident is drawn.
+6. An interview is only recorded once its resident is drawn, and never as made before the minute of that draw, whoever drew and whoever records it.
 7. An unanswered visit only uses up an attempt if the house was due for one.
 8. A visit is recorded in the name of whoever recorded it, and is never edited. Only the latest at a house can be taken back, by that person or a coordinator, and not if it gave the house up.
 

@@ -17,8 +17,9 @@ import ./people
 import ./routes
 import ./state { database }
 
-// Only this function can look inside a list of residents, and it needs a pass for their poll.
-claim never uses private_rows.read_as except [access.listing_of]
+// Only these can look inside a list of residents. The first needs a pass for their poll, and the
+// rules only say whether a change may be saved.
+claim never uses private_rows.read_as except [access.listing_of, state.State.rules]
 
 fn main() {
   system.private_file_modes()  // so that this machine's other users can't read what it saves

@@ -1,5 +1,6 @@
 // The rules that `State.rules` holds every change to. Each compares the data before a change with
 // the data after it.
+import server/private_rows
 import server/saved_state { Tx }
 import ./house { House, Visit }
 import ./poll { Poll }
@@ -92,7 +93,7 @@ pub fn visits_are_in_order(before: State, after: State, tx: Tx) -> Bool {
 
     if now.visits.last() is some(added) and now.visits == was.visits + [added] {
       return may_add(saved, was, added, tx)
-        and (added.outcome is not :completed or before.listings.has(key))
+        and (added.outcome is not :completed or follows_draw(before, key, added))
     }
 
     was.visits.last() is some(removed)
@@ -113,4 +114,11 @@ fn may_add(saved: Poll, home: House, visit: Visit, tx: Tx) -> Bool {
     and visit.recorder_id == tx.user_id
     and visit.at <= tx.now
     and visit.is_attempt == home.would_use_attempt(visit.outcome, visit.at, visit.part)
+}
+
+// A typed time has no seconds, so the minute of the draw will do.
+fn follows_draw(db: State, key: HouseKey, visit: Visit) -> Bool {
+  db.listings.get(key) is some(stored)
+    and stored.read(private_rows.read_as(key.0)) is some(listed)
+    and visit.at.ms().floor_div(60_000) >= listed.listed_at.ms().floor_div(60_000)
 }

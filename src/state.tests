@@ -5,6 +5,8 @@ import ./house { knock, new_house }
 import ./listing { Draw }
 import ./poll { Settings }
 
+const drawn_at = Moment.epoch() + 9h + 30m + 30s
+
 // Ann and Bo are the team. Ann has listed s1 and used one of its two attempts. Nobody has been to
 // s2, and s3 has refused, which opened r1.
 fn village() -> State {
@@ -27,7 +29,7 @@ fn village() -> State {
 
 fn list_adults(edit db: State, house_id: Text, chosen: Int) {
   draw = Draw { adults: ["Ida", "Joel"], chosen }
-  listed = Listing { draw, lister_id: "ann", listed_at: Moment.epoch() }
+  listed = Listing { draw, lister_id: "ann", listed_at: drawn_at }
   db.listings.put(("poll", house_id), Private("poll", listed))
 }
 
@@ -109,6 +111,17 @@ test "a visit is added by its recorder, at an open house, and not ahead of time"
   expect broken_rule("ann", db => visit(edit db, "s1", 21, :completed)) == visits_rule
   expect broken_rule("ann", db => visit(edit db, "s2", 10, :completed)) == visits_rule
   expect broken_rule("ann", db => visit(edit db, each("s3", "r2"), 10, :nobody)) == visits_rule
+}
+
+fn interview_at(edit db: State, at: Moment) {
+  visit(edit db, "s1", 10, :completed)
+  edit_house(edit db, "s1", home => { home.visits[1].at = at })
+}
+
+test "an interview isn't dated before the minute of its draw" {
+  expect broken_rule("ann", db => interview_at(edit db, drawn_at - each(0s, 30s))) is none
+  expect broken_rule("ann", db => interview_at(edit db, drawn_at - each(30_001ms, 20m)))
+    == visits_rule
 }
 
 test "a visit that isn't due can't be passed off as an attempt" {
