@@ -33,6 +33,8 @@ A house is *given up* when it refuses or uses up its required attempts.
 - After all three times of day have been tried, a new round begins, but not with the time of day that was tried last.
 - A visit when the house isn't due is still recorded. An interview or a refusal counts whenever it happens.
 - A visit can be recorded later, with the time that it was made. That can't be in the future, before fieldwork started or before the house's latest visit. At a reserve, it can't be before the house that it replaces was given up.
+- A refusal or an unanswered visit may be dated before the house's draw. An interview that's refused for being before it leaves the draw standing.
+- When the village's clocks go back, a typed time that they show twice is taken as the first.
 - Correcting a poll's time zone doesn't change the time of day that an earlier visit counted as.
 
 ### Houses

@@ -2,7 +2,7 @@
 
 A fieldwork app for door-to-door pollsters, written in Stet. A coordinator lists a village's sampled houses and its reserves. At each door an interviewer lists the adults, and the server draws the one to interview. She records each visit, and is told which houses to revisit now and when to return to the rest. A house that refuses or uses up its attempts is *given up*, and the next reserve opens. The coordinator follows every house's standing and the response rate, and can download the houses as a spreadsheet.
 
-NOTES.md has the rules, and the questions that the brief left open. Drawing a resident needs a connection to the server. A visit can be recorded later, with the time that it was made.
+NOTES.md has the rules, and the questions that the brief left open. Drawing a resident needs a connection to the server. A visit can be recorded later, with the time that it was made. The app can't know whether a typed time is true. It only refuses one that doesn't fit what's on record.
 
 ## Starting it
 It needs Node 22.15 or later.
@@ -21,7 +21,8 @@ These are proved of every change that the server can save, and are checked again
 - A house joins the line for a reserve exactly when it's given up, and never leaves it or changes its place.
 - Once fieldwork starts, the sample, the reserves' order and the number of attempts are fixed. More reserves can only go at the end.
 - Only a coordinator changes a poll's settings, stage, team or addresses.
-- A house is only listed or visited during fieldwork, by the poll's team or a coordinator, while it's in play and neither completed nor given up. No interview is completed before the draw.
+- A house is only listed or visited during fieldwork, by the poll's team or a coordinator, while it's in play and neither completed nor given up.
+- An interview is only recorded at a house that has a draw, and is never dated before the minute of that draw. This says nothing of visits that an earlier release saved.
 - A visit is saved in its recorder's name, and is never edited. Only a house's latest is taken back, by its recorder or a coordinator, and not once the house is given up.
 
 These are proved of the functions that decide:

@@ -1,6 +1,6 @@
 // Scenes in which visits are entered later, with the times that they were made.
 import test_tabs { css }
-import server/scenarios { wait }
+import server/scenarios { move_clock, wait }
 import ./doors { record_by_form }
 import ./draws { list_by_form }
 import ./main { play }
@@ -75,5 +75,37 @@ test "an interview has to follow the draw, whoever drew and whoever records it" 
     ann.send(village.taking_back("S1"))
     expect village.coordinator.send(village.recording("S1", made_at(:completed, 13, 0))) fails e
       and e.message == before_draw
+  })
+}
+
+test "the minute of the draw will do, even if the reserve opened and was knocked at in it" {
+  play(() => {
+    // It's 11:00 in Belém after the wait.
+    village = started_village(sampled: 1, reserves: 1, zone: "America/Belem")
+    ann = village.hire("ann")
+    wait(5h + 10s)
+    village.record(ann, "S1", :refused)
+    village.record(ann, "R1", :nobody)
+    wait(20s)
+    village.list_adults(ann, "R1", ["Ida", "Joel"])
+    wait(4h)
+
+    // This is before the latest visit too, but taking that back wouldn't help.
+    expect ann.send(village.recording("R1", made_at(:completed, 10, 59))) fails e
+      and e.message == before_draw
+    expect ann.send(village.recording("R1", made_at(:completed, 11, 0))) == :completed
+  })
+}
+
+test "setting the server's clock back doesn't date an interview before its draw" {
+  play(() => {
+    village = started_village(sampled: 1, reserves: 0)
+    ann = village.hire("ann")
+    wait(1h)
+    village.list_adults(ann, "S1", ["Ida", "Joel"])
+    move_clock(-10m)
+    expect village.record(ann, "S1", :completed) fails e and e.message == before_draw
+    wait(11m)
+    expect village.record(ann, "S1", :completed) == :completed
   })
 }

@@ -7,7 +7,7 @@ import ./account
 import ./house { House, Remark, Visit }
 import ./poll { Poll }
 import ./state { State }
-import ./village_time { VillageTime }
+import ./village_time { VillageClock, VillageTime }
 
 // `earlier` is for a visit that couldn't be recorded at the door, as where there's no signal.
 pub data Report { outcome: Outcome, note: Remark = "", earlier: VillageTime? = none }
@@ -81,10 +81,9 @@ fn check_outcome(saved: Poll, door: Door, outcome: Outcome) {
 
 fn new_visit(db: State, pass: Pass, door: Door, report: Report, tx: Tx) -> Visit {
   clock = pass.poll.clock()
-  var at = tx.now
-  if report.earlier is some(typed) {
-    at = clock.moment_of(typed)
-    if time_refusal(db, pass, door, at, tx.now) is some(reason) { fail calls.invalid(reason) }
+  at = visit_time(clock, door, report, tx.now)
+  if report.earlier is not none and time_refusal(db, pass, door, at, tx.now) is some(reason) {
+    fail calls.invalid(reason)
   }
 
   (outcome, part) = (report.outcome, clock.part_at(at))
@@ -98,6 +97,20 @@ fn new_visit(db: State, pass: Pass, door: Door, report: Report, tx: Tx) -> Visit
     recorder_id: tx.user_id,
     recorded_at: tx.now,
   }
+}
+
+// Fails if the visit is an interview from before the draw.
+fn visit_time(clock: VillageClock, door: Door, report: Report, now: Moment) -> Moment {
+  at = report.earlier.map(typed => clock.moment_of(typed)) else now
+  drawn_at = door.listing?.listed_at else return at
+  if report.outcome is not :completed or at >= drawn_at { return at }
+
+  // A typed time has no seconds, so the draw's minute is taken as the draw itself. That also puts
+  // the interview after whatever led to the draw in that minute, such as its reserve opening.
+  if report.earlier == clock.time_at(drawn_at) { return drawn_at }
+  fail calls.invalid(
+    "That's before this house's resident was drawn. Only an interview made after the draw counts."
+  )
 }
 
 // Says why this house can't have been visited at that time, if it can't.
