@@ -1,5 +1,5 @@
 // Scenes in which visits are entered later, with the times that they were made.
-import test_tabs { css }
+import test_tabs { BrowserTab, css }
 import server/scenarios { move_clock, wait }
 import ./doors { record_by_form }
 import ./draws { list_by_form }
@@ -13,6 +13,14 @@ with scenarios
 const before_draw =
   "That's before this house's resident was drawn. Only an interview made after the draw counts."
 
+const before_latest = "That's before this house's latest visit. Leave it out, or have the later visits taken back and enter them all in order."
+
+fn record_earlier_by_form(tab: BrowserTab, outcome: Str, typed_time: Str) {
+  if not tab.is_checked("I made this visit earlier") { tab.click("I made this visit earlier") }
+  tab.type("Village time", typed_time)
+  record_by_form(tab, outcome)
+}
+
 fn response_rate(village: Village) -> Rate {
   village.coordinator.send(Server.progress.overview(village.id)).tally.overall
 }
@@ -24,9 +32,7 @@ test "an interview from before the draw is refused, and the draw stands" with te
     tab = village.open_house(village.hire("ann"), "S1")
     list_by_form(tab, ["Ida", "Joel", "Kit"])
     resident = village.house("S1").summary.resident else panic("nobody was drawn")
-    tab.click("I made this visit earlier")
-    tab.type("Village time", "10:00")
-    record_by_form(tab, "Completed")
+    record_earlier_by_form(tab, "Completed", "10:00")
     expect tab.is_visible(before_draw)
 
     tab.reload()
@@ -107,5 +113,27 @@ test "setting the server's clock back doesn't date an interview before its draw"
     expect village.record(ann, "S1", :completed) fails e and e.message == before_draw
     wait(11m)
     expect village.record(ann, "S1", :completed) == :completed
+  })
+}
+
+test "a knock from before the latest is refused, until they're entered in order" with test_tabs {
+  play(() => {
+    village = started_village(sampled: 3, reserves: 2)
+    ann = village.hire("ann")
+    wait(5h)
+    village.record(ann, "S2", :nobody)
+    wait(4h)
+    tab = village.open_house(ann, "S2")
+    record_earlier_by_form(tab, "Nobody available", "10:00")
+    expect tab.is_visible(before_latest)
+    expect village.house("S2").visits.size == 1 and tab.is_visible("1 of 3 attempts used")
+
+    tab.click("Take back")
+    tab.click("Take it back")
+    record_earlier_by_form(tab, "Nobody available", "10:00")
+    record_earlier_by_form(tab, "Nobody available", "14:00")
+    expect tab.is_visible("2 of 3 attempts used") and tab.is_visible("Due now")
+    expect tab.texts(css(".attempt.used")) == ["Morning", "Afternoon"]
+    expect village.codes_in_play() == ["S1", "S2", "S3"]
   })
 }
