@@ -1,6 +1,7 @@
 // Scenes in which visits are entered later, with the times that they were made.
+import random
 import test_tabs { BrowserTab, css }
-import server/scenarios { move_clock, wait }
+import server/scenarios { TestClient, move_clock, wait }
 import ./doors { record_by_form }
 import ./draws { list_by_form }
 import ./main { play }
@@ -135,5 +136,48 @@ test "a knock from before the latest is refused, until they're entered in order"
     expect tab.is_visible("2 of 3 attempts used") and tab.is_visible("Due now")
     expect tab.texts(css(".attempt.used")) == ["Morning", "Afternoon"]
     expect village.codes_in_play() == ["S1", "S2", "S3"]
+  })
+}
+
+// Enters S2's knocks in the order given, and does as the app says whenever it turns one down.
+fn enter_as_advised(village: Village, person: TestClient, hours: [Int]) {
+  for i, hour in hours {
+    _ = person.send(village.recording("S2", made_at(:nobody, hour, 0))) catch e {
+      if e.message.contains("have the later visits taken back and enter them all in order") {
+        again = hours[..=i].filter(it => it >= hour).sorted()
+        for _ in again[1..] { person.send(village.taking_back("S2")) }
+        for it in again {
+          _ = person.send(village.recording("S2", made_at(:nobody, it, 0)))
+        }
+      } else if e.message.contains("Record it as now") {
+        _ = village.record(person, "S2", :nobody)
+      } else {
+        panic("this test has to be taught to follow the app's advice")
+      }
+    }
+  }
+}
+
+test "whoever follows the app's advice ends up with the record that she'd have made at the door" {
+  set_time_limit(2m)
+  seed = each(1..=8)
+  play(() => {
+    var dice = random.new(u64(seed)), hours = List.filled_by(11, i => 10 + Int(i))
+    dice.shuffle(edit hours)
+    hours.truncate(2 + dice.below(4))
+
+    // She knocks at two houses each time, but only has a signal at S1.
+    village = started_village(sampled: 2, reserves: 2, attempts: 4)
+    ann = village.hire("ann")
+    for hour in 10..=21 {
+      wait(1h)
+      if hours.has(hour) {
+        _ = ann.send(village.recording("S1", made_at(:nobody, hour, 0)))
+      }
+    }
+
+    enter_as_advised(village, ann, hours)
+    expect village.house("S2").visits.map(it => (it.at, it.part, it.is_attempt))
+      == village.house("S1").visits.map(it => (it.at, it.part, it.is_attempt))
   })
 }
