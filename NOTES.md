@@ -19,6 +19,7 @@ A house is *given up* when it refuses or uses up its required attempts.
 6. An interview is only recorded once its resident is drawn, and never as made before the minute of that draw, whoever drew and whoever records it.
 7. An unanswered visit only uses up an attempt if the house was due for one.
 8. A visit is recorded in the name of whoever recorded it, and is never edited. Only the latest at a house can be taken back, by that person or a coordinator, and not if it gave the house up.
+9. Nothing in the app tells anyone to record a visit at a time when it wasn't made.
 
 ### Who may see and do what
 - **A visitor** can only sign in. Nobody joins without an invitation.
@@ -33,6 +34,7 @@ A house is *given up* when it refuses or uses up its required attempts.
 - After all three times of day have been tried, a new round begins, but not with the time of day that was tried last.
 - A visit when the house isn't due is still recorded. An interview or a refusal counts whenever it happens.
 - A visit can be recorded later, with the time that it was made. That can't be in the future, before fieldwork started or before the house's latest visit. At a reserve, it can't be before the house that it replaces was given up.
+- Someone whose visit is from before the house's latest is told to leave it out, or to have the later visits taken back and enter them all in order.
 - A refusal or an unanswered visit may be dated before the house's draw. An interview that's refused for being before it leaves the draw standing.
 - When the village's clocks go back, a typed time that they show twice is taken as the first.
 - Correcting a poll's time zone doesn't change the time of day that an earlier visit counted as.

@@ -143,16 +143,12 @@ test "a knock from before the latest is refused, until they're entered in order"
 fn enter_as_advised(village: Village, person: TestClient, hours: [Int]) {
   for i, hour in hours {
     _ = person.send(village.recording("S2", made_at(:nobody, hour, 0))) catch e {
-      if e.message.contains("have the later visits taken back and enter them all in order") {
-        again = hours[..=i].filter(it => it >= hour).sorted()
-        for _ in again[1..] { person.send(village.taking_back("S2")) }
-        for it in again {
-          _ = person.send(village.recording("S2", made_at(:nobody, it, 0)))
-        }
-      } else if e.message.contains("Record it as now") {
-        _ = village.record(person, "S2", :nobody)
-      } else {
-        panic("this test has to be taught to follow the app's advice")
+      // If the advice changes, have her follow the new advice here.
+      expect e.message == before_latest
+      again = hours[..=i].filter(it => it >= hour).sorted()
+      for _ in again[1..] { person.send(village.taking_back("S2")) }
+      for it in again {
+        _ = person.send(village.recording("S2", made_at(:nobody, it, 0)))
       }
     }
   }

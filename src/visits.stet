@@ -125,7 +125,7 @@ fn time_refusal(db: State, pass: Pass, door: Door, at: Moment, now: Moment) -> T
   }
 
   if door.house.visits.last() is some(latest) and at < latest.at {
-    return "That's before this house's latest visit. Record it as now, and put the time in the note."
+    return "That's before this house's latest visit. Leave it out, or have the later visits taken back and enter them all in order."
   }
 
   none
