@@ -20,6 +20,7 @@ A house is *given up* when it refuses or uses up its required attempts.
 7. An unanswered visit only uses up an attempt if the house was due for one.
 8. A visit is recorded in the name of whoever recorded it, and is never edited. Only the latest at a house can be taken back, by that person or a coordinator, and not if it gave the house up.
 9. Nothing in the app tells anyone to record a visit at a time when it wasn't made.
+10. A visit that the app turns down changes nothing: not the resident, the attempts or the reserves.
 
 ### Who may see and do what
 - **A visitor** can only sign in. Nobody joins without an invitation.

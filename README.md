@@ -29,12 +29,15 @@ These are proved of the functions that decide:
 - The open reserves are the first ones in the listed order, one for each house in that line, until they run out.
 - A house is given up exactly when its latest visit was a refusal, or went unanswered with all its attempts used.
 - A visit only counts as an attempt if nobody was available, at least two hours after the last attempt and at a different time of day.
+- A visit that's turned down, or is waiting to be confirmed, changes no poll, house or resident.
 - A draw is one random number, with one value for each adult. The runtime is trusted to make those equally likely.
 - The check that guards a poll's residents lets in its team and the coordinators, and nobody else. Looking up one house for them is refused unless it's in play.
 
 ## What's only tested
 - That the draw which is saved is the one that was made, and that its spread over 1,400 houses is even.
 - That a good listing or visit is accepted, and what people are told when one isn't.
+- That a typed time is the one that's saved, and isn't before fieldwork started, its reserve opened or the house's latest visit.
+- That taking visits back and entering them in order, as the app advises, gives the same attempts as recording them at the door.
 - Working out a visit's time of day, and the advice on when to return.
 - The response rate and the other figures, the spreadsheet, and everything on the page.
 - That no reply gives away a resident to someone outside the team, or a waiting reserve's address to an interviewer.

@@ -1,13 +1,16 @@
 // Scenes in which visits are entered later, with the times that they were made.
+import calls { Seen }
 import random
 import test_tabs { BrowserTab, css }
 import server/scenarios { TestClient, move_clock, wait }
+import ../share/terms { Outcome }
 import ./doors { record_by_form }
 import ./draws { list_by_form }
 import ./main { play }
 import ./progress
 import ./tallies { Rate }
 import ./village { Village, made_at, started_village }
+import ./visits
 
 with scenarios
 
@@ -175,5 +178,55 @@ test "whoever follows the app's advice ends up with the record that she'd have m
     enter_as_advised(village, ann, hours)
     expect village.house("S2").visits.map(it => (it.at, it.part, it.is_attempt))
       == village.house("S1").visits.map(it => (it.at, it.part, it.is_attempt))
+  })
+}
+
+// What a typed hour should be told at 8:30 PM, at a reserve that opened at 11:30 AM.
+fn expected_refusal(outcome: Outcome, hour: Int, drawn_hour: Int, latest_hour: Int) -> Str? {
+  if outcome is :completed and hour < drawn_hour { return before_draw }
+  match hour {
+    0..=8 => "That's before fieldwork started."
+    9..=11 => "That's before this reserve opened."
+    12..=20 => if hour < latest_hour { before_latest } else { none }
+    else => "That time hasn't come yet in the village."
+  }
+}
+
+test "a visit is saved at the time that's typed, or else is told why not and changes nothing" {
+  set_time_limit(2m)
+  (drawn_hour, latest_hour) = each((14, 17), (17, 14))
+  play(() => {
+    village = started_village(sampled: 1, reserves: 2, attempts: 2)
+    ann = village.hire("ann")
+    wait(150m)
+    village.record(ann, "S1", :refused)
+    for hour in 12..=20 {
+      wait(30m)
+      if hour == drawn_hour { village.list_adults(ann, "R1", ["Ida", "Joel"]) }
+      if hour == latest_hour {
+        _ = ann.send(village.recording("R1", made_at(:nobody, hour, 0)))
+      }
+
+      wait(30m)
+    }
+
+    (before, house_id) = (village.house("R1"), village.id_of("R1"))
+    for outcome in Outcome.all {
+      for hour in [8, 11, 13, 14, 16, 17, 20, 21] {
+        report = made_at(outcome, hour, 0)
+        if expected_refusal(outcome, hour, drawn_hour, latest_hour) is some(reason) {
+          expect ann.send(village.recording("R1", report)) fails e and e.message == reason
+        } else {
+          // She never agrees to give the house up, and takes back whatever is saved.
+          call = Server.visits.record(village.id, house_id, Seen.of(before.visits), report, false)
+          if ann.send(call) is not :unconfirmed {
+            expect village.house("R1").visits.last()?.at == report.earlier
+            ann.send(village.taking_back("R1"))
+          }
+        }
+
+        expect village.house("R1") == before and village.codes_in_play() == ["S1", "R1"]
+      }
+    }
   })
 }

@@ -56,6 +56,9 @@ export mutation record(
   report: Report,
   may_give_up: Bool,
 ) -> Receipt {
+  // A visit that's turned down changes nothing.
+  claim if fails or result is :unconfirmed { identical(db, old db) }
+
   pass = access.pass_for(db, user, poll_id)
   door = access.door(db, pass, house_id)
   check_outcome(pass.poll, door, report.outcome)
