@@ -74,6 +74,18 @@ def refuse(poll, house):
         return False
 
 
+def interview(poll, house, seconds_ago):
+    then = time.gmtime(time.time() - seconds_ago)
+    typed = {"date": time.strftime("%Y-%m-%d", then), "time": time.strftime("%H:%M:00", then)}
+    report = {"outcome": "completed", "note": "", "earlier": typed}
+    try:
+        call("visits/record", poll_id=poll, house_id=house, seen=[], report=report, may_give_up=False)
+        return True
+    except urllib.error.HTTPError as refusal:
+        assert b"Only an interview made after the draw counts" in refusal.read()
+        return False
+
+
 def successes_when_tried_twice(act, poll, houses):
     with ThreadPoolExecutor(8) as threads:
         return sum(threads.map(lambda house: act(poll, house), sorted(houses * 2)))
@@ -84,6 +96,9 @@ with running_server():
     poll, sample = start_poll()
     assert successes_when_tried_twice(list_adults, poll, sample) == SAMPLED
     assert successes_when_tried_twice(refuse, poll, sample[:REFUSALS]) == REFUSALS
+    for house in sample[REFUSALS:]:
+        assert not interview(poll, house, seconds_ago=3600)
+        assert interview(poll, house, seconds_ago=0)
     houses = call("doors/round", poll_id=poll)["houses"]
 
 assert [house["code"] for house in houses[SAMPLED:]] == [f"R{n + 1}" for n in range(REFUSALS)]
@@ -96,3 +111,4 @@ with running_server():
     assert call("doors/round", poll_id=poll)["houses"] == houses
     tally = call("progress/overview", poll_id=poll)["tally"]
     assert tally["reserves_left"] == RESERVES - REFUSALS
+    assert tally["overall"]["completed"] == SAMPLED - REFUSALS
