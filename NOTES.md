@@ -1,13 +1,5 @@
 # Notes
 
-## Open questions for the owner
-- **What is the response rate divided by?** We divide completed interviews by every house in play: the sample and the reserves that have opened. So replacing a house never hides its refusal. The rate of the original sample alone is shown beside it.
-- **Does every unanswered knock use up an attempt?** We say no, or three knocks in five minutes would swap a hard house for an easier one. See "Attempts" below.
-- **Can a refusal be undone?** We say no, since its reserve has opened and someone may be on their way there. The app asks before it records any visit that gives a house up.
-- **What if the adults were listed wrongly?** The list and the draw stand, since a correction would be a way to redraw. The interviewer can say so in a visit's note.
-- **What about an empty house?** The brief has three outcomes, so it's recorded as "nobody available" until its attempts are used up.
-- **What if reserves are added after they ran out?** They open at once for the houses that went without, earliest first.
-
 ## Rules that always hold
 A house is *given up* when it refuses or uses up its required attempts.
 
@@ -30,21 +22,31 @@ A house is *given up* when it refuses or uses up its required attempts.
 
 ## Other rules that a user would notice
 ### Attempts
+- Not every unanswered knock uses up an attempt, or three knocks in five minutes would swap a hard house for an easier one.
 - Morning is before noon, afternoon is from noon until 5 PM, and evening is from then until midnight, all in the poll's time zone.
 - A poll requires from 1 to 6 attempts. A house is due at any time of day that it hasn't been tried in, once two hours have passed since its last attempt.
 - After all three times of day have been tried, a new round begins, but not with the time of day that was tried last.
 - A visit when the house isn't due is still recorded. An interview or a refusal counts whenever it happens.
+- An empty house is recorded as "nobody available" until its attempts are used up.
+- A refusal can't be undone, since its reserve has opened and someone may be on their way there. The app asks before it records any visit that gives a house up.
+- Correcting a poll's time zone doesn't change the time of day that an earlier visit counted as.
+
+### Visits recorded later
 - A visit can be recorded later, with the time that it was made. That can't be in the future, before fieldwork started or before the house's latest visit. At a reserve, it can't be before the house that it replaces was given up.
 - Someone whose visit is from before the house's latest is told to leave it out, or to have the later visits taken back and enter them all in order.
 - A refusal or an unanswered visit may be dated before the house's draw. An interview that's refused for being before it leaves the draw standing.
 - When the village's clocks go back, a typed time that they show twice is taken as the first.
-- Correcting a poll's time zone doesn't change the time of day that an earlier visit counted as.
+
+### The response rate
+- It's the completed interviews divided by every house in play: the sample and the reserves that have opened. So replacing a house never hides its refusal. The rate of the original sample alone is shown beside it.
 
 ### Houses
 - A poll has up to 2,000 houses, and no address twice, whatever its case or spacing. A pasted list with one bad line adds nothing.
 - A house's code is its place in its list, such as S4 in the sample or R2 in the reserves.
+- Reserves that are added after they ran out open at once for the houses that went without, earliest first.
 - A coordinator can correct an address or its directions at any time.
 - A poll can only be discarded before its fieldwork starts.
 - The spreadsheet has the houses in play and how many adults each has, but no names or notes.
 - A coordinator can close a poll and reopen it. Its team can still read it while it's closed.
 - A house lists from 1 to 50 adults, whose names have to differ. Names and notes that haven't been sent yet aren't kept on the phone, so a reload clears them.
+- If the adults were listed wrongly, the list and the draw stand, since a correction would be a way to redraw. The interviewer can say so in a visit's note.

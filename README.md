@@ -2,7 +2,7 @@
 
 A fieldwork app for door-to-door pollsters, written in Stet. A coordinator lists a village's sampled houses and its reserves. At each door an interviewer lists the adults, and the server draws the one to interview. She records each visit, and is told which houses to revisit now and when to return to the rest. A house that refuses or uses up its attempts is *given up*, and the next reserve opens. The coordinator follows every house's standing and the response rate, and can download the houses as a spreadsheet.
 
-NOTES.md has the rules, and the questions that the brief left open. Drawing a resident needs a connection to the server. A visit can be recorded later, with the time that it was made. The app can't know whether a typed time is true. It only refuses one that doesn't fit what's on record.
+NOTES.md has the rules. Drawing a resident needs a connection to the server. A visit can be recorded later, with the time that it was made. The app can't know whether a typed time is true. It only refuses one that doesn't fit what's on record.
 
 ## Starting it
 It needs Node 22.15 or later.
