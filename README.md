@@ -36,7 +36,7 @@ These are proved of the functions that decide:
 ## What's only tested
 - That the draw which is saved is the one that was made, and that its spread over 1,400 houses is even.
 - That a good listing or visit is accepted, and what people are told when one isn't.
-- That a typed time is the one that's saved, and isn't before fieldwork started, its reserve opened or the house's latest visit.
+- That a visit is saved in the minute that was typed, and not before fieldwork started, its reserve opened or the house's latest visit.
 - That taking visits back and entering them in order, as the app advises, gives the same attempts as recording them at the door.
 - Working out a visit's time of day, and the advice on when to return.
 - The response rate and the other figures, the spreadsheet, and everything on the page.
