@@ -15,11 +15,13 @@ import server/saved_state
 import ./access
 import ./people
 import ./routes
+import ./rules
 import ./state { database }
 
-// Only these can look inside a list of residents. The first needs a pass for their poll, and the
-// rules only say whether a change may be saved.
-claim never uses private_rows.read_as except [access.listing_of, state.State.rules]
+// Only these can look inside a list of residents. The first needs a pass for their poll. The second
+// gives out nothing but the time of the draw, and only to the rules.
+claim never uses private_rows.read_as except [access.listing_of, rules.draw_time]
+claim never uses rules.draw_time except [state.State.rules]
 
 fn main() {
   system.private_file_modes()  // so that this machine's other users can't read what it saves

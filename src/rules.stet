@@ -118,7 +118,14 @@ fn may_add(saved: Poll, home: House, visit: Visit, tx: Tx) -> Bool {
 
 // A typed time has no seconds, so the minute of the draw will do.
 fn follows_draw(db: State, key: HouseKey, visit: Visit) -> Bool {
-  db.listings.get(key) is some(stored)
-    and stored.read(private_rows.read_as(key.0)) is some(listed)
-    and visit.at.ms().floor_div(60_000) >= listed.listed_at.ms().floor_div(60_000)
+  draw_time(db, key) is some(drawn_at)
+    and visit.at.ms().floor_div(60_000) >= drawn_at.ms().floor_div(60_000)
+}
+
+// This is all that a rule can learn from inside a list of residents.
+fn draw_time(db: State, key: HouseKey) -> Moment? {
+  claim result == db.listings.row(key)?.read(private_rows.read_as(key.0))?.listed_at
+
+  stored = try db.listings.get(key)
+  stored.read(private_rows.read_as(key.0))?.listed_at
 }
