@@ -33,6 +33,7 @@ A house is *given up* when it refuses or uses up its required attempts.
 
 ### Visits recorded later
 - A visit can be recorded later, with the time that it was made. That can't be in the future, before fieldwork started or before the house's latest visit. At a reserve, it can't be before the house that it replaces was given up.
+- A visit that's recorded as now has the same limits, which it only runs into if the server's clock has been set back.
 - Someone whose visit is from before the house's latest is told to leave it out, or to have the later visits taken back and enter them all in order.
 - A refusal or an unanswered visit may be dated before the house's draw. An interview that's refused for being before it leaves the draw standing.
 - When the village's clocks go back, a typed time that they show twice is taken as the first.

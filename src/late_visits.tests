@@ -120,6 +120,26 @@ test "setting the server's clock back doesn't date an interview before its draw"
   })
 }
 
+test "setting the server's clock back doesn't put a visit out of order" {
+  (code, reason) = each(
+    ("S1", before_latest),
+    ("S3", "That's before fieldwork started."),
+    ("R1", "That's before this reserve opened."),
+  )
+  outcome: Outcome = each(:nobody, :refused)
+  play(() => {
+    village = started_village(sampled: 3, reserves: 1)
+    office = village.coordinator
+    wait(1h)
+    village.record(office, "S1", :nobody)
+    village.record(office, "S2", :refused)
+    move_clock(if code == "S3" { -70m } else { -10m })
+    expect village.record(office, code, outcome) fails e and e.message == reason
+    wait(11m)
+    expect village.record(office, code, outcome) succeeds
+  })
+}
+
 test "a knock from before the latest is refused, until they're entered in order" with test_tabs {
   play(() => {
     village = started_village(sampled: 3, reserves: 2)

@@ -85,9 +85,9 @@ fn check_outcome(saved: Poll, door: Door, outcome: Outcome) {
 fn new_visit(db: State, pass: Pass, door: Door, report: Report, tx: Tx) -> Visit {
   clock = pass.poll.clock()
   at = visit_time(clock, door, report, tx.now)
-  if report.earlier is not none and time_refusal(db, pass, door, at, tx.now) is some(reason) {
-    fail calls.invalid(reason)
-  }
+
+  // Even a visit that's recorded as now may not fit, if the server's clock has been set back.
+  if time_refusal(db, pass, door, at, tx.now) is some(reason) { fail calls.invalid(reason) }
 
   (outcome, part) = (report.outcome, clock.part_at(at))
   is_attempt = door.house.would_use_attempt(outcome, at, part)
