@@ -83,7 +83,7 @@ pub fn listings_are_of_open_houses(before: State, after: State, tx: Tx) -> Bool 
 }
 
 // A house's visits only change by one being added at the end, or by the latest being taken back.
-pub fn visits_are_in_order(before: State, after: State, tx: Tx) -> Bool {
+pub fn visits_are_added_or_taken_back(before: State, after: State, tx: Tx) -> Bool {
   after.houses.all_changes(before.houses, (key, old_house, new_house) => {
     now = new_house else return true
     was = old_house else return now.visits.is_empty()
@@ -114,6 +114,46 @@ fn may_add(saved: Poll, home: House, visit: Visit, tx: Tx) -> Bool {
     and visit.recorder_id == tx.user_id
     and visit.at <= tx.now
     and visit.is_attempt == home.would_use_attempt(visit.outcome, visit.at, visit.part)
+}
+
+// ## Times
+// A visit's time is held to the three kinds that the server saves by its own clock: the start of
+// fieldwork, a draw, and when a visit was recorded. So those have rules too.
+
+pub fn starts_are_dated_once(before: State, after: State, tx: Tx) -> Bool {
+  after.polls.all_changes(before.polls, (_, old_poll, new_poll) => {
+    now = new_poll else return true
+    if old_poll is some(was) and was.stage is not :planning {
+      return now.started_at == was.started_at
+    }
+
+    now.stage is :planning or now.started_at == some(tx.now)
+  })
+}
+
+pub fn draws_are_dated_now(before: State, after: State, tx: Tx) -> Bool {
+  after.listings.all_changes(before.listings, (key, _, _) => draw_time(after, key) == some(tx.now))
+}
+
+pub fn added_visits_fit_the_record(before: State, after: State, tx: Tx) -> Bool {
+  after.houses.all_changes(before.houses, (key, old_house, new_house) => {
+    (some(was), some(now)) = (old_house, new_house) else return true
+    if now.visits.size <= was.visits.size { return true }
+    (some(saved), some(added)) = (before.polls.get(key.0), now.visits.last()) else return false
+    added.recorded_at == tx.now
+      and added.part == saved.clock().part_at(added.at)
+      and is_no_earlier(added.at, saved.started_at)
+      and is_no_earlier(added.at, was.visits.last()?.at)
+      and is_no_earlier(added.at, loss_replaced_by(before, saved, key))
+  })
+}
+
+fn is_no_earlier(at: Moment, limit: Moment?) -> Bool { at >= (limit else at) }
+
+// Returns when the house that this reserve replaces was recorded as given up.
+fn loss_replaced_by(db: State, saved: Poll, key: HouseKey) -> Moment? {
+  lost_id = try saved.given_up.get(try saved.reserves.find(key.1))
+  (try db.houses.get((key.0, lost_id))).visits.last()?.recorded_at
 }
 
 // A typed time has no seconds, so the minute of the draw will do.

@@ -62,6 +62,10 @@ pub State is saved_state.Stored {
     kept_plans = tx.keeps_rule("fieldwork fixes the plan", plans_are_fixed)
     proved require kept_plans
 
+    start_is_true = rules.starts_are_dated_once(before, after, tx)
+    kept_start = tx.keeps_rule("fieldwork is dated when it starts", start_is_true)
+    proved require kept_start
+
     same_draws = listings.all_old_rows(before.listings, _ => false)
     kept_draws = tx.keeps_rule("a resident is never redrawn", same_draws)
     proved require kept_draws
@@ -70,9 +74,17 @@ pub State is saved_state.Stored {
     kept_listings = tx.keeps_rule("only its team lists an open house", may_list)
     proved require kept_listings
 
-    may_visit = rules.visits_are_in_order(before, after, tx)
+    draws_are_dated = rules.draws_are_dated_now(before, after, tx)
+    kept_draw_times = tx.keeps_rule("a draw is dated when it's saved", draws_are_dated)
+    proved require kept_draw_times
+
+    may_visit = rules.visits_are_added_or_taken_back(before, after, tx)
     kept_visits = tx.keeps_rule("visits are only added or taken back", may_visit)
     proved require kept_visits
+
+    times_fit = rules.added_visits_fit_the_record(before, after, tx)
+    kept_times = tx.keeps_rule("a visit's time fits the record", times_fit)
+    proved require kept_times
 
     reserves_match = rules.each_loss_opens_one_reserve(before, after)
       and rules.only_losses_open_reserves(before, after)

@@ -1,35 +1,39 @@
 // These tests break each rule on purpose. The mutations never do, so nothing else would notice if a
 // rule were weakened or removed.
-import ../share/terms { Outcome }
-import ./house { knock, new_house }
+import ../share/terms { DayPart, Outcome }
+import ./house { Visit, knock, new_house }
 import ./listing { Draw }
 import ./poll { Settings }
 
+const settings = Settings { name: "Ferry poll", zone: "UTC", required_attempts: 2 }
+const started_at = Moment.epoch() + 8h
 const drawn_at = Moment.epoch() + 9h + 30m + 30s
+const now = Moment.epoch() + 20h
 
 // Ann and Bo are the team. Ann has listed s1 and used one of its two attempts. Nobody has been to
-// s2, and s3 has refused, which opened r1.
+// s2. s3 refused at 9, and r1 opened when that was recorded, at 11.
 fn village() -> State {
   var db = State {}
-  settings = Settings { name: "Ferry poll", zone: "UTC", required_attempts: 2 }
   db.polls.insert("poll", Poll {
     settings,
     stage: :fieldwork,
+    started_at,
     team: ["ann", "bo"],
     sample: ["s1", "s2", "s3"],
     reserves: ["r1", "r2"],
   })
 
   for id in ["s1", "s2", "s3", "r1", "r2"] { db.houses.insert(("poll", id), new_house()) }
-  list_adults(edit db, "s1", chosen: 0)
+  list_adults(edit db, "s1", chosen: 0, listed_at: drawn_at)
   visit(edit db, "s1", 9, :nobody)
   lose(edit db, "s3", 9, :refused)
+  edit_latest(edit db, "s3", it => { it.recorded_at = Moment.epoch() + 11h })
   db
 }
 
-fn list_adults(edit db: State, house_id: Text, chosen: Int) {
+fn list_adults(edit db: State, house_id: Text, chosen: Int, listed_at: Moment = now) {
   draw = Draw { adults: ["Ida", "Joel"], chosen }
-  listed = Listing { draw, lister_id: "ann", listed_at: drawn_at }
+  listed = Listing { draw, lister_id: "ann", listed_at }
   db.listings.put(("poll", house_id), Private("poll", listed))
 }
 
@@ -39,8 +43,13 @@ fn edit_house(edit db: State, id: Text, change: fn(edit House)) {
   expect db.houses.update(("poll", id), change)
 }
 
+fn edit_latest(edit db: State, id: Text, change: fn(edit Visit)) {
+  edit_house(edit db, id, home => change(edit home.visits[home.visits.size - 1]))
+}
+
 fn visit(edit db: State, id: Text, hour: Size, outcome: Outcome) {
   edit_house(edit db, id, home => knock(edit home, hour, outcome))
+  edit_latest(edit db, id, it => { it.recorded_at = now })
 }
 
 // Records a visit and opens a reserve, whether or not the visit calls for one.
@@ -55,9 +64,12 @@ fn take_back(edit db: State, id: Text) {
 
 // Returns the name of the rule that stops this edit of `village()`, if any does. Cora coordinates.
 fn broken_rule(user_id: Str, make_edit: fn(edit State)) -> Text? {
-  before = village()
+  broken_rule_in(village(), user_id, make_edit)
+}
+
+fn broken_rule_in(before: State, user_id: Str, make_edit: fn(edit State)) -> Text? {
   role: Role = if user_id == "cora" { :coordinator } else { :interviewer }
-  var after = copy before, tx = saved_state.fake_tx(user_id, Moment.epoch() + 20h, role.rank())
+  var after = copy before, tx = saved_state.fake_tx(user_id, now, role.rank())
   make_edit(edit after)
   saved_state.run_rules(before, after, edit tx)
   tx.broken_rule.map(rule => "{rule.text()}")
@@ -89,6 +101,19 @@ test "fieldwork fixes the plan" {
   expect broken_rule("cora", db => db.polls.remove("poll")) == rule
 }
 
+test "fieldwork is dated when it starts" {
+  rule = "fieldwork is dated when it starts"
+  var draft = State {}
+  draft.polls.insert("poll", Poll { settings })
+  id = each("poll", "new")
+  date: Moment? = each(none, started_at, now)
+  started = Poll { settings, stage: :fieldwork, started_at: date }
+  expect broken_rule_in(draft, "cora", db => db.polls.put(id, started))
+    == if date == now { none } else { some(rule) }
+  expect broken_rule("cora", db => edit_poll(edit db, it => { it.started_at = date }))
+    == if date == started_at { none } else { some(rule) }
+}
+
 test "a resident is never redrawn" {
   (rule, user_id) = ("a resident is never redrawn", each("ann", "cora"))
   expect broken_rule(user_id, db => list_adults(edit db, "s2", chosen: 1)) is none
@@ -103,6 +128,12 @@ test "only its team lists an open house" {
   expect broken_rule("ann", db => list_adults(edit db, each("s3", "r2"), chosen: 0)) == rule
 }
 
+test "a draw is dated when it's saved" {
+  listed_at = now + each(-1ms, 1ms)
+  expect broken_rule("ann", db => list_adults(edit db, "s2", chosen: 0, listed_at: listed_at))
+    == "a draw is dated when it's saved"
+}
+
 const visits_rule = "visits are only added or taken back"
 
 test "a visit is added by its recorder, at an open house, and not ahead of time" {
@@ -115,7 +146,7 @@ test "a visit is added by its recorder, at an open house, and not ahead of time"
 
 fn interview_at(edit db: State, at: Moment) {
   visit(edit db, "s1", 10, :completed)
-  edit_house(edit db, "s1", home => { home.visits[1].at = at })
+  edit_latest(edit db, "s1", it => { it.at = at })
 }
 
 test "an interview isn't dated before the minute of its draw" {
@@ -139,6 +170,54 @@ test "a visit is never edited, and one that gave a house up is never taken back"
   expect broken_rule("cora", db => take_back(edit db, "s3")) == visits_rule
   expect broken_rule("ann", db => edit_house(edit db, "s1", it => { it.visits[0].note = "Dog" }))
     == visits_rule
+}
+
+const times_rule = "a visit's time fits the record"
+
+test "a visit follows the house's latest, the start of fieldwork and its reserve's opening" {
+  (id, earliest_hour) = each(("s1", 9), ("s2", 8), ("r1", 11))
+  expect broken_rule("ann", db => visit(edit db, id, earliest_hour, :nobody)) is none
+  too_early = broken_rule("ann", db => {
+    visit(edit db, id, earliest_hour, :nobody)
+    edit_latest(edit db, id, it => { it.at -= 1ms })
+  })
+
+  expect too_early == times_rule
+}
+
+test "a visit can't use an attempt by giving another time of day" {
+  // Both knocks are in the morning, though they're two hours apart.
+  refusal = broken_rule("ann", db => {
+    lose(edit db, "s1", 11, :nobody)
+    edit_latest(edit db, "s1", it => {
+      it.part = each(:afternoon, :evening)
+      it.is_attempt = true
+    })
+  })
+
+  expect refusal == times_rule
+}
+
+test "a visit's time of day is the village's" {
+  // 10:00 UTC is 7 PM in Dili.
+  var in_dili = village()
+  edit_poll(edit in_dili, it => { it.settings.zone = "Asia/Dili" })
+  part: DayPart = each(:morning, :afternoon, :evening)
+  refusal = broken_rule_in(in_dili, "ann", db => {
+    visit(edit db, "s2", 10, :nobody)
+    edit_latest(edit db, "s2", it => { it.part = part })
+  })
+
+  expect refusal == if part is :evening { none } else { some(times_rule) }
+}
+
+test "a refusal can't date its reserve's opening by giving another time of recording" {
+  refusal = broken_rule("ann", db => {
+    lose(edit db, "s2", 10, :refused)
+    edit_latest(edit db, "s2", it => { it.recorded_at += each(-1ms, 1ms) })
+  })
+
+  expect refusal == times_rule
 }
 
 test "one reserve opens for each house given up" {
