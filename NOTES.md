@@ -36,7 +36,7 @@ A house is *given up* when it refuses or uses up its required attempts.
 - A visit that's recorded as now has the same limits, which it only runs into if the server's clock has been set back.
 - Someone whose visit is from before the house's latest is told to leave it out, or to have the later visits taken back and enter them all in order.
 - A refusal or an unanswered visit may be dated before the house's draw. An interview that's refused for being before it leaves the draw standing.
-- When the village's clocks go back, a typed time that they show twice is taken as the first.
+- When the village's clocks go back, a typed time that they show twice is taken as the first. When they go forward, one that they skip moves forward with them.
 
 ### The response rate
 - It's the completed interviews divided by every house in play: the sample and the reserves that have opened. So replacing a house never hides its refusal. The rate of the original sample alone is shown beside it.

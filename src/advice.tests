@@ -22,17 +22,34 @@ test "a house is next due at another time of day, after its rest" {
   expect wait_after([at(8), at(13)], at(24 * 400)) == Opening { is_tomorrow: false, part: :evening }
 }
 
-test "the advice names the first hour at which a visit would count" {
-  (tried, delay) = (each(0..24), each(0..26))
-  (now, made) = (tried + delay, [Attempt { at: at(tried), part: attempts.part_of_day(tried) }])
-  var first = now
-  while not attempts.is_due(made, at(first), attempts.part_of_day(first % 24)) { first += 1 }
+fn is_due_at(made: [Attempt], hour: Size) -> Bool {
+  attempts.is_due(made, at(hour), attempts.part_of_day(hour % 24))
+}
 
-  advised = wait_after([at(tried)], at(now))
+fn expect_advice(made: [Attempt], now: Size) {
+  var first = now
+  while not is_due_at(made, first) { first += 1 }
+
+  advised = wait_after(made.map(it => it.at), at(now))
   expect (advised is none) == (first == now)
   if advised is some(opening) {
     hour = opening.not_before?.hour else [0, 12, 17][Int(opening.part)]
     expect (opening.is_tomorrow, Int(hour)) == (first / 24 > now / 24, first % 24)
+  }
+}
+
+test "the advice names the first hour at which a visit would count" {
+  (tried, delay) = (each(0..24), each(0..26))
+  expect_advice([Attempt { at: at(tried), part: attempts.part_of_day(tried) }], tried + delay)
+}
+
+test "the advice is as exact for the later attempts, up to the sixth" {
+  var made = List<Attempt>(), latest = 0
+  for gap in [8, each(5, 10), each(5, 14, 19), each(5, 14, 19, 24), each(5, 10, 19)] {
+    latest += gap
+    while not is_due_at(made, latest) { latest += 1 }
+    made.push(Attempt { at: at(latest), part: attempts.part_of_day(latest % 24) })
+    for now in latest..latest + 26 { expect_advice(made, now) }
   }
 }
 

@@ -14,6 +14,13 @@ pub table part_of_day(hour: time.Hour) -> DayPart {
   else    => :evening
 }
 
+// The next attempt differs from the last, and from the others in its round of three.
+pub spec fn is_left_to_try(made: [Attempt], part: DayPart) -> Bool {
+  every i in 0..made.size {
+    if i == made.size - 1 or i / 3 == made.size / 3 { made[i].part != part }
+  }
+}
+
 // Attempts go in rounds, each of which has every time of day once.
 pub fn parts_to_try(made: [Attempt]) -> List<DayPart> {
   // There's always some time to return, and it's never the one that has just failed.
@@ -24,6 +31,8 @@ pub fn parts_to_try(made: [Attempt]) -> List<DayPart> {
       result.has(part) == made.all(attempt => attempt.part != part)
     }
   }
+
+  claim every part: DayPart { result.has(part) == is_left_to_try(made, part) }
 
   last = made.last() else return DayPart.all.list()
   this_round = made[made.size - made.size % 3..]
@@ -40,5 +49,21 @@ pub fn is_due(made: [Attempt], at: Moment, part: DayPart) -> Bool {
     result
   }
 
+  // Nothing else keeps a house from being due.
+  spec has_rested = if made.last() is some(latest) { at >= latest.at + 2h }
+  claim result == (has_rested and is_left_to_try(made, part))
+
   parts_to_try(made).has(part) and at >= (rests_until(made) else at)
+}
+
+// However the knocks fall, each round tries every time of day. So someone who's only home in the
+// evenings gets one chance in three attempts, and two in six.
+pub proof fn no_time_of_day_is_neglected(made: [Attempt], part: DayPart) {
+  require every i in 0..made.size { is_due(made[..i], made[i].at, made[i].part) }
+
+  claim every round in 0..made.size / 3 {
+    made[3 * round].part == part
+      or made[3 * round + 1].part == part
+      or made[3 * round + 2].part == part
+  }
 }

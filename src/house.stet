@@ -24,12 +24,20 @@ pub data Visit {
 pub data House { location: Location, visits: List<Visit> = [] }
 
 pub fn House.attempts_made(self) -> List<Attempt> {
+  spec counted = @visits.filter(visit => visit.is_attempt)
+  claim result.size == counted.size
+  claim every i, attempt in result {
+    attempt.at == counted[i].at and attempt.part == counted[i].part
+  }
+
   @visits.filter(visit => visit.is_attempt).map(visit => Attempt { at: visit.at, part: visit.part })
 }
 
 pub fn House.would_use_attempt(self, outcome: Outcome, at: Moment, part: DayPart) -> Bool {
   // The rules call this too, so only its own claims would notice a mistake in it.
-  claim if result { outcome is :nobody }
+  spec made = @attempts_made()
+  spec has_rested = if made.last() is some(latest) { at >= latest.at + 2h }
+  claim result == (outcome is :nobody and has_rested and attempts.is_left_to_try(made, part))
   claim if result and @visits.filter(visit => visit.is_attempt).last() is some(latest) {
     at >= latest.at + 2h and part != latest.part
   }

@@ -30,6 +30,28 @@ test "a house is given up at its last required attempt, and extra knocks don't c
   expect mill.standing(3) == :unreached and mill.standing(4) == :revisit
 }
 
+test "a second round takes every time of day again, and doesn't begin with the last" {
+  var mill = new_house()
+  for hour in [9, 13, 18] { knock(edit mill, hour, :nobody) }
+
+  // From the second day on: each knock's hour, and the attempts that are used after it.
+  for (hour, used) in [
+    (24 + 20, 3),  // The first round ended in the evening.
+    (48 + 11, 4),
+    (48 + 12, 4),  // It's the afternoon, but only an hour later.
+    (48 + 18, 5),
+    (72 + 9, 5),  // This round has had its morning.
+    (72 + 18, 5),
+    (96 + 16, 6),
+  ] {
+    knock(edit mill, hour, :nobody)
+    expect mill.attempts_made().size == used
+    for required in 4..=6 {
+      expect (mill.standing(required) == :unreached) == (used >= required)
+    }
+  }
+}
+
 test "an interview or a refusal counts even when the house isn't due" {
   var mill = new_house()
   outcome: Outcome = each(:completed, :refused)

@@ -66,6 +66,10 @@ pub fn Poll.standing_of(self, home: House) -> Standing {
 }
 
 pub fn Poll.is_in_play(self, house_id: Str) -> Bool {
+  // The rules call this too.
+  spec is_open_reserve = any i, id in @reserves { id == house_id and i < @given_up.size }
+  claim result == (@sample.has(house_id) or is_open_reserve)
+
   @sample.has(house_id) or @open_reserves().has(house_id)
 }
 

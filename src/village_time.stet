@@ -20,6 +20,14 @@ pub fn VillageClock.time_at(self, at: Moment) -> VillageTime {
 }
 
 pub fn VillageClock.part_at(self, at: Moment) -> DayPart {
+  // The rules call this too, so only its own claim would notice a mistake in it.
+  spec seconds = at.ms().floor_div(1000) + @zone.offset_at(at).seconds
+  spec hour = seconds.floor_div(3600).floor_mod(24)
+  spec is_on_calendar = 0 <= at.ms() <= time.max_millis - 30 * 86_400_000  // 1970 to late 9999
+  claim if is_on_calendar {
+    (result is :morning) == (hour < 12) and (result is :evening) == (hour >= 17)
+  }
+
   attempts.part_of_day(@time_at(at).time.hour)
 }
 
