@@ -8,7 +8,7 @@ import ./house { House }
 import ./listing { Listing }
 import ./poll { Poll }
 import ./roles { Role }
-import ./state { State }
+import ./state { HouseKey, State }
 
 const no_such_poll = "There's no such poll, or you aren't on its team."
 
@@ -75,6 +75,17 @@ pub fn listing_of(db: State, pass: Pass, house_id: Text) -> Listing? {
 
   stored = try db.listings.get((pass.poll_id, house_id))
   copy (try stored.read(private_rows.read_as(pass.poll_id)))
+}
+
+// For claims about what's accepted: the house is in play and unfinished, fieldwork is on, and the
+// user is a coordinator or on the team.
+pub spec fn may_work_at(db: State, user: User, key: HouseKey) -> Bool {
+  db.polls.row(key.0) is some(saved)
+    and db.houses.row(key) is some(home)
+    and (user.role >= Role.coordinator.rank() or saved.team.has(user.id))
+    and saved.stage is :fieldwork
+    and saved.is_in_play(key.1)
+    and saved.standing_of(home).takes_visits()
 }
 
 // Says why a house in play can't be listed or visited, if it can't. The page is given this answer

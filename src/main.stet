@@ -13,6 +13,8 @@ import server/http
 import server/private_rows
 import server/saved_state
 import ./access
+import ./draws
+import ./listing
 import ./people
 import ./routes
 import ./rules
@@ -22,6 +24,13 @@ import ./state { database }
 // gives out nothing but the time of the draw, and only to the rules.
 claim never uses private_rows.read_as except [access.listing_of, rules.draw_time]
 claim never uses rules.draw_time except [state.State.rules]
+
+// There's one way to make a draw and one way to save it, and no route can save one of its own.
+claim never uses listing.draw_from except [draws.list_adults]
+claim never uses private_rows.Private.new except [draws.NewDraw.save]
+claim before draws.NewDraw.save(change, _, _, _) {
+  any listing.draw_from(_) returned made { made == change.draw }
+}
 
 fn main() {
   system.private_file_modes()  // so that this machine's other users can't read what it saves
