@@ -28,6 +28,7 @@ claim never uses rules.draw_time except [state.State.rules]
 // There's one way to make a draw and one way to save it, and no route can save one of its own.
 claim never uses listing.draw_from except [draws.list_adults]
 claim never uses private_rows.Private.new except [draws.NewDraw.save]
+
 claim before draws.NewDraw.save(change, _, _, _) {
   any listing.draw_from(_) returned made { made == change.draw }
 }

@@ -1,12 +1,13 @@
 // Recording what happened at a door.
 import calls { Seen }
 import server/backend { Tx, User }
+import server/private_rows
 import ../share/terms { DayPart, Outcome }
 import ./access { Door, Pass }
 import ./account
 import ./house { House, Remark, Visit }
 import ./poll { Poll }
-import ./state { State }
+import ./state { HouseKey, State }
 import ./village_time { VillageClock, VillageTime }
 
 // `earlier` is for a visit that couldn't be recorded at the door, as where there's no signal.
@@ -58,6 +59,23 @@ export mutation record(
 ) -> Receipt {
   // A visit that's turned down changes nothing.
   claim if fails or result is :unconfirmed { identical(db, old db) }
+
+  // One that's accepted is added as it was reported, and at no other house.
+  spec key = (poll_id, house_id)
+  claim if succeeds and result is not :unconfirmed {
+    is_added(old db, db, key, report, (old tx).now)
+      and db.houses.differs_only_at(old db.houses, key)
+  }
+
+  // A house is never given up without asking first.
+  claim may_give_up or identical(db.polls, old db.polls)
+
+  // A good visit is accepted.
+  claim if access.may_work_at(old db, user, key)
+      and is_up_to_date(old db, key, seen)
+      and fits_the_record(old db, key, report, (old tx).now) {
+    succeeds and (result is not :unconfirmed or not may_give_up)
+  }
 
   pass = access.pass_for(db, user, poll_id)
   door = access.door(db, pass, house_id)
@@ -158,6 +176,15 @@ export mutation take_back(
   house_id: Text,
   seen: Seen<List<VisitRow>>,
 ) {
+  // Just that visit goes, and it opens or closes no reserve.
+  spec key = (poll_id, house_id)
+  claim if succeeds {
+    (old db).houses.row(key) is some(was)
+      and db.houses.row(key)?.visits == was.visits[..was.visits.size - 1]
+  }
+
+  claim db.houses.differs_only_at(old db.houses, key) and identical(db.polls, old db.polls)
+
   pass = access.pass_for(db, user, poll_id)
   var home = access.door(db, pass, house_id).house
   seen.check_unchanged(history(db, pass.poll, home), message: visits_changed)
@@ -171,4 +198,53 @@ export mutation take_back(
   }
 
   db.houses.put((poll_id, house_id), home)
+}
+
+// ## What the claims mean
+
+spec fn is_added(before: State, after: State, key: HouseKey, report: Report, now: Moment) -> Bool {
+  before.houses.row(key) is some(was)
+    and after.houses.row(key) is some(home)
+    and home.visits.last() is some(added)
+    and home.visits == was.visits + [added]
+    and added.outcome == report.outcome
+    and added.note == report.note
+    and added.at == reported_time(before, key, report, now)
+}
+
+// An interview that's typed in the minute of its draw isn't put ahead of that draw.
+spec fn reported_time(db: State, key: HouseKey, report: Report, now: Moment) -> Moment? {
+  typed = report.earlier else return now
+  clock = (try db.polls.row(key.0)).clock()
+  if report.outcome is :completed
+      and drawn_at(db, key) is some(drawn)
+      and typed == clock.time_at(drawn) {
+    return max(drawn, clock.moment_of(typed))
+  }
+
+  clock.moment_of(typed)
+}
+
+spec fn drawn_at(db: State, key: HouseKey) -> Moment? {
+  db.listings.row(key)?.read(private_rows.read_as(key.0))?.listed_at
+}
+
+spec fn is_up_to_date(db: State, key: HouseKey, seen: Seen<List<VisitRow>>) -> Bool {
+  db.polls.row(key.0) is some(saved)
+    and db.houses.row(key) is some(home)
+    and seen.value == history(db, saved, home)
+}
+
+spec fn fits_the_record(db: State, key: HouseKey, report: Report, now: Moment) -> Bool {
+  saved = db.polls.row(key.0) else return false
+  at = reported_time(db, key, report, now) else return false
+  at <= now
+    and (if saved.started_at is some(start) { at >= start })
+    and (if db.houses.row(key)?.visits.last() is some(latest) { at >= latest.at })
+    and (if report.outcome is :completed { drawn_at(db, key) is some(drawn) and at >= drawn })
+    and (if saved.opened_for(key.1) is some(lost_id) {
+      saved.is_in_play(lost_id)
+        and db.houses.row((key.0, lost_id))?.visits.last() is some(loss)
+        and at >= loss.recorded_at
+    })
 }
