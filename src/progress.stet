@@ -32,16 +32,60 @@ pub data Progress {
 }
 
 export query overview(staff: Staff, db: State, poll_id: Text) -> Progress {
+  // The figures are the poll's own.
+  claim if succeeds {
+    db.polls.row(poll_id) is some(row) and is_tally_of(db, poll_id, row, result.tally)
+  }
+
   saved = access.poll_to_coordinate(db, staff, poll_id)
   (ids, clock) = (saved.sample + saved.reserves, saved.clock())
   homes = ids.map(id => access.house_to_coordinate(db, staff, poll_id, id))
   houses = List.filled_by(ids.size, i => describe(db, saved, clock, i, ids[i], homes[i]))
   all_visits = homes.flat_map(home => home.visits)
+  standings = houses.map(it => it.standing)
+  spec sampled = standings_of(db, poll_id, saved, saved.sample)
+  spec opened = standings_of(db, poll_id, saved, saved.open_reserves())
+  prove standings[..sampled.size] == sampled
+  prove standings[sampled.size..sampled.size + opened.size] == opened
+  proof only_houses_in_play_count(standings, sampled + opened)
   Progress {
-    tally: tallies.tally(houses.map(it => it.standing), saved.sample.size),
+    tally: tallies.tally(standings, saved.sample.size),
     houses,
     by_time_of_day: tallies.by_time_of_day(all_visits),
     by_interviewer: tallies.by_interviewer(all_visits, id => account.name_of(db, id)),
+  }
+}
+
+spec fn is_tally_of(db: State, poll_id: Text, saved: Poll, tally: Tally) -> Bool {
+  opened = min(saved.given_up.size, saved.reserves.size)
+  sampled = standings_of(db, poll_id, saved, saved.sample)
+  in_play = sampled + standings_of(db, poll_id, saved, saved.reserves[..opened])
+  tally.overall.houses == saved.sample.size + opened
+    and tally.overall.completed == in_play.count(it => it is :completed)
+    and tally.of_sample.houses == saved.sample.size
+    and tally.of_sample.completed == sampled.count(it => it is :completed)
+    and tally.to_visit == in_play.count(it => it is :unvisited | :revisit)
+    and tally.reserves_left == saved.reserves.size - opened
+    and tally.unreplaced == in_play.count(it => it is :refused | :unreached) - opened
+}
+
+spec fn standings_of(db: State, poll_id: Text, saved: Poll, ids: [Text]) -> [Standing] {
+  ids.map(id => db.houses.row((poll_id, id)).map(home => saved.standing_of(home)) else :unvisited)
+}
+
+proof fn only_houses_in_play_count(standings: [Standing], in_play: [Standing]) {
+  require standings.starts_with(in_play)
+  require every i, it in standings { (it is :waiting) == (i >= in_play.size) }
+
+  claim standings.count(it => it is :waiting) == standings.size - in_play.size
+  claim standings.count(it => it is not :waiting) == in_play.size
+  claim standings.count(it => it is :completed) == in_play.count(it => it is :completed)
+  claim standings.count(it => it is :unvisited | :revisit)
+    == in_play.count(it => it is :unvisited | :revisit)
+  claim standings.count(it => it.is_given_up()) == in_play.count(it => it is :refused | :unreached)
+
+  if not standings.is_empty() {
+    only_houses_in_play_count(standings[1..], in_play[min(1, in_play.size)..])
   }
 }
 

@@ -20,6 +20,18 @@ pub fn tally(standings: [Standing], sample_size: Size) -> Tally {
   claim result.overall.completed == standings.count(it => it is :completed)
   claim result.overall.houses
     == result.overall.completed + result.to_visit + standings.count(it => it.is_given_up())
+  claim result.to_visit == standings.count(it => it is :unvisited | :revisit)
+
+  // No reserve counts toward the sample's own rate.
+  spec sampled = standings[..sample_size]
+  spec reserves = standings[sample_size..]
+  claim result.of_sample.completed == sampled.count(it => it is :completed)
+  claim if not sampled.has(:waiting) {
+    result.of_sample.houses == sample_size
+      and result.reserves_left == reserves.count(it => it is :waiting)
+      // Each place in the sample has an interview, a house to visit, or a loss with no reserve.
+      and result.overall.completed + result.to_visit + result.unreplaced == sample_size
+  }
 
   waiting = standings.count(it => it is :waiting)
   opened = standings.size - sample_size - waiting
