@@ -1,64 +1,183 @@
-// Plays random fieldwork against the server, and compares it with a tally kept by hand.
-import random
-import server/scenarios { wait }
-import ../share/terms { Outcome, Standing }
+// Plays random fieldwork against the server, and compares it with a poll that's kept by hand.
+import calls { Edit, ExportCall, Seen }
+import random { Rng }
+import time
+import server/scenarios { TestClient, wait }
+import ../share/terms { Outcome }
+import ./draws
+import ./index_cards { Card, CardBox, Place, day }
 import ./main { play }
+import ./poll { AttemptCount, Settings }
+import ./polls
 import ./progress
-import ./village { started_village }
+import ./sample
+import ./stages
+import ./village { Village, started_village }
+import ./village_time { VillageTime }
+import ./visits { Receipt, Report }
 
-const codes: List<Text> = ["S1", "S2", "S3", "S4", "R1", "R2", "R3"]
+with scenarios
 
-// An index card for each house. This models a poll that requires three attempts.
-data Card { standing: Standing, hours_tried: List<Int> = [] }
+type Step =
+  | list
+  | visit(outcome: Outcome, typed: Int?)
+  | take_back
+  | add_reserve
+  | close_or_reopen
+  | correct_zone(Place)
 
-fn time_of_day(hour: Int) -> Int { [12, 17].count(start => hour % 24 >= start) }
+data Person { name: Text, client: TestClient }
 
-fn note_visit(edit cards: List<Card>, position: Size, outcome: Outcome, hour: Int) {
-  edit card = cards[position]
-  if card.hours_tried.all(tried => time_of_day(tried) != time_of_day(hour) and hour >= tried + 2) {
-    card.hours_tried.push(hour)
+test "every house matches its index card, after each of many steps" {
+  set_time_limit(5m)
+  (attempts, place) = (each(1..=6), each(Place.all))
+  play(() => {
+    box = play_fieldwork(u64(attempts * 3 + Int(place)), attempts, place)
+
+    // Otherwise the run was too short to reach the last attempt.
+    expect box.cards[0].standing() == :unreached
+  })
+}
+
+fn play_fieldwork(seed: u64, attempts: AttemptCount, place: Place) -> CardBox {
+  village = started_village(sampled: 3, reserves: 2, attempts: attempts, zone: place.zone)
+  var people = ["ann", "bo"].map(name => Person { name, client: village.hire(name) })
+  people.push(Person { name: "Admin", client: village.coordinator })
+  cards = ["S1", "S2", "S3"].map(code => Card { code, opened_at: 30 })
+  var box = CardBox { place, required_attempts: attempts, cards }
+  for _ in 0..2 { box.add_reserve() }
+
+  // The work then runs through the night when New York's clocks change.
+  if place is :new_york { let_pass(edit box, 11 * day) }
+  var dice = random.new(seed)
+  for _ in 0..40 + 15 * attempts {
+    let_pass(edit box, 60 * [1, 60, 119, 120, 300, 1 + dice.below(900)][dice.below(6)])
+    position = choose_house(box, edit dice)
+    step = choose_step(box, position, edit dice)
+    take_step(village, edit box, people[dice.below(3)], position, step)
+    expect_same_progress(village, box)
+    if box.cards[position].opened_at is not none { expect_same_house(village, box, position) }
   }
 
-  card.standing = match outcome {
-    :completed => :completed
-    :refused => :refused
-    :nobody => if card.hours_tried.size == 3 { :unreached } else { :revisit }
-  }
+  box
+}
 
-  if card.standing is :refused | :unreached
-      and cards.find_where(it => it.standing is :waiting) is some(next) {
-    cards[next].standing = :unvisited
+fn let_pass(edit box: CardBox, seconds: Int) {
+  wait(1s * seconds, jumps: 1)
+  box.now += seconds
+}
+
+// Most steps are at the first open house, so that it gets through all of its attempts.
+fn choose_house(box: CardBox, edit dice: Rng) -> Size {
+  any_house = dice.below(box.cards.size)
+  first_open = box.cards.find_where(it => it.standing() is :unvisited | :revisit)
+  if dice.below(3) == 0 { any_house } else { first_open else any_house }
+}
+
+fn choose_step(box: CardBox, position: Size, edit dice: Rng) -> Step {
+  if box.is_closed and dice.below(2) == 0 { return :close_or_reopen }
+  if box.tally().to_visit == 0 and box.tally().unreplaced > 0 { return :add_reserve }
+  typed = if dice.below(3) == 0 { choose_time(box, box.cards[position], edit dice) } else { none }
+  match dice.below(40) {
+    0..=3 => :list
+    4..=7 if position == 0 => :visit(:nobody, typed)  // Nobody is ever home at S1.
+    4..=6 => :visit(:completed, typed)
+    7 => :visit(:refused, typed)
+    8..=12 => :take_back
+    13 => :add_reserve
+    14 => :close_or_reopen
+    15 => :correct_zone(Place.all[dice.below(3)])
+    else => :visit(:nobody, typed)
   }
 }
 
-test "every house's standing matches its index card, after each of many visits" with scenarios {
-  set_time_limit(5m)
-  seed = each(1..=8)
-  play(() => {
-    village = started_village(sampled: 4, reserves: 3)
-    office = village.coordinator
-    var cards = codes.map(code => Card {
-      standing: if code.starts_with("S") { :unvisited } else { :waiting },
-    })
+// Returns a whole minute that's on or beside one of the limits on a typed time.
+fn choose_time(box: CardBox, card: Card, edit dice: Rng) -> Int {
+  limits: List<Int?> = [
+    box.now,
+    box.now - dice.below(day / 4),
+    card.opened_at,
+    card.drawn_at,
+    card.entries.last()?.at,
+    card.attempts().last().map(it => it.at + 7200),
+  ]
 
-    var dice = random.new(u64(seed)), hour = 9
-    for _ in 0..50 {
-      (position, hours) = (dice.below(codes.size), dice.below(3))
-      outcome: Outcome = match dice.below(12) {
-        0 => :completed
-        1 => :refused
-        else => :nobody
-      }
+  60 * ((limits[dice.below(limits.size)] else box.now).floor_div(60) + dice.below(3) - 1)
+}
 
-      wait(1h * hours)
-      hour += hours
+fn shown_at(place: Place, at: Int) -> VillageTime {
+  first_minute = time.parse("2027-03-01T09:00:00Z") else panic("that's a time")
+  local = first_minute + 1s * (at - at.floor_mod(60) + place.offset_at(at))
+  VillageTime { date: time.date(local), time: time.time_of_day(local) }
+}
 
-      is_open = cards[position].standing is :unvisited | :revisit
-      if is_open and outcome is :completed { village.list_adults(office, codes[position], ["Ida"]) }
-      expect is_open != (village.record(office, codes[position], outcome) fails _)
-      if is_open { note_visit(edit cards, position, outcome, hour) }
-      expect office.send(Server.progress.overview(village.id)).houses.map(it => it.standing)
-        == cards.map(it => it.standing)
+// Returns none if the call is turned down. A server error doesn't count as that.
+fn Person.ask<T: Owned>(self, call: ExportCall<T>) -> T? {
+  @client.send(call) catch refusal {
+    expect refusal.kind is :invalid | :forbidden | :not_found
+    return none
+  }
+}
+
+fn take_step(village: Village, edit box: CardBox, person: Person, position: Size, step: Step) {
+  (office, card) = (village.coordinator, copy box.cards[position])
+  house_id = village.id_of(card.code)
+  seen = Seen.of(if card.entries.is_empty() { [] } else { village.house(card.code).visits })
+  match step {
+    :list => {
+      reply = person.ask(Server.draws.list_adults(village.id, house_id, ["Ida", "Joel"]))
+      expect (reply == :drawn) == box.draw(position)
     }
-  })
+    :visit(outcome, typed) => {
+      report = Report { outcome, earlier: typed.map(at => shown_at(box.place, at)) }
+      receipt = person.ask(Server.visits.record(village.id, house_id, seen, report, true))
+      is_accepted = box.visit(position, person.name, outcome, typed)
+      expect receipt == if is_accepted { some(receipt_for(box.cards[position])) } else { none }
+    }
+    :take_back => {
+      reply = person.ask(Server.visits.take_back(village.id, house_id, seen))
+      expect (reply is not none) == box.take_back(position, person.name)
+    }
+    :add_reserve => {
+      office.send(Server.sample.add(village.id, :reserve, "{box.cards.size - 2} Weir Lane"))
+      box.add_reserve()
+    }
+    :close_or_reopen => {
+      box.is_closed = not box.is_closed
+      office.send(Server.stages.set_closed(village.id, box.is_closed))
+    }
+    :correct_zone(place) => {
+      was = office.send(Server.polls.one(village.id)).settings
+      change = Edit.of(was, Settings { ..was, zone: place.zone })
+      _ = office.send(Server.polls.change_settings(village.id, change))
+      box.place = place
+    }
+  }
+}
+
+fn receipt_for(card: Card) -> Receipt {
+  if card.replaced_by is some(code) { return :replaced("{code[1..]} Weir Lane") }
+  if card.given_up_at is not none { return :not_replaced }
+  if card.standing() is :completed { return :completed }
+  :unanswered(card.entries.last()?.is_attempt == true)
+}
+
+fn expect_same_progress(village: Village, box: CardBox) {
+  shown = village.coordinator.send(Server.progress.overview(village.id))
+  expect shown.tally == box.tally()
+  expect shown.houses.map(it => (it.code, it.standing, it.attempts, it.replaced_by))
+    == box.cards.map(it => (it.code, it.standing(), Int(it.attempts().size), it.replaced_by))
+}
+
+fn expect_same_house(village: Village, box: CardBox, position: Size) {
+  card = box.cards[position]
+  shown = village.house(card.code)
+  expect shown.visits.map(it => (it.at, it.part, it.outcome, it.is_attempt, it.recorder))
+    == card.entries.map(
+      it => (shown_at(box.place, it.at), it.part, it.outcome, it.is_attempt, it.recorder)
+    )
+  expect (shown.household is none) == (card.drawn_at is none)
+  is_due_now = shown.summary.advice.map(it => it.wait_for is none)
+  needs_advice = card.standing() is :revisit and not box.is_closed
+  expect is_due_now == if needs_advice { some(box.is_due(position, box.now)) } else { none }
 }
