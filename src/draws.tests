@@ -4,6 +4,7 @@ import server/scenarios { kill, start, wait }
 import ./account { joined }
 import ./doors
 import ./main { play }
+import ./races { orders_of }
 import ./village { started_village }
 
 with scenarios
@@ -79,16 +80,17 @@ test "an interviewer who is still checking her list is shown the draw that beat 
 }
 
 test "when three interviewers list a house at once, just one draw is kept" {
+  order = each(orders_of(3))
   play(() => {
     village = started_village(sampled: 1, reserves: 0)
     (names, house_id) = (["ann", "bo", "cy"], village.id_of("S1"))
     team = names.map(name => village.hire(name))
     simulate(only: [], () => {
-      replies = tasks.map_index(3, i => {
+      replies = tasks.map(order, i => {
         team[i].send(Server.draws.list_adults(village.id, house_id, ["Ida {i}", "Joel {i}"]))
       })
 
-      first = replies.find(:drawn) else panic("nobody drew")
+      first = order[replies.find(:drawn) else panic("nobody drew")]
       expect replies.count(reply => reply == :already_listed(names[first])) == 2
       expect village.house("S1").household?.adults == some(["Ida {first}", "Joel {first}"])
     })

@@ -80,7 +80,13 @@ pub fn CardBox.draw(edit self, position: Size) -> Bool {
   true
 }
 
-pub fn CardBox.visit(edit self, position: Size, recorder: Str, outcome: Outcome, typed: Int?) -> Bool {
+pub fn CardBox.visit(
+  edit self,
+  position: Size,
+  recorder: Str,
+  outcome: Outcome,
+  typed: Int?,
+) -> Bool {
   card = copy @cards[position]
   var at = typed else @now
   if outcome is :completed {

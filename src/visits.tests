@@ -1,6 +1,7 @@
 import tasks
 import server/scenarios { wait }
 import ./main { play }
+import ./races { orders_of }
 import ./stages
 import ./village { Village, made_at, new_village, started_village }
 import ./sample
@@ -28,13 +29,17 @@ test "each house that's given up opens the next reserve, until they run out" {
 }
 
 test "four refusals at once, at two houses, open just the first two reserves" {
+  // Two refusals at the same house are alike, so these are all the orders that they can start in.
+  order = each(
+    orders_of(4).filter(it => it.filter(i => i < 2) == [0, 1] and it.filter(i => i >= 2) == [2, 3])
+  )
   play(() => {
     village = started_village(sampled: 2, reserves: 4)
     team = ["ann", "bo", "cy", "di"].map(name => village.hire(name))
     refusals =
       ["S1", "S1", "S2", "S2"].map(code => village.recording(code, Report { outcome: :refused }))
     simulate(only: [], () => {
-      replies = tasks.map_index(4, i => team[i].post_call(refusals[i]))
+      replies = tasks.map(order, i => team[i].post_call(refusals[i]))
       expect replies.count(reply => reply.contains("This house has refused")) == 2
       expect replies.count(reply => reply.contains("1 Weir Lane")) == 1
       expect replies.count(reply => reply.contains("2 Weir Lane")) == 1
