@@ -2,6 +2,8 @@ import test_tabs
 import server/scenarios
 import ./main { play }
 import ./progress { busy_village }
+import ./sample
+import ./village { new_village }
 
 test "only a coordinator downloads the houses in play" with scenarios, test_tabs {
   play(() => {
@@ -10,7 +12,7 @@ test "only a coordinator downloads the houses in play" with scenarios, test_tabs
     tab = village.coordinator.open_tab("/polls/{village.id}/progress")
     tab.click("Download")
 
-    // The simulated browser drops the file's byte-order mark, though Chromium keeps it.
+    // `text` leaves out the byte-order mark, which the next test reads.
     expect tab.downloads()[0].text().lines() == [
       "Code,Address,Standing,Adults,Visits,Failed attempts,Replaced by",
       "S1,1 Ferry Road,Completed,2,1,0,",
@@ -24,5 +26,20 @@ test "only a coordinator downloads the houses in play" with scenarios, test_tabs
     ]
     expect village.hire("cy").send(Server.results.sheet(village.id)) fails e
       and e.kind is :forbidden
+  })
+}
+
+test "the file starts with a byte-order mark, keeps its accents and has no formulas"
+    with scenarios, test_tabs {
+  play(() => {
+    village = new_village()
+    village.coordinator.send(Server.sample.add(village.id, :sampled, "Rua São João\n=1+1"))
+    tab = village.coordinator.open_tab("/polls/{village.id}/progress")
+    tab.click("Download")
+    file = tab.downloads()[0]
+    expect file.name == "houses.csv"
+    expect file.body[..7] == [0xef, 0xbb, 0xbf, 'C', 'o', 'd', 'e']
+    expect file.text().lines()[1..]
+      == ["S1,Rua São João,Not visited,,0,0,", `"S2","'=1+1","Not visited","","0","0",""`]
   })
 }
