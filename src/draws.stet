@@ -30,9 +30,9 @@ export mutation list_adults(
   After(NewDraw { poll_id, house_id, draw: listing.draw_from(read_adults(names)) })
 }
 
-data NewDraw { poll_id: Text, house_id: Text, draw: Draw }
+pub data NewDraw { poll_id: Text, house_id: Text, draw: Draw }
 
-NewDraw is backend.Change {
+pub NewDraw is backend.Change {
   fn save(self, user: User, edit db: State, edit tx: Tx) -> DrawReply {
     spec key = (@poll_id, @house_id)
     spec made = Listing { draw: @draw, lister_id: user.id, listed_at: (old tx).now }

@@ -16,6 +16,7 @@ import ./access
 import ./draws
 import ./listing
 import ./people
+import ./privacy
 import ./routes
 import ./rules
 import ./state { database }

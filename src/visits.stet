@@ -153,8 +153,9 @@ fn time_refusal(db: State, pass: Pass, door: Door, at: Moment, now: Moment) -> T
 }
 
 fn reserve_opened_at(db: State, pass: Pass, house_id: Str) -> Moment? {
-  replaced = access.door(db, pass, try pass.poll.opened_for(house_id))
-  replaced.house.visits.last()?.recorded_at
+  replaced = db.houses.get((pass.poll_id, try pass.poll.opened_for(house_id)))
+    else panic("a poll only lists houses that exist")
+  replaced.visits.last()?.recorded_at
 }
 
 fn replace_house(edit db: State, pass: Pass, house_id: Str) -> Receipt {
@@ -243,8 +244,6 @@ spec fn fits_the_record(db: State, key: HouseKey, report: Report, now: Moment) -
     and (if db.houses.row(key)?.visits.last() is some(latest) { at >= latest.at })
     and (if report.outcome is :completed { drawn_at(db, key) is some(drawn) and at >= drawn })
     and (if saved.opened_for(key.1) is some(lost_id) {
-      saved.is_in_play(lost_id)
-        and db.houses.row((key.0, lost_id))?.visits.last() is some(loss)
-        and at >= loss.recorded_at
+      db.houses.row((key.0, lost_id))?.visits.last() is some(loss) and at >= loss.recorded_at
     })
 }
