@@ -1,5 +1,6 @@
 // What an interviewer is shown of the houses in play.
 import server/backend { Now, User }
+import server/private_rows
 import ../share/terms { DayPart, Stage, Standing }
 import ./access { Door, Pass }
 import ./account
@@ -46,6 +47,13 @@ export query round(user: User, db: State, now: Now, poll_id: Text) -> Round {
 }
 
 export query one(user: User, db: State, now: Now, poll_id: Text, house_id: Text) -> HouseDetail {
+  // Whoever opens the house is shown the draw that was saved.
+  spec drawn = db.listings.row((poll_id, house_id))?.read(private_rows.read_as(poll_id))?.draw
+  claim if succeeds {
+    result.summary.resident == drawn.map(it => Text(it.adults[it.chosen]))
+      and result.household?.chosen == drawn?.chosen
+  }
+
   pass = access.pass_for(db, user, poll_id)
   (door, clock) = (access.door(db, pass, house_id), pass.poll.clock())
   HouseDetail {
