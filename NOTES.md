@@ -1,5 +1,9 @@
 # Notes
 
+## Open questions
+- Should a visit be refused if it's dated while its poll was closed, or before a late reserve was added? Today it's accepted, as long as the poll and the house are open when it's recorded. Neither of those times is saved, and such a visit may be true, as when a coordinator gives out an address by phone.
+- What should happen if the server's clock ran fast, and is then put right? Today a house takes no visit until the clock passes the times on its record. A visit can be taken back, but the start of fieldwork, a draw and a reserve's opening can't be redated.
+
 ## Rules that always hold
 A house is *given up* when it refuses or uses up its required attempts.
 
@@ -13,6 +17,8 @@ A house is *given up* when it refuses or uses up its required attempts.
 8. A visit is recorded in the name of whoever recorded it, and is never edited. Only the latest at a house can be taken back, by that person or a coordinator, and not if it gave the house up.
 9. Nothing in the app tells anyone to record a visit at a time when it wasn't made.
 10. A visit that the app turns down changes nothing: not the resident, the attempts or the reserves.
+11. A house's visits are in order of time. None is dated in the future or before fieldwork started, nor at a reserve before the house that it replaces was recorded as given up.
+12. A visit's time of day is the one that the village's clocks showed when it was made.
 
 ### Who may see and do what
 - **A visitor** can only sign in. Nobody joins without an invitation.
@@ -32,8 +38,8 @@ A house is *given up* when it refuses or uses up its required attempts.
 - Correcting a poll's time zone doesn't change the time of day that an earlier visit counted as.
 
 ### Visits recorded later
-- A visit can be recorded later, with the time that it was made. That can't be in the future, before fieldwork started or before the house's latest visit. At a reserve, it can't be before the house that it replaces was given up.
-- A visit that's recorded as now has the same limits, which it only runs into if the server's clock has been set back.
+- A visit can be recorded later, with the time that it was made. That's refused if it breaks rule 6 or 11.
+- So is a visit that's recorded as now, which can only happen if the server's clock has been set back.
 - Someone whose visit is from before the house's latest is told to leave it out, or to have the later visits taken back and enter them all in order.
 - A refusal or an unanswered visit may be dated before the house's draw. An interview that's refused for being before it leaves the draw standing.
 - When the village's clocks go back, a typed time that they show twice is taken as the first. When they go forward, one that they skip moves forward with them.

@@ -16,35 +16,50 @@ Open http://127.0.0.1:8081 and sign in. Invite interviewers under People, whose 
     stet accept                      # records the saved types, after they change
 
 ## What's proved
-These are proved of every change that the server can save, and are checked again at each save:
+The proofs are about the server, and about calls that don't panic. They trust Stet's store, sign-in, random numbers, Unicode tables and time zones.
+
+These are proved of every change that the server can save, and are checked again at each save. They say nothing of what an earlier release saved.
 - A house's list of adults and its chosen resident are never changed or removed.
 - A house joins the line for a reserve exactly when it's given up, and never leaves it or changes its place.
-- Once fieldwork starts, the sample, the reserves' order and the number of attempts are fixed. More reserves can only go at the end.
+- Once fieldwork starts, its start, the sample, the reserves' order and the number of attempts are fixed. More reserves can only go at the end.
 - Only a coordinator changes a poll's settings, stage, team or addresses.
-- A house is only listed or visited during fieldwork, by the poll's team or a coordinator, while it's in play and neither completed nor given up.
-- An interview is only recorded at a house that has a draw, and is never dated before the minute of that draw. This says nothing of visits that an earlier release saved.
+- A listing or a visit is only saved during fieldwork, by the poll's team or a coordinator, while its house is in play and neither completed nor given up.
+- The start of fieldwork, a draw and the recording of a visit are dated by the server's clock.
+- A visit isn't dated in the future, before fieldwork started or before the house's latest visit. At a reserve, it isn't dated before the house that it replaces was recorded as given up.
+- A visit's time of day is the village's at that time, and it's marked as an attempt exactly when it counts as one.
+- An interview is only recorded at a house that has a draw, and is never dated before the minute of that draw.
 - A visit is saved in its recorder's name, and is never edited. Only a house's latest is taken back, by its recorder or a coordinator, and not once the house is given up.
 
-These are proved of the functions that decide:
-- The open reserves are the first ones in the listed order, one for each house in that line, until they run out.
-- A house is given up exactly when its latest visit was a refusal, or went unanswered with all its attempts used.
-- A visit only counts as an attempt if nobody was available, at least two hours after the last attempt and at a different time of day.
-- A visit that's turned down, or is waiting to be confirmed, changes no poll, house or resident.
-- A draw is one random number, with one value for each adult. The runtime is trusted to make those equally likely.
-- The check that guards a poll's residents lets in its team and the coordinators, and nobody else. Looking up one house for them is refused unless it's in play.
+These are proved of the functions that decide, and of today's routes:
+- **The draw** is one random number, with one value for each adult who was typed, and no name twice. That draw is the one that's saved, and the resident who's sent when the house is opened. No route can save a draw that wasn't made that way. Once a list's names have passed their checks, it's accepted at any house that the caller may work at, and drawn from unless another came first.
+- **A visit** at such a house is accepted if the screen is up to date and its time fits the rules above. It's saved with the outcome, note and time that were reported, and only gives the house up if the caller has agreed to that. One that's turned down, or is waiting to be confirmed, changes no poll, house or resident. Taking a visit back removes just that one.
+- **An attempt** is exactly an unanswered visit that's at least two hours after the last attempt, at a time of day that differs from that one's and is new to its round of three. So each full round has a morning, an afternoon and an evening. Those begin at midnight, noon and 5 PM, for any date from 1970 until late 9999.
+- **A house is given up** exactly when its latest visit was a refusal, or went unanswered with all its attempts used.
+- **The open reserves** are the first ones in the listed order, one for each house in the line, until they run out.
+- **The Progress screen's counts** are those of the saved poll: the interviews and houses in both response rates, the houses to visit and the reserves left. The unreplaced houses are those in play that were given up, less the reserves that opened.
+- **Access.** The check that guards a poll's residents lets in its team and the coordinators, and nobody else. Looking up one house for them is refused unless it's in play.
+- **Secrets.** No reply or refusal to an interviewer's seven calls about polls depends on who lives in another team's houses. Nor does one depend on where a waiting reserve is, unless she agrees to give a house up and that reserve is next. This doesn't cover how long a reply takes, or a call that's added later.
+
+The compiler also checks that only two functions look inside a saved list of residents. One needs that check's pass. The other is proved to return just the time of the draw, and only the rules can call it.
+
+## What's checked at run time
+- Only a coordinator sets someone else's name.
+- A poll's houses exist, its time zone is known, and taking a visit back doesn't give a house up. A call that finds otherwise fails, and saves nothing.
 
 ## What's only tested
-- That the draw which is saved is the one that was made, and that its spread over 1,400 houses is even.
-- That a good listing or visit is accepted, and what people are told when one isn't.
-- That a visit is saved in the minute that was typed, and not before fieldwork started, its reserve opened or the house's latest visit.
+- That the draw's spread over 1,400 houses is even, and that good names pass their checks.
+- Finding a poll's time zone, and turning a typed time into an instant, even when the clocks change.
+- That a good change to a poll, or taking a visit back, is accepted, and what people are told after any call.
 - That taking visits back and entering them in order, as the app advises, gives the same attempts as recording them at the door.
-- Working out a visit's time of day, and the advice on when to return.
-- The response rate and the other figures, the spreadsheet, and everything on the page.
-- That no reply gives away a resident to someone outside the team, or a waiting reserve's address to an interviewer.
-- Several people acting at once, screens that are out of date, lost replies, crashes and restarts.
+- The advice on when to return.
+- The Progress screen's table and its figures by time of day and by interviewer, the spreadsheet with its byte-order mark, and everything on the page.
+- That interviewers and visitors are kept out of the coordinators' calls, and learn no resident, waiting reserve or email address from them.
+- Random fieldwork by three people, against a poll that's kept by hand. It has 1 to 6 attempts, three time zones, late visits, visits taken back and added reserves.
+- Several people acting at once. Two races of five calls are tried in every order, and in a sample of the ways that they can overlap.
+- Screens that are out of date, lost replies, crashes, restarts and a server's clock that's set back.
 
 ## Reading the code
-Start with src/poll.stet, src/house.stet, src/attempts.stet and src/listing.stet, which have the data and its logic. src/state.stet and src/rules.stet hold every change to the rules, and src/access.stet says who may see and do what. src/routes.stet lists the files that the page calls. The page is in site/src/, and share/ has what both sides use. src/village.tests has the scenes' helpers.
+Start with src/poll.stet, src/house.stet, src/attempts.stet and src/listing.stet, which have the data and its logic. src/state.stet and src/rules.stet hold every change to the rules, and src/access.stet says who may see and do what. src/privacy.stet has the proofs about secrets. src/routes.stet lists the files that the page calls. The page is in site/src/, and share/ has what both sides use. src/village.tests has the scenes' helpers, and src/index_cards.tests is the poll that's kept by hand.
 
 The page uses Stet's look, data_table, sortable, combobox, dialog, menus, toasts, tooltips and icons. It leaves out tabs, since a poll's three screens have addresses of their own and so are links.
 
