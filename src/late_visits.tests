@@ -250,3 +250,29 @@ test "a visit is saved at the time that's typed, or else is told why not and cha
     }
   })
 }
+
+// She lets the page try for a while, and then puts her phone away for eight hours.
+fn walk_back_to_the_signal(tab: BrowserTab) {
+  wait(2m)
+  tab.hide()
+  wait(8h, jumps: 1)
+  tab.set_network(:ok)
+  tab.show()
+  wait(1m)
+}
+
+test "a knock that couldn't be sent isn't recorded as made when the signal is back" with test_tabs {
+  play(() => {
+    village = started_village(sampled: 1, reserves: 1)
+    wait(1h)
+    tab = village.open_house(village.hire("ann"), "S1")
+    tab.set_network(:offline)
+    record_by_form(tab, "Nobody available")
+    walk_back_to_the_signal(tab)
+    tab.click("Record visit")
+    expect village.house("S1").summary.attempts == []
+    expect tab.is_visible("Enter the day and time of the visit.")
+    record_earlier_by_form(tab, "Nobody available", "10:00")
+    expect village.house("S1").summary.attempts == [:morning]
+  })
+}
