@@ -1,12 +1,14 @@
 // Scenes in which visits are entered later, with the times that they were made.
 import calls { Seen }
 import random
+import test_server { NetworkMode }
 import test_tabs { BrowserTab, css }
 import server/scenarios { TestClient, move_clock, wait }
 import ../share/terms { Outcome }
 import ./doors { record_by_form }
 import ./draws { list_by_form }
 import ./main { play }
+import ./poll { AttemptCount }
 import ./progress
 import ./tallies { Rate }
 import ./village { Village, made_at, started_village }
@@ -274,5 +276,48 @@ test "a knock that couldn't be sent isn't recorded as made when the signal is ba
     expect tab.is_visible("Enter the day and time of the visit.")
     record_earlier_by_form(tab, "Nobody available", "10:00")
     expect village.house("S1").summary.attempts == [:morning]
+  })
+}
+
+// Answers whatever the page asks, and presses Record visit, until the visit is shown.
+fn try_again_as_advised(tab: BrowserTab, true_time: Str) {
+  for _ in 0..4 {
+    if tab.is_visible("Give it up") { tab.click("Give it up") }
+    wait(5s)
+    if tab.count(css(".visits li")) > 0 { return }
+    if tab.is_visible("Village time") { tab.type("Village time", true_time) }
+    tab.click("Record visit")
+  }
+}
+
+test "however sending a visit fails, trying again saves it once, at its true time" with test_tabs {
+  set_time_limit(5m)
+  (outcome, attempts): (Outcome, AttemptCount) =
+    each((:completed, 3), (:nobody, 3), (:nobody, 1), (:refused, 3))
+  (mode, calls_lost): (NetworkMode, Str) = each(
+    (:offline, ""),
+    (:lost_request(test_server.every_time), ""),
+    (:lost_request(test_server.every_time), "/_calls/"),
+    (:lost_reply(test_server.every_time), ""),
+    (:lost_reply(test_server.every_time), "/_calls/"),
+  )
+
+  // A visit that gives its house up takes two calls, and either may be the one that fails.
+  gives_up = outcome is :refused or attempts == 1
+  fails_at_confirming = gives_up and each(false, true)
+  play(() => {
+    village = started_village(sampled: 1, reserves: 1, attempts: attempts)
+    ann = village.hire("ann")
+    village.list_adults(ann, "S1", ["Ida"])
+    wait(1h)
+    tab = village.open_house(ann, "S1")
+    if fails_at_confirming { record_by_form(tab, outcome.label) }
+    tab.set_network(mode, only: calls_lost)
+    if fails_at_confirming { tab.click("Give it up") } else { record_by_form(tab, outcome.label) }
+    walk_back_to_the_signal(tab)
+
+    try_again_as_advised(tab, "10:00")
+    expect village.house("S1").visits.map(it => (it.outcome, some(it.at)))
+      == [(outcome, made_at(outcome, 10, 0).earlier)]
   })
 }
