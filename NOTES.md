@@ -40,6 +40,7 @@ A house is *given up* when it refuses or uses up its required attempts.
 ### Visits recorded later
 - A visit can be recorded later, with the time that it was made. That's refused if it breaks rule 6 or 11.
 - So is a visit that's recorded as now, which can only happen if the server's clock has been set back.
+- If a visit can't be sent, or the question about giving its house up is answered over five minutes late, the form ticks "I made this visit earlier" and asks for its time.
 - Someone whose visit is from before the house's latest is told to leave it out, or to have the later visits taken back and enter them all in order.
 - A refusal or an unanswered visit may be dated before the house's draw. An interview that's refused for being before it leaves the draw standing.
 - When the village's clocks go back, a typed time that they show twice is taken as the first. When they go forward, one that they skip moves forward with them.

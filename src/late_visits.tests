@@ -271,6 +271,7 @@ test "a knock that couldn't be sent isn't recorded as made when the signal is ba
     tab.set_network(:offline)
     record_by_form(tab, "Nobody available")
     walk_back_to_the_signal(tab)
+    expect tab.has_text(css(".form-error"), "nothing was recorded. Enter the time of this visit")
     tab.click("Record visit")
     expect village.house("S1").summary.attempts == []
     expect tab.is_visible("Enter the day and time of the visit.")
@@ -319,5 +320,18 @@ test "however sending a visit fails, trying again saves it once, at its true tim
     try_again_as_advised(tab, "10:00")
     expect village.house("S1").visits.map(it => (it.outcome, some(it.at)))
       == [(outcome, made_at(outcome, 10, 0).earlier)]
+  })
+}
+
+test "a refusal that's confirmed over five minutes later has to be given its time" with test_tabs {
+  delay = each(290s, 310s)
+  play(() => {
+    village = started_village(sampled: 1, reserves: 1)
+    tab = village.open_house(village.hire("ann"), "S1")
+    record_by_form(tab, "Refused")
+    wait(delay)
+    tab.click("Give it up")
+    expect tab.is_visible("Village time") == (delay > 5m)
+    expect village.codes_in_play() == if delay > 5m { ["S1"] } else { ["S1", "R1"] }
   })
 }

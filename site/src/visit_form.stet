@@ -1,5 +1,5 @@
 // Records what happened at a door.
-import calls
+import calls { CallError, Seen }
 import time
 import widgets/dialog
 import widgets/toasts
@@ -7,12 +7,27 @@ import ../../share/terms { Outcome }
 import ../../src/doors { HouseDetail }
 import ../../src/house { Remark }
 import ../../src/village_time { VillageTime }
-import ../../src/visits { Receipt, Report }
+import ../../src/visits { Receipt, Report, VisitRow }
 import ./layout { Field }
+
+const longest_delay = 5m
+const too_late = "That was a while ago, so nothing was recorded. Enter the time of this visit."
+
+const no_connection =
+  "The server can't be reached, so nothing was recorded. Enter the time of this visit, and try again when you have a signal."
 
 pub view VisitForm(poll_id: Text, detail: HouseDetail) {
   live decision = calls.deciding_on(detail.visits)
   var is_earlier = false
+
+  // If the visit doesn't get through, her next press may be hours away, so it can't count as now.
+  fn send(seen: Seen<List<VisitRow>>, report: Report, may_give_up: Bool) -> Receipt {
+    await Server.visits.record(poll_id, detail.summary.id, seen, report, may_give_up) catch error {
+      if error.kind is not :invalid { @is_earlier = true }
+      if error.kind is :unreachable { fail CallError { ..error, message: no_connection } }
+      fail error
+    }
+  }
 
   // Returns false if the interviewer thinks better of giving the house up.
   fn record(outcome: Outcome, note: Remark, day: time.Date?, hour: time.TimeOfDay?) -> Bool {
@@ -22,11 +37,18 @@ pub view VisitForm(poll_id: Text, detail: HouseDetail) {
       earlier: if @is_earlier { typed_time(day, hour) } else { none },
     }
 
-    (house_id, seen) = (detail.summary.id, @decision.seen)
-    var receipt = await Server.visits.record(poll_id, house_id, seen, report, false)
+    (seen, pressed_at) = (@decision.seen, Clock.now())
+    var receipt = await send(seen, report, false)
     if receipt is :unconfirmed {
       if not await confirm_giving_up(detail.summary.location.address, outcome) { return false }
-      receipt = await Server.visits.record(poll_id, house_id, seen, report, true)
+
+      // A weak signal can hold the question up for hours, and so can a phone that's put away.
+      if report.earlier is none and Clock.now() - pressed_at > longest_delay {
+        @is_earlier = true
+        fail calls.invalid(too_late)
+      }
+
+      receipt = await send(seen, report, true)
     }
 
     toasts.show(describe(receipt), kind: :success)
