@@ -75,3 +75,18 @@ test "a coordinator discards a poll that hasn't started" with test_tabs {
     expect tab.is_visible("There are no polls yet. Start one, and list its houses.")
   })
 }
+
+test "fieldwork doesn't start with fewer attempts than the screen shows" with test_tabs {
+  play(() => {
+    village = new_village()
+    village.coordinator.send(Server.sample.add(village.id, :sampled, "Mill"))
+    tab = village.coordinator.open_tab("/polls/{village.id}/setup")
+    tab.type("Attempts before a house is given up", "5")
+    tab.click("Start fieldwork")
+    expect not tab.is_visible("Start fieldwork?")
+    tab.click("Save settings")
+    tab.click("Start fieldwork")
+    tab.click("Start")
+    expect tab.is_visible("In the field") and village.plan().required_attempts == 5
+  })
+}
