@@ -1,10 +1,10 @@
 import calls { Edit }
-import test_tabs { css }
+import test_tabs { BrowserTab, css }
 import server/scenarios
 import ./main { play }
 import ./poll { Settings }
 import ./polls
-import ./village { new_village, started_village }
+import ./village { Village, new_village, started_village }
 
 with scenarios
 
@@ -89,4 +89,42 @@ test "fieldwork doesn't start with fewer attempts than the screen shows" with te
     tab.click("Start")
     expect tab.is_visible("In the field") and village.plan().required_attempts == 5
   })
+}
+
+test "whatever is typed on the Setup screen is in the poll that starts" with test_tabs {
+  (field, typed, button) = each(
+    ("New sampled houses", "Weir", "Add sampled houses"),
+    ("New reserves", "Lock", "Add reserves"),
+    ("Name", "Spring poll", "Save settings"),
+    ("The village's time zone", "Asia/Dili", "Save settings"),
+    ("Attempts before a house is given up", "1", "Save settings"),
+  )
+  play(() => {
+    (careful, hasty) = (new_village(), new_village())
+    for village in [copy careful, copy hasty] {
+      village.coordinator.send(Server.sample.add(village.id, :sampled, "Mill"))
+      tab = village.coordinator.open_tab("/polls/{village.id}/setup")
+      tab.type(field, typed)
+      if village.id == hasty.id { try_to_start(tab) }
+      if not tab.is_visible("In the field") {
+        tab.click(button)
+        try_to_start(tab)
+      }
+
+      expect tab.is_visible("In the field")
+    }
+
+    expect setup_of(hasty) == setup_of(careful)
+  })
+}
+
+fn try_to_start(tab: BrowserTab) {
+  tab.click("Start fieldwork")
+  if tab.is_visible("Start fieldwork?") { tab.click("Start") }
+}
+
+fn setup_of(village: Village) -> (Settings, List<Text>) {
+  plan = village.plan()
+  settings = village.coordinator.send(Server.polls.one(village.id)).settings
+  (settings, (plan.sample + plan.reserves).map(it => Text(it.location.address)))
 }
