@@ -53,6 +53,7 @@ A house is *given up* when it refuses or uses up its required attempts.
 - A house's code is its place in its list, such as S4 in the sample or R2 in the reserves.
 - Reserves that are added after they ran out open at once for the houses that went without, earliest first.
 - A coordinator can correct an address or its directions at any time.
+- Fieldwork can't be started while the Setup screen has settings or houses that were typed and not saved.
 - A poll can only be discarded before its fieldwork starts.
 - The spreadsheet has the houses in play and how many adults each has, but no names or notes.
 - A coordinator can close a poll and reopen it. Its team can still read it while it's closed.

@@ -84,10 +84,26 @@ test "fieldwork doesn't start with fewer attempts than the screen shows" with te
     tab.type("Attempts before a house is given up", "5")
     tab.click("Start fieldwork")
     expect not tab.is_visible("Start fieldwork?")
+    expect tab.has_text(css("body"), "Save the settings first.")
     tab.click("Save settings")
     tab.click("Start fieldwork")
     tab.click("Start")
     expect tab.is_visible("In the field") and village.plan().required_attempts == 5
+  })
+}
+
+test "typing that's undone doesn't hold up the start" with test_tabs {
+  play(() => {
+    village = new_village()
+    village.coordinator.send(Server.sample.add(village.id, :sampled, "Mill"))
+    tab = village.coordinator.open_tab("/polls/{village.id}/setup")
+    for (field, was) in [("New reserves", ""), ("Name", "Ferry poll")] {
+      tab.type(field, "Weir")
+      tab.type(field, was)
+    }
+
+    try_to_start(tab)
+    expect tab.is_visible("In the field")
   })
 }
 

@@ -6,6 +6,7 @@ import ./layout { Field }
 
 pub view AddHousesForm(poll_id: Text, kind: HouseKind, noun: Str) {
   <form
+    id="add-{kind.name}"
     on.submit={
       await Server.sample.add(poll_id, kind, form)
       form.reset()

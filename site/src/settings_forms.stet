@@ -38,6 +38,7 @@ pub view SettingsForm(summary: PollSummary) {
   var draft = Draft.of(summary.settings)
 
   <form
+    id="settings"
     edits={edit @draft}
     key={(summary.id, summary.stage)}
     on.submit={

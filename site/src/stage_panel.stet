@@ -1,5 +1,6 @@
 // Says what stage a poll is at, and moves it on to the next.
 import calls
+import form_state
 import router
 import widgets/dialog
 import ../../share/terms { Stage }
@@ -32,6 +33,12 @@ view PlanButtons(poll_id: Text, plan: Plan) {
 
   action start() {
     skip if running
+
+    // Starting fixes what's saved, which has to be what the screen shows.
+    if form_state.is_dirty("settings") { fail calls.invalid("Save the settings first.") }
+    if form_state.is_dirty("add-sampled") or form_state.is_dirty("add-reserve") {
+      fail calls.invalid("Add the houses that you've typed first, or clear them.")
+    }
 
     detail = "The sample, the order of the reserves and the number of attempts will then be fixed."
     if await dialog.confirm("Start fieldwork?", detail: detail, accept: "Start") {
