@@ -23,6 +23,10 @@ test "a list is tidied, and needs at least one adult and no name twice" {
   expect read_adults(List.filled_by(51, n => "Adult {n}")) fails e and e.message.contains("50")
 }
 
+test "an extra space doesn't give someone a second chance in the draw" {
+  expect read_adults(["Ida Lee", "Joel", "Ida  Lee"]) fails e and e.message.contains("listed twice")
+}
+
 test "reopening a house shows the same resident, even after a restart" with test_tabs {
   play(() => {
     village = started_village(sampled: 1, reserves: 0)

@@ -52,3 +52,13 @@ test "a list with a repeated house, or with too many, adds nothing" {
     expect village.plan().reserves.is_empty()
   })
 }
+
+test "a sampled house can't be its own reserve, even if it's pasted with a no-break space" {
+  play(() => {
+    village = new_village()
+    office = village.coordinator
+    office.send(Server.sample.add(village.id, :sampled, "4 Ferry Road"))
+    expect office.send(Server.sample.add(village.id, :reserve, "4\u{a0}Ferry Road")) fails e
+      and e.message.contains("would be in this poll twice")
+  })
+}
