@@ -15,6 +15,8 @@ pub fn list_by_form(tab: BrowserTab, names: [Str]) {
   tab.click("Draw")
 }
 
+pub fn check_adults(names: [Text]) { _ = read_adults(names) }
+
 test "a list is tidied, and needs at least one adult and no name twice" {
   expect read_adults([" Ida ", "", "Joel"]) == ["Ida", "Joel"]
   expect read_adults(["", " "]) fails e and e.message == "List at least one adult."
