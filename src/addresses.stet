@@ -2,6 +2,7 @@
 import calls
 import unicode
 import ./house { Address, Location, Remark }
+import ./spelling
 
 // Each line is an address, which may be followed by a tab or a semicolon and then directions.
 pub fn read_lines(text: Str) -> List<Location> {
@@ -20,12 +21,12 @@ pub fn read_lines(text: Str) -> List<Location> {
   locations
 }
 
-// A house that was in a poll twice could be drawn from twice, or be its own reserve.
-pub fn check_distinct(locations: [Location]) {
-  var seen = Set<Text>()
-  for location in locations {
-    words = unicode.name_key(location.address).words().list().join(" ")
-    if not seen.add(words) {
+// A house that was in a poll twice could be drawn from twice, or be its own reserve. The `others`
+// aren't compared with each other, so a repeat that's already saved doesn't block every change.
+pub fn check_distinct(added: [Location], others: [Location] = []) {
+  var seen = Set.of(others.map(it => spelling.key(it.address)))
+  for location in added {
+    if not seen.add(spelling.key(location.address)) {
       fail calls.invalid("“{location.address}” would be in this poll twice, so nothing was saved.")
     }
   }

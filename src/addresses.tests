@@ -14,3 +14,9 @@ test "addresses that differ only in case or spacing are the same house" {
   check_distinct(read_lines("1 Écluse Road\n11 Écluse Road"))
   expect check_distinct(read_lines("1 Écluse Road\n1  écluse road; blue door")) fails _
 }
+
+test "a repeat that's already saved doesn't keep other houses out" {
+  others = read_lines("4 Ferry Road\n4\u{a0}Ferry Road")
+  check_distinct(read_lines("Mill"), others: others)
+  expect check_distinct(read_lines("4 ferry road"), others: others) fails _
+}

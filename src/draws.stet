@@ -6,6 +6,7 @@ import server/private_rows { Private }
 import ./access
 import ./account
 import ./listing { AdultName, Adults, Draw, Listing }
+import ./spelling
 import ./state { State }
 
 // Being second isn't an error, since she still needs to go on with the resident who was drawn.
@@ -67,12 +68,12 @@ fn read_adults(typed: [Text]) -> Adults {
   var names = List<AdultName>(), seen = Set<Text>()
   for done, line in typed {
     invariant names == names_in(typed[..done]) and are_distinct(names)
-    invariant every name in names { seen.has(unicode.name_key(name)) }
+    invariant every name in names { seen.has(spelling.key(name)) }
 
     trimmed = unicode.trim(line)
     if trimmed.is_empty() { continue }
     name = AdultName.of(trimmed) else fail calls.invalid("Keep each name to 80 characters.")
-    if not seen.add(unicode.name_key(name)) {
+    if not seen.add(spelling.key(name)) {
       fail calls.invalid(
         "“{name}” is listed twice. If they're two people, add an age or a nickname."
       )
@@ -91,6 +92,6 @@ spec fn names_in(typed: [Text]) -> [Text] {
 
 spec fn are_distinct(names: [AdultName]) -> Bool {
   every i, name in names {
-    every j in 0..i { unicode.name_key(names[j]) != unicode.name_key(name) }
+    every j in 0..i { spelling.key(names[j]) != spelling.key(name) }
   }
 }

@@ -6,6 +6,7 @@ import ./access
 import ./addresses
 import ./house { House, Location }
 import ./poll { Poll }
+import ./spelling
 import ./state { HouseKey, Houses, State }
 
 // Each interviewer's phone is sent every house that's in play.
@@ -42,7 +43,9 @@ export mutation add(
 ) {
   var saved = access.poll_to_coordinate(db, staff, poll_id)
   if kind is :sampled { check_planning(saved) }
-  ids = insert_houses(edit db.houses, edit tx, poll_id, addresses.read_lines(lines))
+  locations = addresses.read_lines(lines)
+  addresses.check_distinct(locations, others: locations_in(db, poll_id))
+  ids = insert_houses(edit db.houses, edit tx, poll_id, locations)
   match kind {
     :sampled => saved.sample += ids
     :reserve => saved.reserves += ids
@@ -52,7 +55,6 @@ export mutation add(
     fail calls.invalid("A poll can have up to {max_houses.with_commas()} houses.")
   }
 
-  check_addresses(db, poll_id)
   db.polls.put(poll_id, saved)
 }
 
@@ -91,8 +93,11 @@ export mutation correct(
 ) -> Location {
   saved = access.house_to_coordinate(db, staff, poll_id, house_id)
   location = change.over(saved.location)
+  if spelling.key(location.address) != spelling.key(saved.location.address) {
+    addresses.check_distinct([copy location], others: locations_in(db, poll_id))
+  }
+
   db.houses.put((poll_id, house_id), House { ..saved, location })
-  check_addresses(db, poll_id)
   location
 }
 
@@ -128,6 +133,6 @@ fn check_planning(saved: Poll) {
   }
 }
 
-fn check_addresses(db: State, poll_id: Text) {
-  addresses.check_distinct(db.houses.all().under(poll_id).map(row => row.value().location))
+fn locations_in(db: State, poll_id: Text) -> List<Location> {
+  db.houses.all().under(poll_id).map(row => row.value().location)
 }

@@ -62,3 +62,17 @@ test "a sampled house can't be its own reserve, even if it's pasted with a no-br
       and e.message.contains("would be in this poll twice")
   })
 }
+
+test "a house that's corrected isn't a repeat of itself" {
+  location = each(
+    Location { address: "MILL", directions: "" },
+    Location { address: "Mill", directions: "past the weir" },
+  )
+  play(() => {
+    village = new_village()
+    village.coordinator.send(Server.sample.add(village.id, :sampled, "Mill"))
+    listed = village.plan().sample[0]
+    correcting = Server.sample.correct(village.id, listed.id, Edit.of(listed.location, location))
+    expect village.coordinator.send(correcting) == location
+  })
+}
