@@ -20,3 +20,8 @@ test "a repeat that's already saved doesn't keep other houses out" {
   check_distinct(read_lines("Mill"), others: others)
   expect check_distinct(read_lines("4 ferry road"), others: others) fails _
 }
+
+test "a line break in a spreadsheet's cell doesn't become another house" {
+  pasted = "3 Ferry Road\tgreen door\n4 Ferry Road\t\"blue door\npast the well\"\n"
+  expect read_lines(pasted) fails e and e.message.starts_with("Line 2")
+}
