@@ -25,3 +25,29 @@ test "a line break in a spreadsheet's cell doesn't become another house" {
   pasted = "3 Ferry Road\tgreen door\n4 Ferry Road\t\"blue door\npast the well\"\n"
   expect read_lines(pasted) fails e and e.message.starts_with("Line 2")
 }
+
+// A spreadsheet puts a cell in quotes if it has a line break, and doubles the quotes inside.
+fn as_copied(cell: Str) -> Text {
+  if cell.has('\n') { `"` + cell.replace(`"`, `""`) + `"` } else { cell }
+}
+
+const cells: List<Text> = [
+  "Mill", `"The Willows", Ferry Road`, `6" gate`, "Mill\nFerry Road", "\nMill", "Mill\n",
+  "\"Rosa\"\nFerry Road", "Mill\n\n\"Rosa\"",
+]
+
+test "a spreadsheet's rows are read as one house each, or else refused" {
+  (address, directions) = (each(cells), each(cells + [""]))
+  row: List<Text> = if directions.is_empty() {
+    [copy address]
+  } else {
+    [copy address, copy directions]
+  }
+
+  pasted = "Lock\r\n{row.map(cell => as_copied(cell)).join("\t")}\r\nWeir\r\n"
+  if row.any(cell => cell.has('\n')) {
+    expect read_lines(pasted) fails e and e.message.starts_with("Line 2")
+  } else {
+    expect read_lines(pasted).map(it => Text(it.address)) == ["Lock", address, "Weir"]
+  }
+}
