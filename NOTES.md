@@ -49,7 +49,7 @@ A house is *given up* when it refuses or uses up its required attempts.
 - It's the completed interviews divided by every house in play: the sample and the reserves that have opened. So replacing a house never hides its refusal. The rate of the original sample alone is shown beside it.
 
 ### Houses
-- A poll has up to 2,000 houses, and no address twice. A pasted list with one bad line adds nothing.
+- A poll has up to 2,000 houses, and no address twice. A pasted list with one bad line adds nothing, and that includes a spreadsheet's cell with a line break in it.
 - Two addresses, or two adults' names, are the same if they differ only in case, in the kind or number of spaces between words, or in marks that can't be seen. Accents count, but the dot on a Turkish i doesn't.
 - A house's code is its place in its list, such as S4 in the sample or R2 in the reserves.
 - Reserves that are added after they ran out open at once for the houses that went without, earliest first.

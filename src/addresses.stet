@@ -9,6 +9,10 @@ pub fn read_lines(text: Str) -> List<Location> {
   var locations = List<Location>()
   for index, line in text.lines() {
     if unicode.trim(line).is_empty() { continue }
+    if line.split('\t').list().any(cell => runs_on(cell)) {
+      fail calls.invalid("Line {index + 1} has an unclosed quote. Put each house on one line.")
+    }
+
     (first, rest) = line.cut(if line.has('\t') { '\t' } else { ';' })
     address = Address.of(unicode.trim(first))
       else fail calls.invalid("Line {index + 1} needs an address of up to 100 characters.")
@@ -19,6 +23,12 @@ pub fn read_lines(text: Str) -> List<Location> {
 
   if locations.is_empty() { fail calls.invalid("Enter at least one address.") }
   locations
+}
+
+// A spreadsheet puts quotes around a cell that has a line break, and doubles those inside it. The
+// rest of that cell would pass for another house.
+fn runs_on(cell: Str) -> Bool {
+  cell.strip_prefix(`"`) is some(inside) and not inside.replace(`""`, "").has('"')
 }
 
 // A house that was in a poll twice could be drawn from twice, or be its own reserve. The `others`
