@@ -45,7 +45,8 @@ def wait_until_serving():
 
 def call(route, **arguments):
     headers = {"content-type": "application/json", "origin": URL, "idempotency-key": uuid.uuid4().hex}
-    request = urllib.request.Request(f"{URL}/_calls/{route}", json.dumps(arguments).encode(), headers)
+    body = json.dumps(arguments, ensure_ascii=False).encode()
+    request = urllib.request.Request(f"{URL}/_calls/{route}", body, headers)
     with client.open(request, timeout=60) as reply:
         return json.loads(reply.read() or "null")
 
@@ -53,7 +54,8 @@ def call(route, **arguments):
 def start_poll():
     poll = call("polls/create", settings={"name": "Census", "zone": "UTC", "required_attempts": 3})
     for kind, count in [("sampled", SAMPLED), ("reserve", RESERVES)]:
-        lines = [f"{kind} {n} ".ljust(100, "x") + ";" + "y" * 300 for n in range(count)]
+        # Each of these Bengali letters takes three bytes.
+        lines = [f"{kind} {n} ".ljust(100, "গ") + ";" + "ঘ" * 300 for n in range(count)]
         call("sample/add", poll_id=poll, kind=kind, lines="\n".join(lines))
     plan = call("sample/plan", poll_id=poll)
     call("stages/start", poll_id=poll, seen=plan)
