@@ -1,6 +1,7 @@
 import test_tabs { css }
 import server/scenarios { wait }
 import ./main { play }
+import ./stages
 import ./village { new_village }
 
 with scenarios
@@ -74,5 +75,25 @@ test "a house that's corrected isn't a repeat of itself" {
     listed = village.plan().sample[0]
     correcting = Server.sample.correct(village.id, listed.id, Edit.of(listed.location, location))
     expect village.coordinator.send(correcting) == location
+  })
+}
+
+test "the largest poll can be pasted at once, and then started or discarded" {
+  set_time_limit(5m)
+
+  // No character takes more room in a request than this one, which JSON writes in six bytes.
+  widest: u8 = '\u{1}'
+  lines = List.filled_by(max_houses, n => {
+    "{n}".pad_end(100, fill: widest) + ";" + "".pad_end(300, fill: widest)
+  })
+
+  is_started = each(true, false)
+  play(() => {
+    village = new_village()
+    (office, id) = (village.coordinator, village.id)
+    office.send(Server.sample.add(id, :sampled, lines.join("\n")))
+    seen = Seen.of(village.plan())
+    call = if is_started { Server.stages.start(id, seen) } else { Server.stages.discard(id, seen) }
+    expect office.send(call) succeeds
   })
 }
