@@ -33,10 +33,13 @@ pub fn add(edit router: backend.Router) {
   progress.add_routes(edit router)
   reset.add_routes(edit router)
   results.add_routes(edit router)
-  sample.add_routes(edit router)
-  stages.add_routes(edit router)
   team.add_routes(edit router)
   visits.add_routes(edit router)
+  router.with(http.Options { max_body: sample.max_request_bytes }, planning => {
+    sample.add_routes(edit planning)
+    stages.add_routes(edit planning)
+  })
+
   backend.add_sign_out(edit router, database)
   router.background(() => account_mail.send_codes(database))
   router.background(() => account_mail.send_links(database))

@@ -12,6 +12,10 @@ import ./state { HouseKey, Houses, State }
 // Each interviewer's phone is sent every house that's in play.
 const max_houses = 2_000
 
+// For a call that carries a whole poll. A house has up to 400 characters, and JSON can take six
+// bytes for each.
+pub const max_request_bytes = max_houses * 3_000
+
 pub type HouseKind = sampled | reserve
 pub data ListedHouse { key id: Text, location: Location }
 

@@ -13,8 +13,7 @@ import ./layout { Field }
 const longest_delay = 5m
 const too_late = "That was a while ago, so nothing was recorded. Enter the time of this visit."
 
-const no_connection =
-  "The server can't be reached, so nothing was recorded. Enter the time of this visit, and try again when you have a signal."
+const no_connection = "The server can't be reached, so nothing was recorded. Enter the time of this visit, and try again when you have a signal."
 
 pub view VisitForm(poll_id: Text, detail: HouseDetail) {
   live decision = calls.deciding_on(detail.visits)
