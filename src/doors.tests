@@ -100,3 +100,16 @@ test "taking back an interview reopens the house, with the same resident" {
     expect village.house("S1").household == drawn
   })
 }
+
+test "a phone shows the whole of a visit's details, and of the longest name" {
+  play(() => {
+    village = started_village(sampled: 1, reserves: 0)
+    ann = village.hire("ann")
+    village.list_adults(ann, "S1", ["W".repeat(80)])
+    for _ in 0..2 { village.record(ann, "S1", :nobody) }
+    tab = village.open_house(ann, "S1")
+    tab.resize(360, 740)
+    expect tab.has_text(css(".visits"), "not an attempt")
+    expect not tab.overflows_horizontally(css(each(".visits small", "html")))
+  })
+}
