@@ -163,7 +163,7 @@ details > .cards { margin-block: 0.5rem 1rem }
 }
 .resident { font: 700 2.4rem/1.1 var(--font-heading) }
 .adults { --gap: 0.35rem; padding: 0 }
-.adults > li { margin: 0; white-space: normal }
+.adults > li { max-width: 100%; margin: 0; white-space: normal }
 .outcomes { display: grid; gap: 0.5rem; padding: 0; border: 0 }
 .outcomes > label {
   width: 100%;
@@ -178,6 +178,7 @@ details > .cards { margin-block: 0.5rem 1rem }
 .pair:not([hidden]) { display: grid; grid-template-columns: 1fr 1fr; gap: 0.75rem }
 .visits > li { align-items: start; gap: 0.75rem }
 .visits > li > svg { margin-top: 0.25rem }
+.visits small { white-space: normal }
 .note { font-family: var(--font-heading); font-style: italic }
 
 /* Errors and signing in */
