@@ -6,8 +6,9 @@ import ./access { Door, Pass }
 import ./account
 import ./advice { Advice }
 import ./house { Location }
+import ./listing { Draw }
 import ./poll { Poll }
-import ./state { State }
+import ./state { HouseKey, State }
 import ./village_time { VillageClock, VillageTime }
 import ./visits { VisitRow }
 
@@ -40,6 +41,13 @@ pub data HouseDetail {
 }
 
 export query round(user: User, db: State, now: Now, poll_id: Text) -> Round {
+  // Each house's card names the resident who was saved.
+  claim if succeeds {
+    every house in result.houses {
+      house.resident == saved_draw(db, (poll_id, house.id)).map(it => Text(it.adults[it.chosen]))
+    }
+  }
+
   pass = access.pass_for(db, user, poll_id)
   clock = pass.poll.clock()
   houses = access.doors(db, pass).map(door => summarize(pass.poll, door, clock, now))
@@ -47,11 +55,13 @@ export query round(user: User, db: State, now: Now, poll_id: Text) -> Round {
 }
 
 export query one(user: User, db: State, now: Now, poll_id: Text, house_id: Text) -> HouseDetail {
-  // Whoever opens the house is shown the draw that was saved.
-  spec drawn = db.listings.row((poll_id, house_id))?.read(private_rows.read_as(poll_id))?.draw
+  // Whoever opens the house is shown the draw that was saved. The page takes the name from
+  // `household`.
+  spec drawn = saved_draw(db, (poll_id, house_id))
   claim if succeeds {
     result.summary.resident == drawn.map(it => Text(it.adults[it.chosen]))
       and result.household?.chosen == drawn?.chosen
+      and result.household.map(it => it.adults[it.chosen]) == result.summary.resident
   }
 
   pass = access.pass_for(db, user, poll_id)
@@ -71,6 +81,10 @@ export query one(user: User, db: State, now: Now, poll_id: Text, house_id: Text)
     stage: pass.poll.stage,
     now: clock.time_at(now),
   }
+}
+
+spec fn saved_draw(db: State, key: HouseKey) -> Draw? {
+  db.listings.row(key)?.read(private_rows.read_as(key.0))?.draw
 }
 
 fn link_to(db: State, pass: Pass, house_id: Text?) -> HouseLink? {
