@@ -70,6 +70,9 @@ export mutation record(
   // A house is never given up without asking first.
   claim may_give_up or identical(db.polls, old db.polls)
 
+  // Nor is she asked about a visit that wouldn't give it up.
+  claim if succeeds and result is :unconfirmed { would_give_up(old db, key, report, (old tx).now) }
+
   // A good visit is accepted.
   claim if access.may_work_at(old db, user, key)
       and is_up_to_date(old db, key, seen)
@@ -224,6 +227,14 @@ spec fn reported_time(db: State, key: HouseKey, report: Report, now: Moment) -> 
   }
 
   clock.moment_of(typed)
+}
+
+spec fn would_give_up(db: State, key: HouseKey, report: Report, now: Moment) -> Bool {
+  (some(saved), some(home)) = (db.polls.row(key.0), db.houses.row(key)) else return false
+  at = reported_time(db, key, report, now) else return false
+  report.outcome is :refused
+    or (home.would_use_attempt(report.outcome, at, saved.clock().part_at(at))
+      and home.attempts_made().size + 1 >= saved.settings.required_attempts)
 }
 
 spec fn drawn_at(db: State, key: HouseKey) -> Moment? {
