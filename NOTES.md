@@ -1,8 +1,11 @@
 # Notes
 
 ## Open questions
-- Should a visit be refused if it's dated while its poll was closed, or before a late reserve was added? Today it's accepted, as long as the poll and the house are open when it's recorded. Neither of those times is saved, and such a visit may be true, as when a coordinator gives out an address by phone.
-- What should happen if the server's clock ran fast, and is then put right? Today a house takes no visit until the clock passes the times on its record. A visit can be taken back, but the start of fieldwork, a draw and a reserve's opening can't be redated.
+- **Should a visit be refused if it's dated before a late reserve was added, or while its poll was closed?** Today it's accepted. A reserve that's added at 9 PM can be given up at once with knocks at 10 AM, 2 PM and 6 PM, which opens the next. Such a visit may be true, as when a coordinator gives out an address by phone. Refusing it means saving those two times.
+- **Should a closed poll take more reserves?** Today it does, and Progress suggests it. They open at once and can't be removed, so a final response rate of 1 in 3 becomes 1 in 4. The alternative is to have the poll reopened first.
+- **Should an address still be free to change once fieldwork has started?** Today a correction can be any text, and leaves no history. So a coordinator can swap two reserves' addresses, and with them their order, or move a draw and its visits to another house. The alternative is to fix the address and leave the directions free, or to show each correction.
+- **What should happen if the server's clock ran fast, and is then put right?** Today a house takes no visit until the clock passes the times on its record, and the advice on when to return can name the wrong day. A visit can be taken back, but the start of fieldwork, a draw and a reserve's opening can't be redated. The alternative is to let a coordinator redate them.
+- **Should a house have a limit on its visits?** Today it has none. Someone on the team who scripts a thousand or more with long notes can leave a house unable to record another. A limit of 100 would stop that.
 
 ## Rules that always hold
 A house is *given up* when it refuses or uses up its required attempts.

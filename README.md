@@ -21,7 +21,7 @@ The proofs are about the server, and about calls that don't panic. They trust St
 These are proved of every change that the server can save, and are checked again at each save. They say nothing of what an earlier release saved.
 - A house's list of adults and its chosen resident are never changed or removed.
 - A house joins the line for a reserve exactly when it's given up, and never leaves it or changes its place.
-- Once fieldwork starts, its start, the sample, the reserves' order and the number of attempts are fixed. More reserves can only go at the end.
+- Once fieldwork starts, its start, the sample, the reserves' order and the number of attempts are fixed. More reserves can only go at the end. This doesn't fix a house's address, which a coordinator can change to anything.
 - Only a coordinator changes a poll's settings, stage, team or addresses.
 - A listing or a visit is only saved during fieldwork, by the poll's team or a coordinator, while its house is in play and neither completed nor given up.
 - The start of fieldwork, a draw and the recording of a visit are dated by the server's clock.
@@ -31,14 +31,14 @@ These are proved of every change that the server can save, and are checked again
 - A visit is saved in its recorder's name, and is never edited. Only a house's latest is taken back, by its recorder or a coordinator, and not once the house is given up.
 
 These are proved of the functions that decide, and of today's routes:
-- **The draw** is one random number, with one value for each adult who was typed, and no name twice. That draw is the one that's saved, and the resident who's sent when the house is opened. No route can save a draw that wasn't made that way. Once a list's names have passed their checks, it's accepted at any house that the caller may work at, and drawn from unless another came first.
-- **A visit** at such a house is accepted if the screen is up to date and its time fits the rules above. It's saved with the outcome, note and time that were reported, and only gives the house up if the caller has agreed to that. One that's turned down, or is waiting to be confirmed, changes no poll, house or resident. Taking a visit back removes just that one.
+- **The draw** is one random number, with one value for each adult who was typed, and no name twice. That draw is the one that's saved, and its resident is the one who's sent for the house's screen and its card. No route can save a made-up draw, though one that's added later could draw several times and pick. Once a list's names have passed their checks, it's accepted at any house that the caller may work at, and drawn from unless another came first.
+- **A visit** at such a house is accepted if the screen is up to date and its time fits the rules above. It's saved with the outcome, note and time that were reported, and only gives the house up if the caller has agreed to that. She's asked about no other visit. One that's turned down, or is waiting to be confirmed, changes no poll, house or resident. Taking a visit back removes just that one.
 - **An attempt** is exactly an unanswered visit that's at least two hours after the last attempt, at a time of day that differs from that one's and is new to its round of three. So each full round has a morning, an afternoon and an evening. Those begin at midnight, noon and 5 PM, for any date from 1970 until late 9999.
 - **A house is given up** exactly when its latest visit was a refusal, or went unanswered with all its attempts used.
 - **The open reserves** are the first ones in the listed order, one for each house in the line, until they run out.
 - **The Progress screen's counts** are those of the saved poll: the interviews and houses in both response rates, the houses to visit and the reserves left. The unreplaced houses are those in play that were given up, less the reserves that opened.
 - **Access.** The check that guards a poll's residents lets in its team and the coordinators, and nobody else. Looking up one house for them is refused unless it's in play.
-- **Secrets.** No reply or refusal to an interviewer's seven calls about polls depends on who lives in another team's houses. Nor does one depend on where a waiting reserve is, unless she agrees to give a house up and that reserve is next. This doesn't cover how long a reply takes, or a call that's added later.
+- **Secrets.** No reply or refusal to an interviewer's seven calls about polls depends on who lives in another team's houses. Nor does one depend on where a waiting reserve is, unless she agrees to give a house up and that reserve is next. This doesn't cover another team's addresses and visits' notes, how long a reply takes, or a call that's added later.
 
 The compiler also checks that only two functions look inside a saved list of residents. One needs that check's pass. The other is proved to return just the time of the draw, and only the rules can call it.
 
@@ -48,12 +48,14 @@ The compiler also checks that only two functions look inside a saved list of res
 
 ## What's only tested
 - That the draw's spread over 1,400 houses is even, and that good names pass their checks.
+- Which spellings count as the same name or address, that a poll has no house twice, and reading a pasted list.
 - Finding a poll's time zone, and turning a typed time into an instant, even when the clocks change.
 - That a good change to a poll, or taking a visit back, is accepted, and what people are told after any call.
-- That taking visits back and entering them in order, as the app advises, gives the same attempts as recording them at the door.
+- That taking visits back and entering them in order, as the app advises, gives the same attempts as recording them at the door. A typed time has no seconds, so a knock within a minute of the two-hour mark may count differently.
+- That a visit which couldn't be sent isn't saved as made when it's tried again, and that fieldwork doesn't start with typing left unsaved.
 - The advice on when to return.
 - The Progress screen's table and its figures by time of day and by interviewer, the spreadsheet with its byte-order mark, and everything on the page.
-- That interviewers and visitors are kept out of the coordinators' calls, and learn no resident, waiting reserve or email address from them.
+- That interviewers and visitors are kept out of the coordinators' calls, and learn no resident, waiting reserve or email address from them. Also that an interviewer can't read another team's addresses or notes.
 - Random fieldwork by three people, against a poll that's kept by hand. It has 1 to 6 attempts, three time zones, late visits, visits taken back and added reserves.
 - Several people acting at once. Two races of five calls are tried in every order, and in a sample of the ways that they can overlap.
 - Screens that are out of date, lost replies, crashes, restarts and a server's clock that's set back.
