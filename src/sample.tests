@@ -1,8 +1,9 @@
+import calls { ExportCall }
 import test_tabs { css }
 import server/scenarios { wait }
 import ./main { play }
 import ./stages
-import ./village { new_village }
+import ./village { Village, new_village, started_village }
 
 with scenarios
 
@@ -75,6 +76,35 @@ test "a house that's corrected isn't a repeat of itself" {
     listed = village.plan().sample[0]
     correcting = Server.sample.correct(village.id, listed.id, Edit.of(listed.location, location))
     expect village.coordinator.send(correcting) == location
+  })
+}
+
+const address_is_fixed =
+  "Fieldwork has started, so the address is fixed. Put any correction in the directions."
+
+fn correction(village: Village, code: Str, location: Location) -> ExportCall<Location> {
+  (plan, id) = (village.plan(), village.id_of(code))
+  listed = (plan.sample + plan.reserves).first_where(it => it.id == id) else panic("no such house")
+  Server.sample.correct(village.id, id, Edit.of(listed.location, location))
+}
+
+test "once fieldwork has started, an address can't be changed, but its directions can" {
+  play(() => {
+    village = started_village(sampled: 3, reserves: 2)
+    (office, plan) = (village.coordinator, village.plan())
+    for (code, location) in [
+      ("R1", Location { address: "x", directions: "" }),
+      ("S1", Location { address: "9 Ferry Road", directions: "blue door" }),
+    ] {
+      expect office.send(correction(village, code, location)) fails e
+        and e.message == address_is_fixed
+      expect village.plan() == plan
+    }
+
+    directed = Location { address: "1 Ferry Road", directions: "blue door" }
+    expect office.send(correction(village, "S1", directed)) == directed
+    expect village.house("S1").summary.location == directed
+    expect village.record(village.hire("ann"), "S1", :refused) == :replaced("1 Weir Lane")
   })
 }
 
