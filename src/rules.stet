@@ -32,8 +32,10 @@ pub fn started_plans_are_kept(before: State, after: State) -> Bool {
       and now.reserves.starts_with(was.reserves)
   })
 
-  keeps_houses = after.houses.all_changes(before.houses, (key, _, now) => {
-    now is not none or before.polls.get(key.0)?.stage == :planning
+  // The lists only have ids, so another address would put another house in the same place.
+  keeps_houses = after.houses.all_changes(before.houses, (key, old_house, now) => {
+    was = old_house else return true
+    now?.location.address == was.location.address or before.polls.get(key.0)?.stage == :planning
   })
 
   keeps_lists and keeps_houses

@@ -1,6 +1,6 @@
 // These tests break each rule on purpose. The mutations never do, so nothing else would notice if a
 // rule were weakened or removed.
-import ../share/terms { DayPart, Outcome }
+import ../share/terms { DayPart, Outcome, Stage }
 import ./house { Visit, knock, new_house }
 import ./listing { Draw }
 import ./poll { Settings }
@@ -99,6 +99,23 @@ test "fieldwork fixes the plan" {
     == rule
   expect broken_rule("cora", db => db.houses.remove(("poll", "s2"))) == rule
   expect broken_rule("cora", db => db.polls.remove("poll")) == rule
+}
+
+test "fieldwork fixes each house's address, but not its directions" {
+  stage: Stage = each(:planning, :fieldwork, :closed)
+  id = each("s1", "s2", "s3", "r1", "r2")
+  var before = village()
+  edit_poll(edit before, it => { it.stage = stage })
+  moved = broken_rule_in(before, "cora", db => {
+    edit_house(edit db, id, it => { it.location.address = "MILL" })
+  })
+
+  directed = broken_rule_in(before, "cora", db => {
+    edit_house(edit db, id, it => { it.location.directions = "past the weir" })
+  })
+
+  expect moved == if stage is :planning { none } else { some("fieldwork fixes the plan") }
+  expect directed is none
 }
 
 test "fieldwork is dated when it starts" {
