@@ -3,7 +3,6 @@
 ## Open questions
 - **Should a visit be refused if it's dated before a late reserve was added, or while its poll was closed?** Today it's accepted. A reserve that's added at 9 PM can be given up at once with knocks at 10 AM, 2 PM and 6 PM, which opens the next. Such a visit may be true, as when a coordinator gives out an address by phone. Refusing it means saving those two times.
 - **Should a closed poll take more reserves?** Today it does, and Progress suggests it. They open at once and can't be removed, so a final response rate of 1 in 3 becomes 1 in 4. The alternative is to have the poll reopened first.
-- **Should an address still be free to change once fieldwork has started?** Today a correction can be any text, and leaves no history. So a coordinator can swap two reserves' addresses, and with them their order, or move a draw and its visits to another house. The alternative is to fix the address and leave the directions free, or to show each correction.
 - **What should happen if the server's clock ran fast, and is then put right?** Today a house takes no visit until the clock passes the times on its record, and the advice on when to return can name the wrong day. A visit can be taken back, but the start of fieldwork, a draw and a reserve's opening can't be redated. The alternative is to let a coordinator redate them.
 - **Should a house have a limit on its visits?** Today it has none. Someone on the team who scripts a thousand or more with long notes can leave a house unable to record another. A limit of 100 would stop that.
 
@@ -13,7 +12,7 @@ A house is *given up* when it refuses or uses up its required attempts.
 1. A house's resident is drawn once. Nobody can redraw them or change the list that they were drawn from. If two interviewers list a house at once, the first list to be saved stands, and both are shown the same resident.
 2. The server makes the draw, and each listed adult has the same chance.
 3. Each house that's given up opens exactly one reserve, the next in the listed order, until the reserves run out. Nothing else opens one, and one that has opened never closes. A reserve that's given up is replaced in the same way.
-4. Once fieldwork starts, the sample, the order of the reserves and the number of attempts are fixed. More reserves can only go at the end.
+4. Once fieldwork starts, the sample and the number of attempts are fixed, and each house keeps its address and its place in its list. More reserves can only go at the end, and are then fixed too.
 5. A house is only listed or visited during fieldwork, while it's in play and isn't completed or given up.
 6. An interview is only recorded once its resident is drawn, and never as made before the minute of that draw, whoever drew and whoever records it.
 7. An unanswered visit only uses up an attempt if the house was due for one.
@@ -56,7 +55,7 @@ A house is *given up* when it refuses or uses up its required attempts.
 - Two addresses, or two adults' names, are the same if they differ only in case, in the kind or number of spaces between words, or in marks that can't be seen. Accents count, but the dot on a Turkish i doesn't.
 - A house's code is its place in its list, such as S4 in the sample or R2 in the reserves.
 - Reserves that are added after they ran out open at once for the houses that went without, earliest first.
-- A coordinator can correct an address or its directions at any time.
+- A coordinator can correct a house's directions at any time, and its address only while planning. After that, even a change of case or spacing is refused, along with any directions that came with it.
 - Fieldwork can't be started while the Setup screen has settings or houses that were typed and not saved.
 - A poll can only be discarded before its fieldwork starts.
 - The spreadsheet has the houses in play and how many adults each has, but no names or notes.

@@ -21,7 +21,7 @@ The proofs are about the server, and about calls that don't panic. They trust St
 These are proved of every change that the server can save, and are checked again at each save. They say nothing of what an earlier release saved.
 - A house's list of adults and its chosen resident are never changed or removed.
 - A house joins the line for a reserve exactly when it's given up, and never leaves it or changes its place.
-- Once fieldwork starts, its start, the sample, the reserves' order and the number of attempts are fixed. More reserves can only go at the end. This doesn't fix a house's address, which a coordinator can change to anything.
+- Once fieldwork starts, its start, the sample, the reserves' order, every house's address and the number of attempts are fixed. More reserves can only go at the end.
 - Only a coordinator changes a poll's settings, stage, team or addresses.
 - A listing or a visit is only saved during fieldwork, by the poll's team or a coordinator, while its house is in play and neither completed nor given up.
 - The start of fieldwork, a draw and the recording of a visit are dated by the server's clock.

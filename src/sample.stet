@@ -97,6 +97,13 @@ export mutation correct(
 ) -> Location {
   saved = access.house_to_coordinate(db, staff, poll_id, house_id)
   location = change.over(saved.location)
+  has_started = access.poll_to_coordinate(db, staff, poll_id).stage is not :planning
+  if has_started and location.address != saved.location.address {
+    fail calls.invalid(
+      "Fieldwork has started, so the address is fixed. Put any correction in the directions."
+    )
+  }
+
   if spelling.key(location.address) != spelling.key(saved.location.address) {
     addresses.check_distinct([copy location], others: locations_in(db, poll_id))
   }

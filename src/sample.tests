@@ -1,6 +1,6 @@
 import calls { ExportCall }
 import test_tabs { css }
-import server/scenarios { wait }
+import server/scenarios { becomes_true, wait }
 import ./main { play }
 import ./stages
 import ./village { Village, new_village, started_village }
@@ -105,6 +105,51 @@ test "once fieldwork has started, an address can't be changed, but its direction
     expect office.send(correction(village, "S1", directed)) == directed
     expect village.house("S1").summary.location == directed
     expect village.record(village.hire("ann"), "S1", :refused) == :replaced("1 Weir Lane")
+  })
+}
+
+test "a late reserve's address is fixed to the letter, even once the poll is closed" {
+  (address, is_closed) = (each("x", "MILL", "Mill "), each(false, true))
+  play(() => {
+    village = started_village(sampled: 3, reserves: 0)
+    office = village.coordinator
+    office.send(Server.sample.add(village.id, :reserve, "Mill"))
+    office.send(Server.stages.set_closed(village.id, is_closed))
+    expect office.send(correction(village, "R1", Location { address, directions: "" })) fails e
+      and e.message == address_is_fixed
+    directed = Location { address: "Mill", directions: "past the weir" }
+    expect office.send(correction(village, "R1", directed)) == directed
+  })
+}
+
+test "the form only offers the directions once fieldwork has started" with test_tabs {
+  address = each("1 Ferry Road", "1 Weir Lane")
+  play(() => {
+    village = started_village(sampled: 1, reserves: 1)
+    tab = village.coordinator.open_tab("/polls/{village.id}/setup")
+    tab.click("Correct {address}")
+    expect tab.is_disabled("Address") and tab.value("Address") == address
+    tab.type("Directions", "blue door")
+    tab.click("Save")
+    expect tab.count(css("dialog")) == 0 and tab.is_visible("blue door")
+  })
+}
+
+test "starting fieldwork undoes a half-typed address, but not the directions" with test_tabs {
+  play(() => {
+    village = new_village()
+    office = village.coordinator
+    office.send(Server.sample.add(village.id, :sampled, "Mill"))
+    tab = office.open_tab("/polls/{village.id}/setup")
+    tab.click("Correct Mill")
+    tab.type("Address", "Old mill")
+    tab.type("Directions", "blue door")
+    office.send(Server.stages.start(village.id, Seen.of(village.plan())))
+    expect becomes_true(10s, () => tab.is_disabled("Address"))
+    expect tab.value("Address") == "Mill"
+    tab.click("Save")
+    expect village.plan().sample[0].location
+      == Location { address: "Mill", directions: "blue door" }
   })
 }
 

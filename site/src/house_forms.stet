@@ -29,8 +29,15 @@ pub view AddHousesForm(poll_id: Text, kind: HouseKind, noun: Str) {
   </form>
 }
 
-pub view LocationDialog(poll_id: Text, house: ListedHouse, on.close) {
+pub view LocationDialog(poll_id: Text, house: ListedHouse, is_fixed: Bool, on.close) {
   var draft = Draft.of(house.location)
+
+  // Someone may start fieldwork while the address is being typed.
+  task restore_address {
+    restart on is_fixed
+
+    if is_fixed { @draft.address.set(house.location.address) }
+  }
 
   <dialog.Dialog aria-label="Correct a house" on.close={on.close()}>
     <h2>"Correct a house"</h2>
@@ -42,7 +49,7 @@ pub view LocationDialog(poll_id: Text, house: ListedHouse, on.close) {
         await on.close()
       }
     >
-      <Field label="Address" value={edit @draft.address} required/>
+      <Field label="Address" value={edit @draft.address} disabled={is_fixed} required/>
       <Field label="Directions" value={edit @draft.directions}/>
       <footer>
         <button type="button" on.click={on.close()}>"Cancel"</button>

@@ -95,6 +95,6 @@ view HouseRow(poll_id: Text, code: Str, house: ListedHouse, is_fixed: Bool) {
     }
   </div>
   if @is_editing {
-    <LocationDialog poll_id={poll_id} house={house} on.close={@is_editing = false}/>
+    <LocationDialog poll_id={poll_id} house={house} is_fixed={is_fixed} on.close={@is_editing = false}/>
   }
 }

@@ -16,7 +16,7 @@ pub view StagePanel(poll_id: Text, stage: Stage, plan: Plan) {
       }
       :fieldwork => {
         <p>
-          "The sample and the reserves' order are fixed. You can still add reserves at the end."
+          "The sample, the addresses and the reserves' order are fixed. You can still add reserves at the end."
         </p>
         <button on.click={await Server.stages.set_closed(poll_id, true)}>"Close the poll"</button>
       }
@@ -40,7 +40,7 @@ view PlanButtons(poll_id: Text, plan: Plan) {
       fail calls.invalid("Add the houses that you've typed first, or clear them.")
     }
 
-    detail = "The sample, the order of the reserves and the number of attempts will then be fixed."
+    detail = "The sample, the addresses, the order of the reserves and the number of attempts will then be fixed."
     if await dialog.confirm("Start fieldwork?", detail: detail, accept: "Start") {
       await Server.stages.start(poll_id, @decision.seen)
     }
