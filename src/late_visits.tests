@@ -9,7 +9,7 @@ import ./doors { record_by_form }
 import ./draws { list_by_form }
 import ./main { play }
 import ./poll { AttemptCount }
-import ./progress
+import ./sample
 import ./tallies { Rate }
 import ./village { Village, made_at, started_village }
 import ./visits
@@ -27,10 +27,6 @@ fn record_earlier_by_form(tab: BrowserTab, outcome: Str, typed_time: Str) {
   record_by_form(tab, outcome)
 }
 
-fn response_rate(village: Village) -> Rate {
-  village.coordinator.send(Server.progress.overview(village.id)).tally.overall
-}
-
 test "an interview from before the draw is refused, and the draw stands" with test_tabs {
   play(() => {
     village = started_village(sampled: 3, reserves: 2)
@@ -44,7 +40,7 @@ test "an interview from before the draw is refused, and the draw stands" with te
     tab.reload()
     expect tab.texts(css(".standing")) == ["Not visited"] and tab.count(css(".visits li")) == 0
     expect tab.texts(css(".resident")) == [resident]
-    expect response_rate(village) == Rate { completed: 0, houses: 3 }
+    expect village.response_rate() == Rate { completed: 0, houses: 3 }
   })
 }
 
@@ -58,7 +54,7 @@ test "an interview may be in the minute of the draw, but not the one before" {
     expect ann.send(village.recording("S1", made_at(:completed, 13, 59))) fails e
       and e.message == before_draw
     expect ann.send(village.recording("S1", made_at(:completed, 14, 0))) == :completed
-    expect response_rate(village) == Rate { completed: 1, houses: 3 }
+    expect village.response_rate() == Rate { completed: 1, houses: 3 }
   })
 }
 
@@ -250,6 +246,43 @@ test "a visit is saved at the time that's typed, or else is told why not and cha
         expect village.house("R1") == before and village.codes_in_play() == ["S1", "R1"]
       }
     }
+  })
+}
+
+test "a reserve that's added late takes no visit from before it was added" {
+  play(() => {
+    village = started_village(sampled: 3, reserves: 0)
+    ann = village.hire("ann")
+    wait(30m)
+    village.record(ann, "S1", :refused)
+    wait(11h + 30m)
+    village.coordinator.send(Server.sample.add(village.id, :reserve, "1 Weir Lane\n2 Weir Lane"))
+    wait(30m)
+    for report in [made_at(:nobody, 10, 0), made_at(:nobody, 20, 59)] {
+      expect ann.send(village.recording("R1", report)) fails e
+        and e.message == "That's before this reserve opened."
+    }
+
+    expect ann.send(village.recording("R1", made_at(:nobody, 21, 1))) == :unanswered(true)
+    expect village.house("R1").summary.attempts == [:evening]
+    expect village.codes_in_play() == ["S1", "S2", "S3", "R1"]
+    expect village.response_rate() == Rate { completed: 0, houses: 4 }
+  })
+}
+
+test "a reserve that's added before it's needed opens when a house is given up" {
+  play(() => {
+    village = started_village(sampled: 3, reserves: 0)
+    ann = village.hire("ann")
+    wait(1h)
+    village.coordinator.send(Server.sample.add(village.id, :reserve, "1 Weir Lane"))
+    wait(4h)
+    village.record(ann, "S1", :refused)
+    wait(4h)
+    expect ann.send(village.recording("R1", made_at(:nobody, 13, 0))) fails e
+      and e.message == "That's before this reserve opened."
+    expect ann.send(village.recording("R1", made_at(:nobody, 14, 1))) == :unanswered(true)
+    expect village.house("R1").summary.attempts == [:afternoon]
   })
 }
 

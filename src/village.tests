@@ -10,8 +10,10 @@ import ./draws
 import ./people { invited }
 import ./poll { AttemptCount, Settings }
 import ./polls
+import ./progress
 import ./sample { Plan }
 import ./stages
+import ./tallies { Rate }
 import ./team
 import ./village_time { VillageTime }
 import ./visits { Receipt, Report }
@@ -71,6 +73,10 @@ pub fn Village.open_house(self, person: TestClient, code: Str) -> BrowserTab {
 
 pub fn Village.codes_in_play(self) -> List<Text> {
   @coordinator.send(Server.doors.round(@id)).houses.map(it => it.code)
+}
+
+pub fn Village.response_rate(self) -> Rate {
+  @coordinator.send(Server.progress.overview(@id)).tally.overall
 }
 
 pub fn Village.list_adults(self, person: TestClient, code: Str, names: List<Text>) {
