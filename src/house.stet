@@ -21,7 +21,13 @@ pub data Visit {
   recorded_at: Moment,
 }
 
-pub data House { location: Location, visits: List<Visit> = [] }
+pub data House {
+  location: Location,
+  visits: List<Visit> = [],
+
+  // Only for a reserve that was added during fieldwork. The first release didn't keep this.
+  added_at: Moment? = none,
+}
 
 pub fn House.attempts_made(self) -> List<Attempt> {
   spec counted = @visits.filter(visit => visit.is_attempt)

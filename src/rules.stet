@@ -119,8 +119,8 @@ fn may_add(saved: Poll, home: House, visit: Visit, tx: Tx) -> Bool {
 }
 
 // ## Times
-// A visit's time is held to the three kinds that the server saves by its own clock: the start of
-// fieldwork, a draw, and when a visit was recorded. So those have rules too.
+// A visit's time is held to those that the server saves by its own clock: the start of fieldwork,
+// a reserve's addition, a draw, and when a visit was recorded. So those have rules too.
 
 pub fn starts_are_dated_once(before: State, after: State, tx: Tx) -> Bool {
   after.polls.all_changes(before.polls, (_, old_poll, new_poll) => {
@@ -130,6 +130,15 @@ pub fn starts_are_dated_once(before: State, after: State, tx: Tx) -> Bool {
     }
 
     now.stage is :planning or now.started_at == some(tx.now)
+  })
+}
+
+pub fn additions_are_dated_once(before: State, after: State, tx: Tx) -> Bool {
+  after.houses.all_changes(before.houses, (key, old_house, new_house) => {
+    now = new_house else return true
+    if old_house is some(was) { return now.added_at == was.added_at }
+    has_started = before.polls.get(key.0) is some(saved) and saved.stage is not :planning
+    now.added_at == if has_started { some(tx.now) } else { none }
   })
 }
 

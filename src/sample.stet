@@ -49,7 +49,8 @@ export mutation add(
   if kind is :sampled { check_planning(saved) }
   locations = addresses.read_lines(lines)
   addresses.check_distinct(locations, others: locations_in(db, poll_id))
-  ids = insert_houses(edit db.houses, edit tx, poll_id, locations)
+  added_at = if saved.stage is :planning { none } else { some(tx.now) }
+  ids = insert_houses(edit db.houses, edit tx, poll_id, locations, added_at)
   match kind {
     :sampled => saved.sample += ids
     :reserve => saved.reserves += ids
@@ -67,24 +68,29 @@ fn insert_houses(
   edit tx: Tx,
   poll_id: Text,
   locations: [Location],
+  added_at: Moment?,
 ) -> List<Text> {
-  claim only_gained_houses(old houses, houses)
+  claim only_gained_houses(old houses, houses, poll_id, added_at)
 
   var ids = List<Text>()
   for location in locations {
     id = tx.new_id()
-    houses.insert((poll_id, id), House { location })
+    houses.insert((poll_id, id), House { location, added_at })
     ids.push(id)
   }
 
   ids
 }
 
-// The houses that were there are as they were, and the new ones have no visits.
-spec fn only_gained_houses(was: Houses, now: Houses) -> Bool {
+// The houses that were there are as they were, and the new ones are this poll's, with no visits.
+spec fn only_gained_houses(was: Houses, now: Houses, poll_id: Text, added_at: Moment?) -> Bool {
   every key: HouseKey {
     identical(now.row(key), was.row(key))
-      or (was.row(key) is none and now.row(key) is some(added) and added.visits.is_empty())
+      or (was.row(key) is none
+        and key.0 == poll_id
+        and now.row(key) is some(added)
+        and added.visits.is_empty()
+        and added.added_at == added_at)
   }
 }
 

@@ -131,6 +131,16 @@ test "fieldwork is dated when it starts" {
     == if date == started_at { none } else { some(rule) }
 }
 
+test "a late reserve is dated when it's added" {
+  rule = "a late reserve is dated when it's added"
+  added_at: Moment? = each(none, started_at, now)
+  added = House { ..new_house(), added_at }
+  expect broken_rule("cora", db => db.houses.put(("poll", "r3"), added))
+    == if added_at == now { none } else { some(rule) }
+  expect broken_rule("cora", db => db.houses.put(("poll", "r2"), added))
+    == if added_at is none { none } else { some(rule) }
+}
+
 test "a resident is never redrawn" {
   (rule, user_id) = ("a resident is never redrawn", each("ann", "cora"))
   expect broken_rule(user_id, db => list_adults(edit db, "s2", chosen: 1)) is none
