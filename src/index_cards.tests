@@ -127,7 +127,7 @@ fn CardBox.open_reserve(edit self) {
   next = @cards.find_where(it => it.opened_at is none) else return
   if @unreplaced.is_empty() { return }
   lost = @unreplaced.remove(0)
-  @cards[next].opened_at = @cards[lost].given_up_at
+  @cards[next].opened_at = @now
   @cards[lost].replaced_by = copy @cards[next].code
 }
 

@@ -155,6 +155,7 @@ pub fn added_visits_fit_the_record(before: State, after: State, tx: Tx) -> Bool 
       and added.part == saved.clock().part_at(added.at)
       and is_no_earlier(added.at, saved.started_at)
       and is_no_earlier(added.at, was.visits.last()?.at)
+      and is_no_earlier(added.at, was.added_at)
       and is_no_earlier(added.at, loss_replaced_by(before, saved, key))
   })
 }

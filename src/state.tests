@@ -212,6 +212,19 @@ test "a visit follows the house's latest, the start of fieldwork and its reserve
   expect too_early == times_rule
 }
 
+test "a late reserve opens when it's added or when it's needed, whichever is later" {
+  (added_hour, opened_hour) = each((10, 11), (13, 13))
+  var before = village()
+  edit_house(edit before, "r1", it => { it.added_at = Moment.epoch() + 1h * added_hour })
+  early_by = each(0ms, 1ms)
+  refusal = broken_rule_in(before, "ann", db => {
+    visit(edit db, "r1", opened_hour, :nobody)
+    edit_latest(edit db, "r1", it => { it.at -= early_by })
+  })
+
+  expect refusal == if early_by == 0ms { none } else { some(times_rule) }
+}
+
 test "a visit can't use an attempt by giving another time of day" {
   // Both knocks are in the morning, though they're two hours apart.
   refusal = broken_rule("ann", db => {
