@@ -19,7 +19,7 @@ A house is *given up* when it refuses or uses up its required attempts.
 8. A visit is recorded in the name of whoever recorded it, and is never edited. Only the latest at a house can be taken back, by that person or a coordinator, and not if it gave the house up.
 9. Nothing in the app tells anyone to record a visit at a time when it wasn't made.
 10. A visit that the app turns down changes nothing: not the resident, the attempts or the reserves.
-11. A house's visits are in order of time. None is dated in the future or before fieldwork started, nor at a reserve before the house that it replaces was recorded as given up.
+11. A house's visits are in order of time. None is dated in the future or before fieldwork started, nor before its reserve opened. A reserve opens when it's added or when the house that it replaces is recorded as given up, whichever is later.
 12. A visit's time of day is the one that the village's clocks showed when it was made.
 
 ### Who may see and do what

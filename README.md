@@ -24,8 +24,8 @@ These are proved of every change that the server can save, and are checked again
 - Once fieldwork starts, its start, the sample, the reserves' order, every house's address and the number of attempts are fixed. More reserves can only go at the end.
 - Only a coordinator changes a poll's settings, stage, team or addresses.
 - A listing or a visit is only saved during fieldwork, by the poll's team or a coordinator, while its house is in play and neither completed nor given up.
-- The start of fieldwork, a draw and the recording of a visit are dated by the server's clock.
-- A visit isn't dated in the future, before fieldwork started or before the house's latest visit. At a reserve, it isn't dated before the house that it replaces was recorded as given up.
+- The start of fieldwork, a reserve's addition after that, a draw and the recording of a visit are dated by the server's clock.
+- A visit isn't dated in the future, before fieldwork started or before the house's latest visit. At a reserve, it isn't dated before the house that it replaces was recorded as given up, or before the reserve was added during fieldwork.
 - A visit's time of day is the village's at that time, and it's marked as an attempt exactly when it counts as one.
 - An interview is only recorded at a house that has a draw, and is never dated before the minute of that draw.
 - A visit is saved in its recorder's name, and is never edited. Only a house's latest is taken back, by its recorder or a coordinator, and not once the house is given up.

@@ -140,22 +140,23 @@ fn visit_time(clock: VillageClock, door: Door, report: Report, now: Moment) -> M
 // Says why this house can't have been visited at that time, if it can't.
 fn time_refusal(db: State, pass: Pass, door: Door, at: Moment, now: Moment) -> Text? {
   if at > now { return "That time hasn't come yet in the village." }
-  if pass.poll.started_at is some(start) and at < start {
-    return "That's before fieldwork started."
-  }
+  if is_before(at, pass.poll.started_at) { return "That's before fieldwork started." }
 
-  if reserve_opened_at(db, pass, door.id) is some(opened) and at < opened {
+  // A reserve opens once it has been both added and needed.
+  if is_before(at, door.house.added_at) or is_before(at, reserve_needed_at(db, pass, door.id)) {
     return "That's before this reserve opened."
   }
 
-  if door.house.visits.last() is some(latest) and at < latest.at {
+  if is_before(at, door.house.visits.last()?.at) {
     return "That's before this house's latest visit. Leave it out, or have the later visits taken back and enter them all in order."
   }
 
   none
 }
 
-fn reserve_opened_at(db: State, pass: Pass, house_id: Str) -> Moment? {
+fn is_before(at: Moment, limit: Moment?) -> Bool { limit is some(time) and at < time }
+
+fn reserve_needed_at(db: State, pass: Pass, house_id: Str) -> Moment? {
   replaced = db.houses.get((pass.poll_id, try pass.poll.opened_for(house_id)))
     else panic("a poll only lists houses that exist")
   replaced.visits.last()?.recorded_at
@@ -253,6 +254,7 @@ spec fn fits_the_record(db: State, key: HouseKey, report: Report, now: Moment) -
   at <= now
     and (if saved.started_at is some(start) { at >= start })
     and (if db.houses.row(key)?.visits.last() is some(latest) { at >= latest.at })
+    and (if db.houses.row(key)?.added_at is some(addition) { at >= addition })
     and (if report.outcome is :completed { drawn_at(db, key) is some(drawn) and at >= drawn })
     and (if saved.opened_for(key.1) is some(lost_id) {
       db.houses.row((key.0, lost_id))?.visits.last() is some(loss) and at >= loss.recorded_at
