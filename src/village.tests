@@ -56,6 +56,10 @@ pub fn Village.hire(self, name: Str) -> TestClient {
   interviewer
 }
 
+pub fn Village.set_closed(self, is_closed: Bool) {
+  @coordinator.send(Server.stages.set_closed(@id, is_closed))
+}
+
 // A code is such as S1 or R2.
 pub fn Village.id_of(self, code: Str) -> Text {
   plan = @plan()

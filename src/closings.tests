@@ -1,0 +1,56 @@
+// Scenes in which a poll is closed and reopened.
+import server/scenarios { kill, start, wait }
+import ./main { play }
+import ./tallies { Rate }
+import ./village { made_at, started_village }
+
+with scenarios
+
+const was_closed = "The poll was closed at that time."
+
+test "no visit is from a closed spell, though the minutes of closing and reopening will do" {
+  play(() => {
+    village = started_village(sampled: 3, reserves: 0)
+    ann = village.hire("ann")
+    wait(3h + 30s)
+    village.set_closed(true)
+    wait(4h)
+    village.set_closed(false)
+    wait(2h - 30s)
+    for report in [made_at(:refused, 12, 1), made_at(:refused, 15, 59)] {
+      expect ann.send(village.recording("S1", report)) fails e and e.message == was_closed
+    }
+
+    for (code, hour) in [("S1", 11), ("S2", 12), ("S3", 16)] {
+      expect ann.send(village.recording(code, made_at(:nobody, hour, 0))) == :unanswered(true)
+      house = village.house(code)
+      expect house.visits.size == 1 and house.summary.attempts.size == 1
+    }
+  })
+}
+
+test "each closed spell is remembered after a restart" {
+  play(() => {
+    village = started_village(sampled: 3, reserves: 0)
+    ann = village.hire("ann")
+    wait(30m)
+    village.list_adults(ann, "S1", ["Ida", "Joel"])
+    for open_for in [30m, 3h] {
+      wait(open_for)
+      village.set_closed(true)
+      wait(1h)
+      village.set_closed(false)
+    }
+
+    kill()
+    start([])
+    wait(3h)
+    for hour in [10, 14] {
+      expect ann.send(village.recording("S1", made_at(:completed, hour, 30))) fails e
+        and e.message == was_closed
+    }
+
+    expect ann.send(village.recording("S1", made_at(:completed, 13, 0))) == :completed
+    expect village.response_rate() == Rate { completed: 1, houses: 3 }
+  })
+}
