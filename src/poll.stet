@@ -12,6 +12,8 @@ pub type AttemptCount = Int where 1 <= it <= 6, "Choose from 1 to 6 attempts."
 // `zone` names the village's time zone, which decides the time of day of each visit.
 pub data Settings { name: PollName, zone: Text, required_attempts: AttemptCount }
 
+pub data ClosedSpell { closed_at: Moment, reopened_at: Moment }
+
 pub data Poll {
   settings: Settings,
   stage: Stage = :planning,
@@ -23,6 +25,11 @@ pub data Poll {
   // The ids of the houses that have been given up, earliest first. The reserve at the same position
   // replaces each, so there's no flag on a reserve that could fall out of step.
   given_up: List<Text> = [],
+
+  // When it was closed, if it still is, and the spells that have ended. The first release didn't
+  // keep these, so a closed poll may have no time.
+  closed_at: Moment? = none,
+  closed_spells: List<ClosedSpell> = [],
 }
 
 pub fn Poll.clock(self) -> VillageClock { VillageClock(@settings.zone) }

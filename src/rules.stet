@@ -3,7 +3,7 @@
 import server/private_rows
 import server/saved_state { Tx }
 import ./house { House, Visit }
-import ./poll { Poll }
+import ./poll { ClosedSpell, Poll }
 import ./roles { Role }
 import ./state { HouseKey, State }
 
@@ -120,7 +120,8 @@ fn may_add(saved: Poll, home: House, visit: Visit, tx: Tx) -> Bool {
 
 // ## Times
 // A visit's time is held to those that the server saves by its own clock: the start of fieldwork,
-// a reserve's addition, a draw, and when a visit was recorded. So those have rules too.
+// a closing and a reopening, a reserve's addition, a draw, and when a visit was recorded. So those
+// have rules too.
 
 pub fn starts_are_dated_once(before: State, after: State, tx: Tx) -> Bool {
   after.polls.all_changes(before.polls, (_, old_poll, new_poll) => {
@@ -130,6 +131,21 @@ pub fn starts_are_dated_once(before: State, after: State, tx: Tx) -> Bool {
     }
 
     now.stage is :planning or now.started_at == some(tx.now)
+  })
+}
+
+pub fn closings_are_dated_once(before: State, after: State, tx: Tx) -> Bool {
+  after.polls.all_changes(before.polls, (_, old_poll, new_poll) => {
+    (some(was), some(now)) = (old_poll, new_poll) else return true
+    if was.stage is :closed and now.stage is not :closed {
+      ended = was.closed_at.map(closed_at => ClosedSpell { closed_at, reopened_at: tx.now })
+      spells = if ended is some(spell) { was.closed_spells + [spell] } else { was.closed_spells }
+      return now.closed_at is none and now.closed_spells == spells
+    }
+
+    is_closing = was.stage is not :closed and now.stage is :closed
+    now.closed_spells == was.closed_spells
+      and now.closed_at == if is_closing { some(tx.now) } else { was.closed_at }
   })
 }
 

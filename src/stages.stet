@@ -3,6 +3,7 @@
 import calls { Seen }
 import server/backend { Staff, Tx }
 import ./access
+import ./poll { ClosedSpell }
 import ./sample { Plan }
 import ./state { State }
 
@@ -28,9 +29,27 @@ export mutation discard(staff: Staff, edit db: State, poll_id: Text, seen: Seen<
   db.polls.remove(poll_id)
 }
 
-export mutation set_closed(staff: Staff, edit db: State, poll_id: Text, is_closed: Bool) {
+export mutation set_closed(
+  staff: Staff,
+  edit db: State,
+  edit tx: Tx,
+  poll_id: Text,
+  is_closed: Bool,
+) {
   var saved = access.poll_to_coordinate(db, staff, poll_id)
   if saved.stage is :planning { fail calls.invalid("Fieldwork hasn't started yet.") }
-  saved.stage = if is_closed { :closed } else { :fieldwork }
+
+  // A second press, from a screen that's out of date, mustn't redate the first.
+  if is_closed == (saved.stage is :closed) { return }
+  if is_closed {
+    saved.stage = :closed
+    saved.closed_at = tx.now
+  } else {
+    saved.stage = :fieldwork
+    if saved.closed_at.take() is some(closed_at) {
+      saved.closed_spells.push(ClosedSpell { closed_at, reopened_at: tx.now })
+    }
+  }
+
   db.polls.put(poll_id, saved)
 }

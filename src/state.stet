@@ -66,6 +66,10 @@ pub State is saved_state.Stored {
     kept_start = tx.keeps_rule("fieldwork is dated when it starts", start_is_true)
     proved require kept_start
 
+    closings_are_dated = rules.closings_are_dated_once(before, after, tx)
+    kept_closings = tx.keeps_rule("a closed spell is dated as it happens", closings_are_dated)
+    proved require kept_closings
+
     additions_are_dated = rules.additions_are_dated_once(before, after, tx)
     kept_additions = tx.keeps_rule("a late reserve is dated when it's added", additions_are_dated)
     proved require kept_additions

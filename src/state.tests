@@ -3,7 +3,7 @@
 import ../share/terms { DayPart, Outcome, Stage }
 import ./house { Visit, knock, new_house }
 import ./listing { Draw }
-import ./poll { Settings }
+import ./poll { ClosedSpell, Settings }
 
 const settings = Settings { name: "Ferry poll", zone: "UTC", required_attempts: 2 }
 const started_at = Moment.epoch() + 8h
@@ -129,6 +129,50 @@ test "fieldwork is dated when it starts" {
     == if date == now { none } else { some(rule) }
   expect broken_rule("cora", db => edit_poll(edit db, it => { it.started_at = date }))
     == if date == started_at { none } else { some(rule) }
+}
+
+const closings_rule = "a closed spell is dated as it happens"
+const lunch = ClosedSpell { closed_at: Moment.epoch() + 12h, reopened_at: Moment.epoch() + 13h }
+
+test "a closing is dated when it's saved, and stays so" {
+  date: Moment? = each(none, started_at, now)
+  expect broken_rule("cora", db => close(edit db, date))
+    == if date == now { none } else { some(closings_rule) }
+
+  var closed = village()
+  close(edit closed, started_at)
+  expect broken_rule_in(closed, "cora", db => edit_poll(edit db, it => { it.closed_at = date }))
+    == if date == started_at { none } else { some(closings_rule) }
+}
+
+fn close(edit db: State, at: Moment?) {
+  edit_poll(edit db, it => {
+    it.stage = :closed
+    it.closed_at = at
+  })
+}
+
+test "a reopening adds its spell to the others, if the time of closing was kept" {
+  at_six = Moment.epoch() + 18h
+  evening = ClosedSpell { closed_at: at_six, reopened_at: now }
+  closed_at: Moment? = each(none, at_six)
+  spells: List<ClosedSpell> = each(
+    [],
+    [lunch],
+    [evening],
+    [lunch, evening],
+    [lunch, ClosedSpell { ..evening, closed_at: at_six + 1ms }],
+    [lunch, ClosedSpell { ..evening, reopened_at: now - 1ms }],
+  )
+  var closed = village()
+  edit_poll(edit closed, it => it.closed_spells.push(lunch))
+  close(edit closed, closed_at)
+  reopening = broken_rule_in(closed, "cora", db => edit_poll(edit db, it => {
+    it = Poll { ..it, stage: :fieldwork, closed_at: none, closed_spells: spells }
+  }))
+
+  is_true = spells == if closed_at is none { [lunch] } else { [lunch, evening] }
+  expect reopening == if is_true { none } else { some(closings_rule) }
 }
 
 test "a late reserve is dated when it's added" {
