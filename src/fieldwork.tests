@@ -96,6 +96,8 @@ fn choose_time(box: CardBox, card: Card, edit dice: Rng) -> Int {
   limits: List<Int?> = [
     box.now,
     box.now - dice.below(day / 4),
+    box.sign_turned_at.last(),
+    box.sign_turned_at.get(box.sign_turned_at.size - 2),
     card.opened_at,
     card.drawn_at,
     card.entries.last()?.at,
@@ -143,7 +145,7 @@ fn take_step(village: Village, edit box: CardBox, person: Person, position: Size
       box.add_reserve()
     }
     :close_or_reopen => {
-      box.is_closed = not box.is_closed
+      box.close_or_reopen()
       office.send(Server.stages.set_closed(village.id, box.is_closed))
     }
     :correct_zone(place) => {

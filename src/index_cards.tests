@@ -38,6 +38,7 @@ pub data CardBox {
   cards: List<Card>,
   now: Int = 30,  // The server's clock is always some way into a minute, and a typed time isn't.
   is_closed: Bool = false,
+  sign_turned_at: List<Int> = [],  // each closing, followed by its reopening
   unreplaced: List<Size> = [],  // the positions of the cards that are owed a reserve
 }
 
@@ -72,6 +73,16 @@ pub fn CardBox.is_open(self, position: Size) -> Bool {
   not @is_closed and @cards[position].standing() is :unvisited | :revisit
 }
 
+pub fn CardBox.close_or_reopen(edit self) {
+  @is_closed = not @is_closed
+  @sign_turned_at.push(@now)
+}
+
+fn CardBox.was_closed_all_minute(self, at: Int) -> Bool {
+  minutes = @sign_turned_at.map(it => it / 60)
+  not minutes.has(at / 60) and minutes.count(it => it < at / 60) % 2 == 1
+}
+
 // Each of these returns false, and changes nothing, if the app should turn it down.
 
 pub fn CardBox.draw(edit self, position: Size) -> Bool {
@@ -97,6 +108,7 @@ pub fn CardBox.visit(
 
   earliest = card.entries.last()?.at else (card.opened_at else 0)
   if not @is_open(position) or at < earliest or at > @now { return false }
+  if @was_closed_all_minute(at) { return false }
 
   is_attempt = outcome is :nobody and @is_due(position, at)
   @cards[position].entries.push(Entry { at, part: @part_at(at), outcome, is_attempt, recorder })

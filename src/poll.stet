@@ -34,6 +34,19 @@ pub data Poll {
 
 pub fn Poll.clock(self) -> VillageClock { VillageClock(@settings.zone) }
 
+// A typed time has no seconds, so the minutes of closing and of reopening count as open.
+pub fn Poll.was_closed_at(self, at: Moment) -> Bool {
+  // The rules call this too. It's true just when a spell takes in the whole of that minute.
+  spec start = at.ms() - at.ms().floor_mod(60_000)
+  claim result == any spell in @closed_spells {
+    spell.closed_at.ms() < start and start + 60_000 <= spell.reopened_at.ms()
+  }
+
+  @closed_spells.any(it => minute_of(it.closed_at) < minute_of(at) < minute_of(it.reopened_at))
+}
+
+fn minute_of(at: Moment) -> Int { at.ms().floor_div(60_000) }
+
 pub fn Poll.open_reserves(self) -> [Text] {
   claim result.size == min(@given_up.size, @reserves.size) and @reserves.starts_with(result)
 

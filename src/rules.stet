@@ -173,6 +173,7 @@ pub fn added_visits_fit_the_record(before: State, after: State, tx: Tx) -> Bool 
       and is_no_earlier(added.at, was.visits.last()?.at)
       and is_no_earlier(added.at, was.added_at)
       and is_no_earlier(added.at, loss_replaced_by(before, saved, key))
+      and not saved.was_closed_at(added.at)
   })
 }
 

@@ -269,6 +269,21 @@ test "a late reserve opens when it's added or when it's needed, whichever is lat
   expect refusal == if early_by == 0ms { none } else { some(times_rule) }
 }
 
+test "no visit is dated in a minute throughout which its poll was closed" {
+  var before = village()
+  later = 3h + 30s
+  tea = ClosedSpell { closed_at: lunch.closed_at + later, reopened_at: lunch.reopened_at + later }
+  edit_poll(edit before, it => { it.closed_spells = [lunch, tea] })
+  hour = each(12, 15)
+  (past, is_open) = each((0ms, true), (59_999ms, true), (1m, false), (1h - 1ms, false), (1h, true))
+  refusal = broken_rule_in(before, "ann", db => {
+    visit(edit db, "s1", hour, :completed)
+    edit_latest(edit db, "s1", it => { it.at += past })
+  })
+
+  expect refusal == if is_open { none } else { some(times_rule) }
+}
+
 test "a visit can't use an attempt by giving another time of day" {
   // Both knocks are in the morning, though they're two hours apart.
   refusal = broken_rule("ann", db => {
