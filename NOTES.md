@@ -1,7 +1,6 @@
 # Notes
 
 ## Open questions
-- **Should a visit be refused if it's dated before a late reserve was added, or while its poll was closed?** Today it's accepted. A reserve that's added at 9 PM can be given up at once with knocks at 10 AM, 2 PM and 6 PM, which opens the next. Such a visit may be true, as when a coordinator gives out an address by phone. Refusing it means saving those two times.
 - **Should a closed poll take more reserves?** Today it does, and Progress suggests it. They open at once and can't be removed, so a final response rate of 1 in 3 becomes 1 in 4. The alternative is to have the poll reopened first.
 - **What should happen if the server's clock ran fast, and is then put right?** Today a house takes no visit until the clock passes the times on its record, and the advice on when to return can name the wrong day. A visit can be taken back, but the start of fieldwork, a draw and a reserve's opening can't be redated. The alternative is to let a coordinator redate them.
 - **Should a house have a limit on its visits?** Today it has none. Someone on the team who scripts a thousand or more with long notes can leave a house unable to record another. A limit of 100 would stop that.
@@ -19,7 +18,7 @@ A house is *given up* when it refuses or uses up its required attempts.
 8. A visit is recorded in the name of whoever recorded it, and is never edited. Only the latest at a house can be taken back, by that person or a coordinator, and not if it gave the house up.
 9. Nothing in the app tells anyone to record a visit at a time when it wasn't made.
 10. A visit that the app turns down changes nothing: not the resident, the attempts or the reserves.
-11. A house's visits are in order of time. None is dated in the future or before fieldwork started, nor before its reserve opened. A reserve opens when it's added or when the house that it replaces is recorded as given up, whichever is later.
+11. A house's visits are in order of time. None is dated in the future, before fieldwork started, before its reserve opened, or in a minute throughout which its poll was closed. A reserve opens when it's added or when the house that it replaces is recorded as given up, whichever is later.
 12. A visit's time of day is the one that the village's clocks showed when it was made.
 
 ### Who may see and do what
@@ -42,6 +41,7 @@ A house is *given up* when it refuses or uses up its required attempts.
 ### Visits recorded later
 - A visit can be recorded later, with the time that it was made. That's refused if it breaks rule 6 or 11.
 - So is a visit that's recorded as now, which can only happen if the server's clock has been set back.
+- A typed time has no seconds, so it may be in the minute when the poll was closed, or the one when it was reopened. A visit that was made before a closing can be entered after the reopening.
 - If a visit can't be sent, or the question about giving its house up is answered over five minutes late, the form ticks "I made this visit earlier" and asks for its time.
 - Someone whose visit is from before the house's latest is told to leave it out, or to have the later visits taken back and enter them all in order.
 - A refusal or an unanswered visit may be dated before the house's draw. An interview that's refused for being before it leaves the draw standing.
@@ -59,6 +59,6 @@ A house is *given up* when it refuses or uses up its required attempts.
 - Fieldwork can't be started while the Setup screen has settings or houses that were typed and not saved.
 - A poll can only be discarded before its fieldwork starts.
 - The spreadsheet has the houses in play and how many adults each has, but no names or notes.
-- A coordinator can close a poll and reopen it. Its team can still read it while it's closed.
+- A coordinator can close a poll and reopen it. Its team can still read it while it's closed. Closing it a second time, from a screen that's out of date, doesn't redate the closing, and the same goes for reopening.
 - A house lists from 1 to 50 adults, whose names have to differ. Names and notes that haven't been sent yet aren't kept on the phone, so a reload clears them.
 - If the adults were listed wrongly, the list and the draw stand, since a correction would be a way to redraw. The interviewer can say so in a visit's note.

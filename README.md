@@ -4,6 +4,8 @@ A fieldwork app for door-to-door pollsters, written in Stet. A coordinator lists
 
 NOTES.md has the rules. Drawing a resident needs a connection to the server. A visit can be recorded later, with the time that it was made. The app can't know whether a typed time is true. It only refuses one that doesn't fit what's on record.
 
+The first release didn't keep the times when a poll was closed or a reserve was added. Its polls still open, and their visits stay. But a visit isn't checked against a closed spell that began under that release, or against the addition of a reserve that it saved.
+
 ## Starting it
 It needs Node 22.15 or later.
 
@@ -25,7 +27,8 @@ These are proved of every change that the server can save, and are checked again
 - Only a coordinator changes a poll's settings, stage, team or addresses.
 - A listing or a visit is only saved during fieldwork, by the poll's team or a coordinator, while its house is in play and neither completed nor given up.
 - The start of fieldwork, a reserve's addition after that, a draw and the recording of a visit are dated by the server's clock.
-- A visit isn't dated in the future, before fieldwork started or before the house's latest visit. At a reserve, it isn't dated before the house that it replaces was recorded as given up, or before the reserve was added during fieldwork.
+- So are a closing and a reopening. Each reopening saves its closed spell, if the time of closing was kept, and no spell is changed or removed.
+- A visit isn't dated in the future, before fieldwork started, before the house's latest visit, or in a minute that's wholly inside one of its poll's closed spells. At a reserve, it isn't dated before the house that it replaces was recorded as given up, or before the reserve was added during fieldwork.
 - A visit's time of day is the village's at that time, and it's marked as an attempt exactly when it counts as one.
 - An interview is only recorded at a house that has a draw, and is never dated before the minute of that draw.
 - A visit is saved in its recorder's name, and is never edited. Only a house's latest is taken back, by its recorder or a coordinator, and not once the house is given up.

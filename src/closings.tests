@@ -1,5 +1,6 @@
 // Scenes in which a poll is closed and reopened.
-import server/scenarios { kill, start, wait }
+import server/scenarios { kill, move_clock, start, wait }
+import ../share/terms { Outcome }
 import ./main { play }
 import ./tallies { Rate }
 import ./village { made_at, started_village }
@@ -52,5 +53,39 @@ test "each closed spell is remembered after a restart" {
 
     expect ann.send(village.recording("S1", made_at(:completed, 13, 0))) == :completed
     expect village.response_rate() == Rate { completed: 1, houses: 3 }
+  })
+}
+
+test "closing or reopening a poll twice doesn't move its spell, in the village's time" {
+  outcome: Outcome = each(Outcome.all)
+  play(() => {
+    // It's closed from 7 until 9 AM in Belém, and each button is pressed again an hour later.
+    village = started_village(sampled: 1, reserves: 0, zone: "America/Belem")
+    ann = village.hire("ann")
+    village.list_adults(ann, "S1", ["Ida"])
+    for is_closed in [true, true, false, false] {
+      wait(1h)
+      village.set_closed(is_closed)
+    }
+
+    // She isn't told to take this knock back, which wouldn't help.
+    village.record(ann, "S1", :nobody)
+    expect ann.send(village.recording("S1", made_at(outcome, 7, 30))) fails e
+      and e.message == was_closed
+    ann.send(village.taking_back("S1"))
+    expect ann.send(village.recording("S1", made_at(outcome, 9, 30))) succeeds
+  })
+}
+
+test "setting the server's clock back doesn't date a visit in a closed spell" {
+  play(() => {
+    village = started_village(sampled: 1, reserves: 0)
+    village.set_closed(true)
+    wait(1h)
+    village.set_closed(false)
+    move_clock(-10m)
+    expect village.record(village.coordinator, "S1", :nobody) fails e and e.message == was_closed
+    wait(11m)
+    expect village.record(village.coordinator, "S1", :nobody) succeeds
   })
 }

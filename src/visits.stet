@@ -147,6 +147,8 @@ fn time_refusal(db: State, pass: Pass, door: Door, at: Moment, now: Moment) -> T
     return "That's before this reserve opened."
   }
 
+  // This comes first, since taking the later visits back wouldn't help.
+  if pass.poll.was_closed_at(at) { return "The poll was closed at that time." }
   if is_before(at, door.house.visits.last()?.at) {
     return "That's before this house's latest visit. Leave it out, or have the later visits taken back and enter them all in order."
   }
@@ -252,6 +254,7 @@ spec fn fits_the_record(db: State, key: HouseKey, report: Report, now: Moment) -
   saved = db.polls.row(key.0) else return false
   at = reported_time(db, key, report, now) else return false
   at <= now
+    and not saved.was_closed_at(at)
     and (if saved.started_at is some(start) { at >= start })
     and (if db.houses.row(key)?.visits.last() is some(latest) { at >= latest.at })
     and (if db.houses.row(key)?.added_at is some(addition) { at >= addition })
