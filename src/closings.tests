@@ -1,13 +1,16 @@
 // Scenes in which a poll is closed and reopened.
-import server/scenarios { kill, move_clock, start, wait }
+import test_tabs { css }
+import server/scenarios { becomes_true, kill, move_clock, start, wait }
 import ../share/terms { Outcome }
 import ./main { play }
+import ./sample
 import ./tallies { Rate }
-import ./village { made_at, started_village }
+import ./village { Village, made_at, started_village }
 
 with scenarios
 
 const was_closed = "The poll was closed at that time."
+const is_closed_now = "This poll is closed. Reopen it to add reserves."
 
 test "no visit is from a closed spell, though the minutes of closing and reopening will do" {
   play(() => {
@@ -87,5 +90,49 @@ test "setting the server's clock back doesn't date a visit in a closed spell" {
     expect village.record(village.coordinator, "S1", :nobody) fails e and e.message == was_closed
     wait(11m)
     expect village.record(village.coordinator, "S1", :nobody) succeeds
+  })
+}
+
+// S1 is completed, and S2 has refused with no reserve to replace it.
+fn village_short_of_a_reserve() -> Village {
+  village = started_village(sampled: 3, reserves: 0)
+  ann = village.hire("ann")
+  village.interview(ann, "S1")
+  village.record(ann, "S2", :refused)
+  village
+}
+
+test "a closed poll takes no reserve, even from a screen that's out of date" with test_tabs {
+  play(() => {
+    village = village_short_of_a_reserve()
+    tab = village.coordinator.open_tab("/polls/{village.id}/setup")
+    tab.type("New reserves", "1 Weir Lane")
+    village.set_closed(true)
+    tab.click("Add reserves")
+    expect village.response_rate() == Rate { completed: 1, houses: 3 }
+    expect tab.is_visible(is_closed_now) and village.plan().reserves.is_empty()
+
+    adding = Server.sample.add(village.id, :reserve, "1 Weir Lane")
+    expect village.coordinator.send(adding) fails e and e.message == is_closed_now
+    village.set_closed(false)
+    village.coordinator.send(adding)
+    expect village.codes_in_play() == ["S1", "S2", "S3", "R1"]
+    expect village.response_rate() == Rate { completed: 1, houses: 4 }
+  })
+}
+
+test "Progress and Setup only offer more reserves while the poll is open" with test_tabs {
+  play(() => {
+    village = village_short_of_a_reserve()
+    progress = village.coordinator.open_tab("/polls/{village.id}/progress")
+    setup = village.coordinator.open_tab("/polls/{village.id}/setup")
+    for (button, is_open) in [("Close the poll", false), ("Reopen the poll", true)] {
+      setup.click(button)
+      expect becomes_true(10s, () => progress.is_visible("Add more reserves") == is_open)
+      expect progress.has_text(css("main"), "1 house has no replacement.")
+      expect progress.texts(css(".headline dd")) == ["33.3%", "1 of 3 in play"]
+      expect setup.is_visible("Add reserves") == is_open
+      expect setup.is_visible(is_closed_now) == not is_open
+    }
   })
 }
