@@ -45,7 +45,7 @@ fn play_fieldwork(seed: u64, attempts: AttemptCount, place: Place) -> CardBox {
   people.push(Person { name: "Admin", client: village.coordinator })
   cards = ["S1", "S2", "S3"].map(code => Card { code, opened_at: 30 })
   var box = CardBox { place, required_attempts: attempts, cards }
-  for _ in 0..2 { box.add_reserve() }
+  for _ in 0..2 { expect box.add_reserve() }
 
   // The work then runs through the night when New York's clocks change.
   if place is :new_york { let_pass(edit box, 11 * day) }
@@ -76,6 +76,7 @@ fn choose_house(box: CardBox, edit dice: Rng) -> Size {
 
 fn choose_step(box: CardBox, position: Size, edit dice: Rng) -> Step {
   if box.is_closed and dice.below(2) == 0 { return :close_or_reopen }
+  if box.is_closed and dice.below(4) == 0 { return :add_reserve }
   if box.tally().to_visit == 0 and box.tally().unreplaced > 0 { return :add_reserve }
   typed = if dice.below(3) == 0 { choose_time(box, box.cards[position], edit dice) } else { none }
   match dice.below(40) {
@@ -141,8 +142,8 @@ fn take_step(village: Village, edit box: CardBox, person: Person, position: Size
       expect (reply is not none) == box.take_back(position, person.name)
     }
     :add_reserve => {
-      office.send(Server.sample.add(village.id, :reserve, "{box.cards.size - 2} Weir Lane"))
-      box.add_reserve()
+      adding = Server.sample.add(village.id, :reserve, "{box.cards.size - 2} Weir Lane")
+      expect (Person { name: "Admin", client: office }.ask(adding) is not none) == box.add_reserve()
     }
     :close_or_reopen => {
       box.close_or_reopen()

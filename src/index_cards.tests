@@ -129,10 +129,12 @@ pub fn CardBox.take_back(edit self, position: Size, person: Str) -> Bool {
   true
 }
 
-pub fn CardBox.add_reserve(edit self) {
+pub fn CardBox.add_reserve(edit self) -> Bool {
+  if @is_closed { return false }
   number = @cards.count(it => it.code.starts_with("R")) + 1
   @cards.push(Card { code: "R{number}", opened_at: none })
   @open_reserve()
+  true
 }
 
 fn CardBox.open_reserve(edit self) {

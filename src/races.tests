@@ -9,6 +9,7 @@ import ./index_cards { Card, CardBox, hour }
 import ./main { play }
 import ./progress
 import ./sample
+import ./stages
 import ./village { Village, started_village }
 import ./visits { Report, VisitRow }
 
@@ -21,6 +22,7 @@ type Move =
   | visit(person: Text, position: Size, outcome: Outcome)
   | take_back(person: Text, position: Size)
   | add_reserve
+  | set_closed(Bool)
 
 const for_the_draw: List<Move> = [
   :list("ann"), :list("bo"), :list("Admin"), :visit("ann", 0, :completed),
@@ -32,6 +34,13 @@ const for_the_reserve: List<Move> = [
   :take_back("ann", 1), :add_reserve,
 ]
 
+const for_the_closing: List<Move> = [
+  :visit("ann", 0, :refused), :visit("bo", 1, :nobody), :add_reserve, :set_closed(true),
+  :set_closed(false),
+]
+
+const every_race: List<List<Move>> = [for_the_draw, for_the_reserve, for_the_closing]
+
 data Ending {
   took_effect: List<Bool>,          // for each move
   resident: Text?,                  // at S1
@@ -40,7 +49,7 @@ data Ending {
 
 test "five calls from the same moment end as the index cards do, in each of their 120 orders" {
   set_time_limit(5m)
-  (moves, order) = (each(for_the_draw, for_the_reserve), each(orders_of(5)))
+  (moves, order) = (each(every_race), each(orders_of(5)))
   play(() => {
     race = line_up()
     var took_effect = List.filled(moves.size, false)
@@ -51,7 +60,7 @@ test "five calls from the same moment end as the index cards do, in each of thei
 
 test "five calls that overlap end as one of those orders does" {
   set_time_limit(5m)
-  (moves, first) = (each(for_the_draw, for_the_reserve), each(0..5))
+  (moves, first) = (each(every_race), each(0..5))
   play(() => {
     race = line_up()
     started = simulate(only: [], () => tasks.map_index(5, i => race.make(moves[(first + i) % 5])))
@@ -107,6 +116,8 @@ fn Race.make(self, move: Move) -> Bool {
     :take_back(person, at) => @client(person)
       .post_call(Server.visits.take_back(poll_id, @house_ids[at], Seen.of(@screens[at])))
     :add_reserve => @village.coordinator.post_call(Server.sample.add(poll_id, :reserve, "Mill"))
+    :set_closed(is_closed) =>
+      @village.coordinator.post_call(Server.stages.set_closed(poll_id, is_closed))
   }
 
   expect reply.status() < 500
@@ -127,7 +138,7 @@ fn Race.ending(self, took_effect: List<Bool>) -> Ending {
 fn ending_by_hand(moves: [Move], order: [Size]) -> Ending {
   cards = ["S1", "S2"].map(code => Card { code, opened_at: 30 })
   var box = CardBox { place: :greenwich, required_attempts: 2, cards }
-  box.add_reserve()
+  expect box.add_reserve()
   expect box.visit(1, "ann", :nobody, none)
   box.now += 4 * hour
 
@@ -139,8 +150,9 @@ fn ending_by_hand(moves: [Move], order: [Size]) -> Ending {
       :visit(person, at, outcome) =>
         box.cards[at].entries == screens[at] and box.visit(at, person, outcome, none)
       :take_back(person, at) => box.cards[at].entries == screens[at] and box.take_back(at, person)
-      :add_reserve => {
-        box.add_reserve()
+      :add_reserve => box.add_reserve()
+      :set_closed(is_closed) => {
+        if is_closed != box.is_closed { box.close_or_reopen() }
         true
       }
     }

@@ -41,6 +41,23 @@ pub fn started_plans_are_kept(before: State, after: State) -> Bool {
   keeps_lists and keeps_houses
 }
 
+// The houses in play and the response rates follow from these, and from the number of attempts,
+// which is already fixed.
+pub fn closed_results_are_kept(before: State, after: State) -> Bool {
+  keeps_lists = after.polls.all_changes(before.polls, (_, old_poll, new_poll) => {
+    was = old_poll else return true
+    if was.stage is not :closed { return true }
+    now = new_poll else return false
+    now.sample == was.sample and now.reserves == was.reserves and now.given_up == was.given_up
+  })
+
+  keeps_visits = after.houses.all_changes(before.houses, (key, was, now) => {
+    before.polls.get(key.0)?.stage != :closed or now?.visits == was?.visits
+  })
+
+  keeps_lists and keeps_visits
+}
+
 // ## Reserves
 // A reserve opens when its poll's `given_up` grows, so these tie that list to the houses' visits.
 

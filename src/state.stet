@@ -62,6 +62,10 @@ pub State is saved_state.Stored {
     kept_plans = tx.keeps_rule("fieldwork fixes the plan", plans_are_fixed)
     proved require kept_plans
 
+    results_are_final = rules.closed_results_are_kept(before, after)
+    kept_results = tx.keeps_rule("a closed poll's results don't change", results_are_final)
+    proved require kept_results
+
     start_is_true = rules.starts_are_dated_once(before, after, tx)
     kept_start = tx.keeps_rule("fieldwork is dated when it starts", start_is_true)
     proved require kept_start

@@ -118,6 +118,18 @@ test "fieldwork fixes each house's address, but not its directions" {
   expect directed is none
 }
 
+test "a closed poll's results don't change" {
+  rule = "a closed poll's results don't change"
+  var closed = village()
+  close(edit closed, now)
+  expect broken_rule_in(closed, "cora", db => edit_poll(edit db, it => it.team.push("cy"))) is none
+  expect broken_rule_in(closed, "cora", db => edit_poll(edit db, it => it.reserves.push("r3")))
+    == rule
+  expect broken_rule_in(closed, "cora", db => edit_poll(edit db, it => it.give_up("s2"))) == rule
+  expect broken_rule_in(closed, "ann", db => visit(edit db, "s1", 10, :completed)) == rule
+  expect broken_rule_in(closed, "ann", db => take_back(edit db, "s1")) == rule
+}
+
 test "fieldwork is dated when it starts" {
   rule = "fieldwork is dated when it starts"
   var draft = State {}
