@@ -1,7 +1,6 @@
 # Notes
 
 ## Open questions
-- **Should a closed poll take more reserves?** Today it does, and Progress suggests it. They open at once and can't be removed, so a final response rate of 1 in 3 becomes 1 in 4. The alternative is to have the poll reopened first.
 - **What should happen if the server's clock ran fast, and is then put right?** Today a house takes no visit until the clock passes the times on its record, and the advice on when to return can name the wrong day. A visit can be taken back, but the start of fieldwork, a draw and a reserve's opening can't be redated. The alternative is to let a coordinator redate them.
 - **Should a house have a limit on its visits?** Today it has none. Someone on the team who scripts a thousand or more with long notes can leave a house unable to record another. A limit of 100 would stop that.
 
@@ -20,6 +19,7 @@ A house is *given up* when it refuses or uses up its required attempts.
 10. A visit that the app turns down changes nothing: not the resident, the attempts or the reserves.
 11. A house's visits are in order of time. None is dated in the future, before fieldwork started, before its reserve opened, or in a minute throughout which its poll was closed. A reserve opens when it's added or when the house that it replaces is recorded as given up, whichever is later.
 12. A visit's time of day is the one that the village's clocks showed when it was made.
+13. While a poll is closed, its houses in play and its response rates don't change.
 
 ### Who may see and do what
 - **A visitor** can only sign in. Nobody joins without an invitation.
@@ -55,6 +55,7 @@ A house is *given up* when it refuses or uses up its required attempts.
 - Two addresses, or two adults' names, are the same if they differ only in case, in the kind or number of spaces between words, or in marks that can't be seen. Accents count, but the dot on a Turkish i doesn't.
 - A house's code is its place in its list, such as S4 in the sample or R2 in the reserves.
 - Reserves that are added after they ran out open at once for the houses that went without, earliest first.
+- A closed poll takes no more reserves until it's reopened, and no screen offers to add them. Progress still says how many houses went without.
 - A coordinator can correct a house's directions at any time, and its address only while planning. After that, even a change of case or spacing is refused, along with any directions that came with it.
 - Fieldwork can't be started while the Setup screen has settings or houses that were typed and not saved.
 - A poll can only be discarded before its fieldwork starts.

@@ -24,6 +24,7 @@ These are proved of every change that the server can save, and are checked again
 - A house's list of adults and its chosen resident are never changed or removed.
 - A house joins the line for a reserve exactly when it's given up, and never leaves it or changes its place.
 - Once fieldwork starts, its start, the sample, the reserves' order, every house's address and the number of attempts are fixed. More reserves can only go at the end.
+- While a poll is closed, its sample, its reserves, its line for reserves and its houses' visits don't change. The houses in play and both response rates are worked out from just those and the number of attempts.
 - Only a coordinator changes a poll's settings, stage, team or addresses.
 - A listing or a visit is only saved during fieldwork, by the poll's team or a coordinator, while its house is in play and neither completed nor given up.
 - The start of fieldwork, a reserve's addition after that, a draw and the recording of a visit are dated by the server's clock.
@@ -60,7 +61,7 @@ The compiler also checks that only two functions look inside a saved list of res
 - The Progress screen's table and its figures by time of day and by interviewer, the spreadsheet with its byte-order mark, and everything on the page.
 - That interviewers and visitors are kept out of the coordinators' calls, and learn no resident, waiting reserve or email address from them. Also that an interviewer can't read another team's addresses or notes.
 - Random fieldwork by three people, against a poll that's kept by hand. It has 1 to 6 attempts, three time zones, late visits, visits taken back and added reserves.
-- Several people acting at once. Two races of five calls are tried in every order, and in a sample of the ways that they can overlap.
+- Several people acting at once. Three races of five calls are tried in every order, and in a sample of the ways that they can overlap.
 - Screens that are out of date, lost replies, crashes, restarts and a server's clock that's set back.
 
 ## Reading the code

@@ -6,6 +6,8 @@ pub table Stage | label: Str {
   closed        | "Closed"
 }
 
+pub const closed_to_reserves = "This poll is closed. Reopen it to add reserves."
+
 pub table DayPart | label: Str {
   morning         | "Morning"
   afternoon       | "Afternoon"

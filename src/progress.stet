@@ -2,7 +2,7 @@
 import fields
 import time
 import server/backend { Staff }
-import ../share/terms { Standing }
+import ../share/terms { Stage, Standing }
 import ./access
 import ./account
 import ./house { House }
@@ -25,6 +25,7 @@ pub data HouseStanding {
 pub HouseStanding is fields.Fields
 
 pub data Progress {
+  stage: Stage,
   tally: Tally,
   houses: List<HouseStanding>,  // the sample, and then all the reserves
   by_time_of_day: List<Effort>,
@@ -49,6 +50,7 @@ export query overview(staff: Staff, db: State, poll_id: Text) -> Progress {
   prove standings[sampled.size..sampled.size + opened.size] == opened
   proof only_houses_in_play_count(standings, sampled + opened)
   Progress {
+    stage: saved.stage,
     tally: tallies.tally(standings, saved.sample.size),
     houses,
     by_time_of_day: tallies.by_time_of_day(all_visits),

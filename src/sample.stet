@@ -2,6 +2,7 @@
 import calls { Edit, Seen }
 import server/backend { Staff, Tx }
 import ../share/ordering
+import ../share/terms
 import ./access
 import ./addresses
 import ./house { House, Location }
@@ -47,6 +48,7 @@ export mutation add(
 ) {
   var saved = access.poll_to_coordinate(db, staff, poll_id)
   if kind is :sampled { check_planning(saved) }
+  if saved.stage is :closed { fail calls.invalid(terms.closed_to_reserves) }
   locations = addresses.read_lines(lines)
   addresses.check_distinct(locations, others: locations_in(db, poll_id))
   added_at = if saved.stage is :planning { none } else { some(tx.now) }

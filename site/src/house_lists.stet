@@ -3,6 +3,7 @@ import calls
 import icons { Icon }
 import extra/sortable { Sortable }
 import ../../share/ordering
+import ../../share/terms { Stage }
 import ../../src/sample { ListedHouse }
 import ./house_forms { AddHousesForm, LocationDialog }
 
@@ -19,18 +20,22 @@ pub view SampleList(poll_id: Text, houses: List<ListedHouse>, is_fixed: Bool) {
   </section>
 }
 
-pub view ReserveList(poll_id: Text, houses: List<ListedHouse>, is_fixed: Bool) {
+pub view ReserveList(poll_id: Text, houses: List<ListedHouse>, stage: Stage) {
   <section id="reserves">
     <hgroup>
       <h2>{houses.size.with_noun("reserve", "reserves")}</h2>
       <p>"One opens, in this order, for each house that's given up."</p>
     </hgroup>
-    if is_fixed {
+    if stage is not :planning {
       <HouseList poll_id={poll_id} letter="R" houses={houses} is_fixed={true}/>
     } else {
       <MovableReserves poll_id={poll_id} houses={houses}/>
     }
-    <AddHousesForm poll_id={poll_id} kind={:reserve} noun="reserves"/>
+    if stage is :closed {
+      <p class="muted">{terms.closed_to_reserves}</p>
+    } else {
+      <AddHousesForm poll_id={poll_id} kind={:reserve} noun="reserves"/>
+    }
   </section>
 }
 

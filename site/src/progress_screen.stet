@@ -15,7 +15,9 @@ view ProgressScreen(poll_id: Text) at "/polls/{poll_id}/progress" in PollLayout 
     <div class="alert warning">
       <p>
         "The reserves have run out, and {@overview.tally.unreplaced.with_noun("house has", "houses have")} no replacement. "
-        <a href="/polls/{poll_id}/setup">"Add more reserves"</a>
+        if @overview.stage is not :closed {
+          <a href="/polls/{poll_id}/setup">"Add more reserves"</a>
+        }
       </p>
     </div>
   }

@@ -19,7 +19,7 @@ view SetupScreen(poll_id: Text) at "/polls/{poll_id}/setup" in PollLayout {
   <StagePanel poll_id={poll_id} stage={@summary.stage} plan={@plan}/>
   <div class="columns">
     <SampleList poll_id={poll_id} houses={@plan.sample} is_fixed={@is_fixed}/>
-    <ReserveList poll_id={poll_id} houses={@plan.reserves} is_fixed={@is_fixed}/>
+    <ReserveList poll_id={poll_id} houses={@plan.reserves} stage={@summary.stage}/>
   </div>
   <div class="columns">
     <section><h2>"Settings"</h2><SettingsForm summary={@summary}/></section>
