@@ -3,6 +3,7 @@ import server/scenarios { wait }
 import ./main { play }
 import ./races { orders_of }
 import ./stages
+import ./tallies { Rate }
 import ./village { Village, made_at, new_village, started_village }
 import ./sample
 
@@ -144,5 +145,45 @@ test "a visit is taken back by its recorder or a coordinator, unless it gave the
     expect office.send(village.taking_back("S2")) fails e and e.message.contains("can't be undone")
     office.send(Server.stages.set_closed(village.id, true))
     expect ann.send(village.taking_back("S1")) fails e and e.message.contains("closed")
+  })
+}
+
+const house_is_full =
+  "This house already has 100 visits. Only an attempt, an interview or a refusal can be added."
+
+// JSON writes this character in six bytes.
+const widest_note: Remark = "\u{1}".repeat(300)
+
+test "a house with 100 visits takes no more idle knocks, but an attempt and an interview" {
+  play(() => {
+    village = started_village(sampled: 3, reserves: 0)
+    ann = village.hire("ann")
+    for knocks in 0..100 {
+      expect village.record(ann, "S1", :nobody) == :unanswered(knocks == 0)
+    }
+
+    wait(2h)
+    expect village.record(ann, "S1", :nobody) fails e and e.message == house_is_full
+    wait(2h)
+    expect village.record(ann, "S1", :nobody) == :unanswered(true)
+    expect village.house("S1").summary.attempts == [:morning, :afternoon]
+    village.interview(ann, "S1")
+    expect village.house("S1").visits.size == 102
+    expect village.response_rate() == Rate { completed: 1, houses: 3 }
+  })
+}
+
+// The first release saved visits until the list that's sent back with each was too large to send.
+test "the visits of a house that the first release let jam can still be sent" {
+  play(() => {
+    village = started_village(sampled: 1, reserves: 0)
+    (ann, id) = (village.hire("ann"), village.id_of("S1"))
+    _ = ann.send(village.recording("S1", Report { outcome: :nobody, note: widest_note }))
+    seen = Seen.of(List.filled(1_100, village.house("S1").visits[0]))
+    expect ann.send(
+      Server.visits.record(village.id, id, seen, Report { outcome: :refused }, true)
+    ) fails e and e.message == visits_changed
+    expect ann.send(Server.visits.take_back(village.id, id, seen)) fails e
+      and e.message == visits_changed
   })
 }
