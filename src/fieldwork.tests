@@ -39,13 +39,26 @@ test "every house matches its index card, after each of many steps" {
   })
 }
 
-fn play_fieldwork(seed: u64, attempts: AttemptCount, place: Place) -> CardBox {
+test "a house with nearly 100 visits matches its index card too, and is still finished" {
+  set_time_limit(5m)
+  place = each(Place.all)
+  play(() => {
+    crowded = play_fieldwork(u64(Int(place)), 6, place, knocks: 99).cards[0]
+    expect crowded.standing() == :unreached and 100 < crowded.entries.size <= 106
+  })
+}
+
+// S1 is knocked at `knocks` times before the random steps begin.
+fn play_fieldwork(seed: u64, attempts: AttemptCount, place: Place, knocks: Size = 0) -> CardBox {
   village = started_village(sampled: 3, reserves: 2, attempts: attempts, zone: place.zone)
   var people = ["ann", "bo"].map(name => Person { name, client: village.hire(name) })
   people.push(Person { name: "Admin", client: village.coordinator })
   cards = ["S1", "S2", "S3"].map(code => Card { code, opened_at: 30 })
   var box = CardBox { place, required_attempts: attempts, cards }
   for _ in 0..2 { expect box.add_reserve() }
+  for _ in 0..knocks {
+    take_step(village, edit box, people[0], 0, :visit(:nobody, none))
+  }
 
   // The work then runs through the night when New York's clocks change.
   if place is :new_york { let_pass(edit box, 11 * day) }

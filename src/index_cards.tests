@@ -111,6 +111,8 @@ pub fn CardBox.visit(
   if @was_closed_all_minute(at) { return false }
 
   is_attempt = outcome is :nobody and @is_due(position, at)
+  if card.entries.size >= 100 and outcome is :nobody and not is_attempt { return false }
+
   @cards[position].entries.push(Entry { at, part: @part_at(at), outcome, is_attempt, recorder })
   if outcome is :refused or @cards[position].attempts().size == @required_attempts {
     @cards[position].given_up_at = @now

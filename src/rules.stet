@@ -133,6 +133,8 @@ fn may_add(saved: Poll, home: House, visit: Visit, tx: Tx) -> Bool {
     and visit.recorder_id == tx.user_id
     and visit.at <= tx.now
     and visit.is_attempt == home.would_use_attempt(visit.outcome, visit.at, visit.part)
+    // Past 100, each visit has to bring the house nearer to its end, so the list can't grow far.
+    and (home.visits.size < 100 or visit.is_attempt or visit.outcome is not :nobody)
 }
 
 // ## Times

@@ -247,6 +247,17 @@ test "a visit that isn't due can't be passed off as an attempt" {
   expect refusal == visits_rule
 }
 
+test "after 100 visits, a house only takes an attempt, an interview or a refusal" {
+  count = each(99, 100, 101)
+  var before = village()
+  for _ in 1..count { visit(edit before, "s1", 9, :nobody) }
+  expect broken_rule_in(before, "ann", db => visit(edit db, "s1", 10, :nobody))
+    == if count < 100 { none } else { some(visits_rule) }
+  expect broken_rule_in(before, "ann", db => visit(edit db, "s1", 10, :completed)) is none
+  expect broken_rule_in(before, "ann", db => lose(edit db, "s1", 10, :refused)) is none
+  expect broken_rule_in(before, "ann", db => lose(edit db, "s1", 14, :nobody)) is none
+}
+
 test "a visit is never edited, and one that gave a house up is never taken back" {
   expect broken_rule(each("ann", "cora"), db => take_back(edit db, "s1")) is none
   expect broken_rule("bo", db => take_back(edit db, "s1")) == visits_rule

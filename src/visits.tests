@@ -173,6 +173,27 @@ test "a house with 100 visits takes no more idle knocks, but an attempt and an i
   })
 }
 
+test "the fullest house, with the longest notes, can be finished in each way" {
+  set_time_limit(2m)
+  ending: Outcome = each(Outcome.all)
+  play(() => {
+    village = started_village(sampled: 1, reserves: 0, attempts: 6)
+    (ann, knock) = (village.hire("ann"), Report { outcome: :nobody, note: widest_note })
+    village.list_adults(ann, "S1", ["Ida"])
+    for _ in 0..100 { _ = ann.send(village.recording("S1", knock)) }
+    for gap in [5h, 5h, 14h, 5h] {
+      wait(gap, jumps: 1)
+      expect ann.send(village.recording("S1", knock)) == :unanswered(true)
+      expect ann.send(village.recording("S1", knock)) fails e and e.message == house_is_full
+    }
+
+    wait(5h, jumps: 1)
+    _ = ann.send(village.recording("S1", Report { ..knock, outcome: ending }))
+    house = village.house("S1")
+    expect house.visits.size == 105 and not house.takes_visits
+  })
+}
+
 // The first release saved visits until the list that's sent back with each was too large to send.
 test "the visits of a house that the first release let jam can still be sent" {
   play(() => {
