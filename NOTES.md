@@ -2,7 +2,6 @@
 
 ## Open questions
 - **What should happen if the server's clock ran fast, and is then put right?** Today a house takes no visit until the clock passes the times on its record, and the advice on when to return can name the wrong day. A visit can be taken back, but the start of fieldwork, a draw and a reserve's opening can't be redated. The alternative is to let a coordinator redate them.
-- **Should a house have a limit on its visits?** Today it has none. Someone on the team who scripts a thousand or more with long notes can leave a house unable to record another. A limit of 100 would stop that.
 
 ## Rules that always hold
 A house is *given up* when it refuses or uses up its required attempts.
@@ -33,7 +32,8 @@ A house is *given up* when it refuses or uses up its required attempts.
 - Morning is before noon, afternoon is from noon until 5 PM, and evening is from then until midnight, all in the poll's time zone.
 - A poll requires from 1 to 6 attempts. A house is due at any time of day that it hasn't been tried in, once two hours have passed since its last attempt.
 - After all three times of day have been tried, a new round begins, but not with the time of day that was tried last.
-- A visit when the house isn't due is still recorded. An interview or a refusal counts whenever it happens.
+- A visit when the house isn't due is still recorded, until the house has 100 visits. From then on it only takes an attempt, an interview or a refusal, so it can always be finished. A visit that's taken back no longer counts toward the 100.
+- An interview or a refusal counts whenever it happens.
 - An empty house is recorded as "nobody available" until its attempts are used up.
 - A refusal can't be undone, since its reserve has opened and someone may be on their way there. The app asks before it records any visit that gives a house up.
 - Correcting a poll's time zone doesn't change the time of day that an earlier visit counted as.

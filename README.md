@@ -31,12 +31,13 @@ These are proved of every change that the server can save, and are checked again
 - So are a closing and a reopening. Each reopening saves its closed spell, if the time of closing was kept, and no spell is changed or removed.
 - A visit isn't dated in the future, before fieldwork started, before the house's latest visit, or in a minute that's wholly inside one of its poll's closed spells. At a reserve, it isn't dated before the house that it replaces was recorded as given up, or before the reserve was added during fieldwork.
 - A visit's time of day is the village's at that time, and it's marked as an attempt exactly when it counts as one.
+- Once a house has 100 visits, only an attempt, an interview or a refusal is added.
 - An interview is only recorded at a house that has a draw, and is never dated before the minute of that draw.
 - A visit is saved in its recorder's name, and is never edited. Only a house's latest is taken back, by its recorder or a coordinator, and not once the house is given up.
 
 These are proved of the functions that decide, and of today's routes:
 - **The draw** is one random number, with one value for each adult who was typed, and no name twice. That draw is the one that's saved, and its resident is the one who's sent for the house's screen and its card. No route can save a made-up draw, though one that's added later could draw several times and pick. Once a list's names have passed their checks, it's accepted at any house that the caller may work at, and drawn from unless another came first.
-- **A visit** at such a house is accepted if the screen is up to date and its time fits the rules above. It's saved with the outcome, note and time that were reported, and only gives the house up if the caller has agreed to that. She's asked about no other visit. One that's turned down, or is waiting to be confirmed, changes no poll, house or resident. Taking a visit back removes just that one.
+- **A visit** at such a house is accepted if the screen is up to date and its time fits the rules above, unless it's an unanswered one that uses no attempt at a house with 100 visits. It's saved with the outcome, note and time that were reported, and only gives the house up if the caller has agreed to that. She's asked about no other visit. One that's turned down, or is waiting to be confirmed, changes no poll, house or resident. Taking a visit back removes just that one.
 - **An attempt** is exactly an unanswered visit that's at least two hours after the last attempt, at a time of day that differs from that one's and is new to its round of three. So each full round has a morning, an afternoon and an evening. Those begin at midnight, noon and 5 PM, for any date from 1970 until late 9999.
 - **A house is given up** exactly when its latest visit was a refusal, or went unanswered with all its attempts used.
 - **The open reserves** are the first ones in the listed order, one for each house in the line, until they run out.
@@ -60,7 +61,8 @@ The compiler also checks that only two functions look inside a saved list of res
 - The advice on when to return.
 - The Progress screen's table and its figures by time of day and by interviewer, the spreadsheet with its byte-order mark, and everything on the page.
 - That interviewers and visitors are kept out of the coordinators' calls, and learn no resident, waiting reserve or email address from them. Also that an interviewer can't read another team's addresses or notes.
-- Random fieldwork by three people, against a poll that's kept by hand. It has 1 to 6 attempts, three time zones, late visits, visits taken back and added reserves.
+- Random fieldwork by three people, against a poll that's kept by hand. It has 1 to 6 attempts, three time zones, late visits, visits taken back, added reserves, closings and a house with 100 visits.
+- That the fullest house's visits fit in a request, so that it can be finished.
 - Several people acting at once. Three races of five calls are tried in every order, and in a sample of the ways that they can overlap.
 - Screens that are out of date, lost replies, crashes, restarts and a server's clock that's set back.
 

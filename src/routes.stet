@@ -34,7 +34,10 @@ pub fn add(edit router: backend.Router) {
   reset.add_routes(edit router)
   results.add_routes(edit router)
   team.add_routes(edit router)
-  visits.add_routes(edit router)
+  router.with(http.Options { max_body: visits.max_request_bytes }, visiting => {
+    visits.add_routes(edit visiting)
+  })
+
   router.with(http.Options { max_body: sample.max_request_bytes }, planning => {
     sample.add_routes(edit planning)
     stages.add_routes(edit planning)

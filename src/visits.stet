@@ -10,6 +10,12 @@ import ./poll { Poll }
 import ./state { HouseKey, State }
 import ./village_time { VillageClock, VillageTime }
 
+// Each visit is sent with the list of those before it, so an endless list would jam its house.
+const max_visits = 100
+
+// The first release let that list grow to just over the usual limit of 2 MB.
+pub const max_request_bytes = 3_000_000
+
 // `earlier` is for a visit that couldn't be recorded at the door, as where there's no signal.
 pub data Report { outcome: Outcome, note: Remark = "", earlier: VillageTime? = none }
 
@@ -76,7 +82,8 @@ export mutation record(
   // A good visit is accepted.
   claim if access.may_work_at(old db, user, key)
       and is_up_to_date(old db, key, seen)
-      and fits_the_record(old db, key, report, (old tx).now) {
+      and fits_the_record(old db, key, report, (old tx).now)
+      and has_room(old db, key, report, (old tx).now) {
     succeeds and (result is not :unconfirmed or not may_give_up)
   }
 
@@ -112,6 +119,12 @@ fn new_visit(db: State, pass: Pass, door: Door, report: Report, tx: Tx) -> Visit
 
   (outcome, part) = (report.outcome, clock.part_at(at))
   is_attempt = door.house.would_use_attempt(outcome, at, part)
+  if door.house.visits.size >= max_visits and outcome is :nobody and not is_attempt {
+    fail calls.invalid(
+      "This house already has {max_visits} visits. Only an attempt, an interview or a refusal can be added."
+    )
+  }
+
   Visit {
     at,
     part,
@@ -262,4 +275,12 @@ spec fn fits_the_record(db: State, key: HouseKey, report: Report, now: Moment) -
     and (if saved.opened_for(key.1) is some(lost_id) {
       db.houses.row((key.0, lost_id))?.visits.last() is some(loss) and at >= loss.recorded_at
     })
+}
+
+spec fn has_room(db: State, key: HouseKey, report: Report, now: Moment) -> Bool {
+  (some(saved), some(home)) = (db.polls.row(key.0), db.houses.row(key)) else return false
+  at = reported_time(db, key, report, now) else return false
+  home.visits.size < 100
+    or report.outcome is :completed | :refused
+    or home.would_use_attempt(report.outcome, at, saved.clock().part_at(at))
 }
