@@ -1,7 +1,7 @@
 # Notes
 
 ## Open questions
-- **What should happen if the server's clock ran fast, and is then put right?** Today a house takes no visit until the clock passes the times on its record, and the advice on when to return can name the wrong day. A visit can be taken back, but the start of fieldwork, a draw and a reserve's opening can't be redated. The alternative is to let a coordinator redate them.
+None.
 
 ## Rules that always hold
 A house is *given up* when it refuses or uses up its required attempts.
@@ -19,6 +19,7 @@ A house is *given up* when it refuses or uses up its required attempts.
 11. A house's visits are in order of time. None is dated in the future, before fieldwork started, before its reserve opened, or in a minute throughout which its poll was closed. A reserve opens when it's added or when the house that it replaces is recorded as given up, whichever is later.
 12. A visit's time of day is the one that the village's clocks showed when it was made.
 13. While a poll is closed, its houses in play and its response rates don't change.
+14. Nothing is ever redated, even if the server's clock was wrong.
 
 ### Who may see and do what
 - **A visitor** can only sign in. Nobody joins without an invitation.

@@ -80,3 +80,9 @@ For a hosting service, run `stet release --verify --target x86_64-linux-gnu` and
 - DATA is the folder that it saves in, which has to be on a disk that lasts. After the first start, set DATA_THERE=1, so that it won't start empty if that disk is missing. Back it up with `out/backup --from FOLDER --to NEW_FOLDER`, and never with cp.
 - ADMIN_EMAIL and ADMIN_PASSWORD add an admin. Any admin can demote or disable another. Use an address that's yours, since its mail can reset the password. If no admin can sign in, a new address adds another.
 - SMTP is the mail relay's HOST:PORT, and SMTP_LOGIN is user:password@HOST if it needs a login. MAIL_FROM is the sender's address, and SITE_URL is where a mail's links lead.
+
+**The server needs the right time,** so keep its clock synchronized. Nothing is ever redated. If the clock runs fast and is then put right:
+- A house takes no visit until the clock passes the start of fieldwork, its opening as a reserve and its latest visit. An interview has to wait for the time of its draw too.
+- The advice on when to return can name the wrong day.
+- A misdated visit can be taken back, unless it gave its house up. Otherwise it keeps its time, and any attempt that it used.
+- A closed spell keeps its wrong times. Visits are refused for those hours, even if they're still to come, and not for the hours when the poll was really closed.
