@@ -4,7 +4,7 @@ A fieldwork app for door-to-door pollsters, written in Stet. A coordinator lists
 
 NOTES.md has the rules. Drawing a resident needs a connection to the server. A visit can be recorded later, with the time that it was made. The app can't know whether a typed time is true. It only refuses one that doesn't fit what's on record.
 
-The first release didn't keep the times when a poll was closed or a reserve was added. Its polls still open, and their visits stay. But a visit isn't checked against a closed spell that began under that release, or against the addition of a reserve that it saved.
+The first release didn't keep the times when a poll was closed or a reserve was added. Its polls still open, and their visits stay. But a visit isn't checked against a closed spell that began under that release, or against the addition of a reserve that it saved. Once this release has saved such a time, going back to the first takes a backup.
 
 ## Starting it
 It needs Node 22.15 or later.
@@ -27,7 +27,7 @@ These are proved of every change that the server can save, and are checked again
 - While a poll is closed, its sample, its reserves, its line for reserves and its houses' visits don't change. The houses in play and both response rates are worked out from just those and the number of attempts.
 - Only a coordinator changes a poll's settings, stage, team or addresses.
 - A listing or a visit is only saved during fieldwork, by the poll's team or a coordinator, while its house is in play and neither completed nor given up.
-- The start of fieldwork, a reserve's addition after that, a draw and the recording of a visit are dated by the server's clock.
+- The start of fieldwork, a new house after that, a draw and the recording of a visit are dated by the server's clock.
 - So are a closing and a reopening. Each reopening saves its closed spell, if the time of closing was kept, and no spell is changed or removed.
 - A visit isn't dated in the future, before fieldwork started, before the house's latest visit, or in a minute that's wholly inside one of its poll's closed spells. At a reserve, it isn't dated before the house that it replaces was recorded as given up, or before the reserve was added during fieldwork.
 - A visit's time of day is the village's at that time, and it's marked as an attempt exactly when it counts as one.
