@@ -39,7 +39,7 @@ pub data CardBox {
   now: Int = 30,  // The server's clock is always some way into a minute, and a typed time isn't.
   is_closed: Bool = false,
   sign_turned_at: List<Int> = [],  // each closing, followed by its reopening
-  unreplaced: List<Size> = [],  // the positions of the cards that are owed a reserve
+  unreplaced: List<Size> = [],     // the positions of the cards that are owed a reserve
 }
 
 pub fn Card.attempts(self) -> List<Entry> { @entries.filter(it => it.is_attempt) }

@@ -100,6 +100,11 @@ view HouseRow(poll_id: Text, code: Str, house: ListedHouse, is_fixed: Bool) {
     }
   </div>
   if @is_editing {
-    <LocationDialog poll_id={poll_id} house={house} is_fixed={is_fixed} on.close={@is_editing = false}/>
+    <LocationDialog
+      poll_id={poll_id}
+      house={house}
+      is_fixed={is_fixed}
+      on.close={@is_editing = false}
+    />
   }
 }
