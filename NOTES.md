@@ -9,10 +9,10 @@ A house is *given up* when it refuses or uses up its required attempts.
 1. A house's resident is drawn once. Nobody can redraw them or change the list that they were drawn from. If two interviewers list a house at once, the first list to be saved stands, and both are shown the same resident.
 2. The server makes the draw, and each listed adult has the same chance.
 3. Each house that's given up opens exactly one reserve, the next in the listed order, until the reserves run out. Nothing else opens one, and one that has opened never closes. A reserve that's given up is replaced in the same way.
-4. Once fieldwork starts, the sample and the number of attempts are fixed, and each house keeps its address and its place in its list. More reserves can only go at the end, and are then fixed too.
+4. Once fieldwork starts, the sample, the number of attempts and the calling hours are fixed, and each house keeps its address and its place in its list. More reserves can only go at the end, and are then fixed too.
 5. A house is only listed or visited during fieldwork, while it's in play and isn't completed or given up.
 6. An interview is only recorded once its resident is drawn, and never as made before the minute of that draw, whoever drew and whoever records it.
-7. An unanswered visit only uses up an attempt if the house was due for one.
+7. An unanswered visit only uses up an attempt if the house was due for one. No house is due outside the calling hours.
 8. A visit is recorded in the name of whoever recorded it, and is never edited. Only the latest at a house can be taken back, by that person or a coordinator, and not if it gave the house up.
 9. Nothing in the app tells anyone to record a visit at a time when it wasn't made.
 10. A visit that the app turns down changes nothing: not the resident, the attempts or the reserves.
@@ -20,6 +20,8 @@ A house is *given up* when it refuses or uses up its required attempts.
 12. A visit's time of day is the one that the village's clocks showed when it was made.
 13. While a poll is closed, its houses in play and its response rates don't change.
 14. Nothing is ever redated, even if the server's clock was wrong.
+15. While an appointment stands, no visit made before its time uses an attempt.
+16. Making an appointment never uses an attempt, gives a house up, opens a reserve or changes the resident.
 
 ### Who may see and do what
 - **A visitor** can only sign in. Nobody joins without an invitation.
@@ -31,13 +33,31 @@ A house is *given up* when it refuses or uses up its required attempts.
 ### Attempts
 - Not every unanswered knock uses up an attempt, or three knocks in five minutes would swap a hard house for an easier one.
 - Morning is before noon, afternoon is from noon until 5 PM, and evening is from then until midnight, all in the poll's time zone.
-- A poll requires from 1 to 6 attempts. A house is due at any time of day that it hasn't been tried in, once two hours have passed since its last attempt.
+- A poll requires from 1 to 6 attempts. Within the calling hours, a house is due at any time of day that it hasn't been tried in, once two hours have passed since its last attempt.
 - After all three times of day have been tried, a new round begins, but not with the time of day that was tried last.
 - A visit when the house isn't due is still recorded, until the house has 100 visits. From then on it only takes an attempt, an interview or a refusal, so it can always be finished. A visit that's taken back no longer counts toward the 100.
 - An interview or a refusal counts whenever it happens.
 - An empty house is recorded as "nobody available" until its attempts are used up.
 - A refusal can't be undone, since its reserve has opened and someone may be on their way there. The app asks before it records any visit that gives a house up.
 - Correcting a poll's time zone doesn't change the time of day that an earlier visit counted as.
+
+### Calling hours
+- They're whole hours of village time, with the start included and the end left out. They start by 11 AM and end at 6 PM or later, so that every time of day can be reached.
+- The form for a new poll offers 9 AM to 9 PM. A poll that was saved without any has midnight to midnight.
+- Outside them, "nobody available" is recorded and uses no attempt, and the other outcomes count as usual.
+- Advice on returning gives the first time at which a knock would count. Where to next shows the hours, unless they're the whole day.
+- Correcting the time zone doesn't change whether an earlier visit used an attempt, even if it's then shown outside the hours.
+
+### Appointments
+- "Appointment made" is a visit like any other, and the adults needn't be listed first. Its agreed time may be at any hour that's after the visit, up to the end of the 14th day after the visit's day. If the visit is recorded later, that time may already have passed.
+- A new appointment replaces the one that stands, and a house gets three in all. One that can't be added is told of the 100 visits first, then of the three, and only then of its agreed time.
+- "Nobody available" before the agreed time leaves the appointment standing. At or after that time it ends it, and uses an attempt only if the house is due anyway. Both go by when the visit was made.
+- At 100 visits, a knock that uses no attempt is refused even if it would have ended an appointment, which then still stands.
+- An interview or a refusal ends an appointment whenever it happens. Time passing doesn't, and nor does closing the poll.
+- Taking a visit back leaves the appointment, and the count of three, as they were before that visit.
+- Correcting the time zone leaves an agreed day and time as they were typed, and neither ends an appointment nor revives one. When the clocks change, an agreed time is read like any other typed time.
+- Where to next lists these houses first and in no other group, earliest first, with ties in their listed order. The agreed time takes the place of the advice on returning, and is "Overdue" from an hour later. A closed poll still shows that time, but neither the group nor "Overdue".
+- Such a house's standing is "Appointment". It's still to get, and in play for the response rates.
 
 ### Visits recorded later
 - A visit can be recorded later, with the time that it was made. That's refused if it breaks rule 6 or 11.
