@@ -1,4 +1,5 @@
 // A poll as it's saved, and which of its reserves have opened.
+import ../share/calling_hours { CallingHours }
 import ../share/terms { Stage, Standing }
 import ./house { House }
 import ./village_time { VillageClock }
@@ -10,7 +11,12 @@ pub type PollName = Text
 pub type AttemptCount = Int where 1 <= it <= 6, "Choose from 1 to 6 attempts."
 
 // `zone` names the village's time zone, which decides the time of day of each visit.
-pub data Settings { name: PollName, zone: Text, required_attempts: AttemptCount }
+pub data Settings {
+  name: PollName,
+  zone: Text,
+  required_attempts: AttemptCount,
+  hours: CallingHours = calling_hours.whole_day,  // for polls that were saved without any
+}
 
 pub data ClosedSpell { closed_at: Moment, reopened_at: Moment }
 

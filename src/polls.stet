@@ -45,6 +45,12 @@ export mutation change_settings(
     )
   }
 
+  if saved.stage is not :planning and settings.hours != saved.settings.hours {
+    fail calls.invalid(
+      "Fieldwork has started, so the calling hours are fixed at {saved.settings.hours.label()}."
+    )
+  }
+
   saved.settings = settings
   db.polls.put(poll_id, saved)
   settings

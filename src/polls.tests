@@ -1,5 +1,6 @@
 import test_tabs { css }
 import server/scenarios { wait }
+import ../share/calling_hours { CallingHours }
 import ./account { joined, signed_in }
 import ./main { play }
 import ./village { new_village }
@@ -23,8 +24,9 @@ test "a coordinator creates a poll, once its mistakes are mended" with test_tabs
     wait(1s)
     tab.click(css("[role=option]", text: "Asia/Phnom_Penh"))
     tab.click("Create poll")
+    hours = CallingHours { start: 9, end: 21 }
     expect admin.send(Server.polls.list()).map(it => it.settings)
-      == [Settings { name: "Ferry poll", zone: "Asia/Phnom_Penh", required_attempts: 4 }]
+      == [Settings { name: "Ferry poll", zone: "Asia/Phnom_Penh", required_attempts: 4, hours }]
   })
 }
 

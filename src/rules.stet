@@ -28,6 +28,7 @@ pub fn started_plans_are_kept(before: State, after: State) -> Bool {
     now = new_poll else return false
     now.stage is not :planning
       and now.settings.required_attempts == was.settings.required_attempts
+      and now.settings.hours == was.settings.hours
       and now.sample == was.sample
       and now.reserves.starts_with(was.reserves)
   })

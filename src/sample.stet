@@ -1,6 +1,7 @@
 // A coordinator's lists of the sampled houses and the reserves.
 import calls { Edit, Seen }
 import server/backend { Staff, Tx }
+import ../share/calling_hours { CallingHours }
 import ../share/ordering
 import ../share/terms
 import ./access
@@ -21,7 +22,12 @@ pub type HouseKind = sampled | reserve
 pub data ListedHouse { key id: Text, location: Location }
 
 // What starting fieldwork fixes.
-pub data Plan { sample: List<ListedHouse>, reserves: List<ListedHouse>, required_attempts: Int }
+pub data Plan {
+  sample: List<ListedHouse>,
+  reserves: List<ListedHouse>,
+  required_attempts: Int,
+  hours: CallingHours,
+}
 
 export query plan(staff: Staff, db: State, poll_id: Text) -> Plan { plan_of(db, staff, poll_id) }
 
@@ -31,6 +37,7 @@ pub fn plan_of(db: State, staff: Staff, poll_id: Str) -> Plan {
     sample: saved.sample.map(id => listed(db, staff, poll_id, id)),
     reserves: saved.reserves.map(id => listed(db, staff, poll_id, id)),
     required_attempts: saved.settings.required_attempts,
+    hours: saved.settings.hours,
   }
 }
 

@@ -114,6 +114,8 @@ test "whatever is typed on the Setup screen is in the poll that starts" with tes
     ("Name", "Spring poll", "Save settings"),
     ("The village's time zone", "Asia/Dili", "Save settings"),
     ("Attempts before a house is given up", "1", "Save settings"),
+    ("Calling hours start", "8 AM", "Save settings"),
+    ("Calling hours end", "7 PM", "Save settings"),
   )
   play(() => {
     (careful, hasty) = (new_village(), new_village())

@@ -97,6 +97,9 @@ test "fieldwork fixes the plan" {
   expect broken_rule("cora", db => edit_poll(edit db, it => { it.stage = :planning })) == rule
   expect broken_rule("cora", db => edit_poll(edit db, it => { it.settings.required_attempts = 5 }))
     == rule
+  expect broken_rule("cora", db => edit_poll(edit db, it => { it.settings.hours.start = 1 }))
+    == rule
+  expect broken_rule("cora", db => edit_poll(edit db, it => { it.settings.hours.end = 23 })) == rule
   expect broken_rule("cora", db => db.houses.remove(("poll", "s2"))) == rule
   expect broken_rule("cora", db => db.polls.remove("poll")) == rule
 }

@@ -47,6 +47,8 @@ pub fn started_village(
   village
 }
 
+pub fn Village.settings(self) -> Settings { @coordinator.send(Server.polls.one(@id)).settings }
+
 pub fn Village.plan(self) -> Plan { @coordinator.send(Server.sample.plan(@id)) }
 
 // Invites an interviewer, and puts her on the team.

@@ -1,10 +1,11 @@
-// The forms for a poll's name, time zone and required attempts.
+// The forms for a poll's name, time zone, required attempts and calling hours.
 import editing { Draft }
 import locale
 import router
 import widgets/combobox
 import widgets/dialog
 import widgets/toasts
+import ../../share/calling_hours
 import ../../src/poll { Settings }
 import ../../src/polls { PollSummary }
 import ./layout { Field }
@@ -13,6 +14,7 @@ pub view NewPollDialog(on.close) {
   var draft = Draft<Settings>.blank().preset((edit new) => {
     new.zone.set(locale.zone_name() else "UTC")
     new.required_attempts.set(3)
+    new.hours.set(calling_hours.daytime)
   })
 
   <dialog.Dialog aria-label="A new poll" on.close={on.close()}>
@@ -75,4 +77,22 @@ view SettingsFields(edit settings: Draft<Settings>, has_started: Bool) {
     disabled={has_started}
     required
   />
+  <div class="pair">
+    <HourChoice label="Calling hours start" first={0} value={edit @settings.hours.start} disabled={has_started}/>
+    <HourChoice label="Calling hours end" first={1} value={edit @settings.hours.end} disabled={has_started}/>
+  </div>
+}
+
+// Midnight is hour 0 as a start, and hour 24 as an end.
+view HourChoice(label: Str, first: Int, ...select) {
+  <div>
+    <label>
+      {label}
+      <select ...>
+        for hour in first..first + 24 {
+          <option value={hour}>{calling_hours.hour_label(hour)}</option>
+        }
+      </select>
+    </label>
+  </div>
 }

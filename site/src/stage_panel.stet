@@ -40,7 +40,7 @@ view PlanButtons(poll_id: Text, plan: Plan) {
       fail calls.invalid("Add the houses that you've typed first, or clear them.")
     }
 
-    detail = "The sample, the addresses, the order of the reserves and the number of attempts will then be fixed."
+    detail = "The sample, the addresses, the order of the reserves, the number of attempts and the calling hours will then be fixed."
     if await dialog.confirm("Start fieldwork?", detail: detail, accept: "Start") {
       await Server.stages.start(poll_id, @decision.seen)
     }

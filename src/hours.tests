@@ -1,0 +1,84 @@
+// Scenes about a poll's calling hours.
+import calls { Edit, Seen }
+import test_tabs { BrowserTab }
+import server/scenarios
+import ../share/calling_hours { CallingHours }
+import ./account { signed_in }
+import ./main { play }
+import ./poll { Settings }
+import ./polls
+import ./sample
+import ./stages
+import ./village { new_village }
+
+with scenarios
+
+const out_of_reach = "Calling hours must start by 11 AM and end at 6 PM or later."
+
+fn save_hours(tab: BrowserTab, start: Str, end: Str) {
+  tab.type("Calling hours start", start)
+  tab.type("Calling hours end", end)
+  tab.click("Save settings")
+}
+
+test "calling hours have to reach every time of day, and are fixed by fieldwork" with test_tabs {
+  play(() => {
+    village = new_village()
+    (office, id) = (village.coordinator, village.id)
+    office.send(Server.sample.add(id, :sampled, "Mill"))
+    tab = office.open_tab("/polls/{id}/setup")
+    for (start, end) in [("noon", "9 PM"), ("9 AM", "5 PM")] {
+      save_hours(tab, start, end)
+      expect tab.is_visible(out_of_reach)
+      expect village.settings().hours == calling_hours.whole_day
+    }
+
+    save_hours(tab, "11 AM", "6 PM")
+    settings = village.settings()
+    expect settings.hours == CallingHours { start: 11, end: 18 }
+      and not tab.is_visible(out_of_reach)
+
+    tab.click("Start fieldwork")
+    tab.click("Start")
+    expect tab.is_disabled("Calling hours start") and tab.is_disabled("Calling hours end")
+    for hours in [CallingHours { start: 10, end: 18 }, CallingHours { start: 11, end: 19 }] {
+      change = Edit.of(settings, Settings { ..settings, hours })
+      expect office.send(Server.polls.change_settings(id, change)) fails e
+        and e.message == "Fieldwork has started, so the calling hours are fixed at 11 AM to 6 PM."
+    }
+
+    tab.type("Name", "Spring poll")
+    tab.click("Save settings")
+    expect village.settings() == Settings { ..settings, name: "Spring poll" }
+  })
+}
+
+test "a new poll is offered 9 AM to 9 PM, and may have the whole day" with test_tabs {
+  is_whole_day = each(false, true)
+  play(() => {
+    admin = signed_in("admin")
+    tab = admin.open_tab("/")
+    tab.click("New poll")
+    tab.type("Name", "Ferry poll")
+    if is_whole_day {
+      tab.type("Calling hours start", "midnight")
+      tab.type("Calling hours end", "midnight")
+    }
+
+    tab.click("Create poll")
+    expect admin.send(Server.polls.list()).map(it => it.settings.hours.label())
+      == [if is_whole_day { "midnight to midnight" } else { "9 AM to 9 PM" }]
+  })
+}
+
+test "fieldwork doesn't start with other hours than the coordinator saw" {
+  play(() => {
+    village = new_village()
+    (office, id) = (village.coordinator, village.id)
+    office.send(Server.sample.add(id, :sampled, "Mill"))
+    (seen, was) = (Seen.of(village.plan()), village.settings())
+    change = Edit.of(was, Settings { ..was, hours: calling_hours.daytime })
+    _ = office.send(Server.polls.change_settings(id, change))
+    expect office.send(Server.stages.start(id, seen)) fails e and e.code == "changed_elsewhere"
+  })
+}
