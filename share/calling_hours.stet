@@ -13,6 +13,8 @@ pub data CallingHours { start: StartHour, end: EndHour }
 pub const whole_day = CallingHours { start: 0, end: 24 }
 pub const daytime = CallingHours { start: 9, end: 21 }
 
+pub fn CallingHours.include(self, hour: Int) -> Bool { @start <= hour < @end }
+
 pub fn CallingHours.label(self) -> Text { "{hour_label(@start)} to {hour_label(@end)}" }
 
 pub table hour_label(hour: Int) -> Text {

@@ -41,6 +41,7 @@ pub fn parts_to_try(made: [Attempt]) -> List<DayPart> {
 
 pub fn rests_until(made: [Attempt]) -> Moment? { made.last().map(latest => latest.at + rest) }
 
+// This is for a time within the calling hours, which only a poll can tell.
 pub fn is_due(made: [Attempt], at: Moment, part: DayPart) -> Bool {
   // Knocking again and again can't hurry a house out of the sample.
   claim if made.last() is some(latest) {
@@ -49,7 +50,7 @@ pub fn is_due(made: [Attempt], at: Moment, part: DayPart) -> Bool {
     result
   }
 
-  // Nothing else keeps a house from being due.
+  // Nothing else about its attempts keeps a house from being due.
   spec has_rested = if made.last() is some(latest) { at >= latest.at + 2h }
   claim result == (has_rested and is_left_to_try(made, part))
 

@@ -9,7 +9,7 @@ import ./poll { Settings }
 import ./polls
 import ./sample
 import ./stages
-import ./village { new_village }
+import ./village { daytime_village, made_at, march, new_village, started_village }
 
 with scenarios
 
@@ -80,5 +80,45 @@ test "fieldwork doesn't start with other hours than the coordinator saw" {
     change = Edit.of(was, Settings { ..was, hours: calling_hours.daytime })
     _ = office.send(Server.polls.change_settings(id, change))
     expect office.send(Server.stages.start(id, seen)) fails e and e.code == "changed_elsewhere"
+  })
+}
+
+test "a knock only uses an attempt within the calling hours, and a refusal counts at any hour" {
+  play(() => {
+    village = daytime_village()
+    ann = village.hire("ann")
+    village.wait_until(march(1, 20, 59))
+    expect village.record(ann, "S1", :nobody) == :unanswered(true)
+    village.wait_until(march(1, 21, 0))
+    expect village.record(ann, "S2", :nobody) == :unanswered(false)
+    village.wait_until(march(1, 22, 0))
+    expect village.record(ann, "S3", :refused) == :replaced("1 Weir Lane")
+
+    village.wait_until(march(2, 8, 59))
+    expect village.record(ann, "S1", :nobody) == :unanswered(false)
+    village.wait_until(march(2, 9, 0))
+    expect village.record(ann, "S1", :nobody) == :unanswered(true)
+    expect village.house("S1").summary.attempts == [:evening, :morning]
+  })
+}
+
+test "a visit that's recorded later goes by the hour when it was made" {
+  play(() => {
+    village = daytime_village()
+    ann = village.hire("ann")
+    village.wait_until(march(1, 23, 0))
+    expect ann.send(village.recording("S1", made_at(:nobody, 20, 59))) == :unanswered(true)
+    village.interview(ann, "S3")
+    village.wait_until(march(2, 10, 0))
+    expect ann.send(village.recording("S2", made_at(:nobody, 21, 0))) == :unanswered(false)
+  })
+}
+
+test "in a poll that has the whole day, a first knock at 1 AM uses the morning attempt" {
+  play(() => {
+    village = started_village(sampled: 1, reserves: 0)
+    village.wait_until(march(2, 1, 0))
+    expect village.record(village.hire("ann"), "S1", :nobody) == :unanswered(true)
+    expect village.house("S1").summary.attempts == [:morning]
   })
 }

@@ -39,18 +39,6 @@ pub fn House.attempts_made(self) -> List<Attempt> {
   @visits.filter(visit => visit.is_attempt).map(visit => Attempt { at: visit.at, part: visit.part })
 }
 
-pub fn House.would_use_attempt(self, outcome: Outcome, at: Moment, part: DayPart) -> Bool {
-  // The rules call this too, so only its own claims would notice a mistake in it.
-  spec made = @attempts_made()
-  spec has_rested = if made.last() is some(latest) { at >= latest.at + 2h }
-  claim result == (outcome is :nobody and has_rested and attempts.is_left_to_try(made, part))
-  claim if result and @visits.filter(visit => visit.is_attempt).last() is some(latest) {
-    at >= latest.at + 2h and part != latest.part
-  }
-
-  outcome is :nobody and attempts.is_due(@attempts_made(), at, part)
-}
-
 // This is for a house that's in play, which only its poll can tell.
 pub fn House.standing(self, required_attempts: Int) -> Standing {
   spec outcome = @visits.last()?.outcome

@@ -1,11 +1,14 @@
+import ./poll { Poll, Settings }
+
 pub fn new_house() -> House {
   House { location: Location { address: "Mill", directions: "" } }
 }
 
-// Adds Ann's visit at this hour, counted from a midnight.
+// Adds Ann's visit at this hour, counted from a midnight, in a poll that calls all day.
 pub fn knock(edit home: House, hour: Size, outcome: Outcome) {
   (at, part) = (Moment.epoch() + 1h * hour, attempts.part_of_day(hour % 24))
-  is_attempt = home.would_use_attempt(outcome, at, part)
+  all_day = Poll { settings: Settings { name: "Ferry poll", zone: "UTC", required_attempts: 3 } }
+  is_attempt = all_day.would_use_attempt(home, outcome, at, part)
   home.visits.push(Visit {
     at,
     part,

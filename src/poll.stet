@@ -1,6 +1,7 @@
 // A poll as it's saved, and which of its reserves have opened.
 import ../share/calling_hours { CallingHours }
-import ../share/terms { Stage, Standing }
+import ../share/terms { DayPart, Outcome, Stage, Standing }
+import ./attempts
 import ./house { House }
 import ./village_time { VillageClock }
 
@@ -89,6 +90,21 @@ pub fn Poll.standing_of(self, home: House) -> Standing {
   claim result.takes_visits() == (outcome != :completed and not result.is_given_up())
 
   home.standing(@settings.required_attempts)
+}
+
+pub fn Poll.would_use_attempt(self, home: House, outcome: Outcome, at: Moment, part: DayPart) -> Bool {
+  // The rules call this too, so only its own claims would notice a mistake in it.
+  spec made = home.attempts_made()
+  spec has_rested = if made.last() is some(latest) { at >= latest.at + 2h }
+  spec is_in_hours = @settings.hours.start <= @clock().hour_at(at) < @settings.hours.end
+  claim result == (outcome is :nobody and is_in_hours and has_rested and attempts.is_left_to_try(made, part))
+  claim if result and home.visits.filter(visit => visit.is_attempt).last() is some(latest) {
+    at >= latest.at + 2h and part != latest.part
+  }
+
+  outcome is :nobody
+    and @settings.hours.include(@clock().hour_at(at))
+    and attempts.is_due(home.attempts_made(), at, part)
 }
 
 pub fn Poll.is_in_play(self, house_id: Str) -> Bool {

@@ -133,9 +133,29 @@ fn may_add(saved: Poll, home: House, visit: Visit, tx: Tx) -> Bool {
   saved.standing_of(home).takes_visits()
     and visit.recorder_id == tx.user_id
     and visit.at <= tx.now
-    and visit.is_attempt == home.would_use_attempt(visit.outcome, visit.at, visit.part)
+    and visit.is_attempt == saved.would_use_attempt(home, visit.outcome, visit.at, visit.part)
     // Past 100, each visit has to bring the house nearer to its end, so the list can't grow far.
     and (home.visits.size < 100 or visit.is_attempt or visit.outcome is not :nobody)
+}
+
+// ## Attempts
+// These say what must never cost a house an attempt, however one is worked out.
+
+pub fn attempts_are_in_calling_hours(before: State, after: State) -> Bool {
+  all_added_visits(before, after, (saved, _, added) => {
+    hours = saved.settings.hours
+    not added.is_attempt or hours.start <= saved.clock().hour_at(added.at) < hours.end
+  })
+}
+
+// Tests each visit that a change adds, with its poll and its house as they were.
+fn all_added_visits(before: State, after: State, rule: fn(Poll, House, Visit) -> Bool) -> Bool {
+  after.houses.all_changes(before.houses, (key, old_house, new_house) => {
+    (some(was), some(now)) = (old_house, new_house) else return true
+    if now.visits.size <= was.visits.size { return true }
+    (some(saved), some(added)) = (before.polls.get(key.0), now.visits.last()) else return false
+    rule(saved, was, added)
+  })
 }
 
 // ## Times

@@ -90,6 +90,11 @@ pub State is saved_state.Stored {
     kept_draw_times = tx.keeps_rule("a draw is dated when it's saved", draws_are_dated)
     proved require kept_draw_times
 
+    attempts_are_in_hours = rules.attempts_are_in_calling_hours(before, after)
+    kept_hours =
+      tx.keeps_rule("no attempt is used outside the calling hours", attempts_are_in_hours)
+    proved require kept_hours
+
     may_visit = rules.visits_are_added_or_taken_back(before, after, tx)
     kept_visits = tx.keeps_rule("visits are only added or taken back", may_visit)
     proved require kept_visits

@@ -1,5 +1,6 @@
 // These tests break each rule on purpose. The mutations never do, so nothing else would notice if a
 // rule were weakened or removed.
+import ../share/calling_hours { CallingHours }
 import ../share/terms { DayPart, Outcome, Stage }
 import ./house { Visit, knock, new_house }
 import ./listing { Draw }
@@ -248,6 +249,34 @@ test "a visit that isn't due can't be passed off as an attempt" {
   })
 
   expect refusal == visits_rule
+}
+
+test "no attempt is used outside the calling hours, by the village's clocks" {
+  // Dili is nine hours ahead, so these hours end at 09:00 UTC and start again at 16:00.
+  var before = village()
+  edit_poll(edit before, it => {
+    it.settings.zone = "Asia/Dili"
+    it.settings.hours = CallingHours { start: 1, end: 18 }
+  })
+
+  (hour, part, is_in_hours) = each(
+    (8, DayPart.evening, true),
+    (9, DayPart.evening, false),
+    (15, DayPart.morning, false),
+    (16, DayPart.morning, true),
+  )
+  is_attempt = each(false, true)
+  refusal = broken_rule_in(before, "ann", db => {
+    visit(edit db, "s2", hour, :nobody)
+    edit_latest(edit db, "s2", it => { it = Visit { ..it, part, is_attempt } })
+  })
+
+  if is_attempt == is_in_hours {
+    expect refusal is none
+  } else {
+    expect refusal
+      == if is_attempt { "no attempt is used outside the calling hours" } else { visits_rule }
+  }
 }
 
 test "after 100 visits, a house only takes an attempt, an interview or a refusal" {

@@ -2,7 +2,8 @@
 import calls { ExportCall, Seen }
 import test_tabs { BrowserTab }
 import time
-import server/scenarios { TestClient }
+import server/scenarios { TestClient, wait }
+import ../share/calling_hours { CallingHours, whole_day }
 import ../share/terms { Outcome }
 import ./account { signed_in }
 import ./doors { HouseDetail }
@@ -20,9 +21,9 @@ import ./visits { Receipt, Report }
 
 pub data Village { id: Text, coordinator: TestClient }
 
-pub fn new_village(attempts: AttemptCount = 3, zone: Str = "UTC") -> Village {
+pub fn new_village(attempts: AttemptCount = 3, zone: Str = "UTC", hours: CallingHours = whole_day) -> Village {
   coordinator = signed_in("admin")
-  settings = Settings { name: "Ferry poll", zone, required_attempts: attempts }
+  settings = Settings { name: "Ferry poll", zone, required_attempts: attempts, hours }
   Village { id: coordinator.send(Server.polls.create(settings)), coordinator }
 }
 
@@ -32,8 +33,9 @@ pub fn started_village(
   reserves: Size,
   attempts: AttemptCount = 3,
   zone: Str = "UTC",
+  hours: CallingHours = whole_day,
 ) -> Village {
-  village = new_village(attempts: attempts, zone: zone)
+  village = new_village(attempts: attempts, zone: zone, hours: hours)
   (office, id) = (village.coordinator, village.id)
   for n in 1..=sampled {
     office.send(Server.sample.add(id, :sampled, "{n} Ferry Road"))
@@ -45,6 +47,11 @@ pub fn started_village(
 
   office.send(Server.stages.start(id, Seen.of(village.plan())))
   village
+}
+
+// Three sampled houses, two reserves and three attempts, from 9 AM to 9 PM in UTC.
+pub fn daytime_village() -> Village {
+  started_village(sampled: 3, reserves: 2, hours: CallingHours { start: 9, end: 21 })
 }
 
 pub fn Village.settings(self) -> Settings { @coordinator.send(Server.polls.one(@id)).settings }
@@ -90,11 +97,21 @@ pub fn Village.list_adults(self, person: TestClient, code: Str, names: List<Text
   expect reply == :drawn
 }
 
-// Reports a visit that was made earlier. A scene starts on this day, just after 09:00 UTC.
+// A scene starts on March 1, just after 09:00 UTC.
+pub fn march(day: Int, hour: Int, minute: Int) -> VillageTime {
+  date = time.Date.of(2027, 3, day) else panic("no such day")
+  VillageTime { date, time: time.TimeOfDay.of(hour, minute, 0) else panic("no such time") }
+}
+
+// Lets time pass until the village's clocks show this minute. They mustn't change on the way.
+pub fn Village.wait_until(self, then: VillageTime) {
+  now = @coordinator.send(Server.doors.round(@id)).now
+  wait(then.date.at(then.time) - now.date.at(now.time), jumps: 1)
+}
+
+// Reports a visit that was made earlier on the first day.
 pub fn made_at(outcome: Outcome, hour: Int, minute: Int) -> Report {
-  date = time.Date { year: 2027, month: 3, day: 1 }
-  of_day = time.TimeOfDay.of(hour, minute, 0) else panic("no such time")
-  Report { outcome, earlier: VillageTime { date, time: of_day } }
+  Report { outcome, earlier: march(1, hour, minute) }
 }
 
 // Returns the call that a screen would send if it had been opened just now.

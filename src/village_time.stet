@@ -19,17 +19,27 @@ pub fn VillageClock.time_at(self, at: Moment) -> VillageTime {
   VillageTime { date: local.date, time: time.TimeOfDay { ..local.time, second: 0, ms: 0 } }
 }
 
+pub fn VillageClock.hour_at(self, at: Moment) -> time.Hour {
+  // The rules call this too, so only its own claim would notice a mistake in it.
+  spec seconds = at.ms().floor_div(1000) + @zone.offset_at(at).seconds
+  claim if is_on_calendar(at) { result == seconds.floor_div(3600).floor_mod(24) }
+
+  @time_at(at).time.hour
+}
+
 pub fn VillageClock.part_at(self, at: Moment) -> DayPart {
   // The rules call this too, so only its own claim would notice a mistake in it.
   spec seconds = at.ms().floor_div(1000) + @zone.offset_at(at).seconds
   spec hour = seconds.floor_div(3600).floor_mod(24)
-  spec is_on_calendar = 0 <= at.ms() <= time.max_millis - 30 * 86_400_000  // 1970 to late 9999
-  claim if is_on_calendar {
+  claim if is_on_calendar(at) {
     (result is :morning) == (hour < 12) and (result is :evening) == (hour >= 17)
   }
 
-  attempts.part_of_day(@time_at(at).time.hour)
+  attempts.part_of_day(@hour_at(at))
 }
+
+// From 1970 to late 9999.
+spec fn is_on_calendar(at: Moment) -> Bool { 0 <= at.ms() <= time.max_millis - 30 * 86_400_000 }
 
 // When the clocks change, a time that they repeat is taken the first time, and one that they skip
 // moves forward.

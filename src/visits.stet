@@ -118,7 +118,7 @@ fn new_visit(db: State, pass: Pass, door: Door, report: Report, tx: Tx) -> Visit
   if time_refusal(db, pass, door, at, tx.now) is some(reason) { fail calls.invalid(reason) }
 
   (outcome, part) = (report.outcome, clock.part_at(at))
-  is_attempt = door.house.would_use_attempt(outcome, at, part)
+  is_attempt = pass.poll.would_use_attempt(door.house, outcome, at, part)
   if door.house.visits.size >= max_visits and outcome is :nobody and not is_attempt {
     fail calls.invalid(
       "This house already has {max_visits} visits. Only an attempt, an interview or a refusal can be added."
@@ -249,7 +249,7 @@ spec fn would_give_up(db: State, key: HouseKey, report: Report, now: Moment) -> 
   (some(saved), some(home)) = (db.polls.row(key.0), db.houses.row(key)) else return false
   at = reported_time(db, key, report, now) else return false
   report.outcome is :refused
-    or (home.would_use_attempt(report.outcome, at, saved.clock().part_at(at))
+    or (saved.would_use_attempt(home, report.outcome, at, saved.clock().part_at(at))
       and home.attempts_made().size + 1 >= saved.settings.required_attempts)
 }
 
@@ -282,5 +282,5 @@ spec fn has_room(db: State, key: HouseKey, report: Report, now: Moment) -> Bool 
   at = reported_time(db, key, report, now) else return false
   home.visits.size < 100
     or report.outcome is :completed | :refused
-    or home.would_use_attempt(report.outcome, at, saved.clock().part_at(at))
+    or saved.would_use_attempt(home, report.outcome, at, saved.clock().part_at(at))
 }
