@@ -109,6 +109,7 @@ details > .cards { margin-block: 0.5rem 1rem }
   font-size: 1.1rem;
 }
 .village-clock > svg { width: 1.75rem; height: 1.75rem; color: var(--primary-text) }
+.calling-hours { display: block }
 .house-card { --gap: 0.4rem; padding: 0.8rem 1rem; border-inline-start: 4px solid var(--tone) }
 .house-card > .house-row { flex: none; align-items: start }
 .advice { margin-top: auto; color: var(--tone); font-weight: 600 }

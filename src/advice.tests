@@ -1,5 +1,6 @@
 import test_tabs { css }
 import server/scenarios { wait }
+import ../share/calling_hours { daytime, whole_day }
 import ./main { play }
 import ./stages
 import ./village { started_village }
@@ -7,9 +8,9 @@ import ./visits { Report }
 
 fn at(hour: Size, minute: Size = 0) -> Moment { Moment.epoch() + 1h * hour + 1m * minute }
 
-fn wait_after(tried: [Moment], now: Moment) -> Opening? {
+fn wait_after(tried: [Moment], now: Moment, hours: CallingHours = whole_day) -> Opening? {
   clock = VillageClock("UTC")
-  advise(tried.map(it => Attempt { at: it, part: clock.part_at(it) }), clock, now).wait_for
+  advise(tried.map(it => Attempt { at: it, part: clock.part_at(it) }), hours, clock, now).wait_for
 }
 
 test "a house is next due at another time of day, after its rest" {
@@ -22,15 +23,34 @@ test "a house is next due at another time of day, after its rest" {
   expect wait_after([at(8), at(13)], at(24 * 400)) == Opening { is_tomorrow: false, part: :evening }
 }
 
-fn is_due_at(made: [Attempt], hour: Size) -> Bool {
-  attempts.is_due(made, at(hour), attempts.part_of_day(hour % 24))
+test "the advice waits for the calling hours, to the minute" {
+  at_nine = Opening { is_tomorrow: true, part: :morning, not_before: time.TimeOfDay.of(9, 0, 0) }
+  expect wait_after([], at(21) - 1ms, hours: daytime) is none
+  expect wait_after([], each(at(21), at(24) - 1ms), hours: daytime) == at_nine
+  expect wait_after([], each(at(24), at(33) - 1ms), hours: daytime)
+    == Opening { ..at_nine, is_tomorrow: false }
+
+  // This rest ends just as the hours do.
+  expect wait_after([at(16)], at(17), hours: CallingHours { start: 9, end: 18 }) == at_nine
 }
 
-fn expect_advice(made: [Attempt], now: Size) {
-  var first = now
-  while not is_due_at(made, first) { first += 1 }
+test "the advice doesn't name an hour that the clocks skip" {
+  saturday_night = time.parse("2027-03-27T22:00:00+01:00") else panic("that's a time")
+  hours = CallingHours { start: 2, end: 21 }
+  expect advise([], hours, VillageClock("Europe/Berlin"), saturday_night).wait_for
+    == Opening { is_tomorrow: true, part: :morning, not_before: time.TimeOfDay.of(3, 0, 0) }
+}
 
-  advised = wait_after(made.map(it => it.at), at(now))
+fn is_due_at(made: [Attempt], hour: Size, hours: CallingHours) -> Bool {
+  hours.start <= hour % 24 < hours.end
+    and attempts.is_due(made, at(hour), attempts.part_of_day(hour % 24))
+}
+
+fn expect_advice(made: [Attempt], now: Size, hours: CallingHours) {
+  var first = now
+  while not is_due_at(made, first, hours) { first += 1 }
+
+  advised = wait_after(made.map(it => it.at), at(now), hours: hours)
   expect (advised is none) == (first == now)
   if advised is some(opening) {
     hour = opening.not_before?.hour else [0, 12, 17][Int(opening.part)]
@@ -39,17 +59,22 @@ fn expect_advice(made: [Attempt], now: Size) {
 }
 
 test "the advice names the first hour at which a visit would count" {
-  (tried, delay) = (each(0..24), each(0..26))
-  expect_advice([Attempt { at: at(tried), part: attempts.part_of_day(tried) }], tried + delay)
+  hours = CallingHours { start: each(0..=11), end: each(18..=24) }
+  for hour in 0..24 {
+    expect_advice([], hour, hours)
+    made = [Attempt { at: at(hour), part: attempts.part_of_day(hour) }]
+    for delay in 0..26 { expect_advice(made, hour + delay, hours) }
+  }
 }
 
 test "the advice is as exact for the later attempts, up to the sixth" {
+  hours = each(whole_day, daytime, CallingHours { start: 11, end: 18 })
   var made = List<Attempt>(), latest = 0
   for gap in [8, each(5, 10), each(5, 14, 19), each(5, 14, 19, 24), each(5, 10, 19)] {
     latest += gap
-    while not is_due_at(made, latest) { latest += 1 }
+    while not is_due_at(made, latest, hours) { latest += 1 }
     made.push(Attempt { at: at(latest), part: attempts.part_of_day(latest % 24) })
-    for now in latest..latest + 26 { expect_advice(made, now) }
+    for now in latest..latest + 26 { expect_advice(made, now, hours) }
   }
 }
 

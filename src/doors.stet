@@ -1,6 +1,7 @@
 // What an interviewer is shown of the houses in play.
 import server/backend { Now, User }
 import server/private_rows
+import ../share/calling_hours { CallingHours }
 import ../share/terms { DayPart, Stage, Standing }
 import ./access { Door, Pass }
 import ./account
@@ -24,7 +25,14 @@ pub data HouseSummary {
   latest_note: Text?,
 }
 
-pub data Round { stage: Stage, now: VillageTime, part: DayPart, houses: List<HouseSummary> }
+pub data Round {
+  stage: Stage,
+  now: VillageTime,
+  part: DayPart,
+  hours: CallingHours,
+  houses: List<HouseSummary>,
+}
+
 pub data Household { adults: List<Text>, chosen: Int, listed_by: Text }
 pub data HouseLink { id: Text, address: Text }
 
@@ -51,7 +59,7 @@ export query round(user: User, db: State, now: Now, poll_id: Text) -> Round {
   pass = access.pass_for(db, user, poll_id)
   clock = pass.poll.clock()
   houses = access.doors(db, pass).map(door => summarize(pass.poll, door, clock, now))
-  Round { stage: pass.poll.stage, now: clock.time_at(now), part: clock.part_at(now), houses }
+  Round { stage: pass.poll.stage, now: clock.time_at(now), part: clock.part_at(now), hours: pass.poll.settings.hours, houses }
 }
 
 export query one(user: User, db: State, now: Now, poll_id: Text, house_id: Text) -> HouseDetail {
@@ -103,7 +111,7 @@ fn summarize(saved: Poll, door: Door, clock: VillageClock, now: Moment) -> House
     resident: door.listing.map(it => it.draw.resident()),
     attempts: made.map(attempt => attempt.part),
     required_attempts: saved.settings.required_attempts,
-    advice: if needs_advice { advice.advise(made, clock, now) } else { none },
+    advice: if needs_advice { advice.advise(made, saved.settings.hours, clock, now) } else { none },
     latest_note: door.house.visits.last_where(visit => not visit.note.is_blank())?.note,
   }
 }

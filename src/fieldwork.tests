@@ -3,6 +3,7 @@ import calls { Edit, ExportCall, Seen }
 import random { Rng }
 import time
 import server/scenarios { TestClient, wait }
+import ../share/calling_hours { CallingHours, daytime, whole_day }
 import ../share/terms { Outcome }
 import ./draws
 import ./index_cards { Card, CardBox, Place, day }
@@ -39,6 +40,15 @@ test "every house matches its index card, after each of many steps" {
   })
 }
 
+test "every house matches its index card in a poll with calling hours" {
+  set_time_limit(5m)
+  (hours, place) = (each(daytime, CallingHours { start: 11, end: 18 }), each(Place.all))
+  play(() => {
+    box = play_fieldwork(u64(hours.start * 3 + Int(place)), 3, place, hours: hours)
+    expect box.cards[0].standing() == :unreached
+  })
+}
+
 test "a house with nearly 100 visits matches its index card too, and is still finished" {
   set_time_limit(5m)
   place = each(Place.all)
@@ -49,12 +59,25 @@ test "a house with nearly 100 visits matches its index card too, and is still fi
 }
 
 // S1 is knocked at `knocks` times before the random steps begin.
-fn play_fieldwork(seed: u64, attempts: AttemptCount, place: Place, knocks: Size = 0) -> CardBox {
-  village = started_village(sampled: 3, reserves: 2, attempts: attempts, zone: place.zone)
+fn play_fieldwork(
+  seed: u64,
+  attempts: AttemptCount,
+  place: Place,
+  knocks: Size = 0,
+  hours: CallingHours = whole_day,
+) -> CardBox {
+  village =
+    started_village(sampled: 3, reserves: 2, attempts: attempts, zone: place.zone, hours: hours)
   var people = ["ann", "bo"].map(name => Person { name, client: village.hire(name) })
   people.push(Person { name: "Admin", client: village.coordinator })
   cards = ["S1", "S2", "S3"].map(code => Card { code, opened_at: 30 })
-  var box = CardBox { place, required_attempts: attempts, cards }
+  var box = CardBox {
+    place,
+    required_attempts: attempts,
+    cards,
+    calling_hours: (hours.start, hours.end),
+  }
+
   for _ in 0..2 { expect box.add_reserve() }
   for _ in 0..knocks {
     take_step(village, edit box, people[0], 0, :visit(:nobody, none))
@@ -64,7 +87,8 @@ fn play_fieldwork(seed: u64, attempts: AttemptCount, place: Place, knocks: Size 
   if place is :new_york { let_pass(edit box, 11 * day) }
   var dice = random.new(seed)
   for _ in 0..40 + 15 * attempts {
-    let_pass(edit box, 60 * [1, 60, 119, 120, 300, 1 + dice.below(900)][dice.below(6)])
+    minutes = choose_wait(box, edit dice)
+    let_pass(edit box, 60 * minutes)
     position = choose_house(box, edit dice)
     step = choose_step(box, position, edit dice)
     take_step(village, edit box, people[dice.below(3)], position, step)
@@ -78,6 +102,18 @@ fn play_fieldwork(seed: u64, attempts: AttemptCount, place: Place, knocks: Size 
 fn let_pass(edit box: CardBox, seconds: Int) {
   wait(1s * seconds, jumps: 1)
   box.now += seconds
+}
+
+// Returns some minutes. A few waits end where the calling hours next start or end, or just before.
+// Those are long, and a run has to be over before its sessions expire.
+fn choose_wait(box: CardBox, edit dice: Rng) -> Int {
+  (start, end) = box.calling_hours
+  if end - start == 24 or dice.below(4) > 0 {
+    return [1, 60, 119, 120, 300, 1 + dice.below(900)][dice.below(6)]
+  }
+
+  minute = box.clock_at(box.now) / 60 + dice.below(2)
+  1 + min((start * 60 - minute - 1).floor_mod(24 * 60), (end * 60 - minute - 1).floor_mod(24 * 60))
 }
 
 // Most steps are at the first open house, so that it gets through all of its attempts.

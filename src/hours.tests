@@ -1,6 +1,6 @@
 // Scenes about a poll's calling hours.
 import calls { Edit, Seen }
-import test_tabs { BrowserTab }
+import test_tabs { BrowserTab, css }
 import server/scenarios
 import ../share/calling_hours { CallingHours }
 import ./account { signed_in }
@@ -83,7 +83,8 @@ test "fieldwork doesn't start with other hours than the coordinator saw" {
   })
 }
 
-test "a knock only uses an attempt within the calling hours, and a refusal counts at any hour" {
+test "a knock only uses an attempt within the calling hours, and a refusal counts at any hour"
+    with test_tabs {
   play(() => {
     village = daytime_village()
     ann = village.hire("ann")
@@ -93,6 +94,13 @@ test "a knock only uses an attempt within the calling hours, and a refusal count
     expect village.record(ann, "S2", :nobody) == :unanswered(false)
     village.wait_until(march(1, 22, 0))
     expect village.record(ann, "S3", :refused) == :replaced("1 Weir Lane")
+
+    village.wait_until(march(2, 1, 0))
+    tab = ann.open_tab("/polls/{village.id}")
+    expect tab.is_visible("Calling hours: 9 AM to 9 PM") and tab.count(css("#due")) == 0
+    expect tab.texts(css("#later h3")) == ["1 Ferry Road", "2 Ferry Road"]
+    expect tab.texts(css(".advice")) == List.filled(2, "Return this morning, from 9:00 AM")
+    tab.close()
 
     village.wait_until(march(2, 8, 59))
     expect village.record(ann, "S1", :nobody) == :unanswered(false)

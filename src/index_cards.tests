@@ -36,6 +36,7 @@ pub data CardBox {
   place: Place,
   required_attempts: Int,
   cards: List<Card>,
+  calling_hours: (Int, Int) = (0, 24),
   now: Int = 30,  // The server's clock is always some way into a minute, and a typed time isn't.
   is_closed: Bool = false,
   sign_turned_at: List<Int> = [],  // each closing, followed by its reopening
@@ -52,12 +53,18 @@ pub fn Card.standing(self) -> Standing {
   if @entries.is_empty() { :unvisited } else { :revisit }
 }
 
+// Returns what the village's clocks show, in seconds since the first day's midnight.
+pub fn CardBox.clock_at(self, at: Int) -> Int { 9 * hour + at + @place.offset_at(at) }
+
 pub fn CardBox.part_at(self, at: Int) -> DayPart {
-  of_day = (9 * hour + at + @place.offset_at(at)).floor_mod(day)
+  of_day = @clock_at(at).floor_mod(day)
   if of_day < 12 * hour { :morning } else if of_day < 17 * hour { :afternoon } else { :evening }
 }
 
 pub fn CardBox.is_due(self, position: Size, at: Int) -> Bool {
+  (of_day, (start, end)) = (@clock_at(at).floor_mod(day), @calling_hours)
+  if of_day < start * hour or of_day >= end * hour { return false }
+
   (attempts, part) = (@cards[position].attempts(), @part_at(at))
   var this_round = List<DayPart>()
   for attempt in attempts {

@@ -1,6 +1,7 @@
 // One house, as an interviewer sees it at the door.
 import icons { Icon }
 import locale
+import ../../share/terms { DayPart }
 import ../../src/doors { HouseDetail }
 import ./badges { StandingBadge }
 import ./house_cards { ReturnAdvice }
@@ -27,9 +28,11 @@ view HouseScreen(poll_id: Text, house_id: Text) at "/polls/{poll_id}/houses/{hou
     if @house.advice is some(advice) {
       <div class="card stack house-card is-revisit">
         <ReturnAdvice house={@house} advice={advice}/>
-        <small class="muted">
-          "The next attempt has to be in the {locale.list(advice.parts.map(it => Text(it.name)), :disjunction)}."
-        </small>
+        if advice.parts.size < DayPart.all.size {
+          <small class="muted">
+            "The next attempt has to be in the {locale.list(advice.parts.map(it => Text(it.name)), :disjunction)}."
+          </small>
+        }
       </div>
     }
     if @detail.household is some(household) {

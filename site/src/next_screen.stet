@@ -1,6 +1,7 @@
 // Tells an interviewer which houses to go to now, and which to leave for later.
 import locale
 import text_search
+import ../../share/calling_hours
 import ../../src/doors { HouseSummary }
 import ./badges { DayPartIcon }
 import ./house_cards { HouseCards }
@@ -15,6 +16,9 @@ view NextScreen(poll_id: Text, edit search: Text = "") at "/polls/{poll_id}" in 
       <DayPartIcon part={@round.part}/>
       <span>
         <strong>{@round.part.label}</strong>" in the village, {locale.time(@round.now.time)}"
+        if @round.hours != calling_hours.whole_day {
+          <small class="calling-hours muted">"Calling hours: {@round.hours.label()}"</small>
+        }
       </span>
     </p>
     <input type="search" aria-label="Find a house" placeholder="Find a house" value={edit @search}/>
