@@ -18,10 +18,12 @@ pub table Outcome | label: Str {
   completed       | "Completed"
   refused         | "Refused"
   nobody          | "Nobody available"
+  appointment     | "Appointment made"
 }
 
 pub table Standing | label: Str {
   completed        | "Completed"
+  appointment      | "Appointment"
   revisit          | "To revisit"
   unvisited        | "Not visited"
   refused          | "Refused"
@@ -29,5 +31,5 @@ pub table Standing | label: Str {
   waiting          | "In reserve"
 }
 
-pub fn Standing.takes_visits(self) -> Bool { self is :unvisited | :revisit }
+pub fn Standing.takes_visits(self) -> Bool { self is :unvisited | :revisit | :appointment }
 pub fn Standing.is_given_up(self) -> Bool { self is :refused | :unreached }

@@ -71,6 +71,7 @@ details > .cards { margin-block: 0.5rem 1rem }
 
 /* Each standing has one color, wherever it's shown. */
 .is-completed { --tone: light-dark(#1c7548, #62c992) }
+.is-appointment { --tone: light-dark(#a3307c, #f19ad2) }
 .is-revisit { --tone: light-dark(#9a5b00, #f0b654) }
 .is-unvisited { --tone: light-dark(#14607a, #7cc4de) }
 .is-refused { --tone: light-dark(#b3362b, #f58e83) }

@@ -102,6 +102,7 @@ table refusal_at(stage: Stage, standing: Standing) -> Str? {
   _         | :unreached             => "This house has used up its attempts, so it takes no more visits."
   _         | :waiting               => "This reserve hasn't opened."
   _         | :unvisited or :revisit => none
+  _         | :appointment           => none
 }
 
 // Says why the user can't take back this house's latest visit, if they can't.

@@ -5,7 +5,8 @@ import ../share/terms { Outcome }
 import ./main { play }
 import ./sample
 import ./tallies { Rate }
-import ./village { Village, made_at, started_village }
+import ./village { Village, made_at, march, started_village }
+import ./visits { Report }
 
 with scenarios
 
@@ -76,7 +77,8 @@ test "closing or reopening a poll twice doesn't move its spell, in the village's
     expect ann.send(village.recording("S1", made_at(outcome, 7, 30))) fails e
       and e.message == was_closed
     ann.send(village.taking_back("S1"))
-    expect ann.send(village.recording("S1", made_at(outcome, 9, 30))) succeeds
+    report = Report { ..made_at(outcome, 9, 30), agreed: march(2, 18, 0) }
+    expect ann.send(village.recording("S1", report)) succeeds
   })
 }
 

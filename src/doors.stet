@@ -13,6 +13,8 @@ import ./state { HouseKey, State }
 import ./village_time { VillageClock, VillageTime }
 import ./visits { VisitRow }
 
+pub data Appointment { agreed: VillageTime }
+
 pub data HouseSummary {
   key id: Text,
   code: Text,
@@ -22,6 +24,7 @@ pub data HouseSummary {
   attempts: List<DayPart>,
   required_attempts: Int,
   advice: Advice?,  // only for a house to revisit
+  appointment: Appointment?,
   latest_note: Text?,
 }
 
@@ -112,6 +115,7 @@ fn summarize(saved: Poll, door: Door, clock: VillageClock, now: Moment) -> House
     attempts: made.map(attempt => attempt.part),
     required_attempts: saved.settings.required_attempts,
     advice: if needs_advice { advice.advise(made, saved.settings.hours, clock, now) } else { none },
+    appointment: door.house.appointment().map(agreed => Appointment { agreed }),
     latest_note: door.house.visits.last_where(visit => not visit.note.is_blank())?.note,
   }
 }

@@ -1,6 +1,7 @@
 // A house and its visits, as they're saved. Its standing follows from those.
 import ../share/terms { DayPart, Outcome, Standing }
 import ./attempts { Attempt }
+import ./village_time { VillageTime }
 
 pub type Address = Text
   where not it.is_blank() and it.char_count() <= 100, "Enter an address of up to 100 characters."
@@ -19,6 +20,10 @@ pub data Visit {
   note: Remark,
   recorder_id: Text,
   recorded_at: Moment,
+
+  // The appointment that stands after this visit, as it was typed. So taking the visit back
+  // restores the one before, and correcting the time zone can't revive one that has ended.
+  appointment: VillageTime? = none,
 }
 
 pub data House {
@@ -39,6 +44,8 @@ pub fn House.attempts_made(self) -> List<Attempt> {
   @visits.filter(visit => visit.is_attempt).map(visit => Attempt { at: visit.at, part: visit.part })
 }
 
+pub fn House.appointment(self) -> VillageTime? { @visits.last()?.appointment }
+
 // This is for a house that's in play, which only its poll can tell.
 pub fn House.standing(self, required_attempts: Int) -> Standing {
   spec outcome = @visits.last()?.outcome
@@ -52,5 +59,6 @@ pub fn House.standing(self, required_attempts: Int) -> Standing {
     :refused => :refused
     :nobody if @visits.count(visit => visit.is_attempt) >= required_attempts => :unreached
     :nobody => :revisit
+    :appointment => :appointment
   }
 }

@@ -11,8 +11,8 @@ import ./main { play }
 import ./poll { AttemptCount }
 import ./sample
 import ./tallies { Rate }
-import ./village { Village, made_at, started_village }
-import ./visits
+import ./village { Village, made_at, march, started_village }
+import ./visits { Report }
 
 with scenarios
 
@@ -231,7 +231,7 @@ test "a visit is saved at the time that's typed, or else is told why not and cha
     (before, house_id) = (village.house("R1"), village.id_of("R1"))
     for outcome in Outcome.all {
       for hour in [8, 11, 13, 14, 16, 17, 20, 21] {
-        report = made_at(outcome, hour, 0)
+        report = Report { ..made_at(outcome, hour, 0), agreed: march(2, 18, 0) }
         if expected_refusal(outcome, hour, drawn_hour, latest_hour) is some(reason) {
           expect ann.send(village.recording("R1", report)) fails e and e.message == reason
         } else {

@@ -66,7 +66,7 @@ spec fn is_tally_of(db: State, poll_id: Text, saved: Poll, tally: Tally) -> Bool
     and tally.overall.completed == in_play.count(it => it is :completed)
     and tally.of_sample.houses == saved.sample.size
     and tally.of_sample.completed == sampled.count(it => it is :completed)
-    and tally.to_visit == in_play.count(it => it is :unvisited | :revisit)
+    and tally.to_visit == in_play.count(it => it is :unvisited | :revisit | :appointment)
     and tally.reserves_left == saved.reserves.size - opened
     and tally.unreplaced == in_play.count(it => it is :refused | :unreached) - opened
 }
@@ -82,8 +82,8 @@ proof fn only_houses_in_play_count(standings: [Standing], in_play: [Standing]) {
   claim standings.count(it => it is :waiting) == standings.size - in_play.size
   claim standings.count(it => it is not :waiting) == in_play.size
   claim standings.count(it => it is :completed) == in_play.count(it => it is :completed)
-  claim standings.count(it => it is :unvisited | :revisit)
-    == in_play.count(it => it is :unvisited | :revisit)
+  claim standings.count(it => it is :unvisited | :revisit | :appointment)
+    == in_play.count(it => it is :unvisited | :revisit | :appointment)
   claim standings.count(it => it.is_given_up()) == in_play.count(it => it is :refused | :unreached)
 
   if not standings.is_empty() {

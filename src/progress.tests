@@ -63,8 +63,10 @@ test "the drawing puts each reserve under the house that it replaces" {
     tab = village.coordinator.open_tab("/polls/{village.id}/progress")
     expect tab.texts(css(".hut")) == ["S1", "S2", "S3", "R1", "R2", "S4", "R3", "S5"]
     expect tab.count(css(".hut .is-completed")) == 3 and tab.count(css(".hut .is-refused")) == 2
-    expect tab.texts(css(".legend li"))
-      == ["Completed: 3", "To revisit: 1", "Not visited: 1", "Refused: 2", "Never reached: 1"]
+    expect tab.texts(css(".legend li")) == [
+      "Completed: 3", "Appointment: 0", "To revisit: 1", "Not visited: 1", "Refused: 2",
+      "Never reached: 1",
+    ]
     tab.click("R2, 2 Weir Lane: Completed")
     expect tab.is_visible("This reserve replaces 1 Weir Lane.")
   })

@@ -135,7 +135,7 @@ fn may_add(saved: Poll, home: House, visit: Visit, tx: Tx) -> Bool {
     and visit.at <= tx.now
     and visit.is_attempt == saved.would_use_attempt(home, visit.outcome, visit.at, visit.part)
     // Past 100, each visit has to bring the house nearer to its end, so the list can't grow far.
-    and (home.visits.size < 100 or visit.is_attempt or visit.outcome is not :nobody)
+    and (home.visits.size < 100 or visit.is_attempt or visit.outcome is :completed | :refused)
 }
 
 // ## Attempts

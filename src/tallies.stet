@@ -20,7 +20,7 @@ pub fn tally(standings: [Standing], sample_size: Size) -> Tally {
   claim result.overall.completed == standings.count(it => it is :completed)
   claim result.overall.houses
     == result.overall.completed + result.to_visit + standings.count(it => it.is_given_up())
-  claim result.to_visit == standings.count(it => it is :unvisited | :revisit)
+  claim result.to_visit == standings.count(it => it is :unvisited | :revisit | :appointment)
 
   // No reserve counts toward the sample's own rate.
   spec sampled = standings[..sample_size]

@@ -123,6 +123,13 @@ pub fn Village.record(self, person: TestClient, code: Str, outcome: Outcome) -> 
   person.send(@recording(code, Report { outcome }))
 }
 
+pub fn Village.appoint(self, person: TestClient, code: Str, agreed: VillageTime?) -> ignorable Receipt {
+  person.send(@recording(code, Report { outcome: :appointment, agreed }))
+}
+
+// Returns the time of the appointment that stands.
+pub fn Village.agreed_at(self, code: Str) -> VillageTime? { @house(code).summary.appointment?.agreed }
+
 pub fn Village.taking_back(self, code: Str) -> ExportCall<()> {
   Server.visits.take_back(@id, @id_of(code), Seen.of(@house(code).visits))
 }

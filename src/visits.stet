@@ -1,5 +1,6 @@
 // Recording what happened at a door.
 import calls { Seen }
+import time
 import server/backend { Tx, User }
 import server/private_rows
 import ../share/terms { DayPart, Outcome }
@@ -13,15 +14,26 @@ import ./village_time { VillageClock, VillageTime }
 // Each visit is sent with the list of those before it, so an endless list would jam its house.
 const max_visits = 100
 
+// Polite excuses mustn't keep a house open forever.
+const max_appointments = 3
+const max_days_ahead = 14
+
 // The first release let that list grow to just over the usual limit of 2 MB.
 pub const max_request_bytes = 3_000_000
 
 // `earlier` is for a visit that couldn't be recorded at the door, as where there's no signal.
-pub data Report { outcome: Outcome, note: Remark = "", earlier: VillageTime? = none }
+// `agreed` is only read for an appointment.
+pub data Report {
+  outcome: Outcome,
+  note: Remark = "",
+  earlier: VillageTime? = none,
+  agreed: VillageTime? = none,
+}
 
 pub type Receipt =
   | unconfirmed  // Nothing was saved, since the visit would give the house up.
   | completed
+  | appointed
   | unanswered(is_attempt: Bool)
   | replaced(address: Text)
   | not_replaced
@@ -34,6 +46,7 @@ pub data VisitRow {
   note: Text,
   recorder: Text,
   was_recorded_later: Bool,
+  agreed: VillageTime?,
 }
 
 pub fn history(db: State, saved: Poll, home: House) -> List<VisitRow> {
@@ -46,6 +59,7 @@ pub fn history(db: State, saved: Poll, home: House) -> List<VisitRow> {
     note: visit.note,
     recorder: account.name_of(db, visit.recorder_id),
     was_recorded_later: visit.recorded_at > visit.at,
+    agreed: if visit.outcome is :appointment { visit.appointment } else { none },
   })
 }
 
@@ -73,6 +87,17 @@ export mutation record(
       and db.houses.differs_only_at(old db.houses, key)
   }
 
+  // Making an appointment gives no house up and opens no reserve, and no visit changes a resident.
+  claim if succeeds and report.outcome is :appointment {
+    result is :appointed
+      and identical(db.polls, old db.polls)
+      and db.polls.row(poll_id) is some(saved)
+      and db.houses.row(key) is some(visited)
+      and saved.standing_of(visited) is :appointment
+  }
+
+  claim identical(db.listings, old db.listings)
+
   // A house is never given up without asking first.
   claim may_give_up or identical(db.polls, old db.polls)
 
@@ -83,7 +108,8 @@ export mutation record(
   claim if access.may_work_at(old db, user, key)
       and is_up_to_date(old db, key, seen)
       and fits_the_record(old db, key, report, (old tx).now)
-      and has_room(old db, key, report, (old tx).now) {
+      and has_room(old db, key, report, (old tx).now)
+      and is_agreeable(old db, key, report, (old tx).now) {
     succeeds and (result is not :unconfirmed or not may_give_up)
   }
 
@@ -100,6 +126,7 @@ export mutation record(
   db.houses.put((poll_id, house_id), home)
   if gives_up { return replace_house(edit db, pass, house_id) }
   if report.outcome is :completed { return :completed }
+  if report.outcome is :appointment { return :appointed }
   :unanswered(home.visits.last()?.is_attempt == true)
 }
 
@@ -119,7 +146,7 @@ fn new_visit(db: State, pass: Pass, door: Door, report: Report, tx: Tx) -> Visit
 
   (outcome, part) = (report.outcome, clock.part_at(at))
   is_attempt = pass.poll.would_use_attempt(door.house, outcome, at, part)
-  if door.house.visits.size >= max_visits and outcome is :nobody and not is_attempt {
+  if door.house.visits.size >= max_visits and outcome is :nobody | :appointment and not is_attempt {
     fail calls.invalid(
       "This house already has {max_visits} visits. Only an attempt, an interview or a refusal can be added."
     )
@@ -133,7 +160,30 @@ fn new_visit(db: State, pass: Pass, door: Door, report: Report, tx: Tx) -> Visit
     note: report.note,
     recorder_id: tx.user_id,
     recorded_at: tx.now,
+    appointment: match outcome {
+      :appointment => new_appointment(clock, door.house, at, report.agreed)
+      :nobody | :completed | :refused => none
+    },
   }
+}
+
+fn new_appointment(
+  clock: VillageClock,
+  home: House,
+  at: Moment,
+  typed: VillageTime?,
+) -> VillageTime {
+  if home.visits.count(visit => visit.outcome is :appointment) >= max_appointments {
+    fail calls.invalid("This house has had three appointments. Record Nobody available or Refused.")
+  }
+
+  if typed is some(agreed)
+      and clock.moment_of(agreed) > at
+      and time.days_between(clock.time_at(at).date, agreed.date) <= max_days_ahead {
+    return agreed
+  }
+
+  fail calls.invalid("Choose a time after this visit, within {max_days_ahead} days.")
 }
 
 // Fails if the visit is an interview from before the draw.
@@ -229,6 +279,7 @@ spec fn is_added(before: State, after: State, key: HouseKey, report: Report, now
     and home.visits == was.visits + [added]
     and added.outcome == report.outcome
     and added.note == report.note
+    and (if report.outcome is :appointment { added.appointment == report.agreed })
     and added.at == reported_time(before, key, report, now)
 }
 
@@ -283,4 +334,13 @@ spec fn has_room(db: State, key: HouseKey, report: Report, now: Moment) -> Bool 
   home.visits.size < 100
     or report.outcome is :completed | :refused
     or saved.would_use_attempt(home, report.outcome, at, saved.clock().part_at(at))
+}
+
+spec fn is_agreeable(db: State, key: HouseKey, report: Report, now: Moment) -> Bool {
+  if report.outcome is not :appointment { return true }
+  (some(saved), some(home)) = (db.polls.row(key.0), db.houses.row(key)) else return false
+  (some(at), some(agreed)) = (reported_time(db, key, report, now), report.agreed) else return false
+  home.visits.count(visit => visit.outcome is :appointment) < 3
+    and at < saved.clock().moment_of(agreed)
+    and agreed.date.day_number() <= saved.clock().time_at(at).date.day_number() + 14
 }

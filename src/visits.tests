@@ -175,7 +175,7 @@ test "a house with 100 visits takes no more idle knocks, but an attempt and an i
 
 test "the fullest house, with the longest notes, can be finished in each way" {
   set_time_limit(2m)
-  ending: Outcome = each(Outcome.all)
+  ending: Outcome = each(:completed, :refused, :nobody)
   play(() => {
     village = started_village(sampled: 1, reserves: 0, attempts: 6)
     (ann, knock) = (village.hire("ann"), Report { outcome: :nobody, note: widest_note })

@@ -57,6 +57,7 @@ view Roof(standing: Standing) {
   <span class="roof is-{standing.name}">
     match standing {
       :completed => <Icon name={icons.check}/>
+      :appointment => <Icon name={icons.calendar}/>
       :revisit => <Icon name={icons.clock}/>
       :refused => <Icon name={icons.x}/>
       :unreached => <Icon name={icons.minus}/>

@@ -124,6 +124,7 @@ fn describe(receipt: Receipt) -> Text {
   match receipt {
     :unconfirmed => "Nothing was recorded."
     :completed => "The interview is recorded."
+    :appointed => "The appointment is recorded."
     :unanswered(true) => "Recorded as an attempt."
     :unanswered(false) => "Recorded. The house wasn't due, so no attempt was used."
     :replaced(address) => "Recorded. The reserve at {address} is now open."
