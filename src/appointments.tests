@@ -1,8 +1,12 @@
 // Scenes in which a house agrees to a time.
+import calls { Edit, Seen }
 import time
-import server/scenarios
+import server/scenarios { TestClient }
 import ./main { play }
-import ./village { daytime_village, made_at, march, started_village }
+import ./poll { Settings }
+import ./polls
+import ./tallies { Rate }
+import ./village { Village, daytime_village, made_at, march, started_village }
 import ./village_time { VillageTime }
 import ./visits { Report }
 
@@ -80,14 +84,114 @@ test "an agreed time that comes with another outcome makes no appointment" {
   })
 }
 
+const house_is_full =
+  "This house already has 100 visits. Only an attempt, an interview or a refusal can be added."
+
 test "a house with 100 visits takes no appointment" {
   play(() => {
     village = daytime_village()
     ann = village.hire("ann")
     village.wait_until(march(1, 11, 0))
     for _ in 0..100 { village.record(ann, "S2", :nobody) }
-    expect village.appoint(ann, "S2", march(2, 18, 0)) fails e
-      and e.message
-        == "This house already has 100 visits. Only an attempt, an interview or a refusal can be added."
+    expect village.appoint(ann, "S2", march(2, 18, 0)) fails e and e.message == house_is_full
+  })
+}
+
+test "a house whose 100th visit made an appointment can still be given up" {
+  play(() => {
+    village = daytime_village()
+    ann = village.hire("ann")
+    for _ in 0..99 { village.record(ann, "S1", :nobody) }
+    village.appoint(ann, "S1", march(1, 10, 0))
+
+    // Its morning has been tried, so this would only end the appointment.
+    village.wait_until(march(1, 11, 30))
+    expect village.record(ann, "S1", :nobody) fails e and e.message == house_is_full
+    expect village.agreed_at("S1") == march(1, 10, 0)
+    village.wait_until(march(1, 12, 0))
+    expect village.record(ann, "S1", :nobody) == :unanswered(true)
+    village.wait_until(march(1, 17, 0))
+    expect village.record(ann, "S1", :nobody) == :replaced("1 Weir Lane")
+  })
+}
+
+// Ann knocks at each of these at 9:10 AM and 12:10 PM. It's then 5:10 PM.
+pub fn village_tried_twice(codes: [Str]) -> (Village, TestClient) {
+  village = daytime_village()
+  ann = village.hire("ann")
+  for hour in [9, 12] {
+    village.wait_until(march(1, hour, 10))
+    for code in codes {
+      expect village.record(ann, code, :nobody) == :unanswered(true)
+    }
+  }
+
+  village.wait_until(march(1, 17, 10))
+  (village, ann)
+}
+
+test "knocks before an appointment don't give up a house that's on its last attempt" {
+  play(() => {
+    (village, ann) = village_tried_twice(["S1"])
+    village.list_adults(ann, "S1", ["Ida", "Joel", "Kit"])
+    drawn = village.house("S1").household
+    village.appoint(ann, "S1", march(2, 18, 0))
+    for knock_time in [march(1, 19, 30), march(2, 17, 59)] {
+      village.wait_until(knock_time)
+      seen = Seen.of(village.house("S1").visits)
+      knock = Server.visits.record(
+        village.id,
+        village.id_of("S1"),
+        seen,
+        Report { outcome: :nobody },
+        false,
+      )
+      expect ann.send(knock) == :unanswered(false)
+      house = village.house("S1").summary
+      expect (house.standing, house.attempts.size) == (:appointment, 2)
+    }
+
+    village.wait_until(march(2, 18, 0))
+    expect village.record(ann, "S1", :completed) == :completed
+    expect village.house("S1").household == drawn and village.agreed_at("S1") is none
+    expect village.response_rate() == Rate { completed: 1, houses: 3 }
+  })
+}
+
+test "an early interview or refusal ends an appointment, but weeks passing don't" {
+  play(() => {
+    village = daytime_village()
+    ann = village.hire("ann")
+    for code in ["S1", "S2", "S3"] { village.appoint(ann, code, march(2, 18, 0)) }
+    village.interview(ann, "S1")
+    expect village.record(ann, "S2", :refused) == :replaced("1 Weir Lane")
+    village.wait_until(march(25, 10, 0))
+    expect ["S1", "S2", "S3"].map(code => village.agreed_at(code)) == [none, none, march(2, 18, 0)]
+    ann.send(village.taking_back("S1"))
+    expect village.agreed_at("S1") == march(2, 18, 0)
+  })
+}
+
+pub fn correct_zone(village: Village, zone: Str) {
+  was = village.settings()
+  change = Edit.of(was, Settings { ..was, zone })
+  _ = village.coordinator.send(Server.polls.change_settings(village.id, change))
+}
+
+test "correcting the time zone neither revives an appointment nor ends one" {
+  play(() => {
+    village = daytime_village()
+    ann = village.hire("ann")
+    village.appoint(ann, "S1", march(1, 12, 0))
+    village.appoint(ann, "S2", march(1, 13, 0))
+    village.wait_until(march(1, 12, 30))
+    for code in ["S1", "S2"] { village.record(ann, code, :nobody) }
+
+    // Those knocks were at 9:30 AM in Belém, and 9:30 PM in Dili.
+    for zone in ["America/Belem", "Asia/Dili"] {
+      correct_zone(village, zone)
+      expect village.agreed_at("S1") is none and village.house("S1").summary.standing == :revisit
+      expect village.agreed_at("S2") == march(1, 13, 0)
+    }
   })
 }

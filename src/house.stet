@@ -58,6 +58,7 @@ pub fn House.standing(self, required_attempts: Int) -> Standing {
     :completed => :completed
     :refused => :refused
     :nobody if @visits.count(visit => visit.is_attempt) >= required_attempts => :unreached
+    :nobody if latest.appointment is not none => :appointment
     :nobody => :revisit
     :appointment => :appointment
   }

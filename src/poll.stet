@@ -3,7 +3,7 @@ import ../share/calling_hours { CallingHours }
 import ../share/terms { DayPart, Outcome, Stage, Standing }
 import ./attempts
 import ./house { House }
-import ./village_time { VillageClock }
+import ./village_time { VillageClock, VillageTime }
 
 // A form shows the message that follows each `where`.
 pub type PollName = Text
@@ -92,17 +92,25 @@ pub fn Poll.standing_of(self, home: House) -> Standing {
   home.standing(@settings.required_attempts)
 }
 
+// Returns the house's appointment, if it's for later than this.
+pub fn Poll.appointment_after(self, home: House, at: Moment) -> VillageTime? {
+  agreed = try home.appointment()
+  if at < @clock().moment_of(agreed) { agreed } else { none }
+}
+
 pub fn Poll.would_use_attempt(self, home: House, outcome: Outcome, at: Moment, part: DayPart) -> Bool {
   // The rules call this too, so only its own claims would notice a mistake in it.
   spec made = home.attempts_made()
   spec has_rested = if made.last() is some(latest) { at >= latest.at + 2h }
   spec is_in_hours = @settings.hours.start <= @clock().hour_at(at) < @settings.hours.end
-  claim result == (outcome is :nobody and is_in_hours and has_rested and attempts.is_left_to_try(made, part))
+  spec is_early = home.visits.last()?.appointment is some(agreed) and at < @clock().moment_of(agreed)
+  claim result == (outcome is :nobody and not is_early and is_in_hours and has_rested and attempts.is_left_to_try(made, part))
   claim if result and home.visits.filter(visit => visit.is_attempt).last() is some(latest) {
     at >= latest.at + 2h and part != latest.part
   }
 
   outcome is :nobody
+    and @appointment_after(home, at) is none
     and @settings.hours.include(@clock().hour_at(at))
     and attempts.is_due(home.attempts_made(), at, part)
 }

@@ -162,7 +162,8 @@ fn new_visit(db: State, pass: Pass, door: Door, report: Report, tx: Tx) -> Visit
     recorded_at: tx.now,
     appointment: match outcome {
       :appointment => new_appointment(clock, door.house, at, report.agreed)
-      :nobody | :completed | :refused => none
+      :nobody => pass.poll.appointment_after(door.house, at)
+      :completed | :refused => none
     },
   }
 }
