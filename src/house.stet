@@ -52,6 +52,7 @@ pub fn House.standing(self, required_attempts: Int) -> Standing {
   claim (result is :completed) == (outcome == :completed)
   claim (result is :refused | :unreached)
     == (outcome == :refused or (outcome == :nobody and @attempts_made().size >= required_attempts))
+  claim (result is :appointment) == (outcome == :appointment or (outcome == :nobody and @visits.last()?.appointment is not none and @attempts_made().size < required_attempts))
 
   latest = @visits.last() else return :unvisited
   match latest.outcome {

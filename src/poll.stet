@@ -104,7 +104,8 @@ pub fn Poll.would_use_attempt(self, home: House, outcome: Outcome, at: Moment, p
   spec has_rested = if made.last() is some(latest) { at >= latest.at + 2h }
   spec is_in_hours = @settings.hours.start <= @clock().hour_at(at) < @settings.hours.end
   spec is_early = home.visits.last()?.appointment is some(agreed) and at < @clock().moment_of(agreed)
-  claim result == (outcome is :nobody and not is_early and is_in_hours and has_rested and attempts.is_left_to_try(made, part))
+  spec is_due = is_in_hours and has_rested and attempts.is_left_to_try(made, part)
+  claim result == (outcome is :nobody and is_due and not is_early)
   claim if result and home.visits.filter(visit => visit.is_attempt).last() is some(latest) {
     at >= latest.at + 2h and part != latest.part
   }

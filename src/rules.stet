@@ -148,6 +148,30 @@ pub fn attempts_are_in_calling_hours(before: State, after: State) -> Bool {
   })
 }
 
+pub fn attempts_wait_for_appointments(before: State, after: State) -> Bool {
+  all_added_visits(before, after, (saved, was, added) => {
+    agreed = was.visits.last()?.appointment else return true
+    not added.is_attempt or added.at >= saved.clock().moment_of(agreed)
+  })
+}
+
+// ## Appointments
+
+// The appointment that stands is saved with the latest visit, so only a new visit can set it.
+pub fn appointments_follow_from_visits(before: State, after: State) -> Bool {
+  all_added_visits(before, after, (saved, was, added) => {
+    (clock, standing) = (saved.clock(), was.visits.last()?.appointment)
+    match added.outcome {
+      :appointment => added.appointment is some(agreed)
+        and added.at < clock.moment_of(agreed)
+        and agreed.date.day_number() <= clock.time_at(added.at).date.day_number() + 14
+        and was.visits.count(visit => visit.outcome is :appointment) < 3
+      :nobody if standing is some(agreed) and added.at < clock.moment_of(agreed) => added.appointment == standing
+      :nobody | :completed | :refused => added.appointment is none
+    }
+  })
+}
+
 // Tests each visit that a change adds, with its poll and its house as they were.
 fn all_added_visits(before: State, after: State, rule: fn(Poll, House, Visit) -> Bool) -> Bool {
   after.houses.all_changes(before.houses, (key, old_house, new_house) => {

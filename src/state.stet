@@ -95,6 +95,14 @@ pub State is saved_state.Stored {
       tx.keeps_rule("no attempt is used outside the calling hours", attempts_are_in_hours)
     proved require kept_hours
 
+    attempts_wait = rules.attempts_wait_for_appointments(before, after)
+    kept_waiting = tx.keeps_rule("no attempt is used before an appointment", attempts_wait)
+    proved require kept_waiting
+
+    appointments_fit = rules.appointments_follow_from_visits(before, after)
+    kept_appointments = tx.keeps_rule("appointments follow from visits", appointments_fit)
+    proved require kept_appointments
+
     may_visit = rules.visits_are_added_or_taken_back(before, after, tx)
     kept_visits = tx.keeps_rule("visits are only added or taken back", may_visit)
     proved require kept_visits

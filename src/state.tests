@@ -5,6 +5,7 @@ import ../share/terms { DayPart, Outcome, Stage }
 import ./house { Visit, knock, new_house }
 import ./listing { Draw }
 import ./poll { ClosedSpell, Settings }
+import ./village_time { VillageClock, VillageTime }
 
 const settings = Settings { name: "Ferry poll", zone: "UTC", required_attempts: 2 }
 const started_at = Moment.epoch() + 8h
@@ -279,11 +280,81 @@ test "no attempt is used outside the calling hours, by the village's clocks" {
   }
 }
 
+const appointments_rule = "appointments follow from visits"
+
+// Counts from the first midnight.
+fn utc_time(elapsed: Duration) -> VillageTime {
+  VillageClock("UTC").time_at(Moment.epoch() + elapsed)
+}
+
+fn appoint(edit db: State, id: Text, agreed: VillageTime?) {
+  visit(edit db, id, 10, :appointment)
+  edit_latest(edit db, id, it => { it.appointment = agreed })
+}
+
+test "an appointment is for after its visit and within 14 days, and a house has three" {
+  expect broken_rule("ann", db => appoint(edit db, "s1", utc_time(each(10h + 1m, 24h * 15 - 1m))))
+    is none
+  agreed = each(none, some(utc_time(10h)), some(utc_time(24h * 15)))
+  expect broken_rule("ann", db => appoint(edit db, "s1", agreed)) == appointments_rule
+
+  var before = village()
+  for made in 0..4 {
+    expect broken_rule_in(before, "ann", db => appoint(edit db, "s1", utc_time(15h)))
+      == if made < 3 { none } else { some(appointments_rule) }
+    appoint(edit before, "s1", utc_time(15h))
+  }
+}
+
+test "making an appointment uses no attempt and opens no reserve" {
+  as_attempt = broken_rule("ann", db => {
+    appoint(edit db, "s2", utc_time(15h))
+    edit_latest(edit db, "s2", it => { it.is_attempt = true })
+  })
+
+  as_loss = broken_rule("ann", db => {
+    appoint(edit db, "s2", utc_time(15h))
+    edit_poll(edit db, it => it.give_up("s2"))
+  })
+
+  expect as_attempt == visits_rule and as_loss == "one reserve opens for each house given up"
+}
+
+test "no attempt is used before an appointment" {
+  var before = village()
+  appoint(edit before, "s2", utc_time(15h))
+  early_by = each(0ms, 1ms)
+  refusal = broken_rule_in(before, "ann", db => {
+    visit(edit db, "s2", 15, :nobody)
+    edit_latest(edit db, "s2", it => { it.at -= early_by })
+  })
+
+  expect refusal
+    == if early_by == 0ms { none } else { some("no attempt is used before an appointment") }
+}
+
+test "an appointment outlasts an early knock, and no other visit" {
+  var before = village()
+  appoint(edit before, "s1", utc_time(11h))
+  hour = each(10, 11)
+  outcome: Outcome = each(:nobody, :completed)
+  left = each(none, some(utc_time(11h)), some(utc_time(12h)))
+  refusal = broken_rule_in(before, "ann", db => {
+    visit(edit db, "s1", hour, outcome)
+    edit_latest(edit db, "s1", it => { it.appointment = left })
+  })
+
+  is_right = left == if hour == 10 and outcome is :nobody { some(utc_time(11h)) } else { none }
+  expect refusal == if is_right { none } else { some(appointments_rule) }
+}
+
 test "after 100 visits, a house only takes an attempt, an interview or a refusal" {
   count = each(99, 100, 101)
   var before = village()
   for _ in 1..count { visit(edit before, "s1", 9, :nobody) }
   expect broken_rule_in(before, "ann", db => visit(edit db, "s1", 10, :nobody))
+    == if count < 100 { none } else { some(visits_rule) }
+  expect broken_rule_in(before, "ann", db => appoint(edit db, "s1", utc_time(15h)))
     == if count < 100 { none } else { some(visits_rule) }
   expect broken_rule_in(before, "ann", db => visit(edit db, "s1", 10, :completed)) is none
   expect broken_rule_in(before, "ann", db => lose(edit db, "s1", 10, :refused)) is none
