@@ -62,7 +62,13 @@ export query round(user: User, db: State, now: Now, poll_id: Text) -> Round {
   pass = access.pass_for(db, user, poll_id)
   clock = pass.poll.clock()
   houses = access.doors(db, pass).map(door => summarize(pass.poll, door, clock, now))
-  Round { stage: pass.poll.stage, now: clock.time_at(now), part: clock.part_at(now), hours: pass.poll.settings.hours, houses }
+  Round {
+    stage: pass.poll.stage,
+    now: clock.time_at(now),
+    part: clock.part_at(now),
+    hours: pass.poll.settings.hours,
+    houses,
+  }
 }
 
 export query one(user: User, db: State, now: Now, poll_id: Text, house_id: Text) -> HouseDetail {

@@ -1,6 +1,8 @@
 // The small labels that several screens show.
 import icons { Icon }
+import locale
 import ../../share/terms { DayPart, Stage, Standing }
+import ../../src/village_time { VillageTime }
 
 pub view StageBadge(stage: Stage) {
   <span class="badge" class.primary={stage is :fieldwork}>{stage.label}</span>
@@ -16,4 +18,8 @@ pub view DayPartIcon(part: DayPart) {
     :afternoon => <Icon name={icons.sun}/>
     :evening => <Icon name={icons.moon}/>
   }
+}
+
+pub fn day_and_time(at: VillageTime) -> Text {
+  "{locale.date(at.date, :month_and_day)}, {locale.time(at.time)}"
 }

@@ -18,6 +18,7 @@ const no_connection = "The server can't be reached, so nothing was recorded. Ent
 pub view VisitForm(poll_id: Text, detail: HouseDetail) {
   live decision = calls.deciding_on(detail.visits)
   var is_earlier = false
+  var is_appointment = false
 
   // If the visit doesn't get through, her next press may be hours away, so it can't count as now.
   fn send(seen: Seen<List<VisitRow>>, report: Report, may_give_up: Bool) -> Receipt {
@@ -29,11 +30,12 @@ pub view VisitForm(poll_id: Text, detail: HouseDetail) {
   }
 
   // Returns false if the interviewer thinks better of giving the house up.
-  fn record(outcome: Outcome, note: Remark, day: time.Date?, hour: time.TimeOfDay?) -> Bool {
+  fn record(outcome: Outcome, note: Remark, day: time.Date?, hour: time.TimeOfDay?, agreed_day: time.Date?, agreed_hour: time.TimeOfDay?) -> Bool {
     report = Report {
       outcome,
       note,
       earlier: if @is_earlier { typed_time(day, hour) } else { none },
+      agreed: village_time_of(agreed_day, agreed_hour),
     }
 
     (seen, pressed_at) = (@decision.seen, Clock.now())
@@ -62,11 +64,21 @@ pub view VisitForm(poll_id: Text, detail: HouseDetail) {
       if await record(form) {
         form.reset()
         @is_earlier = false
+        @is_appointment = false
       }
     }
   >
     <h2>"How did this visit go?"</h2>
-    <OutcomeChoice is_listed={detail.household is not none}/>
+    <OutcomeChoice
+      is_listed={detail.household is not none}
+      on.choose={@is_appointment = value is :appointment}
+    />
+    if @is_appointment {
+      <div class="pair">
+        <Field label="Agreed day" name="agreed_day" type="date"/>
+        <Field label="Agreed village time" name="agreed_hour" type="time"/>
+      </div>
+    }
     <Field
       label="Note for the team"
       name="note"
@@ -82,7 +94,7 @@ pub view VisitForm(poll_id: Text, detail: HouseDetail) {
   </form>
 }
 
-view OutcomeChoice(is_listed: Bool) {
+view OutcomeChoice(is_listed: Bool, on.choose: Outcome) {
   <fieldset class="outcomes" aria-label="Outcome">
     for outcome in Outcome.all {
       <label>
@@ -92,6 +104,7 @@ view OutcomeChoice(is_listed: Bool) {
           value={outcome.name}
           disabled={outcome is :completed and not is_listed}
           required
+          on.change={on.choose(outcome)}
         />
         {outcome.label}
       </label>
@@ -103,9 +116,11 @@ view OutcomeChoice(is_listed: Bool) {
 }
 
 fn typed_time(day: time.Date?, hour: time.TimeOfDay?) -> VillageTime {
-  (some(date), some(of_day)) =
-    (day, hour) else fail calls.invalid("Enter the day and time of the visit.")
-  VillageTime { date, time: of_day }
+  village_time_of(day, hour) else fail calls.invalid("Enter the day and time of the visit.")
+}
+
+fn village_time_of(day: time.Date?, hour: time.TimeOfDay?) -> VillageTime? {
+  VillageTime { date: try day, time: try hour }
 }
 
 fn confirm_giving_up(address: Text, outcome: Outcome) -> Bool {

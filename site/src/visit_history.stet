@@ -1,10 +1,9 @@
 // A house's visits, newest first.
 import calls
-import locale
 import widgets/dialog
 import ../../src/doors { HouseDetail }
 import ../../src/visits { VisitRow }
-import ./badges { DayPartIcon }
+import ./badges { DayPartIcon, day_and_time }
 
 pub view VisitHistory(poll_id: Text, detail: HouseDetail) {
   live decision = calls.deciding_on(detail.visits)
@@ -41,9 +40,12 @@ pub view VisitHistory(poll_id: Text, detail: HouseDetail) {
 view VisitLine(visit: VisitRow) {
   <DayPartIcon part={visit.part}/>
   <div>
-    <strong>{visit.outcome.label}</strong>
+    <strong>
+      {visit.outcome.label}
+      if visit.agreed is some(agreed) { " for {day_and_time(agreed)}" }
+    </strong>
     <small>
-      "{locale.date(visit.at.date, :month_and_day)}, {locale.time(visit.at.time)} · {visit.recorder}"
+      "{day_and_time(visit.at)} · {visit.recorder}"
       if visit.was_recorded_later { " · recorded later" }
       if visit.outcome is :nobody and not visit.is_attempt { " · not an attempt" }
     </small>
