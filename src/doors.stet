@@ -13,7 +13,9 @@ import ./state { HouseKey, State }
 import ./village_time { VillageClock, VillageTime }
 import ./visits { VisitRow }
 
-pub data Appointment { agreed: VillageTime }
+const overdue_after = 1h
+
+pub data Appointment { agreed: VillageTime, is_overdue: Bool }
 
 pub data HouseSummary {
   key id: Text,
@@ -121,7 +123,10 @@ fn summarize(saved: Poll, door: Door, clock: VillageClock, now: Moment) -> House
     attempts: made.map(attempt => attempt.part),
     required_attempts: saved.settings.required_attempts,
     advice: if needs_advice { advice.advise(made, saved.settings.hours, clock, now) } else { none },
-    appointment: door.house.appointment().map(agreed => Appointment { agreed }),
+    appointment: door.house.appointment().map(agreed => Appointment {
+      agreed,
+      is_overdue: saved.stage is :fieldwork and now >= clock.moment_of(agreed) + overdue_after,
+    }),
     latest_note: door.house.visits.last_where(visit => not visit.note.is_blank())?.note,
   }
 }

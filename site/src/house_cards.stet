@@ -1,8 +1,8 @@
 // What an interviewer needs to know about a house before she walks to it.
 import locale
 import ../../src/advice { Advice }
-import ../../src/doors { HouseSummary }
-import ./badges { DayPartIcon, StandingBadge }
+import ../../src/doors { Appointment, HouseSummary }
+import ./badges { DayPartIcon, StandingBadge, day_and_time }
 
 pub view HouseCards(poll_id: Text, houses: List<HouseSummary>) {
   <ul class="cards">
@@ -28,11 +28,24 @@ view HouseCard(poll_id: Text, house: HouseSummary) {
       <div class="row"><StandingBadge standing={house.standing}/></div>
     }
     if house.advice is some(advice) { <ReturnAdvice house={house} advice={advice}/> }
+    if house.appointment is some(appointment) { <AgreedTime house={house} appointment={appointment}/> }
   </li>
 }
 
 pub view ReturnAdvice(house: HouseSummary, advice: Advice) {
   <p class="advice">{when_to_return(advice)}</p>
+  <AttemptsUsed house={house}/>
+}
+
+pub view AgreedTime(house: HouseSummary, appointment: Appointment) {
+  <p class="row advice">
+    <span class="agreed">"Appointment on {day_and_time(appointment.agreed)}"</span>
+    if appointment.is_overdue { <span class="badge danger">"Overdue"</span> }
+  </p>
+  <AttemptsUsed house={house}/>
+}
+
+view AttemptsUsed(house: HouseSummary) {
   <div class="row attempts">
     for i in 0..house.required_attempts {
       <span class="attempt" class.used={i < house.attempts.size}>

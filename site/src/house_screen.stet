@@ -4,7 +4,7 @@ import locale
 import ../../share/terms { DayPart }
 import ../../src/doors { HouseDetail }
 import ./badges { StandingBadge }
-import ./house_cards { ReturnAdvice }
+import ./house_cards { AgreedTime, ReturnAdvice }
 import ./household { ChosenResident, ListingForm }
 import ./layout { Shell }
 import ./visit_form { VisitForm }
@@ -33,6 +33,11 @@ view HouseScreen(poll_id: Text, house_id: Text) at "/polls/{poll_id}/houses/{hou
             "The next attempt has to be in the {locale.list(advice.parts.map(it => Text(it.name)), :disjunction)}."
           </small>
         }
+      </div>
+    }
+    if @house.appointment is some(appointment) {
+      <div class="card stack house-card is-appointment">
+        <AgreedTime house={@house} appointment={appointment}/>
       </div>
     }
     if @detail.household is some(household) {

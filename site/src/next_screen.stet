@@ -42,12 +42,14 @@ fn matches(house: HouseSummary, search: Str) -> Bool {
 }
 
 view Worklist(poll_id: Text, houses: List<HouseSummary>) {
+  live appointed = houses.filter(house => house.appointment is not none).sorted_by(earliest_first)
   live due = houses.filter(house => house.advice is some(advice) and advice.wait_for is none)
   live unvisited = houses.filter(house => house.standing is :unvisited)
   live later = houses.filter(house => house.advice?.wait_for is not none).sorted_by(soonest_first)
   live finished = houses.filter(house => not house.standing.takes_visits())
 
   if @finished.size == houses.size { <p class="empty">"There's nothing left to visit here."</p> }
+  <Group id="appointments" heading="Appointments" poll_id={poll_id} houses={@appointed}/>
   <Group id="due" heading="Revisit now" poll_id={poll_id} houses={@due}/>
   <Group id="unvisited" heading="Not visited yet" poll_id={poll_id} houses={@unvisited}/>
   <Group id="later" heading="Come back later" poll_id={poll_id} houses={@later}/>
@@ -57,6 +59,11 @@ view Worklist(poll_id: Text, houses: List<HouseSummary>) {
       <HouseCards poll_id={poll_id} houses={@finished}/>
     </details>
   }
+}
+
+fn earliest_first(house: HouseSummary) -> (Int, Int) {
+  agreed = house.appointment?.agreed else return (0, 0)
+  (agreed.date.day_number(), agreed.time.ms_since_midnight())
 }
 
 fn soonest_first(house: HouseSummary) -> (Bool, Int, Int) {
