@@ -33,6 +33,7 @@ details > .cards { margin-block: 0.5rem 1rem }
 }
 .spread > * { margin: 0 }
 .picker { display: grid; gap: 0.4rem }
+.pair:not([hidden]) { display: grid; grid-template-columns: 1fr 1fr; gap: 0.75rem }
 .short-form { max-width: 30rem }
 .emblem { width: 2.5rem; height: 2.5rem; color: var(--primary-text) }
 
@@ -177,7 +178,7 @@ details > .cards { margin-block: 0.5rem 1rem }
   border-color: var(--primary);
   background: color-mix(in srgb, var(--primary) 8%, transparent);
 }
-.pair:not([hidden]) { display: grid; grid-template-columns: 1fr 1fr; gap: 0.75rem }
+.agreed { align-items: end }
 .visits > li { align-items: start; gap: 0.75rem }
 .visits > li > svg { margin-top: 0.25rem }
 .visits small { white-space: normal }

@@ -39,7 +39,7 @@ pub view ReturnAdvice(house: HouseSummary, advice: Advice) {
 
 pub view AgreedTime(house: HouseSummary, appointment: Appointment) {
   <p class="row advice">
-    <span class="agreed">"Appointment on {day_and_time(appointment.agreed)}"</span>
+    <span>"Appointment on {day_and_time(appointment.agreed)}"</span>
     if appointment.is_overdue { <span class="badge danger">"Overdue"</span> }
   </p>
   <AttemptsUsed house={house}/>

@@ -74,7 +74,7 @@ pub view VisitForm(poll_id: Text, detail: HouseDetail) {
       on.choose={@is_appointment = value is :appointment}
     />
     if @is_appointment {
-      <div class="pair">
+      <div class="pair agreed">
         <Field label="Agreed day" name="agreed_day" type="date"/>
         <Field label="Agreed village time" name="agreed_hour" type="time"/>
       </div>
