@@ -5,8 +5,9 @@ import time
 import server/scenarios { TestClient, wait }
 import ../share/calling_hours { CallingHours, daytime, whole_day }
 import ../share/terms { Outcome }
+import ./doors { Appointment }
 import ./draws
-import ./index_cards { Card, CardBox, Place, day }
+import ./index_cards { Card, CardBox, Place, day, hour }
 import ./main { play }
 import ./poll { AttemptCount, Settings }
 import ./polls
@@ -22,6 +23,7 @@ with scenarios
 type Step =
   | list
   | visit(outcome: Outcome, typed: Int?)
+  | appoint(typed: Int?, agreed: Int?)
   | take_back
   | add_reserve
   | close_or_reopen
@@ -49,6 +51,17 @@ test "every house matches its index card in a poll with calling hours" {
   })
 }
 
+test "every house matches its index card when appointments are made too" {
+  set_time_limit(5m)
+  (hours, knocks) = each((whole_day, 0), (daytime, 0), (daytime, 97))
+  place = each(Place.all)
+  play(() => {
+    seed = u64(knocks + hours.start + Int(place))
+    box = play_fieldwork(seed, 3, place, knocks: knocks, hours: hours, has_appointments: true)
+    expect box.cards.any(card => card.entries.any(it => it.is_early))
+  })
+}
+
 test "a house with nearly 100 visits matches its index card too, and is still finished" {
   set_time_limit(5m)
   place = each(Place.all)
@@ -65,6 +78,7 @@ fn play_fieldwork(
   place: Place,
   knocks: Size = 0,
   hours: CallingHours = whole_day,
+  has_appointments: Bool = false,
 ) -> CardBox {
   village =
     started_village(sampled: 3, reserves: 2, attempts: attempts, zone: place.zone, hours: hours)
@@ -90,7 +104,13 @@ fn play_fieldwork(
     minutes = choose_wait(box, edit dice)
     let_pass(edit box, 60 * minutes)
     position = choose_house(box, edit dice)
-    step = choose_step(box, position, edit dice)
+    odds = if box.cards[position].appointment() is none { 3 } else { 8 }
+    step = if has_appointments and dice.below(odds) == 0 {
+      choose_appointment(box, box.cards[position], edit dice)
+    } else {
+      choose_step(box, position, edit dice)
+    }
+
     take_step(village, edit box, people[dice.below(3)], position, step)
     expect_same_progress(village, box)
     if box.cards[position].opened_at is not none { expect_same_house(village, box, position) }
@@ -116,10 +136,13 @@ fn choose_wait(box: CardBox, edit dice: Rng) -> Int {
   1 + min((start * 60 - minute - 1).floor_mod(24 * 60), (end * 60 - minute - 1).floor_mod(24 * 60))
 }
 
-// Most steps are at the first open house, so that it gets through all of its attempts.
+// Most steps are at the first open house, so that it gets through all of its attempts, or at one
+// that has an appointment, so that some come before its time.
 fn choose_house(box: CardBox, edit dice: Rng) -> Size {
+  appointed = box.cards.find_last_where(it => it.standing() is :appointment)
+  if appointed is some(position) and dice.below(2) == 0 { return position }
   any_house = dice.below(box.cards.size)
-  first_open = box.cards.find_where(it => it.standing() is :unvisited | :revisit)
+  first_open = box.cards.find_where(it => it.is_unfinished())
   if dice.below(3) == 0 { any_house } else { first_open else any_house }
 }
 
@@ -141,9 +164,23 @@ fn choose_step(box: CardBox, position: Size, edit dice: Rng) -> Step {
   }
 }
 
+// Most agreed times are within 36 hours, and the rest are on or beside a limit.
+fn choose_appointment(box: CardBox, card: Card, edit dice: Rng) -> Step {
+  typed = if dice.below(3) == 0 { choose_time(box, card, edit dice) } else { none }
+  shown = box.clock_at(typed else box.now) / 60 * 60
+  agreed = match dice.below(8) {
+    0 => none
+    1 => shown + 60 * dice.below(2)
+    2 => (shown / day + 15) * day - 60 * dice.below(2)
+    else => shown + hour * (1 + dice.below(36))
+  }
+
+  :appoint(typed, agreed)
+}
+
 // Returns a whole minute that's on or beside one of the limits on a typed time.
 fn choose_time(box: CardBox, card: Card, edit dice: Rng) -> Int {
-  limits: List<Int?> = [
+  var limits: List<Int?> = [
     box.now,
     box.now - dice.below(day / 4),
     box.sign_turned_at.last(),
@@ -154,12 +191,16 @@ fn choose_time(box: CardBox, card: Card, edit dice: Rng) -> Int {
     card.attempts().last().map(it => it.at + 7200),
   ]
 
+  if card.appointment() is some(agreed) { limits += List.filled(4, some(box.when_shown(agreed))) }
   60 * ((limits[dice.below(limits.size)] else box.now).floor_div(60) + dice.below(3) - 1)
 }
 
 fn shown_at(place: Place, at: Int) -> VillageTime {
-  first_minute = time.parse("2027-03-01T09:00:00Z") else panic("that's a time")
-  local = first_minute + 1s * (at - at.floor_mod(60) + place.offset_at(at))
+  on_the_clock(9 * hour + at - at.floor_mod(60) + place.offset_at(at))
+}
+
+fn on_the_clock(shown: Int) -> VillageTime {
+  local = (time.parse("2027-03-01T00:00:00Z") else panic("that's a time")) + 1s * shown
   VillageTime { date: time.date(local), time: time.time_of_day(local) }
 }
 
@@ -185,6 +226,13 @@ fn take_step(village: Village, edit box: CardBox, person: Person, position: Size
       receipt = person.ask(Server.visits.record(village.id, house_id, seen, report, true))
       is_accepted = box.visit(position, person.name, outcome, typed)
       expect receipt == if is_accepted { some(receipt_for(box.cards[position])) } else { none }
+    }
+    :appoint(typed, agreed) => {
+      earlier = typed.map(at => shown_at(box.place, at))
+      report = Report { outcome: :appointment, earlier, agreed: agreed.map(on_the_clock) }
+      receipt = person.ask(Server.visits.record(village.id, house_id, seen, report, false))
+      is_accepted = box.visit(position, person.name, :appointment, typed, agreed: agreed)
+      expect receipt == if is_accepted { some(Receipt.appointed) } else { none }
     }
     :take_back => {
       reply = person.ask(Server.visits.take_back(village.id, house_id, seen))
@@ -229,6 +277,12 @@ fn expect_same_house(village: Village, box: CardBox, position: Size) {
       it => (shown_at(box.place, it.at), it.part, it.outcome, it.is_attempt, it.recorder)
     )
   expect (shown.household is none) == (card.drawn_at is none)
+  expect shown.visits.map(it => it.agreed) == card.entries.map(it => it.agreed.map(on_the_clock))
+  expect shown.summary.appointment == card.appointment().map(agreed => Appointment {
+    agreed: on_the_clock(agreed),
+    is_overdue: not box.is_closed and box.now >= box.when_shown(agreed) + hour,
+  })
+
   is_due_now = shown.summary.advice.map(it => it.wait_for is none)
   needs_advice = card.standing() is :revisit and not box.is_closed
   expect is_due_now == if needs_advice { some(box.is_due(position, box.now)) } else { none }

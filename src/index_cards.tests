@@ -21,7 +21,16 @@ pub fn Place.offset_at(self, at: Int) -> Int {
   }
 }
 
-pub data Entry { at: Int, part: DayPart, outcome: Outcome, is_attempt: Bool, recorder: Text }
+// An agreed time is what the village's clocks will show, in seconds since the first day's midnight.
+pub data Entry {
+  at: Int,
+  part: DayPart,
+  outcome: Outcome,
+  is_attempt: Bool,
+  recorder: Text,
+  agreed: Int?,
+  is_early: Bool,  // for a knock before the time that had been agreed
+}
 
 pub data Card {
   code: Text,
@@ -45,16 +54,27 @@ pub data CardBox {
 
 pub fn Card.attempts(self) -> List<Entry> { @entries.filter(it => it.is_attempt) }
 
+pub fn Card.appointment(self) -> Int? { @entries.last_where(it => not it.is_early)?.agreed }
+
 pub fn Card.standing(self) -> Standing {
   if @opened_at is none { return :waiting }
   if @entries.any(it => it.outcome is :completed) { return :completed }
   if @entries.any(it => it.outcome is :refused) { return :refused }
   if @given_up_at is not none { return :unreached }
+  if @appointment() is not none { return :appointment }
   if @entries.is_empty() { :unvisited } else { :revisit }
 }
 
+pub fn Card.is_unfinished(self) -> Bool { @standing() is :unvisited | :revisit | :appointment }
+
 // Returns what the village's clocks show, in seconds since the first day's midnight.
 pub fn CardBox.clock_at(self, at: Int) -> Int { 9 * hour + at + @place.offset_at(at) }
+
+// Returns when the clocks show this. An hour that they skip moves forward.
+pub fn CardBox.when_shown(self, shown: Int) -> Int {
+  by_summer_time = shown - 9 * hour - @place.offset_at(100 * day)
+  shown - 9 * hour - @place.offset_at(by_summer_time)
+}
 
 pub fn CardBox.part_at(self, at: Int) -> DayPart {
   of_day = @clock_at(at).floor_mod(day)
@@ -77,7 +97,7 @@ pub fn CardBox.is_due(self, position: Size, at: Int) -> Bool {
 }
 
 pub fn CardBox.is_open(self, position: Size) -> Bool {
-  not @is_closed and @cards[position].standing() is :unvisited | :revisit
+  not @is_closed and @cards[position].is_unfinished()
 }
 
 pub fn CardBox.close_or_reopen(edit self) {
@@ -104,6 +124,7 @@ pub fn CardBox.visit(
   recorder: Str,
   outcome: Outcome,
   typed: Int?,
+  agreed: Int? = none,
 ) -> Bool {
   card = copy @cards[position]
   var at = typed else @now
@@ -117,10 +138,13 @@ pub fn CardBox.visit(
   if not @is_open(position) or at < earliest or at > @now { return false }
   if @was_closed_all_minute(at) { return false }
 
-  is_attempt = outcome is :nobody and @is_due(position, at)
+  if outcome is :appointment and not @may_agree(card, at, agreed) { return false }
+
+  is_early = outcome is :nobody and card.appointment() is some(shown) and at < @when_shown(shown)
+  is_attempt = outcome is :nobody and not is_early and @is_due(position, at)
   if card.entries.size >= 100 and outcome is :nobody and not is_attempt { return false }
 
-  @cards[position].entries.push(Entry { at, part: @part_at(at), outcome, is_attempt, recorder })
+  @cards[position].entries.push(Entry { at, part: @part_at(at), outcome, is_attempt, recorder, agreed, is_early })
   if outcome is :refused or @cards[position].attempts().size == @required_attempts {
     @cards[position].given_up_at = @now
     @unreplaced.push(position)
@@ -128,6 +152,14 @@ pub fn CardBox.visit(
   }
 
   true
+}
+
+fn CardBox.may_agree(self, card: Card, at: Int, agreed: Int?) -> Bool {
+  shown = agreed else return false
+  card.entries.size < 100
+    and card.entries.count(it => it.agreed is not none) < 3
+    and at < @when_shown(shown)
+    and shown < (@clock_at(at) / day + 15) * day
 }
 
 pub fn CardBox.take_back(edit self, position: Size, person: Str) -> Bool {
@@ -158,7 +190,7 @@ pub fn CardBox.tally(self) -> Tally {
   Tally {
     overall: rate_of(@cards.filter(it => it.opened_at is not none)),
     of_sample: rate_of(@cards.filter(it => it.code.starts_with("S"))),
-    to_visit: @cards.count(it => it.standing() is :unvisited | :revisit),
+    to_visit: @cards.count(it => it.is_unfinished()),
     reserves_left: @cards.count(it => it.opened_at is none),
     unreplaced: @unreplaced.size,
   }

@@ -5,18 +5,18 @@ import tasks
 import server/scenarios { Reply, TestClient, wait }
 import ../share/terms { Outcome, Standing }
 import ./draws
-import ./index_cards { Card, CardBox, hour }
+import ./index_cards { Card, CardBox, day, hour }
 import ./main { play }
 import ./progress
 import ./sample
 import ./stages
-import ./village { Village, started_village }
+import ./village { Village, march, started_village }
 import ./visits { Report, VisitRow }
 
 with scenarios
 
 // Each person lists only her own name, so the resident shows whose list stood. A position is 0 for
-// S1, and 1 for S2.
+// S1, and 1 for S2. Every appointment is for 6 PM on March 2.
 type Move =
   | list(person: Text)
   | visit(person: Text, position: Size, outcome: Outcome)
@@ -39,7 +39,17 @@ const for_the_closing: List<Move> = [
   :set_closed(false),
 ]
 
-const every_race: List<List<Move>> = [for_the_draw, for_the_reserve, for_the_closing]
+const for_the_appointment: List<Move> = [
+  :visit("ann", 1, :appointment), :visit("bo", 1, :appointment), :visit("bo", 1, :nobody),
+  :take_back("ann", 1), :set_closed(true),
+]
+
+const every_race: List<List<Move>> = [
+  for_the_draw,
+  for_the_reserve,
+  for_the_closing,
+  for_the_appointment,
+]
 
 data Ending {
   took_effect: List<Bool>,          // for each move
@@ -110,9 +120,10 @@ fn Race.make(self, move: Move) -> Bool {
   reply = match move {
     :list(person) =>
       @client(person).post_call(Server.draws.list_adults(poll_id, @house_ids[0], [person]))
-    :visit(person, at, outcome) => @client(person).post_call(
-      Server.visits.record(poll_id, @house_ids[at], Seen.of(@screens[at]), Report { outcome }, true)
-    )
+    :visit(person, at, outcome) => {
+      (seen, report) = (Seen.of(@screens[at]), Report { outcome, agreed: march(2, 18, 0) })
+      @client(person).post_call(Server.visits.record(poll_id, @house_ids[at], seen, report, true))
+    }
     :take_back(person, at) => @client(person)
       .post_call(Server.visits.take_back(poll_id, @house_ids[at], Seen.of(@screens[at])))
     :add_reserve => @village.coordinator.post_call(Server.sample.add(poll_id, :reserve, "Mill"))
@@ -147,8 +158,11 @@ fn ending_by_hand(moves: [Move], order: [Size]) -> Ending {
   for i in order {
     took_effect[i] = match moves[i] {
       :list(_) => box.draw(0)
-      :visit(person, at, outcome) =>
-        box.cards[at].entries == screens[at] and box.visit(at, person, outcome, none)
+      :visit(person, at, outcome) => {
+        agreed = if outcome is :appointment { some(day + 18 * hour) } else { none }
+        box.cards[at].entries == screens[at]
+          and box.visit(at, person, outcome, none, agreed: agreed)
+      }
       :take_back(person, at) => box.cards[at].entries == screens[at] and box.take_back(at, person)
       :add_reserve => box.add_reserve()
       :set_closed(is_closed) => {
