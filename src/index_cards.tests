@@ -144,7 +144,16 @@ pub fn CardBox.visit(
   is_attempt = outcome is :nobody and not is_early and @is_due(position, at)
   if card.entries.size >= 100 and outcome is :nobody and not is_attempt { return false }
 
-  @cards[position].entries.push(Entry { at, part: @part_at(at), outcome, is_attempt, recorder, agreed, is_early })
+  @cards[position].entries.push(Entry {
+    at,
+    part: @part_at(at),
+    outcome,
+    is_attempt,
+    recorder,
+    agreed,
+    is_early,
+  })
+
   if outcome is :refused or @cards[position].attempts().size == @required_attempts {
     @cards[position].given_up_at = @now
     @unreplaced.push(position)

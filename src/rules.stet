@@ -166,7 +166,8 @@ pub fn appointments_follow_from_visits(before: State, after: State) -> Bool {
         and added.at < clock.moment_of(agreed)
         and agreed.date.day_number() <= clock.time_at(added.at).date.day_number() + 14
         and was.visits.count(visit => visit.outcome is :appointment) < 3
-      :nobody if standing is some(agreed) and added.at < clock.moment_of(agreed) => added.appointment == standing
+      :nobody if standing is some(agreed) and added.at < clock.moment_of(agreed) =>
+        added.appointment == standing
       :nobody | :completed | :refused => added.appointment is none
     }
   })

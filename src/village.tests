@@ -21,7 +21,11 @@ import ./visits { Receipt, Report }
 
 pub data Village { id: Text, coordinator: TestClient }
 
-pub fn new_village(attempts: AttemptCount = 3, zone: Str = "UTC", hours: CallingHours = whole_day) -> Village {
+pub fn new_village(
+  attempts: AttemptCount = 3,
+  zone: Str = "UTC",
+  hours: CallingHours = whole_day,
+) -> Village {
   coordinator = signed_in("admin")
   settings = Settings { name: "Ferry poll", zone, required_attempts: attempts, hours }
   Village { id: coordinator.send(Server.polls.create(settings)), coordinator }
@@ -123,12 +127,19 @@ pub fn Village.record(self, person: TestClient, code: Str, outcome: Outcome) -> 
   person.send(@recording(code, Report { outcome }))
 }
 
-pub fn Village.appoint(self, person: TestClient, code: Str, agreed: VillageTime?) -> ignorable Receipt {
+pub fn Village.appoint(
+  self,
+  person: TestClient,
+  code: Str,
+  agreed: VillageTime?,
+) -> ignorable Receipt {
   person.send(@recording(code, Report { outcome: :appointment, agreed }))
 }
 
 // Returns the time of the appointment that stands.
-pub fn Village.agreed_at(self, code: Str) -> VillageTime? { @house(code).summary.appointment?.agreed }
+pub fn Village.agreed_at(self, code: Str) -> VillageTime? {
+  @house(code).summary.appointment?.agreed
+}
 
 pub fn Village.taking_back(self, code: Str) -> ExportCall<()> {
   Server.visits.take_back(@id, @id_of(code), Seen.of(@house(code).visits))

@@ -28,7 +28,9 @@ view HouseCard(poll_id: Text, house: HouseSummary) {
       <div class="row"><StandingBadge standing={house.standing}/></div>
     }
     if house.advice is some(advice) { <ReturnAdvice house={house} advice={advice}/> }
-    if house.appointment is some(appointment) { <AgreedTime house={house} appointment={appointment}/> }
+    if house.appointment is some(appointment) {
+      <AgreedTime house={house} appointment={appointment}/>
+    }
   </li>
 }
 

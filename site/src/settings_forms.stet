@@ -78,8 +78,18 @@ view SettingsFields(edit settings: Draft<Settings>, has_started: Bool) {
     required
   />
   <div class="pair">
-    <HourChoice label="Calling hours start" first={0} value={edit @settings.hours.start} disabled={has_started}/>
-    <HourChoice label="Calling hours end" first={1} value={edit @settings.hours.end} disabled={has_started}/>
+    <HourChoice
+      label="Calling hours start"
+      first={0}
+      value={edit @settings.hours.start}
+      disabled={has_started}
+    />
+    <HourChoice
+      label="Calling hours end"
+      first={1}
+      value={edit @settings.hours.end}
+      disabled={has_started}
+    />
   </div>
 }
 

@@ -30,7 +30,14 @@ pub view VisitForm(poll_id: Text, detail: HouseDetail) {
   }
 
   // Returns false if the interviewer thinks better of giving the house up.
-  fn record(outcome: Outcome, note: Remark, day: time.Date?, hour: time.TimeOfDay?, agreed_day: time.Date?, agreed_hour: time.TimeOfDay?) -> Bool {
+  fn record(
+    outcome: Outcome,
+    note: Remark,
+    day: time.Date?,
+    hour: time.TimeOfDay?,
+    agreed_day: time.Date?,
+    agreed_hour: time.TimeOfDay?,
+  ) -> Bool {
     report = Report {
       outcome,
       note,
