@@ -49,18 +49,19 @@ pub fn House.appointment(self) -> VillageTime? { @visits.last()?.appointment }
 // This is for a house that's in play, which only its poll can tell.
 pub fn House.standing(self, required_attempts: Int) -> Standing {
   spec outcome = @visits.last()?.outcome
+  spec is_undecided = outcome == :nobody or outcome == :appointment
+  spec has_used_all = @attempts_made().size >= required_attempts
   claim (result is :completed) == (outcome == :completed)
   claim (result is :refused | :unreached)
-    == (outcome == :refused or (outcome == :nobody and @attempts_made().size >= required_attempts))
-  claim (result is :appointment) == (outcome == :appointment or (outcome == :nobody and @visits.last()?.appointment is not none and @attempts_made().size < required_attempts))
+    == (outcome == :refused or (is_undecided and has_used_all))
+  claim (result is :appointment)
+    == (is_undecided and not has_used_all and @visits.last()?.appointment is not none)
 
   latest = @visits.last() else return :unvisited
   match latest.outcome {
     :completed => :completed
     :refused => :refused
-    :nobody if @visits.count(visit => visit.is_attempt) >= required_attempts => :unreached
-    :nobody if latest.appointment is not none => :appointment
-    :nobody => :revisit
-    :appointment => :appointment
+    _ if @visits.count(visit => visit.is_attempt) >= required_attempts => :unreached
+    :nobody | :appointment => if latest.appointment is none { :revisit } else { :appointment }
   }
 }

@@ -86,7 +86,8 @@ pub fn Poll.standing_of(self, home: House) -> Standing {
   // The rules call this too, so it says in full which houses are given up.
   spec outcome = home.visits.last()?.outcome
   spec has_used_all = home.visits.count(visit => visit.is_attempt) >= @settings.required_attempts
-  claim result.is_given_up() == (outcome == :refused or (outcome == :nobody and has_used_all))
+  spec is_undecided = outcome == :nobody or outcome == :appointment
+  claim result.is_given_up() == (outcome == :refused or (is_undecided and has_used_all))
   claim result.takes_visits() == (outcome != :completed and not result.is_given_up())
 
   home.standing(@settings.required_attempts)
@@ -98,12 +99,19 @@ pub fn Poll.appointment_after(self, home: House, at: Moment) -> VillageTime? {
   if at < @clock().moment_of(agreed) { agreed } else { none }
 }
 
-pub fn Poll.would_use_attempt(self, home: House, outcome: Outcome, at: Moment, part: DayPart) -> Bool {
+pub fn Poll.would_use_attempt(
+  self,
+  home: House,
+  outcome: Outcome,
+  at: Moment,
+  part: DayPart,
+) -> Bool {
   // The rules call this too, so only its own claims would notice a mistake in it.
   spec made = home.attempts_made()
   spec has_rested = if made.last() is some(latest) { at >= latest.at + 2h }
   spec is_in_hours = @settings.hours.start <= @clock().hour_at(at) < @settings.hours.end
-  spec is_early = home.visits.last()?.appointment is some(agreed) and at < @clock().moment_of(agreed)
+  spec is_early =
+    home.visits.last()?.appointment is some(agreed) and at < @clock().moment_of(agreed)
   spec is_due = is_in_hours and has_rested and attempts.is_left_to_try(made, part)
   claim result == (outcome is :nobody and is_due and not is_early)
   claim if result and home.visits.filter(visit => visit.is_attempt).last() is some(latest) {
