@@ -1,6 +1,6 @@
 #!/usr/bin/env python3
 # Runs the largest poll through the built server, from eight threads at once. It then kills the
-# server, and checks that the draws and the reserves come back as they were.
+# server, and checks that the draws, the reserves and the appointments come back as they were.
 import json
 import os
 import subprocess
@@ -15,6 +15,7 @@ from contextlib import contextmanager
 SAMPLED, RESERVES, REFUSALS = 1400, 600, 500
 ADULTS = ["Ida", "Joel", "Kit", "Lena"]
 EMAIL, PASSWORD = "admin@example.com", str(uuid.uuid4())
+AGREED = {"date": time.strftime("%Y-%m-%d", time.gmtime(time.time() + 7 * 86400)), "time": "18:00:00"}
 URL = os.environ["URL"]
 client = urllib.request.build_opener(
     urllib.request.ProxyHandler({}), urllib.request.HTTPCookieProcessor()
@@ -52,7 +53,9 @@ def call(route, **arguments):
 
 
 def start_poll():
-    poll = call("polls/create", settings={"name": "Census", "zone": "UTC", "required_attempts": 3})
+    hours = {"start": 9, "end": 21}
+    settings = {"name": "Census", "zone": "UTC", "required_attempts": 3, "hours": hours}
+    poll = call("polls/create", settings=settings)
     for kind, count in [("sampled", SAMPLED), ("reserve", RESERVES)]:
         # Each of these Bengali letters takes three bytes.
         lines = [f"{kind} {n} ".ljust(100, "গ") + ";" + "ঘ" * 300 for n in range(count)]
@@ -88,6 +91,16 @@ def interview(poll, house, seconds_ago):
         return False
 
 
+def appoint(poll, house):
+    report = {"outcome": "appointment", "note": "", "agreed": AGREED}
+    try:
+        call("visits/record", poll_id=poll, house_id=house, seen=[], report=report, may_give_up=False)
+        return True
+    except urllib.error.HTTPError as refusal:
+        assert b"Someone has just changed this house" in refusal.read()
+        return False
+
+
 def successes_when_tried_twice(act, poll, houses):
     with ThreadPoolExecutor(8) as threads:
         return sum(threads.map(lambda house: act(poll, house), sorted(houses * 2)))
@@ -101,8 +114,11 @@ with running_server():
     for house in sample[REFUSALS:]:
         assert not interview(poll, house, seconds_ago=3600)
         assert interview(poll, house, seconds_ago=0)
+    opened = [house["id"] for house in call("doors/round", poll_id=poll)["houses"][SAMPLED:]]
+    assert successes_when_tried_twice(appoint, poll, opened) == REFUSALS
     houses = call("doors/round", poll_id=poll)["houses"]
 
+assert all(house["appointment"]["agreed"] == AGREED for house in houses[SAMPLED:])
 assert [house["code"] for house in houses[SAMPLED:]] == [f"R{n + 1}" for n in range(REFUSALS)]
 
 # Each adult should be drawn about 350 times. A fair draw is off by 110 less than once in a billion.
@@ -114,3 +130,4 @@ with running_server():
     tally = call("progress/overview", poll_id=poll)["tally"]
     assert tally["reserves_left"] == RESERVES - REFUSALS
     assert tally["overall"]["completed"] == SAMPLED - REFUSALS
+    assert tally["to_visit"] == REFUSALS
