@@ -23,3 +23,6 @@ test "a reserve that's added late goes to the first house that went without" {
   ferry.reserves.push("x")
   expect ferry.reserve_for("b") == "x" and ferry.reserve_for("a") is none
 }
+
+// A poll that was saved before there were calling hours is read with this default.
+expect poll_with([]).settings.hours == CallingHours { start: 0, end: 24 }
