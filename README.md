@@ -1,10 +1,10 @@
 # Whom to Interview Next
 
-A fieldwork app for door-to-door pollsters, written in Stet. A coordinator lists a village's sampled houses and its reserves. At each door an interviewer lists the adults, and the server draws the one to interview. She records each visit, and is told which houses to revisit now and when to return to the rest. A house that refuses or uses up its attempts is *given up*, and the next reserve opens. The coordinator follows every house's standing and the response rate, and can download the houses as a spreadsheet.
+A fieldwork app for door-to-door pollsters, written in Stet. A coordinator lists a village's sampled houses and its reserves. At each door an interviewer lists the adults, and the server draws the one to interview. She records each visit, and is told which houses have appointments, which to revisit now and when to return to the rest. An unanswered knock only counts within the poll's calling hours, and not ahead of an appointment. A house that refuses or uses up its attempts is *given up*, and the next reserve opens. The coordinator follows every house's standing and the response rate, and can download the houses as a spreadsheet.
 
 NOTES.md has the rules. Drawing a resident needs a connection to the server. A visit can be recorded later, with the time that it was made. The app can't know whether a typed time is true. It only refuses one that doesn't fit what's on record.
 
-The first release didn't keep the times when a poll was closed or a reserve was added. Its polls still open, and their visits stay. But a visit isn't checked against a closed spell that began under that release, or against the addition of a reserve that it saved. Once this release has saved such a time, going back to the first takes a backup.
+The first release didn't keep the times when a poll was closed or a reserve was added. Its polls still open, and their visits stay. But a visit isn't checked against a closed spell that began under that release, or against the addition of a reserve that it saved. A poll from before there were calling hours has midnight to midnight. Once this release has saved calling hours, an appointment or one of those times, going back to a release that lacks them takes a backup.
 
 ## Starting it
 It needs Node 22.15 or later.
@@ -23,7 +23,7 @@ The proofs are about the server, and about calls that don't panic. They trust St
 These are proved of every change that the server can save, and are checked again at each save. They say nothing of what an earlier release saved.
 - A house's list of adults and its chosen resident are never changed or removed.
 - A house joins the line for a reserve exactly when it's given up, and never leaves it or changes its place.
-- Once fieldwork starts, its start, the sample, the reserves' order, every house's address and the number of attempts are fixed. More reserves can only go at the end.
+- Once fieldwork starts, its start, the sample, the reserves' order, every house's address, the number of attempts and the calling hours are fixed. More reserves can only go at the end.
 - While a poll is closed, its sample, its reserves, its line for reserves and its houses' visits don't change. The houses in play and both response rates are worked out from just those and the number of attempts.
 - Only a coordinator changes a poll's settings, stage, team or addresses.
 - A listing or a visit is only saved during fieldwork, by the poll's team or a coordinator, while its house is in play and neither completed nor given up.
@@ -31,17 +31,21 @@ These are proved of every change that the server can save, and are checked again
 - So are a closing and a reopening. Each reopening saves its closed spell, if the time of closing was kept, and no spell is changed or removed.
 - A visit isn't dated in the future, before fieldwork started, before the house's latest visit, or in a minute that's wholly inside one of its poll's closed spells. At a reserve, it isn't dated before the house that it replaces was recorded as given up, or before the reserve was added during fieldwork.
 - A visit's time of day is the village's at that time, and it's marked as an attempt exactly when it counts as one.
+- No attempt is used outside the calling hours, or by a visit from before the time of the appointment that stands. Turning that agreed time into an instant is only tested.
+- An appointment is for after its visit, and no later than the 14th day after that visit's day. A house has at most three. Finding the visit's day is only tested.
+- Making an appointment never uses an attempt, gives a house up or opens a reserve.
+- An appointment outlasts an unanswered visit from before its time, and any other visit replaces or ends it. It's saved with the visits, so nothing else changes it, and taking one back restores what stood before.
 - Once a house has 100 visits, only an attempt, an interview or a refusal is added.
 - An interview is only recorded at a house that has a draw, and is never dated before the minute of that draw.
 - A visit is saved in its recorder's name, and is never edited. Only a house's latest is taken back, by its recorder or a coordinator, and not once the house is given up.
 
 These are proved of the functions that decide, and of today's routes:
 - **The draw** is one random number, with one value for each adult who was typed, and no name twice. That draw is the one that's saved, and its resident is the one who's sent for the house's screen and its card. No route can save a made-up draw, though one that's added later could draw several times and pick. Once a list's names have passed their checks, it's accepted at any house that the caller may work at, and drawn from unless another came first.
-- **A visit** at such a house is accepted if the screen is up to date and its time fits the rules above, unless it's an unanswered one that uses no attempt at a house with 100 visits. It's saved with the outcome, note and time that were reported, and only gives the house up if the caller has agreed to that. She's asked about no other visit. One that's turned down, or is waiting to be confirmed, changes no poll, house or resident. Taking a visit back removes just that one.
-- **An attempt** is exactly an unanswered visit that's at least two hours after the last attempt, at a time of day that differs from that one's and is new to its round of three. So each full round has a morning, an afternoon and an evening. Those begin at midnight, noon and 5 PM, for any date from 1970 until late 9999.
-- **A house is given up** exactly when its latest visit was a refusal, or went unanswered with all its attempts used.
+- **A visit** at such a house is accepted if the screen is up to date and its time fits the rules above, unless it breaks those on 100 visits or on appointments. It's saved with the outcome, note, time and any appointment's time that were reported, changes no resident, and only gives the house up if the caller has agreed to that. She's asked about no other visit. One that's turned down, or is waiting to be confirmed, changes no poll, house or resident. Taking a visit back removes just that one.
+- **An attempt** is exactly an unanswered visit that's within the calling hours, not ahead of an appointment, at least two hours after the last attempt, and at a time of day that differs from that one's and is new to its round of three. So each full round has a morning, an afternoon and an evening. Those begin at midnight, noon and 5 PM, for any date from 1970 until late 9999.
+- **A house is given up** exactly when its latest visit was a refusal, or all its attempts are used and that visit wasn't an interview.
 - **The open reserves** are the first ones in the listed order, one for each house in the line, until they run out.
-- **The Progress screen's counts** are those of the saved poll: the interviews and houses in both response rates, the houses to visit and the reserves left. The unreplaced houses are those in play that were given up, less the reserves that opened.
+- **The Progress screen's counts** are those of the saved poll: the interviews and houses in both response rates, the houses to visit, which include those with appointments, and the reserves left. The unreplaced houses are those in play that were given up, less the reserves that opened.
 - **Access.** The check that guards a poll's residents lets in its team and the coordinators, and nobody else. Looking up one house for them is refused unless it's in play.
 - **Secrets.** No reply or refusal to an interviewer's seven calls about polls depends on who lives in another team's houses. Nor does one depend on where a waiting reserve is, unless she agrees to give a house up and that reserve is next. This doesn't cover another team's addresses and visits' notes, how long a reply takes, or a call that's added later.
 
@@ -49,25 +53,26 @@ The compiler also checks that only two functions look inside a saved list of res
 
 ## What's checked at run time
 - Only a coordinator sets someone else's name.
+- Calling hours start by 11 AM and end at 6 PM or later.
 - A poll's houses exist, its time zone is known, and taking a visit back doesn't give a house up. A call that finds otherwise fails, and saves nothing.
 
 ## What's only tested
 - That the draw's spread over 1,400 houses is even, and that good names pass their checks.
 - Which spellings count as the same name or address, that a poll has no house twice, and reading a pasted list.
-- Finding a poll's time zone, and turning a typed time into an instant, even when the clocks change.
+- Finding a poll's time zone and the village's day, and turning a typed time into an instant, even when the clocks change.
 - That a good change to a poll, or taking a visit back, is accepted, and what people are told after any call.
 - That taking visits back and entering them in order, as the app advises, gives the same attempts as recording them at the door. A typed time has no seconds, so a knock within a minute of the two-hour mark may count differently.
 - That a visit which couldn't be sent isn't saved as made when it's tried again, and that fieldwork doesn't start with typing left unsaved.
-- The advice on when to return.
+- The advice on when to return, the appointment that a screen shows, their order, and when one is overdue.
 - The Progress screen's table and its figures by time of day and by interviewer, the spreadsheet with its byte-order mark, and everything on the page.
 - That interviewers and visitors are kept out of the coordinators' calls, and learn no resident, waiting reserve or email address from them. Also that an interviewer can't read another team's addresses or notes.
-- Random fieldwork by three people, against a poll that's kept by hand. It has 1 to 6 attempts, three time zones, late visits, visits taken back, added reserves, closings and a house with 100 visits.
+- Random fieldwork by three people, against a poll that's kept by hand. It has 1 to 6 attempts, three time zones, calling hours, appointments, late visits, visits taken back, added reserves, closings and a house with 100 visits.
 - That the fullest house's visits fit in a request, so that it can be finished.
-- Several people acting at once. Three races of five calls are tried in every order, and in a sample of the ways that they can overlap.
+- Several people acting at once. Four races of five calls are tried in every order, and in a sample of the ways that they can overlap.
 - Screens that are out of date, lost replies, crashes, restarts and a server's clock that's set back.
 
 ## Reading the code
-Start with src/poll.stet, src/house.stet, src/attempts.stet and src/listing.stet, which have the data and its logic. src/state.stet and src/rules.stet hold every change to the rules, and src/access.stet says who may see and do what. src/privacy.stet has the proofs about secrets. src/routes.stet lists the files that the page calls. The page is in site/src/, and share/ has what both sides use. src/village.tests has the scenes' helpers, and src/index_cards.tests is the poll that's kept by hand.
+Start with src/poll.stet, src/house.stet, src/attempts.stet, share/calling_hours.stet and src/listing.stet, which have the data and its logic. src/state.stet and src/rules.stet hold every change to the rules, and src/access.stet says who may see and do what. src/privacy.stet has the proofs about secrets. src/routes.stet lists the files that the page calls. The page is in site/src/, and share/ has what both sides use. src/village.tests has the scenes' helpers, and src/index_cards.tests is the poll that's kept by hand.
 
 The page uses Stet's look, data_table, sortable, combobox, dialog, menus, toasts, tooltips and icons. It leaves out tabs, since a poll's three screens have addresses of their own and so are links.
 
