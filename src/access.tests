@@ -7,6 +7,7 @@ import ./people { invited }
 import ./poll { Settings }
 import ./polls
 import ./team
+import ./village { march }
 import ./village_time { VillageTime }
 import ./visits { Report }
 import ./sample
@@ -89,4 +90,7 @@ fn work_at(user: TestClient, name: Str, poll_id: Text, house_id: Text) {
   seen = Seen.of(user.send(Server.doors.one(poll_id, house_id)).visits)
   user.send(Server.visits.take_back(poll_id, house_id, seen))
   _ = user.send(knock)
+  appointment = Report { outcome: :appointment, agreed: march(2, 18, 0) }
+  latest = Seen.of(user.send(Server.doors.one(poll_id, house_id)).visits)
+  _ = user.send(Server.visits.record(poll_id, house_id, latest, appointment, false))
 }
