@@ -1,7 +1,9 @@
 # Notes
 
 ## Open questions
-None.
+The ticket for starting a house over says that it's then "as if nobody had been there". In two cases that clashes with a rule below, which the ticket doesn't name, so the rule is kept.
+- **Should a house that's given up be started over?** Today it can't be, even if the team was at the wrong door. Its reserve never closes (rule 3), so the house would be in play beside its own replacement, and could open a second. The visit that gave it up is never removed (rule 8), so the same goes for a house that's still waiting for a reserve.
+- **Should starting over clear the adults and the chosen resident?** Today they stay (rule 1), even if they were listed at the wrong door or for practice. Otherwise starting over would be a way to redraw.
 
 ## Rules that always hold
 A house is *given up* when it refuses or uses up its required attempts.
@@ -13,7 +15,7 @@ A house is *given up* when it refuses or uses up its required attempts.
 5. A house is only listed or visited during fieldwork, while it's in play and isn't completed or given up.
 6. An interview is only recorded once its resident is drawn, and never as made before the minute of that draw, whoever drew and whoever records it.
 7. An unanswered visit only uses up an attempt if the house was due for one. No house is due outside the calling hours.
-8. A visit is recorded in the name of whoever recorded it, and is never edited. Only the latest at a house can be taken back, by that person or a coordinator, and not if it gave the house up.
+8. A visit is recorded in the name of whoever recorded it, and is never edited. Only the latest at a house can be taken back, by that person or a coordinator, and not if it gave the house up. The only other way to remove a visit is to start its house over, and not if the house is given up.
 9. Nothing in the app tells anyone to record a visit at a time when it wasn't made.
 10. A visit that the app turns down changes nothing: not the resident, the attempts or the reserves.
 11. A house's visits are in order of time. None is dated in the future, before fieldwork started, before its reserve opened, or in a minute throughout which its poll was closed. A reserve opens when it's added or when the house that it replaces is recorded as given up, whichever is later.
@@ -22,6 +24,8 @@ A house is *given up* when it refuses or uses up its required attempts.
 14. Nothing is ever redated, even if the server's clock was wrong.
 15. While an appointment stands, no visit made before its time uses an attempt.
 16. Making an appointment never uses an attempt, gives a house up, opens a reserve or changes the resident.
+17. Only a coordinator starts a house over, and only during fieldwork.
+18. A house that's started over loses all of its visits or none, and no other house's visits change.
 
 ### Who may see and do what
 - **A visitor** can only sign in. Nobody joins without an invitation.
@@ -67,6 +71,14 @@ A house is *given up* when it refuses or uses up its required attempts.
 - Someone whose visit is from before the house's latest is told to leave it out, or to have the later visits taken back and enter them all in order.
 - A refusal or an unanswered visit may be dated before the house's draw. An interview that's refused for being before it leaves the draw standing.
 - When the village's clocks go back, a typed time that they show twice is taken as the first. When they go forward, one that they skip moves forward with them.
+
+### Starting a house over
+- A coordinator gets "Start this house over" during fieldwork, at a house that has visits. At one that's given up, the button is disabled and says why. A completed house can be started over.
+- It asks first, with the address and the number of visits. If a resident has been drawn, it adds that they stay.
+- It's refused if the visits have changed since the question was asked. A change from before that doesn't stop it.
+- The visits and their notes go, whoever recorded them, and count in no figure. So the house is "Not visited", with no attempt used, no rest to wait out and no appointment. It may have three appointments and 100 visits again.
+- The house keeps its code, address, directions, adults and resident. A reserve still replaces the same house, and keeps the time that it opened.
+- A new visit may be dated before the ones that were removed, within rules 6 and 11.
 
 ### The response rate
 - It's the completed interviews divided by every house in play: the sample and the reserves that have opened. So replacing a house never hides its refusal. The rate of the original sample alone is shown beside it.
