@@ -130,3 +130,14 @@ pub fn poll_to_coordinate(db: State, _: Staff, id: Str) -> Poll {
 pub fn house_to_coordinate(db: State, _: Staff, poll_id: Str, id: Str) -> House {
   db.houses.get((poll_id, id)) else fail calls.not_found("That house has been removed.")
 }
+
+// Says why a coordinator can't start this house over, if they can't.
+pub fn start_over_refusal(saved: Poll, home: House) -> Str? {
+  if home.visits.is_empty() { return "This house has no visits to remove." }
+  if saved.stage is not :fieldwork { return "This poll has been closed." }
+  if saved.standing_of(home).is_given_up() {
+    return "This house has been given up, so it can't be started over."
+  }
+
+  none
+}

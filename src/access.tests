@@ -35,6 +35,7 @@ const only_for_coordinators: List<Text> = [
   "/_calls/sample/*",
   "/_calls/stages/*",
   "/_calls/team/*",
+  "/_calls/visits/start_over",
 ]
 
 // List what a lower role may use after `except`, so that a route that's added later is refused too.
@@ -54,6 +55,10 @@ fn set_up_users(name: Str) -> Customer {
   poll_id = plan_poll(admin, name, [user_id, leaver_id])
   plan = admin.send(Server.sample.plan(poll_id))
   admin.send(Server.stages.start(poll_id, Seen.of(plan)))
+  knock = Report { outcome: :nobody }
+  _ = user.send(Server.visits.record(poll_id, plan.sample[0].id, Seen.of([]), knock, false))
+  seen = Seen.of(user.send(Server.doors.one(poll_id, plan.sample[0].id)).visits)
+  admin.send(Server.visits.start_over(poll_id, plan.sample[0].id, seen))
   work_at(user, name, poll_id, plan.sample[0].id)
   refusal = Report { outcome: :refused, earlier: minutes_later(user, poll_id) }
   _ = user.send(Server.visits.record(poll_id, plan.sample[1].id, Seen.of([]), refusal, true))

@@ -102,7 +102,8 @@ pub fn listings_are_of_open_houses(before: State, after: State, tx: Tx) -> Bool 
   })
 }
 
-// A house's visits only change by one being added at the end, or by the latest being taken back.
+// A house's visits only change by one being added at the end, by the latest being taken back, or
+// by a coordinator starting the house over.
 pub fn visits_are_added_or_taken_back(before: State, after: State, tx: Tx) -> Bool {
   after.houses.all_changes(before.houses, (key, old_house, new_house) => {
     now = new_house else return true
@@ -116,9 +117,11 @@ pub fn visits_are_added_or_taken_back(before: State, after: State, tx: Tx) -> Bo
         and (added.outcome is not :completed or follows_draw(before, key, added))
     }
 
+    if saved.standing_of(was).is_given_up() { return false }
+    if now.visits.is_empty() and is_by_coordinator(tx) { return true }
+
     was.visits.last() is some(removed)
       and was.visits == now.visits + [removed]
-      and not saved.standing_of(was).is_given_up()
       and (removed.recorder_id == tx.user_id or is_by_coordinator(tx))
   })
 }

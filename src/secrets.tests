@@ -73,5 +73,6 @@ fn try_exact_calls(village: Village, outsider: TestClient) {
   _ = outsider.post_call(Server.stages.discard(village.id, Seen.of(village.plan())))
   _ = outsider.post_call(Server.stages.start(village.id, Seen.of(village.plan())))
   _ = outsider.post_call(Server.visits.take_back(village.id, village.id_of("S1"), seen))
+  _ = outsider.post_call(village.starting_over("S1"))
   _ = outsider.post_call(village.recording("S1", Report { outcome: :nobody }))
 }

@@ -369,6 +369,40 @@ test "a visit is never edited, and one that gave a house up is never taken back"
     == visits_rule
 }
 
+fn start_over(edit db: State, id: Text) { edit_house(edit db, id, home => home.visits.clear()) }
+
+test "only a coordinator starts a house over, during fieldwork, and it loses every visit" {
+  var before = village()
+  for _ in 0..2 { visit(edit before, "s1", 10, :nobody) }
+  expect broken_rule_in(before, "cora", db => start_over(edit db, "s1")) is none
+  expect broken_rule_in(before, each("ann", "bo"), db => start_over(edit db, "s1")) == visits_rule
+
+  kept = each(0..3)
+  all_but_one = broken_rule_in(before, "cora", db => {
+    edit_house(edit db, "s1", home => { home.visits = [home.visits[kept]] })
+  })
+
+  expect all_but_one == visits_rule
+
+  close(edit before, now)
+  expect broken_rule_in(before, "cora", db => start_over(edit db, "s1"))
+    == "a closed poll's results don't change"
+}
+
+test "a house that's given up is never started over, even along with its reserve" {
+  var before = village()
+  lose(edit before, "s1", 14, :nobody)
+  (id, closes_reserve) = (each("s1", "s3"), each(false, true))
+  refusal = broken_rule_in(before, "cora", db => {
+    start_over(edit db, id)
+    if closes_reserve {
+      edit_poll(edit db, it => it.given_up.retain(lost => lost != id))
+    }
+  })
+
+  expect refusal == visits_rule
+}
+
 const times_rule = "a visit's time fits the record"
 
 test "a visit follows the house's latest, the start of fieldwork and its reserve's opening" {

@@ -145,6 +145,12 @@ pub fn Village.taking_back(self, code: Str) -> ExportCall<()> {
   Server.visits.take_back(@id, @id_of(code), Seen.of(@house(code).visits))
 }
 
+pub fn Village.starting_over(self, code: Str) -> ExportCall<()> {
+  Server.visits.start_over(@id, @id_of(code), Seen.of(@house(code).visits))
+}
+
+pub fn Village.start_over(self, code: Str) { @coordinator.send(@starting_over(code)) }
+
 pub fn Village.interview(self, person: TestClient, code: Str) {
   @list_adults(person, code, ["Ida", "Joel"])
   expect @record(person, code, :completed) == :completed

@@ -1,7 +1,7 @@
 // Recording what happened at a door.
 import calls { Seen }
 import time
-import server/backend { Tx, User }
+import server/backend { Staff, Tx, User }
 import server/private_rows
 import ../share/terms { DayPart, Outcome }
 import ./access { Door, Pass }
@@ -271,6 +271,40 @@ export mutation take_back(
   db.houses.put((poll_id, house_id), home)
 }
 
+// Removes all of a house's visits. Its resident stays as drawn, or this would be a way to redraw.
+export mutation start_over(
+  staff: Staff,
+  edit db: State,
+  poll_id: Text,
+  house_id: Text,
+  seen: Seen<List<VisitRow>>,
+) {
+  // The house loses all of its visits and nothing else, or nothing changes.
+  spec key = (poll_id, house_id)
+  claim if succeeds {
+    (old db).houses.row(key) is some(was)
+      and db.houses.row(key) == House { ..was, visits: [] }
+      and db.houses.differs_only_at(old db.houses, key)
+  } else {
+    identical(db, old db)
+  }
+
+  // No reserve opens or closes, and no resident changes.
+  claim identical(db.polls, old db.polls) and identical(db.listings, old db.listings)
+
+  // Nobody loses a visit that the coordinator wasn't shown.
+  claim if succeeds { is_up_to_date(old db, key, seen) }
+
+  // Nothing else stops it, at a house that may be started over.
+  claim if is_up_to_date(old db, key, seen) { succeeds == may_start_over(old db, key) }
+
+  pass = access.pass_for(db, User.of_staff(staff), poll_id)
+  home = access.door(db, pass, house_id).house
+  seen.check_unchanged(history(db, pass.poll, home), message: visits_changed)
+  if access.start_over_refusal(pass.poll, home) is some(reason) { fail calls.invalid(reason) }
+  db.houses.put((poll_id, house_id), House { ..home, visits: [] })
+}
+
 // ## What the claims mean
 
 spec fn is_added(before: State, after: State, key: HouseKey, report: Report, now: Moment) -> Bool {
@@ -344,4 +378,12 @@ spec fn is_agreeable(db: State, key: HouseKey, report: Report, now: Moment) -> B
   home.visits.count(visit => visit.outcome is :appointment) < 3
     and at < saved.clock().moment_of(agreed)
     and agreed.date.day_number() <= saved.clock().time_at(at).date.day_number() + 14
+}
+
+spec fn may_start_over(db: State, key: HouseKey) -> Bool {
+  (some(saved), some(home)) = (db.polls.row(key.0), db.houses.row(key)) else return false
+  saved.stage is :fieldwork
+    and saved.is_in_play(key.1)
+    and not home.visits.is_empty()
+    and not saved.standing_of(home).is_given_up()
 }
