@@ -122,6 +122,11 @@ pub fn take_back_refusal(user: User, saved: Poll, home: House) -> Str? {
 
 // ## For coordinators
 
+// The button is there even for a house that's given up, so that the page can say why it's no use.
+pub fn is_offered_start_over(user: User, saved: Poll, home: House) -> Bool {
+  is_coordinator(user) and saved.stage is :fieldwork and not home.visits.is_empty()
+}
+
 // Only a coordinator's call has a `Staff` to pass.
 pub fn poll_to_coordinate(db: State, _: Staff, id: Str) -> Poll {
   db.polls.get(id) else fail calls.not_found(no_such_poll)

@@ -40,6 +40,7 @@ pub data Round {
 
 pub data Household { adults: List<Text>, chosen: Int, listed_by: Text }
 pub data HouseLink { id: Text, address: Text }
+pub data StartOverOffer { refusal: Text? }
 
 pub data HouseDetail {
   summary: HouseSummary,
@@ -49,6 +50,7 @@ pub data HouseDetail {
   replaced_by: HouseLink?,
   takes_visits: Bool,
   may_take_back: Bool,
+  start_over: StartOverOffer?,  // only for a coordinator
   stage: Stage,
   now: VillageTime,
 }
@@ -97,6 +99,13 @@ export query one(user: User, db: State, now: Now, poll_id: Text, house_id: Text)
     replaced_by: link_to(db, pass, pass.poll.reserve_for(house_id)),
     takes_visits: access.work_refusal(pass.poll, door.house) is none,
     may_take_back: access.take_back_refusal(user, pass.poll, door.house) is none,
+    start_over: if access.is_offered_start_over(user, pass.poll, door.house) {
+      StartOverOffer {
+        refusal: access.start_over_refusal(pass.poll, door.house).map(it => Text(it)),
+      }
+    } else {
+      none
+    },
     stage: pass.poll.stage,
     now: clock.time_at(now),
   }

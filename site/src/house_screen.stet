@@ -7,12 +7,14 @@ import ./badges { StandingBadge }
 import ./house_cards { AgreedTime, ReturnAdvice }
 import ./household { ChosenResident, ListingForm }
 import ./layout { Shell }
+import ./start_over { StartOverQuestion }
 import ./visit_form { VisitForm }
 import ./visit_history { VisitHistory }
 
 view HouseScreen(poll_id: Text, house_id: Text) at "/polls/{poll_id}/houses/{house_id}" in Shell {
   live detail = await Server.doors.one(poll_id, house_id)
   live house = @detail.summary
+  var starting_over: HouseDetail? = none  // the house as it was when the question was asked
 
   <title>{@house.location.address}</title>
   <article class="doorstep stack">
@@ -46,8 +48,13 @@ view HouseScreen(poll_id: Text, house_id: Text) at "/polls/{poll_id}/houses/{hou
       <ListingForm poll_id={poll_id} house_id={house_id}/>
     }
     if @detail.takes_visits { <VisitForm poll_id={poll_id} detail={@detail}/> }
-    if not @detail.visits.is_empty() { <VisitHistory poll_id={poll_id} detail={@detail}/> }
+    if not @detail.visits.is_empty() {
+      <VisitHistory poll_id={poll_id} detail={@detail} on.start_over={@starting_over = @detail}/>
+    }
   </article>
+  if @starting_over is some(asked) {
+    <StartOverQuestion poll_id={poll_id} detail={asked} on.close={@starting_over = none}/>
+  }
 }
 
 // Says how the house came into play, and why it's out of play if it is.

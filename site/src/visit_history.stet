@@ -5,7 +5,7 @@ import ../../src/doors { HouseDetail }
 import ../../src/visits { VisitRow }
 import ./badges { DayPartIcon, day_and_time }
 
-pub view VisitHistory(poll_id: Text, detail: HouseDetail) {
+pub view VisitHistory(poll_id: Text, detail: HouseDetail, on.start_over) {
   live decision = calls.deciding_on(detail.visits)
 
   action take_back() {
@@ -23,7 +23,15 @@ pub view VisitHistory(poll_id: Text, detail: HouseDetail) {
   }
 
   <section>
-    <h2>"Visits"</h2>
+    <header>
+      <h2>"Visits"</h2>
+      if detail.start_over is some(offer) {
+        <button class="small" disabled={offer.refusal is not none} on.click={on.start_over()}>
+          "Start this house over"
+        </button>
+      }
+    </header>
+    if detail.start_over?.refusal is some(reason) { <p class="muted">{reason}</p> }
     <ol class="list visits">
       for i, visit in detail.visits.reversed() key i {
         <li>
