@@ -25,6 +25,7 @@ type Step =
   | visit(outcome: Outcome, typed: Int?)
   | appoint(typed: Int?, agreed: Int?)
   | take_back
+  | start_over
   | add_reserve
   | close_or_reopen
   | correct_zone(Place)
@@ -71,6 +72,23 @@ test "a house with nearly 100 visits matches its index card too, and is still fi
   })
 }
 
+test "every house matches its index card when houses are started over too" {
+  set_time_limit(5m)
+  (attempts, place) = (each(2, 4), each(Place.all))
+  play(() => {
+    seed = u64(attempts * 3 + Int(place))
+    box = play_fieldwork(
+      seed,
+      attempts,
+      place,
+      hours: daytime,
+      has_appointments: true,
+      has_fresh_starts: true,
+    )
+    expect box.fresh_starts > 0
+  })
+}
+
 // S1 is knocked at `knocks` times before the random steps begin.
 fn play_fieldwork(
   seed: u64,
@@ -79,6 +97,7 @@ fn play_fieldwork(
   knocks: Size = 0,
   hours: CallingHours = whole_day,
   has_appointments: Bool = false,
+  has_fresh_starts: Bool = false,
 ) -> CardBox {
   village =
     started_village(sampled: 3, reserves: 2, attempts: attempts, zone: place.zone, hours: hours)
@@ -105,7 +124,9 @@ fn play_fieldwork(
     let_pass(edit box, 60 * minutes)
     position = choose_house(box, edit dice)
     odds = if box.cards[position].appointment() is none { 3 } else { 8 }
-    step = if has_appointments and dice.below(odds) == 0 {
+    step = if has_fresh_starts and dice.below(5) == 0 {
+      Step.start_over
+    } else if has_appointments and dice.below(odds) == 0 {
       choose_appointment(box, box.cards[position], edit dice)
     } else {
       choose_step(box, position, edit dice)
@@ -237,6 +258,10 @@ fn take_step(village: Village, edit box: CardBox, person: Person, position: Size
     :take_back => {
       reply = person.ask(Server.visits.take_back(village.id, house_id, seen))
       expect (reply is not none) == box.take_back(position, person.name)
+    }
+    :start_over => {
+      reply = person.ask(Server.visits.start_over(village.id, house_id, seen))
+      expect (reply is not none) == box.start_over(position, person.name)
     }
     :add_reserve => {
       adding = Server.sample.add(village.id, :reserve, "{box.cards.size - 2} Weir Lane")

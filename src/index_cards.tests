@@ -50,6 +50,7 @@ pub data CardBox {
   is_closed: Bool = false,
   sign_turned_at: List<Int> = [],  // each closing, followed by its reopening
   unreplaced: List<Size> = [],     // the positions of the cards that are owed a reserve
+  fresh_starts: Int = 0,
 }
 
 pub fn Card.attempts(self) -> List<Entry> { @entries.filter(it => it.is_attempt) }
@@ -176,6 +177,14 @@ pub fn CardBox.take_back(edit self, position: Size, person: Str) -> Bool {
   if @is_closed or @cards[position].given_up_at is not none { return false }
   if person != latest.recorder and person != "Admin" { return false }
   _ = @cards[position].entries.pop()
+  true
+}
+
+pub fn CardBox.start_over(edit self, position: Size, person: Str) -> Bool {
+  if person != "Admin" or @is_closed or @cards[position].entries.is_empty() { return false }
+  if @cards[position].given_up_at is not none { return false }
+  @cards[position].entries.clear()
+  @fresh_starts += 1
   true
 }
 

@@ -21,6 +21,7 @@ type Move =
   | list(person: Text)
   | visit(person: Text, position: Size, outcome: Outcome)
   | take_back(person: Text, position: Size)
+  | start_over(position: Size)
   | add_reserve
   | set_closed(Bool)
 
@@ -44,11 +45,17 @@ const for_the_appointment: List<Move> = [
   :take_back("ann", 1), :set_closed(true),
 ]
 
+const for_the_fresh_start: List<Move> = [
+  :start_over(1), :visit("bo", 1, :nobody), :visit("ann", 1, :appointment), :take_back("ann", 1),
+  :set_closed(true),
+]
+
 const every_race: List<List<Move>> = [
   for_the_draw,
   for_the_reserve,
   for_the_closing,
   for_the_appointment,
+  for_the_fresh_start,
 ]
 
 data Ending {
@@ -126,6 +133,9 @@ fn Race.make(self, move: Move) -> Bool {
     }
     :take_back(person, at) => @client(person)
       .post_call(Server.visits.take_back(poll_id, @house_ids[at], Seen.of(@screens[at])))
+    :start_over(at) => @village.coordinator.post_call(
+      Server.visits.start_over(poll_id, @house_ids[at], Seen.of(@screens[at]))
+    )
     :add_reserve => @village.coordinator.post_call(Server.sample.add(poll_id, :reserve, "Mill"))
     :set_closed(is_closed) =>
       @village.coordinator.post_call(Server.stages.set_closed(poll_id, is_closed))
@@ -164,6 +174,7 @@ fn ending_by_hand(moves: [Move], order: [Size]) -> Ending {
           and box.visit(at, person, outcome, none, agreed: agreed)
       }
       :take_back(person, at) => box.cards[at].entries == screens[at] and box.take_back(at, person)
+      :start_over(at) => box.cards[at].entries == screens[at] and box.start_over(at, "Admin")
       :add_reserve => box.add_reserve()
       :set_closed(is_closed) => {
         if is_closed != box.is_closed { box.close_or_reopen() }
