@@ -8,6 +8,7 @@ import ./access { Door, Pass }
 import ./account
 import ./house { House, Remark, Visit }
 import ./poll { Poll }
+import ./roles { Role }
 import ./state { HouseKey, State }
 import ./village_time { VillageClock, VillageTime }
 
@@ -295,8 +296,11 @@ export mutation start_over(
   // Nobody loses a visit that the coordinator wasn't shown.
   claim if succeeds { is_up_to_date(old db, key, seen) }
 
-  // Nothing else stops it, at a house that may be started over.
-  claim if is_up_to_date(old db, key, seen) { succeeds == may_start_over(old db, key) }
+  // Nothing else stops a coordinator, at a house that may be started over.
+  claim if User.of_staff(staff).role >= Role.coordinator.rank()
+      and is_up_to_date(old db, key, seen) {
+    succeeds == may_start_over(old db, key)
+  }
 
   pass = access.pass_for(db, User.of_staff(staff), poll_id)
   home = access.door(db, pass, house_id).house
