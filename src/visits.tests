@@ -206,5 +206,7 @@ test "the visits of a house that the first release let jam can still be sent" {
     ) fails e and e.message == visits_changed
     expect ann.send(Server.visits.take_back(village.id, id, seen)) fails e
       and e.message == visits_changed
+    expect village.coordinator.send(Server.visits.start_over(village.id, id, seen)) fails e
+      and e.message == visits_changed
   })
 }

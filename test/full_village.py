@@ -101,6 +101,28 @@ def appoint(poll, house):
         return False
 
 
+def visits_at(poll, house):
+    return call("doors/one", poll_id=poll, house_id=house)["visits"]
+
+
+def start_over(poll, house):
+    try:
+        call("visits/start_over", poll_id=poll, house_id=house, seen=visits_at(poll, house))
+        return True
+    except urllib.error.HTTPError as refusal:
+        reason = refusal.read()
+        assert b"Someone has just changed this house" in reason or b"no visits to remove" in reason
+        return False
+
+
+# JSON writes each character of this note in six bytes.
+def fill_with_knocks(poll, house):
+    report = {"outcome": "nobody", "note": "\x01" * 300}
+    for _ in range(100):
+        seen = visits_at(poll, house)
+        call("visits/record", poll_id=poll, house_id=house, seen=seen, report=report, may_give_up=False)
+
+
 def successes_when_tried_twice(act, poll, houses):
     with ThreadPoolExecutor(8) as threads:
         return sum(threads.map(lambda house: act(poll, house), sorted(houses * 2)))
@@ -115,6 +137,10 @@ with running_server():
         assert not interview(poll, house, seconds_ago=3600)
         assert interview(poll, house, seconds_ago=0)
     opened = [house["id"] for house in call("doors/round", poll_id=poll)["houses"][SAMPLED:]]
+    assert successes_when_tried_twice(appoint, poll, opened) == REFUSALS
+    assert successes_when_tried_twice(start_over, poll, opened) == REFUSALS
+    fill_with_knocks(poll, opened[0])
+    assert start_over(poll, opened[0])
     assert successes_when_tried_twice(appoint, poll, opened) == REFUSALS
     houses = call("doors/round", poll_id=poll)["houses"]
 
