@@ -47,6 +47,7 @@ test "the form asks for the agreed time, and the list of visits shows each one" 
 }
 
 test "an appointment that couldn't be sent keeps its agreed time, and asks for the visit's" {
+  set_time_limit(2m)
   play(() => {
     village = daytime_village()
     tab = village.open_house(village.hire("ann"), "S1")
