@@ -1,6 +1,6 @@
 # Whom to Interview Next
 
-A fieldwork app for door-to-door pollsters, written in Stet. A coordinator lists a village's sampled houses and its reserves. At each door an interviewer lists the adults, and the server draws the one to interview. She records each visit, and is told which houses have appointments, which to revisit now and when to return to the rest. An unanswered knock only counts within the poll's calling hours, and not ahead of an appointment. A house that refuses or uses up its attempts is *given up*, and the next reserve opens. The coordinator follows every house's standing and the response rate, and can download the houses as a spreadsheet.
+A fieldwork app for door-to-door pollsters, written in Stet. A coordinator lists a village's sampled houses and its reserves. At each door an interviewer lists the adults, and the server draws the one to interview. She records each visit, and is told which houses have appointments, which to revisit now and when to return to the rest. An unanswered knock only counts within the poll's calling hours, and not ahead of an appointment. A house that refuses or uses up its attempts is *given up*, and the next reserve opens. The coordinator follows every house's standing and the response rate, and can download the houses as a spreadsheet. If the team was at the wrong door, the coordinator can start that house over, which removes its visits.
 
 NOTES.md has the rules. Drawing a resident needs a connection to the server. A visit can be recorded later, with the time that it was made. The app can't know whether a typed time is true. It only refuses one that doesn't fit what's on record.
 
@@ -37,11 +37,12 @@ These are proved of every change that the server can save, and are checked again
 - An appointment outlasts an unanswered visit from before its time, and any other visit replaces or ends it. It's saved with the visits, so nothing else changes it, and taking one back restores what stood before.
 - Once a house has 100 visits, only an attempt, an interview or a refusal is added.
 - An interview is only recorded at a house that has a draw, and is never dated before the minute of that draw.
-- A visit is saved in its recorder's name, and is never edited. Only a house's latest is taken back, by its recorder or a coordinator, and not once the house is given up.
+- A visit is saved in its recorder's name, and is never edited. Only a house's latest is taken back, by its recorder or a coordinator. The only other way to remove one is to start its house over, which removes them all, and only a coordinator does that. Both happen only during fieldwork, and not once the house is given up.
 
 These are proved of the functions that decide, and of today's routes:
 - **The draw** is one random number, with one value for each adult who was typed, and no name twice. That draw is the one that's saved, and its resident is the one who's sent for the house's screen and its card. No route can save a made-up draw, though one that's added later could draw several times and pick. Once a list's names have passed their checks, it's accepted at any house that the caller may work at, and drawn from unless another came first.
 - **A visit** at such a house is accepted if the screen is up to date and its time fits the rules above, unless it breaks those on 100 visits or on appointments. It's saved with the outcome, note, time and any appointment's time that were reported, changes no resident, and only gives the house up if the caller has agreed to that. She's asked about no other visit. One that's turned down, or is waiting to be confirmed, changes no poll, house or resident. Taking a visit back removes just that one.
+- **Starting a house over** removes all of its visits and changes nothing else about it, nor any other house, poll or resident. One that's turned down changes nothing. It's only accepted if the list of visits that was sent is the house's current one. Then a coordinator's is accepted exactly when fieldwork is on, and the house is in play, has visits and isn't given up. Making that list, and that the page sends the one that it asked about, are only tested.
 - **An attempt** is exactly an unanswered visit that's within the calling hours, not ahead of an appointment, at least two hours after the last attempt, and at a time of day that differs from that one's and is new to its round of three. So each full round has a morning, an afternoon and an evening. Those begin at midnight, noon and 5 PM, for any date from 1970 until late 9999.
 - **A house is given up** exactly when its latest visit was a refusal, or all its attempts are used and that visit wasn't an interview.
 - **The open reserves** are the first ones in the listed order, one for each house in the line, until they run out.
@@ -66,15 +67,15 @@ The compiler also checks that only two functions look inside a saved list of res
 - The advice on when to return, the appointment that a screen shows, their order, and when one is overdue.
 - The Progress screen's table and its figures by time of day and by interviewer, the spreadsheet with its byte-order mark, and everything on the page.
 - That interviewers and visitors are kept out of the coordinators' calls, and learn no resident, waiting reserve or email address from them. Also that an interviewer can't read another team's addresses or notes.
-- Random fieldwork by three people, against a poll that's kept by hand. It has 1 to 6 attempts, three time zones, calling hours, appointments, late visits, visits taken back, added reserves, closings and a house with 100 visits.
-- That the fullest house's visits fit in a request, so that it can be finished.
-- Several people acting at once. Four races of five calls are tried in every order, and in a sample of the ways that they can overlap.
+- Random fieldwork by three people, against a poll that's kept by hand. It has 1 to 6 attempts, three time zones, calling hours, appointments, late visits, visits taken back, houses started over, added reserves, closings and a house with 100 visits.
+- That the fullest house's visits fit in a request, so that it can be finished or started over.
+- Several people acting at once. Five races of five calls are tried in every order, and in a sample of the ways that they can overlap.
 - Screens that are out of date, lost replies, crashes, restarts and a server's clock that's set back.
 
 ## Reading the code
 Start with src/poll.stet, src/house.stet, src/attempts.stet, share/calling_hours.stet and src/listing.stet, which have the data and its logic. src/state.stet and src/rules.stet hold every change to the rules, and src/access.stet says who may see and do what. src/privacy.stet has the proofs about secrets. src/routes.stet lists the files that the page calls. The page is in site/src/, and share/ has what both sides use. src/village.tests has the scenes' helpers, and src/index_cards.tests is the poll that's kept by hand.
 
-The page uses Stet's look, data_table, sortable, combobox, dialog, menus, toasts, tooltips and icons. It leaves out tabs, since a poll's three screens have addresses of their own and so are links.
+The page uses Stet's look, data_table, sortable, combobox, dialog, menus, toasts, tooltips and icons. It leaves out tabs, since a poll's three screens have addresses of their own and so are links. The question about starting a house over uses dialog's `AlertDialog` and not its `confirm`, which would withdraw the question when a change takes its button away.
 
 ## Putting it online
 Stet's pages are experimental, and `stet doc KNOWN.pages` lists their known bugs.
