@@ -151,6 +151,7 @@ details > .cards { margin-block: 0.5rem 1rem }
   width: 100%;
   min-height: 2.75rem;
 }
+dialog.confirm { overflow-wrap: anywhere }
 .doorplate { --gap: 0.5rem }
 .chosen {
   --gap: 0.5rem;

@@ -1,10 +1,13 @@
 // Scenes in which a house is started over, through the page.
+import calls { Seen }
 import test_tabs { BrowserTab, css }
 import server/scenarios { becomes_true, wait }
 import ./doors { record_by_form }
 import ./main { play }
+import ./sample
+import ./stages
 import ./starting_over { given_up, visits_changed }
-import ./village { daytime_village, made_at, march }
+import ./village { daytime_village, made_at, march, new_village }
 import ./visits { Report }
 
 with scenarios, test_tabs
@@ -190,5 +193,20 @@ test "the question says that a resident stays, and a house that's given up says 
     village.record(ann, "S1", :refused)
     expect becomes_true(10s, () => tab.is_visible(given_up))
     expect tab.is_disabled(button) and not village.open_house(ann, "S1").is_visible(given_up)
+  })
+}
+
+test "a phone shows the whole question for the longest address" {
+  set_time_limit(2m)
+  play(() => {
+    village = new_village()
+    office = village.coordinator
+    office.send(Server.sample.add(village.id, :sampled, "W".repeat(100)))
+    office.send(Server.stages.start(village.id, Seen.of(village.plan())))
+    village.record(office, "S1", :nobody)
+    tab = village.open_house(office, "S1")
+    tab.resize(360, 740)
+    tab.click(button)
+    expect not tab.overflows_horizontally(css("dialog h2"))
   })
 }
