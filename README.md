@@ -18,39 +18,50 @@ Open http://127.0.0.1:8081 and sign in. Invite interviewers under People, whose 
     stet accept                      # records the saved types, after they change
 
 ## What's proved
-The proofs are about the server, and about calls that don't panic. They trust Stet's store, sign-in, random numbers, Unicode tables and time zones.
+The proofs are about the server, and about calls that don't panic. They trust Stet's store, sign-in, random numbers, Unicode tables and time zones. Two gaps run through all of them:
+- **The page is only tested.** The proofs start from what it sends, which they take to be what the person meant.
+- **Reading a typed time is only tested,** as is finding a poll's time zone and the village's day. Every rule about an appointment's time, or a visit that's recorded later, relies on that.
 
-These are proved of every change that the server can save, and are checked again at each save. They say nothing of what an earlier release saved.
+### Of every change that the server can save
+These are checked again at each save. They say nothing of what an earlier release saved.
 - A house's list of adults and its chosen resident are never changed or removed.
-- A house joins the line for a reserve exactly when it's given up, and never leaves it or changes its place.
-- Once fieldwork starts, its start, the sample, the reserves' order, every house's address, the number of attempts and the calling hours are fixed. More reserves can only go at the end.
-- While a poll is closed, its sample, its reserves, its line for reserves and its houses' visits don't change. The houses in play and both response rates are worked out from just those and the number of attempts.
+- A house joins the *line for a reserve* exactly when it's given up, and never leaves it or changes its place.
+- Once fieldwork starts, its start, the sample, the reserves' order, every house's address, the number of attempts and the calling hours are fixed. More reserves can only go at the end. The time zone isn't fixed, and the calling hours follow it.
+- While a poll is closed, its sample, its reserves, its line for reserves and its houses' visits don't change. So nor do its response rates.
 - Only a coordinator changes a poll's settings, stage, team or addresses.
-- A listing or a visit is only saved during fieldwork, by the poll's team or a coordinator, while its house is in play and neither completed nor given up.
-- The start of fieldwork, a new house after that, a draw and the recording of a visit are dated by the server's clock.
-- So are a closing and a reopening. Each reopening saves its closed spell, if the time of closing was kept, and no spell is changed or removed.
-- A visit isn't dated in the future, before fieldwork started, before the house's latest visit, or in a minute that's wholly inside one of its poll's closed spells. At a reserve, it isn't dated before the house that it replaces was recorded as given up, or before the reserve was added during fieldwork.
-- A visit's time of day is the village's at that time, and it's marked as an attempt exactly when it counts as one.
-- No attempt is used outside the calling hours, or by a visit from before the time of the appointment that stands. Turning that agreed time into an instant is only tested.
-- An appointment is for after its visit, and no later than the 14th day after that visit's day. A house has at most three. Finding the visit's day is only tested.
+- Adults are only listed, and visits only recorded, during fieldwork and by the poll's team or a coordinator. The house has to be *in play*, which means sampled or an open reserve, and neither completed nor given up.
+- The server's clock dates the start of fieldwork, a reserve that's added after that, a draw, the recording of a visit, a closing and a reopening.
+- Each spell when a poll was closed is saved as it ends, and is never changed or removed.
+- A visit isn't dated in the future, before fieldwork started, before the house's latest visit, or in a minute throughout which its poll was closed.
+- A visit to a reserve isn't dated before that reserve was added, or before the house that it replaces was recorded as given up.
+- A visit's time of day is the village's at that time, and it uses an attempt exactly when it fits "An attempt", below.
+- No attempt is used outside the calling hours, or by a visit from before the time of the appointment that stands.
+- An appointment is for after its visit, and no later than the 14th day after that visit's day. A house has at most three.
 - Making an appointment never uses an attempt, gives a house up or opens a reserve.
-- An appointment outlasts an unanswered visit from before its time, and any other visit replaces or ends it. It's saved with the visits, so nothing else changes it, and taking one back restores what stood before.
+- An appointment outlasts an unanswered visit from before its time, and any other visit replaces or ends it. Taking a visit back restores what stood before, and starting the house over leaves none. Nothing else changes its agreed day and time.
 - Once a house has 100 visits, only an attempt, an interview or a refusal is added.
 - An interview is only recorded at a house that has a draw, and is never dated before the minute of that draw.
-- A visit is saved in its recorder's name, and is never edited. Only a house's latest is taken back, by its recorder or a coordinator. The only other way to remove one is to start its house over, which removes them all, and only a coordinator does that. Both happen only during fieldwork, and not once the house is given up.
+- A visit is saved in its recorder's name, and is never edited.
+- There are just two ways to remove a visit. Its recorder or a coordinator can take back a house's latest, and a coordinator can start the house over, which removes them all. Both happen only during fieldwork, and not once the house is given up.
 
-These are proved of the functions that decide, and of today's routes:
-- **The draw** is one random number, with one value for each adult who was typed, and no name twice. That draw is the one that's saved, and its resident is the one who's sent for the house's screen and its card. No route can save a made-up draw, though one that's added later could draw several times and pick. Once a list's names have passed their checks, it's accepted at any house that the caller may work at, and drawn from unless another came first.
-- **A visit** at such a house is accepted if the screen is up to date and its time fits the rules above, unless it breaks those on 100 visits or on appointments. It's saved with the outcome, note, time and any appointment's time that were reported, changes no resident, and only gives the house up if the caller has agreed to that. She's asked about no other visit. One that's turned down, or is waiting to be confirmed, changes no poll, house or resident. Taking a visit back removes just that one.
-- **Starting a house over** removes all of its visits and changes nothing else about it, nor any other house, poll or resident. One that's turned down changes nothing. It's only accepted if the list of visits that was sent is the house's current one. Then a coordinator's is accepted exactly when fieldwork is on, and the house is in play, has visits and isn't given up. Making that list, and that the page sends the one that it asked about, are only tested.
-- **An attempt** is exactly an unanswered visit that's within the calling hours, not ahead of an appointment, at least two hours after the last attempt, and at a time of day that differs from that one's and is new to its round of three. So each full round has a morning, an afternoon and an evening. Those begin at midnight, noon and 5 PM, for any date from 1970 until late 9999.
+### Of today's calls
+A call that's added later needs its own proofs.
+- **The draw** is one random number, which gives each listed adult the same chance. Everyone who was sent is listed, and no name twice. Which spellings count as the same name is only tested.
+- **The resident** who's drawn is the one who's saved, and the one who's sent for the house's screen and its card. No call can save a made-up draw, though a new one could draw several times and pick.
+- **A list of adults** whose names pass their checks is accepted wherever the rules above allow one. It's drawn from unless another came first.
+- **A visit** that fits the rules above is accepted, if the screen is up to date. It's saved with the outcome, note and times that were sent, and changes no resident. One that's turned down changes no poll, house or resident.
+- **A house is only given up after asking.** Until the caller agrees, nothing changes, and she's asked about no other visit.
+- **Taking a visit back** removes just that one.
+- **Starting a house over** removes all of its visits and changes nothing else, there or at any other house. If it's turned down, nothing changes.
+- **A coordinator can start a house over** exactly when fieldwork is on, the house is in play, has visits and isn't given up, and the list of visits that she sends is still the current one. That the list shows every visit is only tested.
+- **An attempt** is exactly an unanswered visit that's within the calling hours, not ahead of an appointment, at least two hours after the last attempt, and at a time of day that's left to try. Each round of three has a morning, an afternoon and an evening, and none comes twice running. Those begin at midnight, noon and 5 PM, for any date from 1970 until late 9999.
 - **A house is given up** exactly when its latest visit was a refusal, or all its attempts are used and that visit wasn't an interview.
-- **The open reserves** are the first ones in the listed order, one for each house in the line, until they run out.
-- **The Progress screen's counts** are those of the saved poll: the interviews and houses in both response rates, the houses to visit, which include those with appointments, and the reserves left. The unreplaced houses are those in play that were given up, less the reserves that opened.
-- **Access.** The check that guards a poll's residents lets in its team and the coordinators, and nobody else. Looking up one house for them is refused unless it's in play.
-- **Secrets.** No reply or refusal to an interviewer's seven calls about polls depends on who lives in another team's houses. Nor does one depend on where a waiting reserve is, unless she agrees to give a house up and that reserve is next. This doesn't cover another team's addresses and visits' notes, how long a reply takes, or a call that's added later.
+- **The open reserves** are the first ones in the listed order, one for each house in the line, until they run out. That Where to next lists them, and that people are told the right reserve for a house, are only tested.
+- **The Progress screen's counts** are those of the saved poll: the interviews and houses in both response rates, the houses still to get, the reserves left and the houses with no replacement.
+- **Access.** A poll's residents are guarded by one check, which lets in its team and the coordinators, and nobody else. A house's screen is refused unless the house is in play.
+- **Secrets.** No reply or refusal to an interviewer's seven calls about polls depends on who lives in another team's houses, or on where a waiting reserve is. That leaves out the next reserve, for any visit that's sent with agreement to give the house up, even if no reserve then opens. It also leaves out another team's addresses and notes, and how long a reply takes.
 
-The compiler also checks that only two functions look inside a saved list of residents. One needs that check's pass. The other is proved to return just the time of the draw, and only the rules can call it.
+The compiler also checks that only two functions look inside a saved list of residents. One is behind the check under "Access". The other is proved to return just the time of the draw, and only the rules on saving can call it.
 
 ## What's checked at run time
 - Only a coordinator sets someone else's name.
@@ -64,9 +75,11 @@ The compiler also checks that only two functions look inside a saved list of res
 - That a good change to a poll, or taking a visit back, is accepted, and what people are told after any call.
 - That taking visits back and entering them in order, as the app advises, gives the same attempts as recording them at the door. A typed time has no seconds, so a knock within a minute of the two-hour mark may count differently.
 - That a visit which couldn't be sent isn't saved as made when it's tried again, and that fieldwork doesn't start with typing left unsaved.
+- Which houses Where to next lists, and the standing, attempts, visits and replacement that are sent for each house's screen.
 - The advice on when to return, the appointment that a screen shows, their order, and when one is overdue.
 - The Progress screen's table and its figures by time of day and by interviewer, the spreadsheet with its byte-order mark, and everything on the page.
 - That interviewers and visitors are kept out of the coordinators' calls, and learn no resident, waiting reserve or email address from them. Also that an interviewer can't read another team's addresses or notes.
+- Who may invite or disable someone, and that only an admin gives out roles.
 - Random fieldwork by three people, against a poll that's kept by hand. It has 1 to 6 attempts, three time zones, calling hours, appointments, late visits, visits taken back, houses started over, added reserves, closings and a house with 100 visits.
 - That the fullest house's visits fit in a request, so that it can be finished or started over.
 - Several people acting at once. Five races of five calls are tried in every order, and in a sample of the ways that they can overlap.
