@@ -44,3 +44,25 @@ I saw each of these. They look deliberate, but could hurt a user. The first two 
 4. **Should a typed time be allowed in the minute of the latest visit, or of a reserve's opening?** After a knock at 10:00:20, a refusal typed as 10:00 is "before this house's latest visit". At a reserve that opened at 10:00:20, it's "before this reserve opened". Only a later minute than the true one is accepted.
 5. **Should changing the time zone during fieldwork leave a record?** It moves the calling hours and the times of day, though the hours are called fixed. After a change from UTC to Dubai, knocks at 9:00 and 11:05 AM UTC had used the morning and afternoon attempts.
 6. **Should there be a way to mend a closed spell that a fast clock dated?** If a poll is reopened while the clock is three hours fast, and the clock is then put right, a visit an hour later gets "The poll was closed at that time." The poll is open, and no house takes a visit until those hours have passed.
+
+## January 8, 2027, at 9f71c00
+The code is the same as for the review above, so its four bugs are still open. I looked where it didn't, with the built server over HTTP and in Chromium, and with the page in scenes.
+- **Earlier releases:** polls saved by bae7378 and 3b48372, including a closed one and a house with 120 visits. I also left a tab open across the upgrade, and tried going back.
+- **Storage:** data files cut short, a folder reached through a link, and two servers on one folder.
+- **Accounts and mail:** repeated invitations, links that were used or whose account was disabled, and ADMIN_EMAIL after a restart. The mail relay refused, hung, and was down across a restart.
+- **Privacy:** leaving the team with a house on the screen, Back after signing out, and what the browser stores.
+- **The page:** leaving or losing the session during a save, a change while a question is open, double taps, and presses before the script has come. Also dragging reserves and choosing a team on a slow network, Progress's sorting and search, and downloading twice.
+- **Size:** 1,800 houses with 50 adults and 12 long notes each, where each list and the spreadsheet took the server under 0.1 seconds. Moving one of 1,999 reserves took about 2 seconds.
+
+I found no new bug. I couldn't try out/backup, since this toolchain lacks the tool that makes it, and I didn't try a browser that's set to another language.
+
+### For the owner to decide
+I saw each of these. None breaks a rule in NOTES.md, but each could hurt a user.
+1. **Should an interview that's waiting for a signal be lost to a later visit?** Ann completes S1 at 10:00 AM, and can't send it. Bo still sees it as not visited, and records Refused at 11:02 AM, as he might on hearing "we've already done this". R1 opens and Ann's form goes. Her interview can never be recorded, so the response rate counts it as a refusal.
+2. **Should a visit that couldn't be sent be remembered once she leaves its screen?** With no signal, Record visit fails and the form asks for the visit's time. She then presses "Where to next", as she would to find the next house. Nothing asks first, and an error takes the list's place. When she opens the house again, the form is blank and "I made this visit earlier" isn't ticked. Recording the knock again saves it as made now, and uses that time of day's attempt. If she had typed nothing, no notice reminds her of the visit.
+3. **Should a pasted cell lose the quotes that a spreadsheet's file puts around it?** They stay in the address, which is fixed once fieldwork starts.
+   - I pasted `"Rose Cottage, Ferry Road"`, a tab and `blue door` into the sample, and `Rose Cottage, Ferry Road` into the reserves. Both were accepted, and when that house refused, it opened as its own reserve.
+   - `"Mill; upper floor";red gate` became the address `"Mill`, with the directions `upper floor";red gate`.
+4. **Should straight and curly apostrophes count as the same?** `1 O'Neil Road` and `1 O’Neil Road` were accepted as a sampled house and a reserve. Which of them gets typed depends on the device.
+5. **Should the team's list tell apart two people with the same name?** With two interviewers called Maria, it offers "Maria" twice and nothing else. Choosing the wrong one lets her read that poll's residents. Nobody's name can be corrected once they've accepted their invitation.
+6. **Should a coordinator be told when an invitation can't be delivered?** When the relay refused the address for good, Invite still succeeded, and only the server's log said that the mail had been given up.
