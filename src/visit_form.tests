@@ -1,9 +1,9 @@
 // Scenes with the day and time that the form asks for, when a visit can't count as made now.
 import test_tabs { BrowserTab, css }
-import server/scenarios { becomes_true, wait }
+import server/scenarios { becomes_true, move_clock, wait }
 import ./doors { record_by_form }
 import ./main { play }
-import ./village { daytime_village, march }
+import ./village { Village, daytime_village, march, started_village }
 
 with scenarios, test_tabs
 
@@ -67,5 +67,89 @@ test "a refusal that's confirmed the next morning is offered the day that it was
     wait(10s)
     tab.click("Give it up")
     expect village.house("S3").visits.is_empty() and tab.value("Day") == "2027-03-01"
+  })
+}
+
+type Asking = she_ticks | she_ticks_with_no_signal | sending_fails | answer_is_late
+
+fn village_today(village: Village) -> Text { "{village.house("S1").now.date}" }
+
+// Has the box ticked for a visit that's made now. An answer that's late takes ten minutes.
+fn bring_about(tab: BrowserTab, asking: Asking) {
+  match asking {
+    :she_ticks | :she_ticks_with_no_signal => tab.click(earlier)
+    :sending_fails => knock_with_no_signal(tab)
+    :answer_is_late => {
+      record_by_form(tab, "Refused")
+      wait(10m)
+      tab.click("Give it up")
+    }
+  }
+}
+
+test "however the box is ticked, Day starts as the village's day of the visit, and stays so" {
+  set_time_limit(5m)
+  asking = each(Asking.all)
+
+  // The screen is opened at 11:50 PM, so these are just before midnight, after it and a day later.
+  pause = each(9m + 45s, 12m, 24h)
+  (zone, phone_is_slow_by) = each(
+    ("Asia/Kathmandu", 0s),
+    ("America/Belem", 20m),
+    ("America/Belem", -20m),
+    ("UTC", 24h),
+    ("UTC", -24h),
+  )
+  play(() => {
+    move_clock(phone_is_slow_by)
+    village = started_village(sampled: 1, reserves: 0, zone: zone)
+    village.wait_until(march(2, 23, 50))
+    tab = village.open_house(village.hire("ann"), "S1")
+    if asking is :she_ticks_with_no_signal | :sending_fails { tab.set_network(:offline) }
+    wait(pause, jumps: 1)
+    wait(3s)
+    true_day = village_today(village)
+    bring_about(tab, asking)
+    offered = tab.value("Day")
+    expect tab.is_checked(earlier)
+    expect offered == true_day or (offered == "" and phone_is_slow_by != 0s)
+
+    // Neither a new day nor another press that fails changes what the form holds.
+    tab.type("Village time", "23:55")
+    tab.hide()
+    wait(24h, jumps: 1)
+    take_phone_out(tab)
+    knock_with_no_signal(tab)
+    wait(1m)
+    expect (tab.value("Day"), tab.value("Village time")) == (offered, "23:55")
+  })
+}
+
+test "ticking the box again offers the new day, unless she has typed one" {
+  (has_typed, asking) = (each(false, true), each(Asking.she_ticks, Asking.sending_fails))
+  play(() => {
+    village = daytime_village()
+    village.wait_until(march(2, 10, 0))
+    tab = village.open_house(village.hire("ann"), "S1")
+    tab.click(earlier)
+    if has_typed { tab.type("Day", "2027-03-01") }
+    tab.click(earlier)
+    village.wait_until(march(3, 10, 0))
+    bring_about(tab, asking)
+    expect tab.value("Day") == if has_typed { "2027-03-01" } else { "2027-03-03" }
+  })
+}
+
+test "an old screen that Back brings up with no signal doesn't offer its old day" {
+  play(() => {
+    village = daytime_village()
+    village.wait_until(march(1, 23, 58))
+    tab = village.open_house(village.hire("ann"), "S1")
+    tab.click("Where to next")
+    tab.set_network(:offline)
+    wait(3m)
+    tab.back()
+    tab.click(earlier)
+    expect tab.value("Day") == ""
   })
 }
