@@ -53,6 +53,7 @@ pub data HouseDetail {
   start_over: StartOverOffer?,  // only for a coordinator
   stage: Stage,
   now: VillageTime,
+  zone: Text,
 }
 
 export query round(user: User, db: State, now: Now, poll_id: Text) -> Round {
@@ -108,6 +109,7 @@ export query one(user: User, db: State, now: Now, poll_id: Text, house_id: Text)
     },
     stage: pass.poll.stage,
     now: clock.time_at(now),
+    zone: pass.poll.settings.zone,
   }
 }
 

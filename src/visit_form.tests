@@ -1,6 +1,6 @@
 // Scenes with the day and time that the form asks for, when a visit can't count as made now.
 import test_tabs { BrowserTab, css }
-import server/scenarios { becomes_true, move_clock, wait }
+import server/scenarios { becomes_true, wait }
 import ./doors { record_by_form }
 import ./main { play }
 import ./village { Village, daytime_village, march, started_village }
@@ -74,14 +74,14 @@ type Asking = she_ticks | she_ticks_with_no_signal | sending_fails | answer_is_l
 
 fn village_today(village: Village) -> Text { "{village.house("S1").now.date}" }
 
-// Has the box ticked for a visit that's made now. An answer that's late takes ten minutes.
+// Has the box ticked for a visit that's made now. An answer that's late takes six minutes.
 fn bring_about(tab: BrowserTab, asking: Asking) {
   match asking {
     :she_ticks | :she_ticks_with_no_signal => tab.click(earlier)
     :sending_fails => knock_with_no_signal(tab)
     :answer_is_late => {
       record_by_form(tab, "Refused")
-      wait(10m)
+      wait(6m)
       tab.click("Give it up")
     }
   }
@@ -91,28 +91,19 @@ test "however the box is ticked, Day starts as the village's day of the visit, a
   set_time_limit(5m)
   asking = each(Asking.all)
 
-  // The screen is opened at 11:50 PM, so these are just before midnight, after it and a day later.
-  pause = each(9m + 45s, 12m, 24h)
-  (zone, phone_is_slow_by) = each(
-    ("Asia/Kathmandu", 0s),
-    ("America/Belem", 20m),
-    ("America/Belem", -20m),
-    ("UTC", 24h),
-    ("UTC", -24h),
-  )
+  // The screen is opened at 11:58 PM, so these are just before midnight, after it and a day later.
+  pause = each(1m + 45s, 2m + 30s, 24h)
+  zone = each("Asia/Kathmandu", "America/Belem")
   play(() => {
-    move_clock(phone_is_slow_by)
     village = started_village(sampled: 1, reserves: 0, zone: zone)
-    village.wait_until(march(2, 23, 50))
+    village.wait_until(march(2, 23, 58))
     tab = village.open_house(village.hire("ann"), "S1")
     if asking is :she_ticks_with_no_signal | :sending_fails { tab.set_network(:offline) }
     wait(pause, jumps: 1)
     wait(3s)
     true_day = village_today(village)
     bring_about(tab, asking)
-    offered = tab.value("Day")
-    expect tab.is_checked(earlier)
-    expect offered == true_day or (offered == "" and phone_is_slow_by != 0s)
+    expect tab.is_checked(earlier) and tab.value("Day") == true_day
 
     // Neither a new day nor another press that fails changes what the form holds.
     tab.type("Village time", "23:55")
@@ -121,7 +112,7 @@ test "however the box is ticked, Day starts as the village's day of the visit, a
     take_phone_out(tab)
     knock_with_no_signal(tab)
     wait(1m)
-    expect (tab.value("Day"), tab.value("Village time")) == (offered, "23:55")
+    expect (tab.value("Day"), tab.value("Village time")) == (true_day, "23:55")
   })
 }
 

@@ -9,6 +9,7 @@ import ../../src/house { Remark }
 import ../../src/village_time { VillageTime }
 import ../../src/visits { Receipt, Report, VisitRow }
 import ./layout { Field }
+import ./village_day { ClockReading }
 
 const longest_delay = 5m
 const too_late = "That was a while ago, so nothing was recorded. Enter the time of this visit."
@@ -19,11 +20,27 @@ pub view VisitForm(poll_id: Text, detail: HouseDetail) {
   live decision = calls.deciding_on(detail.visits)
   var is_earlier = false
   var is_appointment = false
+  var reading: ClockReading? = none
+  var offered_day: time.Date? = none  // Day shows this until she types in it.
+
+  task read_village_clock {
+    restart on detail.now, detail.zone
+
+    @reading = ClockReading { shown: detail.now, zone: detail.zone, read_at: Clock.now() }
+  }
+
+  fn today() -> time.Date? { @reading?.day_at(Clock.now()) }
+
+  // Once the box is ticked, only she changes the day.
+  fn ask_for_time(day: time.Date?) {
+    if not @is_earlier { @offered_day = day }
+    @is_earlier = true
+  }
 
   // If the visit doesn't get through, her next press may be hours away, so it can't count as now.
-  fn send(seen: Seen<List<VisitRow>>, report: Report, may_give_up: Bool) -> Receipt {
+  fn send(seen: Seen<List<VisitRow>>, report: Report, may_give_up: Bool, pressed_on: time.Date?) -> Receipt {
     await Server.visits.record(poll_id, detail.summary.id, seen, report, may_give_up) catch error {
-      if error.kind is not :invalid { @is_earlier = true }
+      if error.kind is not :invalid { ask_for_time(pressed_on) }
       if error.kind is :unreachable { fail CallError { ..error, message: no_connection } }
       fail error
     }
@@ -45,25 +62,25 @@ pub view VisitForm(poll_id: Text, detail: HouseDetail) {
       agreed: village_time_of(agreed_day, agreed_hour),
     }
 
-    (seen, pressed_at) = (@decision.seen, Clock.now())
-    var receipt = await send(seen, report, false)
+    (seen, pressed_at, pressed_on) = (@decision.seen, Clock.now(), today())
+    var receipt = await send(seen, report, false, pressed_on)
     if receipt is :unconfirmed {
       if not await confirm_giving_up(detail.summary.location.address, outcome) { return false }
 
       // A weak signal can hold the question up for hours, and so can a phone that's put away.
       if report.earlier is none and Clock.now() - pressed_at > longest_delay {
-        @is_earlier = true
+        ask_for_time(pressed_on)
         fail calls.invalid(too_late)
       }
 
-      receipt = await send(seen, report, true)
+      receipt = await send(seen, report, true, pressed_on)
     }
 
     toasts.show(describe(receipt), kind: :success)
     true
   }
 
-  // allow(unchecked-edit): This only adds a visit, and suggests today's date for it.
+  // allow(unchecked-edit): This only adds a visit, and suggests a day for it.
   <form
     class="card"
     data-never-store=""
@@ -92,9 +109,16 @@ pub view VisitForm(poll_id: Text, detail: HouseDetail) {
       placeholder="Optional, such as when they're home"
       autocomplete="off"
     />
-    <label><input type="checkbox" checked={edit @is_earlier}/> "I made this visit earlier"</label>
+    <label>
+      <input
+        type="checkbox"
+        checked={@is_earlier}
+        on.change={if checked { ask_for_time(today()) } else { @is_earlier = false }}
+      />
+      "I made this visit earlier"
+    </label>
     <div class="pair" hidden={not @is_earlier}>
-      <Field label="Day" name="day" type="date" value={detail.now.date}/>
+      <Field label="Day" name="day" type="date" value={@offered_day}/>
       <Field label="Village time" name="hour" type="time"/>
     </div>
     <button class.primary={detail.household is not none}>"Record visit"</button>
