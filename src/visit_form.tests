@@ -144,3 +144,37 @@ test "an old screen that Back brings up with no signal doesn't offer its old day
     expect tab.value("Day") == ""
   })
 }
+
+// Only a real browser has fields that can be half typed. Asking for a size moves the test there.
+fn open_in_chromium(village: Village, code: Str) -> BrowserTab {
+  tab = village.open_house(village.coordinator, code)
+  _ = tab.bounding_box("Record visit")
+  tab
+}
+
+fn press_keys(tab: BrowserTab, field: Str, keys: [Str]) {
+  tab.focus(field)
+  for key in keys { tab.press(key) }
+}
+
+fn expect_knock_made_now(village: Village, code: Str) {
+  house = village.house(code)
+  expect house.visits.map(it => (it.outcome, it.at, it.was_recorded_later))
+    == [(:nobody, house.now, false)]
+}
+
+test "half a time or half a day doesn't block a visit once the box is unticked" {
+  set_time_limit(2m)
+  play(() => {
+    village = daytime_village()
+    for (code, field, key) in [("S1", "Village time", "9"), ("S2", "Day", "backspace")] {
+      tab = open_in_chromium(village, code)
+      tab.click(earlier)
+      press_keys(tab, field, [key])
+      tab.click(earlier)
+      record_by_form(tab, "Nobody available")
+      expect not tab.screen().contains("Enter a")
+      expect_knock_made_now(village, code)
+    }
+  })
+}
