@@ -178,3 +178,28 @@ test "half a time or half a day doesn't block a visit once the box is unticked" 
     }
   })
 }
+
+test "no field that has left the screen has a say in a visit, whatever it holds" {
+  set_time_limit(5m)
+  field = each("Day", "Village time", "Agreed day", "Agreed village time")
+  is_half_typed = each(true, false)
+  play(() => {
+    village = daytime_village()
+    tab = open_in_chromium(village, "S1")
+    tab.click("Appointment made")
+    tab.click(earlier)
+    tab.type(field, if field.ends_with("time") { "23:00" } else { "2027-03-09" })
+    if is_half_typed { press_keys(tab, field, ["backspace"]) }
+
+    // This is turned down, and its message mustn't outlast the field.
+    tab.click("Record visit")
+    tab.click(earlier)
+    record_by_form(tab, "Nobody available")
+    expect_knock_made_now(village, "S1")
+    expect not tab.screen().contains("Enter ")
+
+    // The next visit starts afresh.
+    tab.click(earlier)
+    expect (tab.value("Day"), tab.value("Village time")) == ("2027-03-01", "")
+  })
+}
