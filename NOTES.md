@@ -69,6 +69,7 @@ A house is *given up* when it refuses or uses up its required attempts.
 - So is a visit that's recorded as now, which can only happen if the server's clock has been set back.
 - A typed time has no seconds, so it may be in the minute when the poll was closed, or the one when it was reopened. A visit that was made before a closing can be entered after the reopening.
 - If a visit can't be sent, or the question about giving its house up is answered over five minutes late, the form ticks "I made this visit earlier" and asks for its time.
+- With that box unticked, a visit is recorded as made now, whatever its hidden Day and Village time hold.
 - Day starts as the village's day when she ticks that box, or the day on which she pressed Record visit if the form ticks it. A day that she has typed stays until a visit is recorded, even if the box is unticked and ticked again.
 - Day starts empty if the form can't be sure of it. That's when the server's last time, plus what has passed on the phone since, could be on either side of midnight, or when the phone's clock is already on a later day.
 - Someone whose visit is from before the house's latest is told to leave it out, or to have the later visits taken back and enter them all in order.

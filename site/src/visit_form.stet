@@ -48,17 +48,16 @@ pub view VisitForm(poll_id: Text, detail: HouseDetail) {
 
   // Returns false if the interviewer thinks better of giving the house up.
   fn record(
+    earlier: VillageTime?,
     outcome: Outcome,
     note: Remark,
-    day: time.Date?,
-    hour: time.TimeOfDay?,
     agreed_day: time.Date?,
     agreed_hour: time.TimeOfDay?,
   ) -> Bool {
     report = Report {
       outcome,
       note,
-      earlier: if @is_earlier { typed_time(day, hour) } else { none },
+      earlier,
       agreed: village_time_of(agreed_day, agreed_hour),
     }
 
@@ -85,7 +84,9 @@ pub view VisitForm(poll_id: Text, detail: HouseDetail) {
     class="card"
     data-never-store=""
     on.submit={
-      if await record(form) {
+      // A field that's read has to fit, even if it's hidden.
+      earlier = if @is_earlier { some(typed_time(form)) } else { none }
+      if await record(earlier, form) {
         form.reset()
         @is_earlier = false
         @is_appointment = false
