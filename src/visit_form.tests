@@ -145,6 +145,28 @@ test "an old screen that Back brings up with no signal doesn't offer its old day
   })
 }
 
+test "a day that the form can't be sure of starts empty, and is left for her to type" {
+  play(() => {
+    village = daytime_village()
+    wait(50s)
+    village.wait_until(march(1, 23, 58))
+    tab = village.open_house(village.hire("ann"), "S1")
+    tab.set_network(:offline)
+    for _ in 0..2 { tab.click(earlier) }
+
+    // It's 12:00:20 AM, but all that the form has heard is 11:58 PM, 90 seconds ago.
+    wait(90s)
+    knock_with_no_signal(tab)
+    take_phone_out(tab)
+    tab.type("Village time", "00:00")
+    tab.click("Record visit")
+    expect tab.value("Day") == "" and tab.is_visible("Enter the day and time of the visit.")
+    tab.type("Day", "2027-03-02")
+    tab.click("Record visit")
+    expect village.house("S1").visits.map(it => it.at) == [march(2, 0, 0)]
+  })
+}
+
 // Only a real browser has fields that can be half typed. Asking for a size moves the test there.
 fn open_in_chromium(village: Village, code: Str) -> BrowserTab {
   tab = village.open_house(village.coordinator, code)
