@@ -26,6 +26,12 @@ test "a line break in a spreadsheet's cell doesn't become another house" {
   expect read_lines(pasted) fails e and e.message.starts_with("Line 2")
 }
 
+test "a line break in any cell is refused between semicolons too" {
+  first = each(`4 Ferry Road;"blue door`, `4 Ferry Road;dog;"blue door`, `4 Ferry Road; "blue door`)
+  expect read_lines([first, `past the well"`, "5 Ferry Road;red gate"].join("\n")) fails e
+    and e.message == "Line 1 has an unclosed quote. Put each house on one line."
+}
+
 // A spreadsheet puts a cell in quotes if it has a line break, and doubles the quotes inside.
 fn as_copied(cell: Str) -> Text {
   if cell.has('\n') { `"` + cell.replace(`"`, `""`) + `"` } else { cell }

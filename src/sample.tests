@@ -65,6 +65,33 @@ test "a sampled house can't be its own reserve, even if it's pasted with a no-br
   })
 }
 
+test "a pasted cell loses its quotes, and is then checked for repeats" with test_tabs {
+  separator = each(";", "\t")
+  rows = [
+    [`"Mill; upper floor"`, "red gate"],
+    [`"Rose Cottage, Ferry Road"`, `"the ""big"" door; dog"`],
+    [`"The Willows", Ferry Road`, `6" gate; dog`],
+  ]
+
+  play(() => {
+    village = new_village()
+    tab = village.coordinator.open_tab("/polls/{village.id}/setup")
+    tab.paste("New sampled houses", rows.map(row => row.join(separator)).join("\n"))
+    tab.click("Add sampled houses")
+    expect village.plan().sample.map(it => it.location) == [
+      Location { address: "Mill; upper floor", directions: "red gate" },
+      Location { address: "Rose Cottage, Ferry Road", directions: `the "big" door; dog` },
+      Location { address: `"The Willows", Ferry Road`, directions: `6" gate; dog` },
+    ]
+
+    tab.type("New reserves", "Rose Cottage, Ferry Road")
+    tab.click("Add reserves")
+    expect tab.is_visible(
+      "“Rose Cottage, Ferry Road” would be in this poll twice, so nothing was saved."
+    )
+  })
+}
+
 test "a house that's corrected isn't a repeat of itself" {
   location = each(
     Location { address: "MILL", directions: "" },
