@@ -57,3 +57,47 @@ test "a spreadsheet's rows are read as one house each, or else refused" {
     expect read_lines(pasted).map(it => Text(it.address)) == ["Lock", address, "Weir"]
   }
 }
+
+table Piece | text: Str {
+  word      | "Mill"
+  accent    | "é"
+  space     | " "
+  comma     | ","
+  semicolon | ";"
+  tab       | "\t"
+  quote     | `"`
+  new_line  | "\n"
+}
+
+type Pieces = List<Piece> where it.size <= 6
+data SheetCell { pieces: Pieces, is_quoted_anyway: Bool }
+type SheetRow = List<SheetCell> where 1 <= it.size <= 4
+
+fn SheetCell.text(self) -> Text { @pieces.map(it => Text(it.text)).join("") }
+
+// It's left bare only where that can't be misread.
+fn SheetCell.as_written(self) -> Text {
+  needs_quotes = @pieces.any(it => it is :semicolon | :tab | :new_line)
+    or @pieces.first_where(it => it is not :space) == :quote
+  if needs_quotes or @is_quoted_anyway { `"` + @text().replace(`"`, `""`) + `"` } else { @text() }
+}
+
+test "any row reads back as its cells, with either separator, unless one has a line break" (
+  row: SheetRow,
+  has_tabs: Bool,
+) {
+  separator = if has_tabs { "\t" } else { ";" }
+  line = row.map(it => it.as_written()).join(separator)
+  pasted = "Lock\n{line}\nWeir"
+  (address, directions) = (row[0].text(), row[1..].map(it => it.text()).join(separator))
+  if row.any(it => it.pieces.has(:new_line)) {
+    expect read_lines(pasted) fails e and e.message.starts_with("Line 2 has an unclosed quote.")
+  } else if line.is_blank() {
+    expect read_lines(pasted).size == 2
+  } else if address.is_blank() {
+    expect read_lines(pasted) fails e and e.message.starts_with("Line 2 needs an address")
+  } else {
+    expect read_lines(pasted).map(it => (Text(it.address), Text(it.directions)))
+      == [("Lock", ""), (Text(address.trim()), Text(directions.trim())), ("Weir", "")]
+  }
+}
