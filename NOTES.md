@@ -89,6 +89,8 @@ A house is *given up* when it refuses or uses up its required attempts.
 
 ### Houses
 - A poll has up to 2,000 houses, and no address twice. A pasted list with one bad line adds nothing, and that includes a spreadsheet's cell with a line break in it.
+- A pasted line's cells are separated by tabs if it has one that isn't in a quoted cell, and otherwise by semicolons. The first cell is the address, and all the rest are the directions.
+- A cell that's wholly in quotes, with any inside it doubled, is one cell, even with spaces around it. It loses the outer pair, and doubled quotes become single, before lengths and repeats are checked. Other quotes stay. A cell that opens a quote and doesn't close it is taken to have a line break.
 - Two addresses, or two adults' names, are the same if they differ only in case, in the kind or number of spaces between words, or in marks that can't be seen. Accents count, but the dot on a Turkish i doesn't.
 - A house's code is its place in its list, such as S4 in the sample or R2 in the reserves.
 - Reserves that are added after they ran out open at once for the houses that went without, earliest first.

@@ -2,6 +2,8 @@
 
 A fieldwork app for door-to-door pollsters, written in Stet. A coordinator lists a village's sampled houses and its reserves. At each door an interviewer lists the adults, and the server draws the one to interview. She records each visit, and is told which houses have appointments, which to revisit now and when to return to the rest. An unanswered knock only counts within the poll's calling hours, and not ahead of an appointment. A house that refuses or uses up its attempts is *given up*, and the next reserve opens. The coordinator follows every house's standing and the response rate, and can download the houses as a spreadsheet. If the team was at the wrong door, the coordinator can start that house over, which removes its visits.
 
+Houses are typed or pasted one to a line, with any directions after a semicolon or a tab. Commas separate nothing, so a row from a comma-separated file is read as one long address.
+
 NOTES.md has the rules. Drawing a resident needs a connection to the server. A visit can be recorded later, with the time that it was made. The app can't know whether a typed time is true. It only refuses one that doesn't fit what's on record.
 
 The first release didn't keep the times when a poll was closed or a reserve was added. Its polls still open, and their visits stay. But a visit isn't checked against a closed spell that began under that release, or against the addition of a reserve that it saved. A poll from before there were calling hours has midnight to midnight. Once this release has saved calling hours, an appointment or one of those times, going back to a release that lacks them takes a backup.

@@ -9,14 +9,11 @@ pub fn read_lines(text: Str) -> List<Location> {
   var locations = List<Location>()
   for index, line in text.lines() {
     if unicode.trim(line).is_empty() { continue }
-    if line.split('\t').list().any(cell => runs_on(cell)) {
-      fail calls.invalid("Line {index + 1} has an unclosed quote. Put each house on one line.")
-    }
-
-    (first, rest) = line.cut(if line.has('\t') { '\t' } else { ';' })
+    (first, rest) = split_row(line)
+      else fail calls.invalid("Line {index + 1} has an unclosed quote. Put each house on one line.")
     address = Address.of(unicode.trim(first))
       else fail calls.invalid("Line {index + 1} needs an address of up to 100 characters.")
-    directions = Remark.of(unicode.trim(rest else ""))
+    directions = Remark.of(unicode.trim(rest))
       else fail calls.invalid("Keep the directions on line {index + 1} to 300 characters.")
     locations.push(Location { address, directions })
   }
@@ -25,10 +22,54 @@ pub fn read_lines(text: Str) -> List<Location> {
   locations
 }
 
-// A spreadsheet puts quotes around a cell that has a line break, and doubles those inside it. The
-// rest of that cell would pass for another house.
-fn runs_on(cell: Str) -> Bool {
-  cell.strip_prefix(`"`) is some(inside) and not inside.replace(`""`, "").has('"')
+// Returns a line's first cell, and then the others with the separators between them. Returns none
+// if a cell runs on past the line, since the rest of it would pass for another house.
+fn split_row(line: Str) -> (Text, Text)? {
+  separator = if try has_tab_between_cells(line) { '\t' } else { ';' }
+  (first, after_first) = try cut_cell(line, c => c == separator)
+  var others = "", rest = after_first
+  while not rest.is_empty() {
+    (cell, after) = try cut_cell(rest[1..], c => c == separator)
+    others.add("{separator}{cell}")
+    rest = after
+  }
+
+  (first, others.strip_prefix("{separator}") else "")
+}
+
+fn has_tab_between_cells(line: Str) -> Bool? {
+  var rest = line
+  loop {
+    (_, after) = try cut_cell(rest, c => c is ';' | '\t')
+    rest = after.strip_prefix(";") else return not after.is_empty()
+  }
+}
+
+// Returns the first cell, and the rest from its separator on. A spreadsheet puts quotes around a
+// cell that has a separator or a line break, and doubles those inside it.
+fn cut_cell(text: Str, is_separator: fn(Char) -> Bool) -> (Text, Str)? {
+  (bare, after_bare) = unicode.split_prefix_where(text, c => not is_separator(c))
+  if not unicode.trim(bare).starts_with(`"`) { return (bare, after_bare) }
+
+  (indent, opened) = text.cut('"')
+  (inside, closed) = try cut_at_closing_quote(opened else panic("it starts with a quote"))
+  (tail, rest) = unicode.split_prefix_where(closed, c => not is_separator(c))
+  if unicode.trim(tail).is_empty() { return (indent + inside + tail, rest) }
+
+  // It isn't wholly in quotes, so they're part of its text, and have to close before a tab.
+  if inside.has('\t') { none } else { (bare, after_bare) }
+}
+
+// Returns what's before the first quote that isn't doubled, with the others made single, and what's
+// after it.
+fn cut_at_closing_quote(text: Str) -> (Text, Str)? {
+  var inside = "", rest = text
+  loop {
+    (part, some(after)) = rest.cut('"') else return none
+    inside.add(part)
+    rest = after.strip_prefix(`"`) else return (inside, after)
+    inside.push('"')
+  }
 }
 
 // A house that was in a poll twice could be drawn from twice, or be its own reserve. The `others`

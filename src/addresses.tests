@@ -32,6 +32,26 @@ test "a line break in any cell is refused between semicolons too" {
     and e.message == "Line 1 has an unclosed quote. Put each house on one line."
 }
 
+test "lengths are checked without a cell's quotes" {
+  (address, directions) = (`"`.repeat(100), `"`.repeat(300))
+  expect read_lines(`"` + address + address + `";"` + directions + directions + `"`)
+    == [Location { address, directions }]
+  expect read_lines(`"` + "a".repeat(101) + `"`) fails e and e.message.starts_with("Line 1 needs")
+}
+
+test "quotes stay unless they're around a whole cell, and commas separate nothing" {
+  (line, address, directions) = each(
+    (`"Mill" ; "red; gate"; "dog"`, "Mill", "red; gate; dog"),
+    (`Mill;"big; red" door`, "Mill", `"big; red" door`),
+    (`"Mill" or "Lock";a ""big"" door`, `"Mill" or "Lock"`, `a ""big"" door`),
+    (`"Mill","red gate"`, `"Mill","red gate"`, ""),
+    ("Mill;\"rear\"\tgate;\"dog", `Mill;"rear"`, `gate;"dog`),
+  )
+  expect read_lines(line) == [Location { address, directions }]
+}
+
+expect read_lines("\"Mill\t6\" gate") fails e and e.message.contains("unclosed quote")
+
 // A spreadsheet puts a cell in quotes if it has a line break, and doubles the quotes inside.
 fn as_copied(cell: Str) -> Text {
   if cell.has('\n') { `"` + cell.replace(`"`, `""`) + `"` } else { cell }
