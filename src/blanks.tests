@@ -1,10 +1,12 @@
 // A name, an address or a pasted line in which nothing can be seen is empty.
-import calls { Edit }
 import test_tabs { css }
+import unicode
 import server/scenarios
-import ./draws
+import ./addresses
+import ./draws { adults_in }
 import ./main { play }
 import ./sample
+import ./spelling { every_char }
 import ./village { new_village, started_village }
 
 with scenarios
@@ -43,5 +45,42 @@ test "an invisible mark doesn't become a house's address" with test_tabs {
     tab.click("Save")
     expect tab.texts(css(".field-error")) == ["Enter an address of up to 100 characters."]
     expect village.plan().sample.map(it => Text(it.location.address)) == ["Mill", "Lock"]
+  })
+}
+
+test "any space or invisible mark is empty by itself, and stays inside real text" {
+  marks = every_char().filter(c => {
+    "{c}".is_blank() or unicode.is_default_ignorable(c) or unicode.category(c).label == "Cc"
+  })
+
+  for c in marks.filter(it => it is not '\n' | '\t') + ['\u{2800}', '\u{fff9}'] {
+    (nothing, name) = ("{c} {c}".repeat(each(1, 60)), "I{c}da")
+    expect adults_in([copy nothing, copy name]) == [copy name]
+    expect addresses.read_lines("{nothing}\n{name}").map(it => Text(it.address)) == [name]
+    for line in ["{nothing};blue door", "{nothing}\tblue door", "\"{nothing}\""] {
+      expect addresses.read_lines(line) fails e and e.message.starts_with("Line 1 needs")
+    }
+  }
+}
+
+test "each field for a name or an address treats an invisible mark as it does a space"
+    with test_tabs {
+  typed = each(" ", "\u{200f} \u{ad}")
+  (screen, opener, field, button, message) = each(
+    ("/", "New poll", "Name", "Create poll", "Enter a name of up to 80 characters."),
+    ("setup", "", "Name", "Save settings", "Enter a name of up to 80 characters."),
+    ("setup", "Correct Mill", "Address", "Save", "Enter an address of up to 100 characters."),
+    ("/people", "", "Their name", "Invite", "Enter a name of up to 100 characters."),
+  )
+  play(() => {
+    village = new_village()
+    office = village.coordinator
+    office.send(Server.sample.add(village.id, :sampled, "Mill"))
+    tab = office.open_tab(if screen == "setup" { "/polls/{village.id}/setup" } else { screen })
+    if not opener.is_empty() { tab.click(opener) }
+    if screen == "/people" { tab.type("Their email", "ann@example.com") }
+    tab.type(field, typed)
+    tab.click(button)
+    expect tab.texts(css(".field-error")) == [message]
   })
 }

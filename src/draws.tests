@@ -16,6 +16,7 @@ pub fn list_by_form(tab: BrowserTab, names: [Str]) {
 }
 
 pub fn check_adults(names: [Text]) { _ = read_adults(names) }
+pub fn adults_in(names: [Text]) -> List<Text> { read_adults(names).map(it => Text(it)) }
 
 test "a list is tidied, and needs at least one adult and no name twice" {
   expect read_adults([" Ida ", "", "Joel"]) == ["Ida", "Joel"]

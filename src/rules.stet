@@ -2,6 +2,7 @@
 // the data after it.
 import server/private_rows
 import server/saved_state { Tx }
+import ../share/invisible { looks_empty }
 import ./house { House, Visit }
 import ./poll { ClosedSpell, Poll }
 import ./roles { Role }
@@ -57,6 +58,14 @@ pub fn closed_results_are_kept(before: State, after: State) -> Bool {
   })
 
   keeps_lists and keeps_visits
+}
+
+// An earlier release may have saved one that can't, so this isn't in their types. The rules can't
+// read the adults' names, which `listing.draw_from` covers.
+pub fn new_names_can_be_seen(before: State, after: State) -> Bool {
+  after.houses.all_new_values(before.houses, it => it.location.address, it => not looks_empty(it))
+    and after.polls.all_new_values(before.polls, it => it.settings.name, it => not looks_empty(it))
+    and after.names.all_new_values(before.names, it => it, it => not looks_empty(it))
 }
 
 // ## Reserves

@@ -13,7 +13,7 @@ fn houses_at(one: Text, other: Text) -> List<Location> {
   [Location { address: one, directions: "" }, Location { address: other, directions: "" }]
 }
 
-fn every_char() -> List<Char> { List.filled_by(0x110000, n => Char.of(n)).filter_map(c => c) }
+pub fn every_char() -> List<Char> { List.filled_by(0x110000, n => Char.of(n)).filter_map(c => c) }
 
 test "no kind of space makes a second house or adult, and nor does an invisible mark" {
   for c in every_char() {

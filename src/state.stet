@@ -62,6 +62,10 @@ pub State is saved_state.Stored {
     kept_plans = tx.keeps_rule("fieldwork fixes the plan", plans_are_fixed)
     proved require kept_plans
 
+    names_show = rules.new_names_can_be_seen(before, after)
+    kept_names = tx.keeps_rule("a new name or address can be seen", names_show)
+    proved require kept_names
+
     results_are_final = rules.closed_results_are_kept(before, after)
     kept_results = tx.keeps_rule("a closed poll's results don't change", results_are_final)
     proved require kept_results

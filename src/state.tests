@@ -123,6 +123,30 @@ test "fieldwork fixes each house's address, but not its directions" {
   expect directed is none
 }
 
+fn name_invisibly(edit db: State, what: Str) {
+  match what {
+    "house" => edit_house(edit db, "s1", it => { it.location.address = "\u{200e}" })
+    "poll" => edit_poll(edit db, it => { it.settings.name = "\u{200e}" })
+    else => db.names.put("ann", "\u{200e}")
+  }
+}
+
+test "a new name or address can be seen, and one that's already saved may stay" {
+  what = each("house", "poll", "person")
+  var before = village()
+  edit_poll(edit before, it => { it.stage = :planning })
+  expect broken_rule_in(before, "cora", db => name_invisibly(edit db, what))
+    == "a new name or address can be seen"
+
+  name_invisibly(edit before, what)
+  other_change = broken_rule_in(before, "cora", db => {
+    edit_poll(edit db, it => it.team.push("cy"))
+    edit_house(edit db, "s1", it => { it.location.directions = "past the weir" })
+  })
+
+  expect other_change is none
+}
+
 test "a closed poll's results don't change" {
   rule = "a closed poll's results don't change"
   var closed = village()
