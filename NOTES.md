@@ -27,6 +27,7 @@ A house is *given up* when it refuses or uses up its required attempts.
 17. Only a coordinator starts a house over, and only during fieldwork.
 18. A house that's started over loses all of its visits or none, and no other house's visits change.
 19. Once the form asks when a visit was made, only the interviewer changes that day and time.
+20. No house or adult is added with nothing visible as its address or name.
 
 ### Who may see and do what
 - **A visitor** can only sign in. Nobody joins without an invitation.
@@ -91,6 +92,7 @@ A house is *given up* when it refuses or uses up its required attempts.
 - A poll has up to 2,000 houses, and no address twice. A pasted list with one bad line adds nothing, and that includes a spreadsheet's cell with a line break in it.
 - A pasted line's cells are separated by tabs if it has one that isn't in a quoted cell, and otherwise by semicolons. The first cell is the address, and all the rest are the directions.
 - A cell that's wholly in quotes, with any inside it doubled, is one cell, even with spaces around it. It loses the outer pair, and doubled quotes become single, before lengths and repeats are checked. Other quotes stay. A cell that opens a quote and doesn't close it is taken to have a line break.
+- A name, an address or a pasted line is empty if it has only spaces and marks that can't be seen, which include control characters and a blank Braille cell. That goes for a poll's name and a person's too. Such marks inside real text stay, and so does a name or an address that's already saved, whose house can still have its directions corrected.
 - Two addresses, or two adults' names, are the same if they differ only in case, in the kind or number of spaces between words, or in marks that can't be seen. Accents count, but the dot on a Turkish i doesn't.
 - A house's code is its place in its list, such as S4 in the sample or R2 in the reserves.
 - Reserves that are added after they ran out open at once for the houses that went without, earliest first.

@@ -1,17 +1,20 @@
 // Reads the houses that a coordinator has typed, or pasted from a spreadsheet.
 import calls
 import unicode
+import ../share/invisible { looks_empty }
 import ./house { Address, Location, Remark }
 import ./spelling
 
 // Each line is an address, which may be followed by a tab or a semicolon and then directions.
 pub fn read_lines(text: Str) -> List<Location> {
+  claim if succeeds { every location in result { not looks_empty(location.address) } }
+
   var locations = List<Location>()
   for index, line in text.lines() {
-    if unicode.trim(line).is_empty() { continue }
+    if looks_empty(line) { continue }
     (first, rest) = split_row(line)
       else fail calls.invalid("Line {index + 1} has an unclosed quote. Put each house on one line.")
-    address = Address.of(unicode.trim(first))
+    address = address_in(first)
       else fail calls.invalid("Line {index + 1} needs an address of up to 100 characters.")
     directions = Remark.of(unicode.trim(rest))
       else fail calls.invalid("Keep the directions on line {index + 1} to 300 characters.")
@@ -20,6 +23,11 @@ pub fn read_lines(text: Str) -> List<Location> {
 
   if locations.is_empty() { fail calls.invalid("Enter at least one address.") }
   locations
+}
+
+fn address_in(cell: Str) -> Address? {
+  trimmed = unicode.trim(cell)
+  if looks_empty(trimmed) { none } else { Address.of(trimmed) }
 }
 
 // Returns a line's first cell, and then the others with the separators between them. Returns none

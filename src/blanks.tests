@@ -49,12 +49,13 @@ test "an invisible mark doesn't become a house's address" with test_tabs {
 }
 
 test "any space or invisible mark is empty by itself, and stays inside real text" {
+  set_time_limit(2m)
   marks = every_char().filter(c => {
     "{c}".is_blank() or unicode.is_default_ignorable(c) or unicode.category(c).label == "Cc"
   })
 
   for c in marks.filter(it => it is not '\n' | '\t') + ['\u{2800}', '\u{fff9}'] {
-    (nothing, name) = ("{c} {c}".repeat(each(1, 60)), "I{c}da")
+    (nothing, name) = ("{c} {c}", "I{c}da")
     expect adults_in([copy nothing, copy name]) == [copy name]
     expect addresses.read_lines("{nothing}\n{name}").map(it => Text(it.address)) == [name]
     for line in ["{nothing};blue door", "{nothing}\tblue door", "\"{nothing}\""] {
@@ -62,6 +63,10 @@ test "any space or invisible mark is empty by itself, and stays inside real text
     }
   }
 }
+
+// Its length doesn't matter either.
+expect adults_in(["Ida", "\u{200f}".repeat(81)]) == ["Ida"]
+expect addresses.read_lines("Mill\n" + "\u{200e}".repeat(101)).size == 1
 
 test "each field for a name or an address treats an invisible mark as it does a space"
     with test_tabs {

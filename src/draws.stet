@@ -3,6 +3,7 @@ import calls
 import unicode
 import server/backend { After, Tx, User }
 import server/private_rows { Private }
+import ../share/invisible { looks_empty }
 import ./access
 import ./account
 import ./listing { AdultName, Adults, Draw, Listing }
@@ -71,7 +72,7 @@ fn read_adults(typed: [Text]) -> Adults {
     invariant every name in names { seen.has(spelling.key(name)) }
 
     trimmed = unicode.trim(line)
-    if trimmed.is_empty() { continue }
+    if looks_empty(trimmed) { continue }
     name = AdultName.of(trimmed) else fail calls.invalid("Keep each name to 80 characters.")
     if not seen.add(spelling.key(name)) {
       fail calls.invalid(
@@ -87,7 +88,7 @@ fn read_adults(typed: [Text]) -> Adults {
 }
 
 spec fn names_in(typed: [Text]) -> [Text] {
-  typed.map(line => Text(unicode.trim(line))).filter(name => not name.is_empty())
+  typed.map(line => Text(unicode.trim(line))).filter(name => not looks_empty(name))
 }
 
 spec fn are_distinct(names: [AdultName]) -> Bool {

@@ -3,6 +3,7 @@ import calls { Edit }
 import text_search
 import tzdata
 import server/backend { Staff, Tx, User }
+import ../share/invisible { looks_empty }
 import ../share/terms { Stage }
 import ./access
 import ./poll { Poll, Settings }
@@ -23,6 +24,7 @@ export query one(user: User, db: State, poll_id: Text) -> PollSummary {
 }
 
 export mutation create(_: Staff, edit db: State, edit tx: Tx, settings: Settings) -> Text {
+  check_name(settings.name)
   check_zone(settings.zone)
   id = tx.new_id()
   db.polls.insert(id, Poll { settings })
@@ -37,6 +39,7 @@ export mutation change_settings(
 ) -> Settings {
   var saved = access.poll_to_coordinate(db, staff, poll_id)
   settings = change.over(saved.settings)
+  if settings.name != saved.settings.name { check_name(settings.name) }
   check_zone(settings.zone)
   if saved.stage is not :planning
       and settings.required_attempts != saved.settings.required_attempts {
@@ -59,6 +62,12 @@ export mutation change_settings(
 // Zones' names have underscores where people type spaces.
 export query time_zones(_: Staff, search: Text) -> List<Text> {
   tzdata.names().filter(name => text_search.contains(name, search.trim().replace(" ", "_")))
+}
+
+fn check_name(name: Str) {
+  if looks_empty(name) {
+    fail calls.invalid("Enter a name of up to 80 characters.", field: "name")
+  }
 }
 
 fn check_zone(name: Str) {

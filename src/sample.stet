@@ -2,6 +2,7 @@
 import calls { Edit, Seen }
 import server/backend { Staff, Tx }
 import ../share/calling_hours { CallingHours }
+import ../share/invisible { looks_empty }
 import ../share/ordering
 import ../share/terms
 import ./access
@@ -79,6 +80,7 @@ fn insert_houses(
   locations: [Location],
   added_at: Moment?,
 ) -> List<Text> {
+  proved require every location in locations { not looks_empty(location.address) }
   claim only_gained_houses(old houses, houses, poll_id, added_at)
 
   var ids = List<Text>()
@@ -91,13 +93,15 @@ fn insert_houses(
   ids
 }
 
-// The houses that were there are as they were, and the new ones are this poll's, with no visits.
+// The houses that were there are as they were, and the new ones are this poll's, with an address
+// that can be seen and no visits.
 spec fn only_gained_houses(was: Houses, now: Houses, poll_id: Text, added_at: Moment?) -> Bool {
   every key: HouseKey {
     identical(now.row(key), was.row(key))
       or (was.row(key) is none
         and key.0 == poll_id
         and now.row(key) is some(added)
+        and not looks_empty(added.location.address)
         and added.visits.is_empty()
         and added.added_at == added_at)
   }
@@ -112,6 +116,10 @@ export mutation correct(
 ) -> Location {
   saved = access.house_to_coordinate(db, staff, poll_id, house_id)
   location = change.over(saved.location)
+  if location.address != saved.location.address and looks_empty(location.address) {
+    fail calls.invalid("Enter an address of up to 100 characters.", field: "address")
+  }
+
   has_started = access.poll_to_coordinate(db, staff, poll_id).stage is not :planning
   if has_started and location.address != saved.location.address {
     fail calls.invalid(

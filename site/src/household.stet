@@ -2,16 +2,17 @@
 import icons { Icon }
 import widgets/dialog
 import widgets/toasts
+import ../../share/invisible { looks_empty }
 import ../../src/doors { Household }
 import ../../src/draws
 
 pub view ListingForm(poll_id: Text, house_id: Text) {
   var names: List<Text> = ["", ""]
-  live adults = @names.filter(name => not name.is_blank())
+  live adults = @names.filter(name => not looks_empty(name))
 
   // There's always an empty line for the next adult.
   fn keep_a_spare_line() {
-    if @names.last()?.is_blank() != true { @names.push("") }
+    if not looks_empty(@names.last() else "") { @names.push("") }
   }
 
   <form class="card" data-never-store="" on.submit={await draw(poll_id, house_id, @adults)}>
