@@ -11,8 +11,8 @@ import ./main { play }
 import ./poll { AttemptCount }
 import ./sample
 import ./tallies { Rate }
-import ./village { Village, made_at, march, started_village }
-import ./visits { Report }
+import ./village { Village, daytime_village, made_at, march, started_village }
+import ./visits { Receipt, Report }
 
 with scenarios
 
@@ -102,6 +102,50 @@ test "the minute of the draw will do, even if the reserve opened and was knocked
     expect ann.send(village.recording("R1", made_at(:completed, 10, 59))) fails e
       and e.message == before_draw
     expect ann.send(village.recording("R1", made_at(:completed, 11, 0))) == :completed
+  })
+}
+
+test "a typed time may be in the minute of the latest visit, or of its reserve's opening" {
+  play(() => {
+    village = daytime_village()
+    ann = village.hire("ann")
+    wait(1h + 10s)
+    village.list_adults(ann, "S2", ["Ida", "Joel"])
+    wait(10s)
+    for code in ["S1", "S2"] { village.record(ann, code, :nobody) }
+    village.record(ann, "S3", :refused)
+    village.wait_until(march(1, 11, 0))
+
+    for (code, outcome, reason, receipt) in [
+      ("S1", Outcome.refused, before_latest, Receipt.replaced("2 Weir Lane")),
+      ("S2", Outcome.completed, before_draw, Receipt.completed),
+      ("R1", Outcome.nobody, "That's before this reserve opened.", Receipt.unanswered(true)),
+    ] {
+      expect ann.send(village.recording(code, made_at(outcome, 9, 59))) fails e
+        and e.message == reason
+      expect ann.send(village.recording(code, made_at(outcome, 10, 0))) == receipt
+      expect village.house(code).visits.all(it => it.at == march(1, 10, 0))
+    }
+
+    expect village.house("S1").visits.map(it => it.outcome) == [:nobody, :refused]
+    expect village.house("R1").summary.attempts == [:morning]
+    expect village.response_rate() == Rate { completed: 1, houses: 5 }
+  })
+}
+
+test "a typed time may be in the minute when fieldwork started" {
+  play(() => {
+    wait(40s)
+    village = daytime_village()
+    ann = village.hire("ann")
+    village.wait_until(march(1, 10, 0))
+    expect ann.send(village.recording("S1", made_at(:nobody, 8, 59))) fails e
+      and e.message == "That's before fieldwork started."
+    for is_attempt in [true, false] {
+      expect ann.send(village.recording("S1", made_at(:nobody, 9, 0))) == :unanswered(is_attempt)
+    }
+
+    expect village.house("S1").summary.attempts == [:morning]
   })
 }
 
