@@ -136,7 +136,9 @@ pub fn CardBox.visit(
   }
 
   earliest = card.entries.last()?.at else (card.opened_at else 0)
-  if not @is_open(position) or at < earliest or at > @now { return false }
+  if at.floor_div(60) < earliest / 60 { return false }
+  at = max(at, earliest)
+  if not @is_open(position) or at > @now { return false }
   if @was_closed_all_minute(at) { return false }
 
   if outcome is :appointment and not @may_agree(card, at, agreed) { return false }

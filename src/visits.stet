@@ -88,6 +88,13 @@ export mutation record(
       and db.houses.differs_only_at(old db.houses, key)
   }
 
+  // A typed time is never moved out of its minute to make it fit.
+  claim if succeeds and result is not :unconfirmed and report.earlier is some(typed) {
+    (old db).polls.row(poll_id) is some(saved)
+      and db.houses.row(key)?.visits.last() is some(added)
+      and shows_as(saved, added.at, typed)
+  }
+
   // Making an appointment gives no house up and opens no reserve, and no visit changes a resident.
   claim if succeeds and report.outcome is :appointment {
     result is :appointed
@@ -322,17 +329,27 @@ spec fn is_added(before: State, after: State, key: HouseKey, report: Report, now
     and added.at == reported_time(before, key, report, now)
 }
 
-// An interview that's typed in the minute of its draw isn't put ahead of that draw.
+// A typed time isn't put ahead of anything in its minute that the visit has to follow.
 spec fn reported_time(db: State, key: HouseKey, report: Report, now: Moment) -> Moment? {
   typed = report.earlier else return now
-  clock = (try db.polls.row(key.0)).clock()
-  if report.outcome is :completed
-      and drawn_at(db, key) is some(drawn)
-      and typed == clock.time_at(drawn) {
-    return max(drawn, clock.moment_of(typed))
-  }
+  (saved, home) = (try db.polls.row(key.0), try db.houses.row(key))
+  lost = if saved.opened_for(key.1) is some(id) { db.houses.row((key.0, id)) } else { none }
+  start = time_after(saved, typed, saved.started_at)
+  addition = time_after(saved, typed, home.added_at)
+  need = time_after(saved, typed, lost?.visits.last()?.recorded_at)
+  latest = time_after(saved, typed, home.visits.last()?.at)
+  at = max(max(start, latest), max(addition, need))
+  if report.outcome is :completed { max(at, time_after(saved, typed, drawn_at(db, key))) } else { at }
+}
 
-  clock.moment_of(typed)
+spec fn time_after(saved: Poll, typed: VillageTime, event: Moment?) -> Moment {
+  at = saved.clock().moment_of(typed)
+  if event is some(then) and shows_as(saved, then, typed) { max(at, then) } else { at }
+}
+
+// A time that the clocks skip shows as the one that it moves forward to.
+spec fn shows_as(saved: Poll, at: Moment, typed: VillageTime) -> Bool {
+  saved.clock().time_at(at) == saved.clock().time_at(saved.clock().moment_of(typed))
 }
 
 spec fn would_give_up(db: State, key: HouseKey, report: Report, now: Moment) -> Bool {
