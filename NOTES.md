@@ -18,7 +18,7 @@ A house is *given up* when it refuses or uses up its required attempts.
 8. A visit is recorded in the name of whoever recorded it, and is never edited. Only the latest at a house can be taken back, by that person or a coordinator, and not if it gave the house up. The only other way to remove a visit is to start its house over, and not if the house is given up.
 9. Nothing in the app tells anyone to record a visit at a time when it wasn't made.
 10. A visit that the app turns down changes nothing: not the resident, the attempts or the reserves.
-11. A house's visits are in order of time. None is dated in the future, before fieldwork started, before its reserve opened, or in a minute throughout which its poll was closed. A reserve opens when it's added or when the house that it replaces is recorded as given up, whichever is later.
+11. A house's visits are in order of time, and a typed time is never moved out of its minute to make it fit. No visit is dated in the future, before fieldwork started, before its reserve opened, or in a minute throughout which its poll was closed. A reserve opens when it's added or when the house that it replaces is recorded as given up, whichever is later.
 12. A visit's time of day is the one that the village's clocks showed when it was made.
 13. While a poll is closed, its houses in play and its response rates don't change.
 14. Nothing is ever redated, even if the server's clock was wrong.
@@ -68,14 +68,15 @@ A house is *given up* when it refuses or uses up its required attempts.
 ### Visits recorded later
 - A visit can be recorded later, with the time that it was made. That's refused if it breaks rule 6 or 11.
 - So is a visit that's recorded as now, which can only happen if the server's clock has been set back.
-- A typed time has no seconds, so it may be in the minute when the poll was closed, or the one when it was reopened. A visit that was made before a closing can be entered after the reopening.
+- A typed time has no seconds, so it may be in the minute of the house's latest visit, of its reserve's opening or of the start of fieldwork. It counts as made at the latest of those in that minute, or at the draw for an interview, if that's later still. It's listed after the earlier visits, and shows the typed minute.
+- It may also be in the minute when the poll was closed, or the one when it was reopened. A visit that was made before a closing can be entered after the reopening.
 - If a visit can't be sent, or the question about giving its house up is answered over five minutes late, the form ticks "I made this visit earlier" and asks for its time.
 - With that box unticked, a visit is recorded as made now, whatever its hidden Day and Village time hold.
 - Day starts as the village's day when she ticks that box, or the day on which she pressed Record visit if the form ticks it. A day that she has typed stays until a visit is recorded, even if the box is unticked and ticked again.
 - Day starts empty if the form can't be sure of it. That's when the server's last time, plus what has passed on the phone since, could be on either side of midnight, or when the phone's clock is already on a later day.
 - Someone whose visit is from before the house's latest is told to leave it out, or to have the later visits taken back and enter them all in order.
 - A refusal or an unanswered visit may be dated before the house's draw. An interview that's refused for being before it leaves the draw standing.
-- When the village's clocks go back, a typed time that they show twice is taken as the first. When they go forward, one that they skip moves forward with them.
+- When the village's clocks go back, a typed time that they show twice is taken as the first, unless the visit has to follow something that they showed in that minute the second time. When they go forward, one that they skip moves forward with them.
 
 ### Starting a house over
 - A coordinator gets "Start this house over" during fieldwork, at a house that has visits. At one that's given up, the button is disabled and says why. A completed house can be started over.

@@ -7,7 +7,9 @@ import ./spelling
 
 // Each line is an address, which may be followed by a tab or a semicolon and then directions.
 pub fn read_lines(text: Str) -> List<Location> {
-  claim if succeeds { every location in result { not looks_empty(location.address) } }
+  claim if succeeds {
+    every location in result { not looks_empty(location.address) }
+  }
 
   var locations = List<Location>()
   for index, line in text.lines() {

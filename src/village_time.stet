@@ -48,3 +48,21 @@ pub fn VillageClock.moment_of(self, shown: VillageTime) -> Moment {
     :unique(at) | :ambiguous(at, _) | :skipped(_, at) => at
   }
 }
+
+// A typed time has no seconds, so it's taken to follow any of these events that are in its minute.
+pub fn VillageClock.latest_in_minute(self, typed: VillageTime, events: [Moment?]) -> Moment {
+  spec start = @moment_of(typed)
+  claim result >= start and @time_at(result) == @time_at(start)
+  claim result == start or events.has(some(result))
+  claim every event in events {
+    if event is some(then) and @time_at(then) == @time_at(start) { result >= then }
+  }
+
+  var at = @moment_of(typed)
+  minute = @time_at(at)
+  for event in events {
+    if event is some(then) and @time_at(then) == minute { at = max(at, then) }
+  }
+
+  at
+}

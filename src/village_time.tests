@@ -22,3 +22,15 @@ test "a time that the clocks repeat is the first, and one that they skip moves f
   expect berlin.time_at(utc("2027-10-31T01:30")) == shown(10, 31, 2, 30)
   expect berlin.time_at(berlin.moment_of(shown(3, 28, 2, 30))) == shown(3, 28, 3, 30)
 }
+
+test "a typed time follows an event that the clocks showed in its minute, even as they change" {
+  berlin = VillageClock("Europe/Berlin")
+  (typed, event) = each(
+    (shown(10, 31, 2, 30), utc("2027-10-31T00:30")),
+    (shown(10, 31, 2, 30), utc("2027-10-31T01:30")),
+    (shown(3, 28, 2, 30), utc("2027-03-28T01:30")),
+  )
+  events: List<Moment?> = [event + 10s, event + 59_999ms, none, event + 20s, event + 1m]
+  expect berlin.latest_in_minute(typed, events) == event + 59_999ms
+  expect berlin.latest_in_minute(typed, [event - 1ms, event + 1m]) == berlin.moment_of(typed)
+}

@@ -147,7 +147,7 @@ fn check_outcome(saved: Poll, door: Door, outcome: Outcome) {
 
 fn new_visit(db: State, pass: Pass, door: Door, report: Report, tx: Tx) -> Visit {
   clock = pass.poll.clock()
-  at = visit_time(clock, door, report, tx.now)
+  at = visit_time(db, pass, door, report, tx.now)
 
   // Even a visit that's recorded as now may not fit, if the server's clock has been set back.
   if time_refusal(db, pass, door, at, tx.now) is some(reason) { fail calls.invalid(reason) }
@@ -196,14 +196,25 @@ fn new_appointment(
 }
 
 // Fails if the visit is an interview from before the draw.
-fn visit_time(clock: VillageClock, door: Door, report: Report, now: Moment) -> Moment {
-  at = report.earlier.map(typed => clock.moment_of(typed)) else now
-  drawn_at = door.listing?.listed_at else return at
-  if report.outcome is not :completed or at >= drawn_at { return at }
+fn visit_time(db: State, pass: Pass, door: Door, report: Report, now: Moment) -> Moment {
+  spec key = (pass.poll_id, door.id)
+  claim if succeeds
+      and db.polls.row(key.0) == pass.poll
+      and db.houses.row(key) == door.house
+      and drawn_at(db, key) == door.listing?.listed_at {
+    result == reported_time(db, key, report, now)
+  }
 
-  // A typed time has no seconds, so the draw's minute is taken as the draw itself. That also puts
-  // the interview after whatever led to the draw in that minute, such as its reserve opening.
-  if report.earlier == clock.time_at(drawn_at) { return drawn_at }
+  draw = if report.outcome is :completed { door.listing?.listed_at } else { none }
+  at = report.earlier.map(typed => pass.poll.clock().latest_in_minute(typed, [
+    pass.poll.started_at,
+    door.house.added_at,
+    reserve_needed_at(db, pass, door.id),
+    door.house.visits.last()?.at,
+    draw,
+  ])) else now
+
+  if not is_before(at, draw) { return at }
   fail calls.invalid(
     "That's before this house's resident was drawn. Only an interview made after the draw counts."
   )
@@ -339,7 +350,11 @@ spec fn reported_time(db: State, key: HouseKey, report: Report, now: Moment) -> 
   need = time_after(saved, typed, lost?.visits.last()?.recorded_at)
   latest = time_after(saved, typed, home.visits.last()?.at)
   at = max(max(start, latest), max(addition, need))
-  if report.outcome is :completed { max(at, time_after(saved, typed, drawn_at(db, key))) } else { at }
+  if report.outcome is :completed {
+    max(at, time_after(saved, typed, drawn_at(db, key)))
+  } else {
+    at
+  }
 }
 
 spec fn time_after(saved: Poll, typed: VillageTime, event: Moment?) -> Moment {

@@ -38,7 +38,12 @@ pub view VisitForm(poll_id: Text, detail: HouseDetail) {
   }
 
   // If the visit doesn't get through, her next press may be hours away, so it can't count as now.
-  fn send(seen: Seen<List<VisitRow>>, report: Report, may_give_up: Bool, pressed_on: time.Date?) -> Receipt {
+  fn send(
+    seen: Seen<List<VisitRow>>,
+    report: Report,
+    may_give_up: Bool,
+    pressed_on: time.Date?,
+  ) -> Receipt {
     await Server.visits.record(poll_id, detail.summary.id, seen, report, may_give_up) catch error {
       if error.kind is not :invalid { ask_for_time(pressed_on) }
       if error.kind is :unreachable { fail CallError { ..error, message: no_connection } }
@@ -54,12 +59,7 @@ pub view VisitForm(poll_id: Text, detail: HouseDetail) {
     agreed_day: time.Date?,
     agreed_hour: time.TimeOfDay?,
   ) -> Bool {
-    report = Report {
-      outcome,
-      note,
-      earlier,
-      agreed: village_time_of(agreed_day, agreed_hour),
-    }
+    report = Report { outcome, note, earlier, agreed: village_time_of(agreed_day, agreed_hour) }
 
     (seen, pressed_at, pressed_on) = (@decision.seen, Clock.now(), today())
     var receipt = await send(seen, report, false, pressed_on)
