@@ -1,9 +1,7 @@
 # Notes
 
 ## Open questions
-The ticket for starting a house over says that it's then "as if nobody had been there". In two cases that clashes with a rule below, which the ticket doesn't name, so the rule is kept.
-- **Should a house that's given up be started over?** Today it can't be, even if the team was at the wrong door. Its reserve never closes (rule 3), so the house would be in play beside its own replacement, and could open a second. The visit that gave it up is never removed (rule 8), so the same goes for a house that's still waiting for a reserve.
-- **Should starting over clear the adults and the chosen resident?** Today they stay (rule 1), even if they were listed at the wrong door or for practice. Otherwise starting over would be a way to redraw.
+None.
 
 ## Rules that always hold
 A house is *given up* when it refuses or uses up its required attempts.
@@ -79,11 +77,11 @@ A house is *given up* when it refuses or uses up its required attempts.
 - When the village's clocks go back, a typed time that they show twice is taken as the first, unless the visit has to follow something that they showed in that minute the second time. When they go forward, one that they skip moves forward with them.
 
 ### Starting a house over
-- A coordinator gets "Start this house over" during fieldwork, at a house that has visits. At one that's given up, the button is disabled and says why. A completed house can be started over.
+- A coordinator gets "Start this house over" during fieldwork, at a house that has visits. At one that's given up, the button is disabled and says why, even if the team was at the wrong door or no reserve has opened for it. A completed house can be started over.
 - It asks first, with the address and the number of visits. If a resident has been drawn, it adds that they stay.
 - It's refused if the visits have changed since the question was asked. A change from before that doesn't stop it.
 - The visits and their notes go, whoever recorded them, and count in no figure. So the house is "Not visited", with no attempt used, no rest to wait out and no appointment. It may have three appointments and 100 visits again.
-- The house keeps its code, address, directions, adults and resident. A reserve still replaces the same house, and keeps the time that it opened.
+- The house keeps its code, address, directions, adults and resident, even if they were listed at the wrong door or for practice. A reserve still replaces the same house, and keeps the time that it opened.
 - A new visit may be dated before the ones that were removed, within rules 6 and 11.
 
 ### The response rate

@@ -8,6 +8,24 @@ NOTES.md has the rules. Drawing a resident needs a connection to the server. A v
 
 The first release didn't keep the times when a poll was closed or a reserve was added. Its polls still open, and their visits stay. But a visit isn't checked against a closed spell that began under that release, or against the addition of a reserve that it saved. A poll from before there were calling hours has midnight to midnight. Once this release has saved calling hours, an appointment or one of those times, going back to a release that lacks them takes a backup.
 
+## Limits
+At the door:
+- **A visit that couldn't be sent is forgotten if she leaves its screen,** or if the poll is closed in the meantime. When she enters it again she has to tick "I made this visit earlier" herself, or it's saved as made now.
+- **An interview that's waiting for a signal is lost if a teammate gives the house up first.** It can never be recorded, and the house counts as a refusal or as never reached.
+- **Day relies on the phone's clock** to tell how long it has been without a signal. It starts empty on a phone whose clock is already on a later day, or whose browser doesn't know the village's time zone. It can be a day early if the clock is set back while there's no signal, or is a few seconds slow just after midnight.
+
+Starting a house over:
+- **A house that's given up is never started over,** even if the team was at the wrong door. Three knocks can give a house up on its first day.
+- **The adults and the chosen resident stay,** even if they were listed for practice. The spreadsheet goes on counting those adults.
+- **The question only counts the visits.** It doesn't say that one of them is an interview, and nothing brings that back.
+
+Setting up:
+- **Straight and curly apostrophes are different.** So `1 O'Neil Road` and `1 O’Neil Road` can both be in a poll, and one adult can be listed twice in that way.
+- **Changing the time zone during fieldwork leaves no record,** though it moves the calling hours and the times of day.
+- **The team's list doesn't tell apart two people with the same name,** and whoever is chosen can read that poll's residents. A name can't be corrected once its invitation is accepted, so invite them under names that differ.
+- **Nobody is told when an invitation can't be delivered.** Only the server's log says so.
+- **A closed spell that a fast clock dated can't be mended.** See "The server needs the right time", below.
+
 ## Starting it
 It needs Node 22.15 or later.
 
@@ -20,9 +38,10 @@ Open http://127.0.0.1:8081 and sign in. Invite interviewers under People, whose 
     stet accept                      # records the saved types, after they change
 
 ## What's proved
-The proofs are about the server, and about calls that don't panic. They trust Stet's store, sign-in, random numbers, Unicode tables and time zones. Two gaps run through all of them:
+The proofs are about the server, and about calls that don't panic. They trust Stet's store, sign-in, random numbers, Unicode tables and time zones. Three gaps run through all of them:
 - **The page is only tested.** The proofs start from what it sends, which they take to be what the person meant.
 - **Reading a typed time is only tested,** as is finding a poll's time zone and the village's day. Every rule about an appointment's time, or a visit that's recorded later, relies on that.
+- **Which characters can't be seen is only tested.** The rules about names and addresses share that test with the code.
 
 ### Of every change that the server can save
 These are checked again at each save. They say nothing of what an earlier release saved.
@@ -31,6 +50,7 @@ These are checked again at each save. They say nothing of what an earlier releas
 - Once fieldwork starts, its start, the sample, the reserves' order, every house's address, the number of attempts and the calling hours are fixed. More reserves can only go at the end. The time zone isn't fixed, and the calling hours follow it.
 - While a poll is closed, its sample, its reserves, its line for reserves and its houses' visits don't change. So nor do its response rates.
 - Only a coordinator changes a poll's settings, stage, team or addresses.
+- A new or changed address has something in it that can be seen, and so does a new or changed name of a poll or a user.
 - Adults are only listed, and visits only recorded, during fieldwork and by the poll's team or a coordinator. The house has to be *in play*, which means sampled or an open reserve, and neither completed nor given up.
 - The server's clock dates the start of fieldwork, a reserve that's added after that, a draw, the recording of a visit, a closing and a reopening.
 - Each spell when a poll was closed is saved as it ends, and is never changed or removed.
@@ -48,10 +68,11 @@ These are checked again at each save. They say nothing of what an earlier releas
 
 ### Of today's calls
 A call that's added later needs its own proofs.
-- **The draw** is one random number, which gives each listed adult the same chance. Everyone who was sent is listed, and no name twice. Which spellings count as the same name is only tested.
+- **The draw** is one random number, which gives each listed adult the same chance. Every name that was sent is listed, unless nothing in it can be seen, and none twice. No draw is made with a name that can't be seen. Which spellings count as the same name is only tested.
 - **The resident** who's drawn is the one who's saved, and the one who's sent for the house's screen and its card. No call can save a made-up draw, though a new one could draw several times and pick.
 - **A list of adults** whose names pass their checks is accepted wherever the rules above allow one. It's drawn from unless another came first.
 - **A visit** that fits the rules above is accepted, if the screen is up to date. It's saved with the outcome, note and times that were sent, and changes no resident. One that's turned down changes no poll, house or resident.
+- **A typed time** is saved in the minute that the village's clocks show for it. If the start of fieldwork, the reserve's opening, the house's latest visit or an interview's draw is later in that minute, the visit counts as made at the latest of them, and so isn't refused for being before them.
 - **A house is only given up after asking.** Until the caller agrees, nothing changes, and she's asked about no other visit.
 - **Taking a visit back** removes just that one.
 - **Starting a house over** removes all of its visits and changes nothing else, there or at any other house. If it's turned down, nothing changes.
@@ -72,10 +93,11 @@ The compiler also checks that only two functions look inside a saved list of res
 
 ## What's only tested
 - That the draw's spread over 1,400 houses is even, and that good names pass their checks.
-- Which spellings count as the same name or address, that a poll has no house twice, and reading a pasted list.
+- Which spellings count as the same name or address, that a poll has no house twice, and reading a pasted list, with its quotes and either separator.
 - Finding a poll's time zone and the village's day, and turning a typed time into an instant, even when the clocks change.
 - That a good change to a poll, or taking a visit back, is accepted, and what people are told after any call.
 - That taking visits back and entering them in order, as the app advises, gives the same attempts as recording them at the door. A typed time has no seconds, so a knock within a minute of the two-hour mark may count differently.
+- The day that the form offers for a visit, that only the interviewer changes it, and that a hidden field has no say. A phone whose clock is wrong is only tried in the arithmetic, and not on the page.
 - That a visit which couldn't be sent isn't saved as made when it's tried again, and that fieldwork doesn't start with typing left unsaved.
 - Which houses Where to next lists, and the standing, attempts, visits and replacement that are sent for each house's screen.
 - The advice on when to return, the appointment that a screen shows, their order, and when one is overdue.
@@ -88,7 +110,7 @@ The compiler also checks that only two functions look inside a saved list of res
 - Screens that are out of date, lost replies, crashes, restarts and a server's clock that's set back.
 
 ## Reading the code
-Start with src/poll.stet, src/house.stet, src/attempts.stet, share/calling_hours.stet and src/listing.stet, which have the data and its logic. src/state.stet and src/rules.stet hold every change to the rules, and src/access.stet says who may see and do what. src/privacy.stet has the proofs about secrets. src/routes.stet lists the files that the page calls. The page is in site/src/, and share/ has what both sides use. src/village.tests has the scenes' helpers, and src/index_cards.tests is the poll that's kept by hand.
+Start with src/poll.stet, src/house.stet, src/attempts.stet, share/calling_hours.stet and src/listing.stet, which have the data and its logic. src/state.stet and src/rules.stet hold every change to the rules, and src/access.stet says who may see and do what. src/privacy.stet has the proofs about secrets. src/routes.stet lists the files that the page calls. src/addresses.stet reads a pasted list. The page is in site/src/, and share/ has what both sides use. src/village.tests has the scenes' helpers, and src/index_cards.tests is the poll that's kept by hand.
 
 The page uses Stet's look, data_table, sortable, combobox, dialog, menus, toasts, tooltips and icons. It leaves out tabs, since a poll's three screens have addresses of their own and so are links. The question about starting a house over uses dialog's `AlertDialog` and not its `confirm`, which would withdraw the question when a change takes its button away.
 
