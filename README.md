@@ -12,7 +12,7 @@ The first release didn't keep the times when a poll was closed or a reserve was 
 At the door:
 - **A visit that couldn't be sent is forgotten if she leaves its screen,** or if the poll is closed in the meantime. When she enters it again she has to tick "I made this visit earlier" herself, or it's saved as made now.
 - **An interview that's waiting for a signal is lost if a teammate gives the house up first.** It can never be recorded, and the house counts as a refusal or as never reached.
-- **Day relies on the phone's clock** to tell how long it has been without a signal. It starts empty on a phone whose clock is already on a later day, or whose browser doesn't know the village's time zone. It can be a day early if the clock is set back while there's no signal, or is a few seconds slow just after midnight.
+- **Day relies on the phone's clock** to tell how long it has been without a signal. It starts empty on a phone whose clock is already on a later day, or whose browser doesn't know the village's time zone. It can be a day early if the clock is set back while there's no signal, or if it's slow and midnight has only just passed.
 
 Starting a house over:
 - **A house that's given up is never started over,** even if the team was at the wrong door. Three knocks can give a house up on its first day.
