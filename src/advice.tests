@@ -1,9 +1,10 @@
 import test_tabs { css }
-import server/scenarios { wait }
+import server/scenarios { becomes_true, wait }
 import ../share/calling_hours { daytime, whole_day }
+import ./house { Location }
 import ./main { play }
 import ./stages
-import ./village { started_village }
+import ./village { daytime_village, started_village }
 import ./visits { Report }
 
 fn at(hour: Size, minute: Size = 0) -> Moment { Moment.epoch() + 1h * hour + 1m * minute }
@@ -141,5 +142,25 @@ test "a closed poll sends nobody anywhere" with scenarios, test_tabs {
     tab = village.hire("ann").open_tab("/polls/{village.id}")
     expect tab.is_visible("This poll is closed, so there's nowhere left to go.")
     expect tab.count(css(".advice")) == 0 and tab.count(css("#unvisited")) == 0
+  })
+}
+
+test "Find a house goes by directions, code or address, and only finds houses in play"
+    with scenarios, test_tabs {
+  play(() => {
+    village = daytime_village()
+    ann = village.hire("ann")
+    directed = Location { address: "2 Ferry Road", directions: "blue door" }
+    _ = village.coordinator.send(village.correcting("S2", directed))
+    tab = ann.open_tab("/polls/{village.id}")
+    for (search, address) in [("blue", "2 Ferry Road"), ("s3", "3 Ferry Road")] {
+      tab.type("Find a house", search)
+      expect tab.texts(css(".card h3")) == [address]
+    }
+
+    tab.type("Find a house", "Weir")
+    expect tab.is_visible("No house in play matches that.") and tab.count(css(".card")) == 0
+    village.record(ann, "S1", :refused)
+    expect becomes_true(10s, () => tab.texts(css(".card h3")) == ["1 Weir Lane"])
   })
 }

@@ -97,6 +97,18 @@ test "a house with 100 visits takes no appointment" {
   })
 }
 
+test "an appointment is told of the 100 visits first, and then of the three appointments" {
+  play(() => {
+    village = daytime_village()
+    ann = village.hire("ann")
+    for _ in 0..3 { village.appoint(ann, "S1", march(2, 18, 0)) }
+    for _ in 0..97 { village.record(ann, "S1", :nobody) }
+    expect village.appoint(ann, "S1", none) fails e and e.message == house_is_full
+    ann.send(village.taking_back("S1"))
+    expect village.appoint(ann, "S1", none) fails e and e.message == no_fourth
+  })
+}
+
 test "a house whose 100th visit made an appointment can still be given up" {
   play(() => {
     village = daytime_village()

@@ -3,7 +3,8 @@ import test_tabs { BrowserTab, css }
 import server/scenarios { becomes_true, wait }
 import ./draws { list_by_form }
 import ./main { play }
-import ./village { started_village }
+import ./tallies { Rate }
+import ./village { daytime_village, started_village }
 
 with scenarios, test_tabs
 
@@ -50,6 +51,25 @@ test "the page asks before a house is given up, and then names its reserve" {
     )
     wait(5s)
     expect village.codes_in_play() == ["S1", "R1"]
+  })
+}
+
+test "the last house is given up with no reserve left, and there's then nothing to visit" {
+  play(() => {
+    village = daytime_village()
+    ann = village.hire("ann")
+    for code in ["S1", "S2"] { village.record(ann, code, :refused) }
+    for code in ["R1", "R2"] { village.interview(ann, code) }
+    tab = village.open_house(ann, "S3")
+    record_by_form(tab, "Refused")
+    tab.click("Give it up")
+    expect tab.is_visible("Recorded. There's no reserve left to open.")
+    expect tab.is_visible("No reserve is left to replace this house.")
+
+    tab.click("Where to next")
+    expect tab.is_visible("There's nothing left to visit here.")
+    expect tab.is_visible("5 finished houses")
+    expect village.response_rate() == Rate { completed: 2, houses: 5 }
   })
 }
 

@@ -293,6 +293,33 @@ test "a visit is saved at the time that's typed, or else is told why not and cha
   })
 }
 
+test "a visit from a closed spell is first told of a missing draw, a later one or a later opening" {
+  play(() => {
+    village = daytime_village()
+    ann = village.hire("ann")
+    village.wait_until(march(1, 10, 0))
+    village.set_closed(true)
+    village.wait_until(march(1, 11, 0))
+    village.set_closed(false)
+    village.wait_until(march(1, 11, 30))
+    village.list_adults(ann, "S1", ["Ida", "Joel"])
+    village.record(ann, "S2", :refused)
+    village.wait_until(march(1, 12, 0))
+
+    not_listed = "List the adults first, so that the app can draw whom to interview."
+    for (code, outcome, reason) in [
+      ("S1", Outcome.completed, before_draw),
+      ("R1", Outcome.nobody, "That's before this reserve opened."),
+      ("S1", Outcome.nobody, "The poll was closed at that time."),
+      ("S3", Outcome.completed, not_listed),
+    ] {
+      expect ann.send(village.recording(code, made_at(outcome, 10, 30))) fails e
+        and e.message == reason
+      expect village.house(code).visits.is_empty()
+    }
+  })
+}
+
 test "a reserve that's added late takes no visit from before it was added" {
   play(() => {
     village = started_village(sampled: 3, reserves: 0)
@@ -327,6 +354,26 @@ test "a reserve that's added before it's needed opens when a house is given up" 
       and e.message == "That's before this reserve opened."
     expect ann.send(village.recording("R1", made_at(:nobody, 14, 1))) == :unanswered(true)
     expect village.house("R1").summary.attempts == [:afternoon]
+  })
+}
+
+test "a knock in the minute when its reserve was added rests from the second of that addition" {
+  play(() => {
+    village = daytime_village()
+    ann = village.hire("ann")
+    village.wait_until(march(1, 9, 30))
+    for code in ["S1", "S2", "S3"] { village.record(ann, code, :refused) }
+    village.wait_until(march(1, 10, 0))
+    wait(30s)
+    village.coordinator.send(Server.sample.add(village.id, :reserve, "3 Weir Lane"))
+    village.wait_until(march(1, 13, 0))
+
+    expect ann.send(village.recording("R3", made_at(:nobody, 9, 59))) fails e
+      and e.message == "That's before this reserve opened."
+    expect ann.send(village.recording("R3", made_at(:nobody, 10, 0))) == :unanswered(true)
+    expect ann.send(village.recording("R3", made_at(:nobody, 12, 0))) == :unanswered(false)
+    expect ann.send(village.recording("R3", made_at(:nobody, 12, 1))) == :unanswered(true)
+    expect village.house("R3").summary.attempts == [:morning, :afternoon]
   })
 }
 

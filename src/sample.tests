@@ -1,9 +1,8 @@
-import calls { ExportCall }
 import test_tabs { css }
 import server/scenarios { becomes_true, wait }
 import ./main { play }
 import ./stages
-import ./village { Village, new_village, started_village }
+import ./village { daytime_village, new_village, started_village }
 
 with scenarios
 
@@ -109,12 +108,6 @@ test "a house that's corrected isn't a repeat of itself" {
 const address_is_fixed =
   "Fieldwork has started, so the address is fixed. Put any correction in the directions."
 
-fn correction(village: Village, code: Str, location: Location) -> ExportCall<Location> {
-  (plan, id) = (village.plan(), village.id_of(code))
-  listed = (plan.sample + plan.reserves).first_where(it => it.id == id) else panic("no such house")
-  Server.sample.correct(village.id, id, Edit.of(listed.location, location))
-}
-
 test "once fieldwork has started, an address can't be changed, but its directions can" {
   play(() => {
     village = started_village(sampled: 3, reserves: 2)
@@ -123,13 +116,13 @@ test "once fieldwork has started, an address can't be changed, but its direction
       ("R1", Location { address: "x", directions: "" }),
       ("S1", Location { address: "9 Ferry Road", directions: "blue door" }),
     ] {
-      expect office.send(correction(village, code, location)) fails e
+      expect office.send(village.correcting(code, location)) fails e
         and e.message == address_is_fixed
       expect village.plan() == plan
     }
 
     directed = Location { address: "1 Ferry Road", directions: "blue door" }
-    expect office.send(correction(village, "S1", directed)) == directed
+    expect office.send(village.correcting("S1", directed)) == directed
     expect village.house("S1").summary.location == directed
     expect village.record(village.hire("ann"), "S1", :refused) == :replaced("1 Weir Lane")
   })
@@ -142,10 +135,19 @@ test "a late reserve's address is fixed to the letter, even once the poll is clo
     office = village.coordinator
     office.send(Server.sample.add(village.id, :reserve, "Mill"))
     office.send(Server.stages.set_closed(village.id, is_closed))
-    expect office.send(correction(village, "R1", Location { address, directions: "" })) fails e
+    expect office.send(village.correcting("R1", Location { address, directions: "" })) fails e
       and e.message == address_is_fixed
     directed = Location { address: "Mill", directions: "past the weir" }
-    expect office.send(correction(village, "R1", directed)) == directed
+    expect office.send(village.correcting("R1", directed)) == directed
+  })
+}
+
+test "an address that can't be seen is told that it's empty, and not that it's fixed" {
+  play(() => {
+    village = daytime_village()
+    call = village.correcting("S1", Location { address: "\u{200e}", directions: "" })
+    expect village.coordinator.send(call) fails e
+      and e.message == "Enter an address of up to 100 characters."
   })
 }
 

@@ -1,5 +1,5 @@
 // What the scenes share: a poll, and the people who work on it.
-import calls { ExportCall, Seen }
+import calls { Edit, ExportCall, Seen }
 import test_tabs { BrowserTab }
 import time
 import server/scenarios { TestClient, wait }
@@ -8,6 +8,7 @@ import ../share/terms { Outcome }
 import ./account { signed_in }
 import ./doors { HouseDetail }
 import ./draws
+import ./house { Location }
 import ./people { invited }
 import ./poll { AttemptCount, Settings }
 import ./polls
@@ -78,6 +79,12 @@ pub fn Village.id_of(self, code: Str) -> Text {
   plan = @plan()
   number = code[1..].to_int() else panic("that isn't a code")
   if code.starts_with("S") { plan.sample[number - 1].id } else { plan.reserves[number - 1].id }
+}
+
+pub fn Village.correcting(self, code: Str, location: Location) -> ExportCall<Location> {
+  (plan, id) = (@plan(), @id_of(code))
+  listed = (plan.sample + plan.reserves).first_where(it => it.id == id) else panic("no such house")
+  Server.sample.correct(@id, id, Edit.of(listed.location, location))
 }
 
 pub fn Village.house(self, code: Str) -> HouseDetail {

@@ -3,7 +3,7 @@ import test_tabs { BrowserTab, css }
 import server/scenarios { becomes_true, wait }
 import ./doors { record_by_form }
 import ./main { play }
-import ./village { Village, daytime_village, march, started_village }
+import ./village { Village, daytime_village, made_at, march, started_village }
 
 with scenarios, test_tabs
 
@@ -67,6 +67,48 @@ test "a refusal that's confirmed the next morning is offered the day that it was
     wait(10s)
     tab.click("Give it up")
     expect village.house("S3").visits.is_empty() and tab.value("Day") == "2027-03-01"
+  })
+}
+
+test "a refusal with a typed time may be confirmed late, and its reserve opens only then" {
+  set_time_limit(2m)
+  play(() => {
+    village = daytime_village()
+    ann = village.hire("ann")
+    village.wait_until(march(1, 10, 0))
+    tab = village.open_house(ann, "S1")
+    record_by_form(tab, "Refused")
+    village.wait_until(march(1, 10, 10))
+    tab.click("Give it up")
+    expect tab.is_visible(
+      "That was a while ago, so nothing was recorded. Enter the time of this visit."
+    )
+
+    tab.type("Village time", "10:00")
+    tab.click("Record visit")
+    expect tab.is_visible("Give up 1 Ferry Road?")
+    village.wait_until(march(1, 10, 20))
+    tab.click("Give it up")
+    expect tab.texts(css(".visits small")) == ["Mar 1, 10:00 AM · ann · recorded later"]
+
+    expect ann.send(village.recording("R1", made_at(:nobody, 10, 15))) fails e
+      and e.message == "That's before this reserve opened."
+    expect ann.send(village.recording("R1", made_at(:nobody, 10, 20))) == :unanswered(true)
+  })
+}
+
+test "a note of over 300 characters is turned down, without asking for the visit's time" {
+  play(() => {
+    village = daytime_village()
+    tab = village.open_house(village.hire("ann"), "S1")
+    tab.type("Note for the team", "é".repeat(301))
+    record_by_form(tab, "Nobody available")
+    expect tab.is_visible("Keep this to 300 characters.")
+    expect village.house("S1").visits.is_empty() and not tab.is_checked(earlier)
+
+    tab.type("Note for the team", "é".repeat(300))
+    tab.click("Record visit")
+    expect village.house("S1").visits.map(it => it.note) == ["é".repeat(300)]
   })
 }
 
