@@ -11,7 +11,7 @@ import ./listing { Draw }
 import ./poll { Poll }
 import ./state { HouseKey, State }
 import ./village_time { VillageClock, VillageTime }
-import ./visits { VisitRow }
+import ./visit_rows { VisitRow }
 
 const overdue_after = 1h
 
@@ -95,7 +95,7 @@ export query one(user: User, db: State, now: Now, poll_id: Text, house_id: Text)
       chosen: it.draw.chosen,
       listed_by: account.name_of(db, it.lister_id),
     }),
-    visits: visits.history(db, pass.poll, door.house),
+    visits: visit_rows.history(db, pass.poll, door.house),
     replaces: link_to(db, pass, pass.poll.opened_for(house_id)),
     replaced_by: link_to(db, pass, pass.poll.reserve_for(house_id)),
     takes_visits: access.work_refusal(pass.poll, door.house) is none,

@@ -14,7 +14,8 @@ import ./poll { Poll }
 import ./polls
 import ./roles { Role }
 import ./state { HouseKey, State }
-import ./visits { Report, VisitRow }
+import ./visit_rows { VisitRow }
+import ./visits { Report }
 
 // What a house might have had instead.
 pub type Secret = residents(HouseKey, Private<Listing>) | location(HouseKey, Location)
@@ -156,6 +157,6 @@ proof fn same_doors(user: User, db: State, secret: Secret, other: State, poll_id
   }
 
   claim every saved: Poll, home: House {
-    visits.history(db, saved, home) == visits.history(other, saved, home)
+    visit_rows.history(db, saved, home) == visit_rows.history(other, saved, home)
   }
 }

@@ -11,7 +11,8 @@ import ./progress
 import ./sample
 import ./stages
 import ./village { Village, march, started_village }
-import ./visits { Report, VisitRow }
+import ./visit_rows { VisitRow }
+import ./visits { Report }
 
 with scenarios
 

@@ -3,6 +3,7 @@ import server/scenarios { wait }
 import ./main { play }
 import ./races { orders_of }
 import ./stages
+import ./starting_over { visits_changed }
 import ./tallies { Rate }
 import ./village { Village, made_at, new_village, started_village }
 import ./sample

@@ -7,7 +7,8 @@ import ../../share/terms { Outcome }
 import ../../src/doors { HouseDetail }
 import ../../src/house { Remark }
 import ../../src/village_time { VillageTime }
-import ../../src/visits { Receipt, Report, VisitRow }
+import ../../src/visit_rows { VisitRow }
+import ../../src/visits { Receipt, Report }
 import ./layout { Field }
 import ./village_day { ClockReading }
 

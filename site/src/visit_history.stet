@@ -2,7 +2,8 @@
 import calls
 import widgets/dialog
 import ../../src/doors { HouseDetail }
-import ../../src/visits { VisitRow }
+import ../../src/visit_rows { VisitRow }
+import ../../src/visits
 import ./badges { DayPartIcon, day_and_time }
 
 pub view VisitHistory(poll_id: Text, detail: HouseDetail, on.start_over) {
