@@ -52,9 +52,9 @@ test "quotes stay unless they're around a whole cell, and commas separate nothin
 
 expect read_lines("\"Mill\t6\" gate") fails e and e.message.contains("unclosed quote")
 
-// A spreadsheet puts a cell in quotes if it has a line break, and doubles the quotes inside.
-fn as_copied(cell: Str) -> Text {
-  if cell.has('\n') { `"` + cell.replace(`"`, `""`) + `"` } else { cell }
+// A spreadsheet doubles the quotes inside a cell that it puts in quotes.
+fn as_written(cell: Str, is_quoted: Bool) -> Text {
+  if is_quoted { `"` + cell.replace(`"`, `""`) + `"` } else { cell }
 }
 
 const cells: List<Text> = [
@@ -70,7 +70,8 @@ test "a spreadsheet's rows are read as one house each, or else refused" {
     [copy address, copy directions]
   }
 
-  pasted = "Lock\r\n{row.map(cell => as_copied(cell)).join("\t")}\r\nWeir\r\n"
+  // A row that's copied only has quotes around a cell with a line break.
+  pasted = "Lock\r\n{row.map(cell => as_written(cell, cell.has('\n'))).join("\t")}\r\nWeir\r\n"
   if row.any(cell => cell.has('\n')) {
     expect read_lines(pasted) fails e and e.message.starts_with("Line 2")
   } else {
@@ -96,10 +97,10 @@ type SheetRow = List<SheetCell> where 1 <= it.size <= 4
 fn SheetCell.text(self) -> Text { @pieces.map(it => Text(it.text)).join("") }
 
 // It's left bare only where that can't be misread.
-fn SheetCell.as_written(self) -> Text {
-  needs_quotes = @pieces.any(it => it is :semicolon | :tab | :new_line)
+fn SheetCell.is_quoted(self) -> Bool {
+  @is_quoted_anyway
+    or @pieces.any(it => it is :semicolon | :tab | :new_line)
     or @pieces.first_where(it => it is not :space) == :quote
-  if needs_quotes or @is_quoted_anyway { `"` + @text().replace(`"`, `""`) + `"` } else { @text() }
 }
 
 test "any row reads back as its cells, with either separator, unless one has a line break" (
@@ -107,7 +108,7 @@ test "any row reads back as its cells, with either separator, unless one has a l
   has_tabs: Bool,
 ) {
   separator = if has_tabs { "\t" } else { ";" }
-  line = row.map(it => it.as_written()).join(separator)
+  line = row.map(it => as_written(it.text(), it.is_quoted())).join(separator)
   pasted = "Lock\n{line}\nWeir"
   (address, directions) = (row[0].text(), row[1..].map(it => it.text()).join(separator))
   if row.any(it => it.pieces.has(:new_line)) {

@@ -3,7 +3,6 @@ import server/scenarios { becomes_true, wait }
 import ../share/calling_hours { daytime, whole_day }
 import ./house { Location }
 import ./main { play }
-import ./stages
 import ./village { daytime_village, started_village }
 import ./visits { Report }
 
@@ -138,7 +137,7 @@ test "a closed poll sends nobody anywhere" with scenarios, test_tabs {
   play(() => {
     village = started_village(sampled: 2, reserves: 0)
     village.record(village.coordinator, "S1", :nobody)
-    village.coordinator.send(Server.stages.set_closed(village.id, true))
+    village.set_closed(true)
     tab = village.hire("ann").open_tab("/polls/{village.id}")
     expect tab.is_visible("This poll is closed, so there's nowhere left to go.")
     expect tab.count(css(".advice")) == 0 and tab.count(css("#unvisited")) == 0

@@ -1,21 +1,15 @@
 // Scenes with appointments, through the page.
 import test_tabs { BrowserTab, css }
 import server/scenarios { becomes_true, kill, start, wait }
-import ./appointments { correct_zone, village_tried_twice }
-import ./doors { record_by_form }
 import ./main { play }
 import ./tallies { Rate }
-import ./village { daytime_village, made_at, march }
+import ./village {
+  appoint_by_form, daytime_village, earlier_box, made_at, march, record_by_form,
+  village_tried_twice, visits_changed,
+}
 import ./visits { Report }
 
 with scenarios, test_tabs
-
-fn appoint_by_form(tab: BrowserTab, day: Str, hour: Str) {
-  tab.click("Appointment made")
-  tab.type("Agreed day", day)
-  tab.type("Agreed village time", hour)
-  tab.click("Record visit")
-}
 
 test "the form asks for the agreed time, and the list of visits shows each one" {
   play(() => {
@@ -26,7 +20,7 @@ test "the form asks for the agreed time, and the list of visits shows each one" 
     for (day, hour) in [("2027-03-01", "14:00"), ("2027-03-02", ""), ("", "18:00")] {
       appoint_by_form(tab, day, hour)
       expect tab.is_visible("Choose a time after this visit, within 14 days.")
-      expect not tab.is_checked("I made this visit earlier") and tab.count(css(".visits li")) == 0
+      expect not tab.is_checked(earlier_box) and tab.count(css(".visits li")) == 0
     }
 
     appoint_by_form(tab, "2027-03-03", "10:00")
@@ -54,7 +48,7 @@ test "an appointment that couldn't be sent keeps its agreed time, and asks for t
     village.wait_until(march(1, 10, 0))
     tab.set_network(:offline)
     appoint_by_form(tab, "2027-03-01", "10:30")
-    expect becomes_true(1m, () => tab.is_checked("I made this visit earlier"))
+    expect becomes_true(1m, () => tab.is_checked(earlier_box))
     wait(1h)
     tab.set_network(:ok)
     tab.type("Village time", "10:00")
@@ -191,7 +185,7 @@ test "an appointment outlasts a closing, a restart and a correction of the time 
     start([])
     village.wait_until(march(1, 13, 0))
     village.set_closed(false)
-    correct_zone(village, "America/Belem")
+    village.correct_zone("America/Belem")
     tab.reload()
     expect tab.texts(css("#appointments .advice")) == ["Appointment on Mar 2, 6:00 PM"]
     tab.close()
@@ -211,8 +205,7 @@ test "a knock from a screen that hasn't seen the appointment is refused, and a r
     stale_knock = village.recording("S1", Report { outcome: :nobody })
     village.wait_until(march(1, 10, 0))
     village.appoint(ann, "S1", march(2, 18, 0))
-    expect bo.send(stale_knock) fails e
-      and e.message == "Someone has just changed this house's visits. Check them, and try again."
+    expect bo.send(stale_knock) fails e and e.message == visits_changed
 
     village.wait_until(march(1, 11, 0))
     tab = bo.open_tab("/polls/{village.id}")

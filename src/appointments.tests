@@ -1,19 +1,18 @@
 // Scenes in which a house agrees to a time.
-import calls { Edit, Seen }
+import calls { Seen }
 import time
-import server/scenarios { TestClient }
+import server/scenarios
 import ./main { play }
-import ./poll { Settings }
-import ./polls
 import ./tallies { Rate }
-import ./village { Village, daytime_village, made_at, march, started_village }
+import ./village {
+  daytime_village, house_is_full, made_at, march, no_fourth, started_village, village_tried_twice,
+}
 import ./village_time { VillageTime }
 import ./visits { Report }
 
 with scenarios
 
 const bad_time = "Choose a time after this visit, within 14 days."
-const no_fourth = "This house has had three appointments. Record Nobody available or Refused."
 
 test "a house gets three appointments, each after its visit and within 14 days" {
   play(() => {
@@ -84,9 +83,6 @@ test "an agreed time that comes with another outcome makes no appointment" {
   })
 }
 
-const house_is_full =
-  "This house already has 100 visits. Only an attempt, an interview or a refusal can be added."
-
 test "a house with 100 visits takes no appointment" {
   play(() => {
     village = daytime_village()
@@ -125,21 +121,6 @@ test "a house whose 100th visit made an appointment can still be given up" {
     village.wait_until(march(1, 17, 0))
     expect village.record(ann, "S1", :nobody) == :replaced("1 Weir Lane")
   })
-}
-
-// Ann knocks at each of these at 9:10 AM and 12:10 PM. It's then 5:10 PM.
-pub fn village_tried_twice(codes: [Str]) -> (Village, TestClient) {
-  village = daytime_village()
-  ann = village.hire("ann")
-  for hour in [9, 12] {
-    village.wait_until(march(1, hour, 10))
-    for code in codes {
-      expect village.record(ann, code, :nobody) == :unanswered(true)
-    }
-  }
-
-  village.wait_until(march(1, 17, 10))
-  (village, ann)
 }
 
 test "knocks before an appointment don't give up a house that's on its last attempt" {
@@ -184,12 +165,6 @@ test "an early interview or refusal ends an appointment, but weeks passing don't
   })
 }
 
-pub fn correct_zone(village: Village, zone: Str) {
-  was = village.settings()
-  change = Edit.of(was, Settings { ..was, zone })
-  _ = village.coordinator.send(Server.polls.change_settings(village.id, change))
-}
-
 test "correcting the time zone neither revives an appointment nor ends one" {
   play(() => {
     village = daytime_village()
@@ -201,7 +176,7 @@ test "correcting the time zone neither revives an appointment nor ends one" {
 
     // Those knocks were at 9:30 AM in Belém, and 9:30 PM in Dili.
     for zone in ["America/Belem", "Asia/Dili"] {
-      correct_zone(village, zone)
+      village.correct_zone(zone)
       expect village.agreed_at("S1") is none and village.house("S1").summary.standing == :revisit
       expect village.agreed_at("S2") == march(1, 13, 0)
     }

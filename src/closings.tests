@@ -5,12 +5,11 @@ import ../share/terms { Outcome }
 import ./main { play }
 import ./sample
 import ./tallies { Rate }
-import ./village { Village, made_at, march, started_village }
+import ./village { Village, made_at, march, started_village, was_closed }
 import ./visits { Report }
 
 with scenarios
 
-const was_closed = "The poll was closed at that time."
 const is_closed_now = "This poll is closed. Reopen it to add reserves."
 
 test "no visit is from a closed spell, though the minutes of closing and reopening will do" {

@@ -1,17 +1,12 @@
 // Scenes at the door, through the page.
 import test_tabs { BrowserTab, css }
 import server/scenarios { becomes_true, wait }
-import ./draws { list_by_form }
+import ./draws
 import ./main { play }
 import ./tallies { Rate }
-import ./village { daytime_village, started_village }
+import ./village { daytime_village, earlier_box, list_by_form, record_by_form, started_village }
 
 with scenarios, test_tabs
-
-pub fn record_by_form(tab: BrowserTab, outcome: Str) {
-  tab.click(outcome)
-  tab.click("Record visit")
-}
 
 test "an interviewer misses the resident twice, and then completes the interview" {
   play(() => {
@@ -78,7 +73,7 @@ test "a visit is recorded later, with the time that it was made" {
     village = started_village(sampled: 1, reserves: 0)
     wait(9h)
     tab = village.open_house(village.hire("ann"), "S1")
-    tab.click("I made this visit earlier")
+    tab.click(earlier_box)
     record_by_form(tab, "Nobody available")
     expect tab.is_visible("Enter the day and time of the visit.")
     tab.type("Village time", "10:30")

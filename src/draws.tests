@@ -4,18 +4,11 @@ import server/scenarios { kill, start, wait }
 import ./account { joined }
 import ./doors
 import ./main { play }
-import ./races { orders_of }
-import ./village { started_village }
+import ./village { list_by_form, orders_of, started_village }
 
 with scenarios
 
-pub fn list_by_form(tab: BrowserTab, names: [Str]) {
-  for i, name in names { tab.type("Adult {i + 1}", name) }
-  tab.click("Draw one at random")
-  tab.click("Draw")
-}
-
-pub fn check_adults(names: [Text]) { _ = read_adults(names) }
+// This is here because `read_adults` is private.
 pub fn adults_in(names: [Text]) -> List<Text> { read_adults(names).map(it => Text(it)) }
 
 test "a list is tidied, and needs at least one adult and no name twice" {

@@ -1,5 +1,5 @@
 // Plays random fieldwork against the server, and compares it with a poll that's kept by hand.
-import calls { Edit, ExportCall, Seen }
+import calls { ExportCall, Seen }
 import random { Rng }
 import time
 import server/scenarios { TestClient, wait }
@@ -9,11 +9,9 @@ import ./doors { Appointment }
 import ./draws
 import ./index_cards { Card, CardBox, Place, day, hour }
 import ./main { play }
-import ./poll { AttemptCount, Settings }
-import ./polls
+import ./poll { AttemptCount }
 import ./progress
 import ./sample
-import ./stages
 import ./village { Village, started_village }
 import ./village_time { VillageTime }
 import ./visits { Receipt, Report }
@@ -269,12 +267,10 @@ fn take_step(village: Village, edit box: CardBox, person: Person, position: Size
     }
     :close_or_reopen => {
       box.close_or_reopen()
-      office.send(Server.stages.set_closed(village.id, box.is_closed))
+      village.set_closed(box.is_closed)
     }
     :correct_zone(place) => {
-      was = office.send(Server.polls.one(village.id)).settings
-      change = Edit.of(was, Settings { ..was, zone: place.zone })
-      _ = office.send(Server.polls.change_settings(village.id, change))
+      village.correct_zone(place.zone)
       box.place = place
     }
   }

@@ -5,27 +5,17 @@ import test_server { NetworkMode }
 import test_tabs { BrowserTab, css }
 import server/scenarios { TestClient, move_clock, wait }
 import ../share/terms { Outcome }
-import ./doors { record_by_form }
-import ./draws { list_by_form }
 import ./main { play }
 import ./poll { AttemptCount }
 import ./sample
 import ./tallies { Rate }
-import ./village { Village, daytime_village, made_at, march, started_village }
+import ./village {
+  Village, before_draw, before_fieldwork, before_latest, before_opening, daytime_village,
+  list_by_form, made_at, march, record_by_form, record_earlier_by_form, started_village, was_closed,
+}
 import ./visits { Receipt, Report }
 
 with scenarios
-
-const before_draw =
-  "That's before this house's resident was drawn. Only an interview made after the draw counts."
-
-const before_latest = "That's before this house's latest visit. Leave it out, or have the later visits taken back and enter them all in order."
-
-fn record_earlier_by_form(tab: BrowserTab, outcome: Str, typed_time: Str) {
-  if not tab.is_checked("I made this visit earlier") { tab.click("I made this visit earlier") }
-  tab.type("Village time", typed_time)
-  record_by_form(tab, outcome)
-}
 
 test "an interview from before the draw is refused, and the draw stands" with test_tabs {
   play(() => {
@@ -119,7 +109,7 @@ test "a typed time may be in the minute of the latest visit, or of its reserve's
     for (code, outcome, reason, receipt) in [
       ("S1", Outcome.refused, before_latest, Receipt.replaced("2 Weir Lane")),
       ("S2", Outcome.completed, before_draw, Receipt.completed),
-      ("R1", Outcome.nobody, "That's before this reserve opened.", Receipt.unanswered(true)),
+      ("R1", Outcome.nobody, before_opening, Receipt.unanswered(true)),
     ] {
       expect ann.send(village.recording(code, made_at(outcome, 9, 59))) fails e
         and e.message == reason
@@ -140,7 +130,7 @@ test "a typed time may be in the minute when fieldwork started" {
     ann = village.hire("ann")
     village.wait_until(march(1, 10, 0))
     expect ann.send(village.recording("S1", made_at(:nobody, 8, 59))) fails e
-      and e.message == "That's before fieldwork started."
+      and e.message == before_fieldwork
     for is_attempt in [true, false] {
       expect ann.send(village.recording("S1", made_at(:nobody, 9, 0))) == :unanswered(is_attempt)
     }
@@ -163,11 +153,7 @@ test "setting the server's clock back doesn't date an interview before its draw"
 }
 
 test "setting the server's clock back doesn't put a visit out of order" {
-  (code, reason) = each(
-    ("S1", before_latest),
-    ("S3", "That's before fieldwork started."),
-    ("R1", "That's before this reserve opened."),
-  )
+  (code, reason) = each(("S1", before_latest), ("S3", before_fieldwork), ("R1", before_opening))
   outcome: Outcome = each(:nobody, :refused)
   play(() => {
     village = started_village(sampled: 3, reserves: 1)
@@ -247,8 +233,8 @@ test "whoever follows the app's advice ends up with the record that she'd have m
 fn expected_refusal(outcome: Outcome, hour: Int, drawn_hour: Int, latest_hour: Int) -> Str? {
   if outcome is :completed and hour < drawn_hour { return before_draw }
   match hour {
-    0..=8 => "That's before fieldwork started."
-    9..=11 => "That's before this reserve opened."
+    0..=8 => before_fieldwork
+    9..=11 => before_opening
     12..=20 => if hour < latest_hour { before_latest } else { none }
     else => "That time hasn't come yet in the village."
   }
@@ -309,8 +295,8 @@ test "a visit from a closed spell is first told of a missing draw, a later one o
     not_listed = "List the adults first, so that the app can draw whom to interview."
     for (code, outcome, reason) in [
       ("S1", Outcome.completed, before_draw),
-      ("R1", Outcome.nobody, "That's before this reserve opened."),
-      ("S1", Outcome.nobody, "The poll was closed at that time."),
+      ("R1", Outcome.nobody, before_opening),
+      ("S1", Outcome.nobody, was_closed),
       ("S3", Outcome.completed, not_listed),
     ] {
       expect ann.send(village.recording(code, made_at(outcome, 10, 30))) fails e
@@ -330,8 +316,7 @@ test "a reserve that's added late takes no visit from before it was added" {
     village.coordinator.send(Server.sample.add(village.id, :reserve, "1 Weir Lane\n2 Weir Lane"))
     wait(30m)
     for report in [made_at(:nobody, 10, 0), made_at(:nobody, 20, 59)] {
-      expect ann.send(village.recording("R1", report)) fails e
-        and e.message == "That's before this reserve opened."
+      expect ann.send(village.recording("R1", report)) fails e and e.message == before_opening
     }
 
     expect ann.send(village.recording("R1", made_at(:nobody, 21, 1))) == :unanswered(true)
@@ -351,7 +336,7 @@ test "a reserve that's added before it's needed opens when a house is given up" 
     village.record(ann, "S1", :refused)
     wait(4h)
     expect ann.send(village.recording("R1", made_at(:nobody, 13, 0))) fails e
-      and e.message == "That's before this reserve opened."
+      and e.message == before_opening
     expect ann.send(village.recording("R1", made_at(:nobody, 14, 1))) == :unanswered(true)
     expect village.house("R1").summary.attempts == [:afternoon]
   })
@@ -369,7 +354,7 @@ test "a knock in the minute when its reserve was added rests from the second of 
     village.wait_until(march(1, 13, 0))
 
     expect ann.send(village.recording("R3", made_at(:nobody, 9, 59))) fails e
-      and e.message == "That's before this reserve opened."
+      and e.message == before_opening
     expect ann.send(village.recording("R3", made_at(:nobody, 10, 0))) == :unanswered(true)
     expect ann.send(village.recording("R3", made_at(:nobody, 12, 0))) == :unanswered(false)
     expect ann.send(village.recording("R3", made_at(:nobody, 12, 1))) == :unanswered(true)

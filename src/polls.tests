@@ -42,7 +42,7 @@ test "an interviewer can't create a poll" with test_tabs {
 test "settings from a screen that's out of date don't overwrite newer ones" with test_tabs {
   play(() => {
     village = new_village()
-    seen = village.coordinator.send(Server.polls.one(village.id)).settings
+    seen = village.settings()
     tab = village.coordinator.open_tab("/polls/{village.id}/setup")
     tab.type("Name", "Bridge poll")
     tab.click("Save settings")

@@ -1,25 +1,9 @@
 import test_tabs { css }
 import server/scenarios { becomes_true, wait }
 import ./main { play }
-import ./village { Village, new_village, started_village }
+import ./village { busy_village, new_village }
 
 with scenarios, test_tabs
-
-// S1 and S2 are completed. S3 refused, and so did its reserve R1, whose own reserve R2 is
-// completed. S4 was never reached, and nobody has been to its reserve R3. S5 is to revisit, and R4
-// waits.
-pub fn busy_village() -> Village {
-  village = started_village(sampled: 5, reserves: 4, attempts: 2)
-  (ann, bo) = (village.hire("ann"), village.hire("bo"))
-  village.interview(bo, "S1")
-  for code in ["S3", "R1"] { village.record(ann, code, :refused) }
-  for code in ["S4", "S5", "S5"] { village.record(ann, code, :nobody) }
-  wait(4h)
-  village.interview(ann, "S2")
-  village.interview(bo, "R2")
-  village.record(bo, "S4", :nobody)
-  village
-}
 
 test "the figures count replaced houses, and not waiting reserves" {
   play(() => {

@@ -10,7 +10,7 @@ import ./main { play }
 import ./progress
 import ./sample
 import ./stages
-import ./village { Village, march, started_village }
+import ./village { Village, march, orders_of, started_village }
 import ./visit_rows { VisitRow }
 import ./visits { Report }
 
@@ -84,13 +84,6 @@ test "five calls that overlap end as one of those orders does" {
     started = simulate(only: [], () => tasks.map_index(5, i => race.make(moves[(first + i) % 5])))
     ending = race.ending(List.filled_by(5, i => started[(5 + i - first) % 5]))
     expect orders_of(5).any(order => ending == ending_by_hand(moves, order))
-  })
-}
-
-pub fn orders_of(count: Size) -> List<List<Size>> {
-  if count == 0 { return [[]] }
-  orders_of(count - 1).flat_map(order => {
-    List.filled_by(count, at => order[..at] + [count - 1] + order[at..])
   })
 }
 

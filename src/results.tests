@@ -1,9 +1,8 @@
 import test_tabs
 import server/scenarios
 import ./main { play }
-import ./progress { busy_village }
 import ./sample
-import ./village { new_village }
+import ./village { busy_village, new_village }
 
 test "only a coordinator downloads the houses in play" with scenarios, test_tabs {
   play(() => {

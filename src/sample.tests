@@ -134,7 +134,7 @@ test "a late reserve's address is fixed to the letter, even once the poll is clo
     village = started_village(sampled: 3, reserves: 0)
     office = village.coordinator
     office.send(Server.sample.add(village.id, :reserve, "Mill"))
-    office.send(Server.stages.set_closed(village.id, is_closed))
+    village.set_closed(is_closed)
     expect office.send(village.correcting("R1", Location { address, directions: "" })) fails e
       and e.message == address_is_fixed
     directed = Location { address: "Mill", directions: "past the weir" }

@@ -65,7 +65,7 @@ test "only a coordinator can tell what someone's email address is" {
 
 // The arguments of these calls have to agree with each other, so two_worlds can't make them up.
 fn try_exact_calls(village: Village, outsider: TestClient) {
-  settings = village.coordinator.send(Server.polls.one(village.id)).settings
+  settings = village.settings()
   seen = Seen.of(village.house("S1").visits)
   _ = outsider.post_call(Server.polls.create(settings))
   _ = outsider.post_call(Server.polls.change_settings(village.id, Edit.of(settings, settings)))

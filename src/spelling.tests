@@ -1,11 +1,11 @@
 // Two addresses, or two adults' names, are the same if only their case or spacing differs.
 import unicode
 import ./addresses
-import ./draws { check_adults }
+import ./draws { adults_in }
 import ./house { Location }
 
 fn expect_same(one: Text, other: Text) {
-  expect check_adults([copy one, copy other]) fails e and e.message.contains("listed twice")
+  expect adults_in([copy one, copy other]) fails e and e.message.contains("listed twice")
   expect addresses.check_distinct(houses_at(one, other)) fails _
 }
 
@@ -42,6 +42,6 @@ test "a different letter, accent or number does make another" {
     ("1 11th Street", "11 1th Street"),
     ("রাম", "রিম"),
   )
-  expect check_adults([one, other]) succeeds
+  expect adults_in([one, other]) succeeds
   expect addresses.check_distinct(houses_at(one, other)) succeeds
 }

@@ -36,8 +36,7 @@ test "a plan that has changed since the coordinator saw it isn't started" {
     seen = Seen.of(village.plan())
     office.send(Server.sample.add(id, :sampled, "Weir"))
     expect office.send(Server.stages.start(id, seen)) fails e and e.code == "changed_elsewhere"
-    expect office.send(Server.stages.set_closed(id, false)) fails e
-      and e.message == "Fieldwork hasn't started yet."
+    expect village.set_closed(false) fails e and e.message == "Fieldwork hasn't started yet."
   })
 }
 
@@ -55,7 +54,7 @@ test "once fieldwork has started, the plan only takes more reserves at the end" 
       expect office.send(call) fails e and e.message.starts_with("Fieldwork has started")
     }
 
-    settings = office.send(Server.polls.one(id)).settings
+    settings = village.settings()
     fewer = Edit.of(settings, Settings { ..settings, required_attempts: 1 })
     expect office.send(Server.polls.change_settings(id, fewer)) fails e
       and e.message.starts_with("Fieldwork has started")
@@ -143,6 +142,5 @@ fn try_to_start(tab: BrowserTab) {
 
 fn setup_of(village: Village) -> (Settings, List<Text>) {
   plan = village.plan()
-  settings = village.coordinator.send(Server.polls.one(village.id)).settings
-  (settings, (plan.sample + plan.reserves).map(it => Text(it.location.address)))
+  (village.settings(), (plan.sample + plan.reserves).map(it => Text(it.location.address)))
 }

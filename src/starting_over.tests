@@ -4,15 +4,13 @@ import ./draws
 import ./main { play }
 import ./sample
 import ./tallies { Rate }
-import ./village { daytime_village, made_at, march, started_village }
+import ./village {
+  before_opening, cannot_start_over, daytime_village, made_at, march, started_village,
+  visits_changed,
+}
 import ./visits { Report }
 
 with scenarios
-
-pub const visits_changed =
-  "Someone has just changed this house's visits. Check them, and try again."
-
-pub const given_up = "This house has been given up, so it can't be started over."
 
 test "a reserve that's started over still replaces its house, and keeps the time that it opened" {
   play(() => {
@@ -30,7 +28,7 @@ test "a reserve that's started over still replaces its house, and keeps the time
     expect village.codes_in_play() == ["S1", "S2", "S3", "R1"]
     expect village.response_rate() == Rate { completed: 0, houses: 4 }
     expect ann.send(village.recording("R1", made_at(:nobody, 9, 30))) fails e
-      and e.message == "That's before this reserve opened."
+      and e.message == before_opening
   })
 }
 
@@ -47,7 +45,7 @@ test "a reserve that was added late keeps that time too, with its code, address 
     expect village.house("R1") == untouched
     expect untouched.summary.location.directions == "past the weir"
     expect ann.send(village.recording("R1", made_at(:nobody, 9, 30))) fails e
-      and e.message == "That's before this reserve opened."
+      and e.message == before_opening
   })
 }
 
@@ -91,7 +89,7 @@ test "a house that's given up isn't started over, whether or not it got a reserv
     village = started_village(sampled: 1, reserves: reserves, attempts: 1)
     _ = village.hire("ann").send(village.recording("S1", report))
     lost = village.house("S1")
-    expect village.start_over("S1") fails e and e.message == given_up
+    expect village.start_over("S1") fails e and e.message == cannot_start_over
     expect village.house("S1") == lost and village.codes_in_play().size == 1 + reserves
   })
 }

@@ -2,12 +2,12 @@
 import calls { Seen }
 import test_tabs { BrowserTab, css }
 import server/scenarios { becomes_true, wait }
-import ./doors { record_by_form }
 import ./main { play }
 import ./sample
 import ./stages
-import ./starting_over { given_up, visits_changed }
-import ./village { daytime_village, made_at, march, new_village }
+import ./village {
+  cannot_start_over, daytime_village, made_at, march, new_village, record_by_form, visits_changed,
+}
 import ./visits { Report }
 
 with scenarios, test_tabs
@@ -191,8 +191,9 @@ test "the question says that a resident stays, and a house that's given up says 
     expect tab.is_visible("Recorded as an attempt.")
 
     village.record(ann, "S1", :refused)
-    expect becomes_true(10s, () => tab.is_visible(given_up))
-    expect tab.is_disabled(button) and not village.open_house(ann, "S1").is_visible(given_up)
+    expect becomes_true(10s, () => tab.is_visible(cannot_start_over))
+    expect tab.is_disabled(button)
+      and not village.open_house(ann, "S1").is_visible(cannot_start_over)
   })
 }
 

@@ -20,6 +20,8 @@ import ./team
 import ./village_time { VillageTime }
 import ./visits { Receipt, Report }
 
+// ## Polls to start from
+
 pub data Village { id: Text, coordinator: TestClient }
 
 pub fn new_village(
@@ -59,6 +61,39 @@ pub fn daytime_village() -> Village {
   started_village(sampled: 3, reserves: 2, hours: CallingHours { start: 9, end: 21 })
 }
 
+// Ann knocks at each of these at 9:10 AM and 12:10 PM. It's then 5:10 PM.
+pub fn village_tried_twice(codes: [Str]) -> (Village, TestClient) {
+  village = daytime_village()
+  ann = village.hire("ann")
+  for hour in [9, 12] {
+    village.wait_until(march(1, hour, 10))
+    for code in codes {
+      expect village.record(ann, code, :nobody) == :unanswered(true)
+    }
+  }
+
+  village.wait_until(march(1, 17, 10))
+  (village, ann)
+}
+
+// S1 and S2 are completed. S3 refused, and so did its reserve R1, whose own reserve R2 is
+// completed. S4 was never reached, and nobody has been to its reserve R3. S5 is to revisit, and R4
+// waits.
+pub fn busy_village() -> Village {
+  village = started_village(sampled: 5, reserves: 4, attempts: 2)
+  (ann, bo) = (village.hire("ann"), village.hire("bo"))
+  village.interview(bo, "S1")
+  for code in ["S3", "R1"] { village.record(ann, code, :refused) }
+  for code in ["S4", "S5", "S5"] { village.record(ann, code, :nobody) }
+  wait(4h)
+  village.interview(ann, "S2")
+  village.interview(bo, "R2")
+  village.record(bo, "S4", :nobody)
+  village
+}
+
+// ## In the office
+
 pub fn Village.settings(self) -> Settings { @coordinator.send(Server.polls.one(@id)).settings }
 
 pub fn Village.plan(self) -> Plan { @coordinator.send(Server.sample.plan(@id)) }
@@ -72,6 +107,11 @@ pub fn Village.hire(self, name: Str) -> TestClient {
 
 pub fn Village.set_closed(self, is_closed: Bool) {
   @coordinator.send(Server.stages.set_closed(@id, is_closed))
+}
+
+pub fn Village.correct_zone(self, zone: Str) {
+  was = @settings()
+  _ = @coordinator.send(Server.polls.change_settings(@id, Edit.of(was, Settings { ..was, zone })))
 }
 
 // A code is such as S1 or R2.
@@ -91,10 +131,6 @@ pub fn Village.house(self, code: Str) -> HouseDetail {
   @coordinator.send(Server.doors.one(@id, @id_of(code)))
 }
 
-pub fn Village.open_house(self, person: TestClient, code: Str) -> BrowserTab {
-  person.open_tab("/polls/{@id}/houses/{@id_of(code)}")
-}
-
 pub fn Village.codes_in_play(self) -> List<Text> {
   @coordinator.send(Server.doors.round(@id)).houses.map(it => it.code)
 }
@@ -103,10 +139,7 @@ pub fn Village.response_rate(self) -> Rate {
   @coordinator.send(Server.progress.overview(@id)).tally.overall
 }
 
-pub fn Village.list_adults(self, person: TestClient, code: Str, names: List<Text>) {
-  reply = person.send(Server.draws.list_adults(@id, @id_of(code), names))
-  expect reply == :drawn
-}
+// ## Time
 
 // A scene starts on March 1, just after 09:00 UTC.
 pub fn march(day: Int, hour: Int, minute: Int) -> VillageTime {
@@ -118,6 +151,13 @@ pub fn march(day: Int, hour: Int, minute: Int) -> VillageTime {
 pub fn Village.wait_until(self, then: VillageTime) {
   now = @coordinator.send(Server.doors.round(@id)).now
   wait(then.date.at(then.time) - now.date.at(now.time), jumps: 1)
+}
+
+// ## At the door, by calls
+
+pub fn Village.list_adults(self, person: TestClient, code: Str, names: List<Text>) {
+  reply = person.send(Server.draws.list_adults(@id, @id_of(code), names))
+  expect reply == :drawn
 }
 
 // Reports a visit that was made earlier on the first day.
@@ -162,3 +202,66 @@ pub fn Village.interview(self, person: TestClient, code: Str) {
   @list_adults(person, code, ["Ida", "Joel"])
   expect @record(person, code, :completed) == :completed
 }
+
+// ## At the door, through the page
+
+pub fn Village.open_house(self, person: TestClient, code: Str) -> BrowserTab {
+  person.open_tab("/polls/{@id}/houses/{@id_of(code)}")
+}
+
+pub const earlier_box = "I made this visit earlier"
+
+pub fn list_by_form(tab: BrowserTab, names: [Str]) {
+  for i, name in names { tab.type("Adult {i + 1}", name) }
+  tab.click("Draw one at random")
+  tab.click("Draw")
+}
+
+pub fn record_by_form(tab: BrowserTab, outcome: Str) {
+  tab.click(outcome)
+  tab.click("Record visit")
+}
+
+pub fn record_earlier_by_form(tab: BrowserTab, outcome: Str, typed_time: Str) {
+  if not tab.is_checked(earlier_box) { tab.click(earlier_box) }
+  tab.type("Village time", typed_time)
+  record_by_form(tab, outcome)
+}
+
+pub fn appoint_by_form(tab: BrowserTab, day: Str, hour: Str) {
+  tab.click("Appointment made")
+  tab.type("Agreed day", day)
+  tab.type("Agreed village time", hour)
+  tab.click("Record visit")
+}
+
+// ## Races
+
+// Returns every order in which this many calls can start.
+pub fn orders_of(count: Size) -> List<List<Size>> {
+  if count == 0 { return [[]] }
+  orders_of(count - 1).flat_map(order => {
+    List.filled_by(count, at => order[..at] + [count - 1] + order[at..])
+  })
+}
+
+// ## Refusals that several files expect
+// These are written out again, so that a change to the server's wording is noticed.
+
+pub const visits_changed =
+  "Someone has just changed this house's visits. Check them, and try again."
+
+pub const before_draw =
+  "That's before this house's resident was drawn. Only an interview made after the draw counts."
+
+pub const before_fieldwork = "That's before fieldwork started."
+pub const before_opening = "That's before this reserve opened."
+pub const was_closed = "The poll was closed at that time."
+
+pub const before_latest = "That's before this house's latest visit. Leave it out, or have the later visits taken back and enter them all in order."
+
+pub const house_is_full =
+  "This house already has 100 visits. Only an attempt, an interview or a refusal can be added."
+
+pub const no_fourth = "This house has had three appointments. Record Nobody available or Refused."
+pub const cannot_start_over = "This house has been given up, so it can't be started over."

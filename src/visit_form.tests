@@ -1,18 +1,18 @@
 // Scenes with the day and time that the form asks for, when a visit can't count as made now.
 import test_tabs { BrowserTab, css }
 import server/scenarios { becomes_true, wait }
-import ./doors { record_by_form }
 import ./main { play }
-import ./village { Village, daytime_village, made_at, march, started_village }
+import ./village {
+  Village, before_opening, daytime_village, earlier_box, made_at, march, record_by_form,
+  started_village,
+}
 
 with scenarios, test_tabs
-
-const earlier = "I made this visit earlier"
 
 fn knock_with_no_signal(tab: BrowserTab) {
   tab.set_network(:offline)
   record_by_form(tab, "Nobody available")
-  expect becomes_true(1m, () => tab.is_checked(earlier))
+  expect becomes_true(1m, () => tab.is_checked(earlier_box))
 }
 
 fn take_phone_out(tab: BrowserTab) {
@@ -52,7 +52,7 @@ test "a screen that's left open overnight doesn't offer yesterday for today's vi
     if not has_signal { tab.set_network(:offline) }
     village.wait_until(march(2, 10, 0))
     wait(1m)
-    if has_signal { tab.click(earlier) } else { knock_with_no_signal(tab) }
+    if has_signal { tab.click(earlier_box) } else { knock_with_no_signal(tab) }
     expect tab.value("Day") == "2027-03-02"
   })
 }
@@ -92,7 +92,7 @@ test "a refusal with a typed time may be confirmed late, and its reserve opens o
     expect tab.texts(css(".visits small")) == ["Mar 1, 10:00 AM · ann · recorded later"]
 
     expect ann.send(village.recording("R1", made_at(:nobody, 10, 15))) fails e
-      and e.message == "That's before this reserve opened."
+      and e.message == before_opening
     expect ann.send(village.recording("R1", made_at(:nobody, 10, 20))) == :unanswered(true)
   })
 }
@@ -104,7 +104,7 @@ test "a note of over 300 characters is turned down, without asking for the visit
     tab.type("Note for the team", "é".repeat(301))
     record_by_form(tab, "Nobody available")
     expect tab.is_visible("Keep this to 300 characters.")
-    expect village.house("S1").visits.is_empty() and not tab.is_checked(earlier)
+    expect village.house("S1").visits.is_empty() and not tab.is_checked(earlier_box)
 
     tab.type("Note for the team", "é".repeat(300))
     tab.click("Record visit")
@@ -119,7 +119,7 @@ fn village_today(village: Village) -> Text { "{village.house("S1").now.date}" }
 // Has the box ticked for a visit that's made now. An answer that's late takes six minutes.
 fn bring_about(tab: BrowserTab, asking: Asking) {
   match asking {
-    :she_ticks | :she_ticks_with_no_signal => tab.click(earlier)
+    :she_ticks | :she_ticks_with_no_signal => tab.click(earlier_box)
     :sending_fails => knock_with_no_signal(tab)
     :answer_is_late => {
       record_by_form(tab, "Refused")
@@ -145,7 +145,7 @@ test "however the box is ticked, Day starts as the village's day of the visit, a
     wait(3s)
     true_day = village_today(village)
     bring_about(tab, asking)
-    expect tab.is_checked(earlier) and tab.value("Day") == true_day
+    expect tab.is_checked(earlier_box) and tab.value("Day") == true_day
 
     // Neither a new day nor another press that fails changes what the form holds.
     tab.type("Village time", "23:55")
@@ -164,9 +164,9 @@ test "ticking the box again offers the new day, unless she has typed one" {
     village = daytime_village()
     village.wait_until(march(2, 10, 0))
     tab = village.open_house(village.hire("ann"), "S1")
-    tab.click(earlier)
+    tab.click(earlier_box)
     if has_typed { tab.type("Day", "2027-03-01") }
-    tab.click(earlier)
+    tab.click(earlier_box)
     village.wait_until(march(3, 10, 0))
     bring_about(tab, asking)
     expect tab.value("Day") == if has_typed { "2027-03-01" } else { "2027-03-03" }
@@ -182,7 +182,7 @@ test "an old screen that Back brings up with no signal doesn't offer its old day
     tab.set_network(:offline)
     wait(3m)
     tab.back()
-    tab.click(earlier)
+    tab.click(earlier_box)
     expect tab.value("Day") == ""
   })
 }
@@ -194,7 +194,7 @@ test "a day that the form can't be sure of starts empty, and is left for her to 
     village.wait_until(march(1, 23, 58))
     tab = village.open_house(village.hire("ann"), "S1")
     tab.set_network(:offline)
-    for _ in 0..2 { tab.click(earlier) }
+    for _ in 0..2 { tab.click(earlier_box) }
 
     // It's 12:00:20 AM, but all that the form has heard is 11:58 PM, 90 seconds ago.
     wait(90s)
@@ -233,9 +233,9 @@ test "half a time or half a day doesn't block a visit once the box is unticked" 
     village = daytime_village()
     for (code, field, key) in [("S1", "Village time", "9"), ("S2", "Day", "backspace")] {
       tab = open_in_chromium(village, code)
-      tab.click(earlier)
+      tab.click(earlier_box)
       press_keys(tab, field, [key])
-      tab.click(earlier)
+      tab.click(earlier_box)
       record_by_form(tab, "Nobody available")
       expect not tab.screen().contains("Enter a")
       expect_knock_made_now(village, code)
@@ -251,19 +251,19 @@ test "no field that has left the screen has a say in a visit, whatever it holds"
     village = daytime_village()
     tab = open_in_chromium(village, "S1")
     tab.click("Appointment made")
-    tab.click(earlier)
+    tab.click(earlier_box)
     tab.type(field, if field.ends_with("time") { "23:00" } else { "2027-03-09" })
     if is_half_typed { press_keys(tab, field, ["backspace"]) }
 
     // This is turned down, and its message mustn't outlast the field.
     tab.click("Record visit")
-    tab.click(earlier)
+    tab.click(earlier_box)
     record_by_form(tab, "Nobody available")
     expect_knock_made_now(village, "S1")
     expect not tab.screen().contains("Enter ")
 
     // The next visit starts afresh.
-    tab.click(earlier)
+    tab.click(earlier_box)
     expect (tab.value("Day"), tab.value("Village time")) == ("2027-03-01", "")
   })
 }

@@ -1,11 +1,10 @@
 import tasks
 import server/scenarios { wait }
 import ./main { play }
-import ./races { orders_of }
-import ./stages
-import ./starting_over { visits_changed }
 import ./tallies { Rate }
-import ./village { Village, made_at, new_village, started_village }
+import ./village {
+  before_opening, house_is_full, made_at, new_village, orders_of, started_village, visits_changed,
+}
 import ./sample
 
 with scenarios
@@ -88,7 +87,7 @@ test "nothing is listed or recorded before fieldwork starts, or after it closes"
     (early, late) = (new_village(), started_village(sampled: 1, reserves: 0))
     office = early.coordinator
     office.send(Server.sample.add(early.id, :sampled, "Mill"))
-    office.send(Server.stages.set_closed(late.id, true))
+    late.set_closed(true)
     for (village, reason) in [
       (copy early, "Fieldwork hasn't started yet."),
       (late, "This poll has been closed."),
@@ -125,8 +124,7 @@ test "a reserve can't have been visited before the house that it replaces was gi
     wait(150m)
     village.record(ann, "S1", :refused)
     wait(1h)
-    expect ann.send(village.recording("R1", nobody_at(11))) fails e
-      and e.message == "That's before this reserve opened."
+    expect ann.send(village.recording("R1", nobody_at(11))) fails e and e.message == before_opening
     expect ann.send(village.recording("R1", nobody_at(12))) == :unanswered(true)
   })
 }
@@ -144,13 +142,10 @@ test "a visit is taken back by its recorder or a coordinator, unless it gave the
     expect ann.send(village.taking_back("S2")) fails e and e.message.contains("no visit")
     village.record(ann, "S2", :refused)
     expect office.send(village.taking_back("S2")) fails e and e.message.contains("can't be undone")
-    office.send(Server.stages.set_closed(village.id, true))
+    village.set_closed(true)
     expect ann.send(village.taking_back("S1")) fails e and e.message.contains("closed")
   })
 }
-
-const house_is_full =
-  "This house already has 100 visits. Only an attempt, an interview or a refusal can be added."
 
 // JSON writes this character in six bytes.
 const widest_note: Remark = "\u{1}".repeat(300)
