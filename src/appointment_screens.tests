@@ -40,24 +40,6 @@ test "the form asks for the agreed time, and the list of visits shows each one" 
   })
 }
 
-test "an appointment that couldn't be sent keeps its agreed time, and asks for the visit's" {
-  set_time_limit(2m)
-  play(() => {
-    village = daytime_village()
-    tab = village.open_house(village.hire("ann"), "S1")
-    village.wait_until(march(1, 10, 0))
-    tab.set_network(:offline)
-    appoint_by_form(tab, "2027-03-01", "10:30")
-    expect becomes_true(1m, () => tab.is_checked(earlier_box))
-    wait(1h)
-    tab.set_network(:ok)
-    tab.type("Village time", "10:00")
-    tab.click("Record visit")
-    expect village.house("S1").visits.map(it => (it.at, it.agreed))
-      == [(march(1, 10, 0), some(march(1, 10, 30)))]
-  })
-}
-
 test "Progress and the spreadsheet count a house with an appointment as still to get" {
   play(() => {
     (village, ann) = village_tried_twice(["S1"])

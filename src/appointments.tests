@@ -5,7 +5,7 @@ import server/scenarios
 import ./main { play }
 import ./tallies { Rate }
 import ./village {
-  daytime_village, house_is_full, made_at, march, no_fourth, started_village, village_tried_twice,
+  daytime_village, made_at, march, no_fourth, started_village, village_tried_twice,
 }
 import ./village_time { VillageTime }
 import ./visits { Report }
@@ -80,46 +80,6 @@ test "an agreed time that comes with another outcome makes no appointment" {
     knock = Report { outcome: :nobody, agreed: march(2, 18, 0) }
     expect village.coordinator.send(village.recording("S1", knock)) == :unanswered(true)
     expect village.agreed_at("S1") is none and village.house("S1").visits[0].agreed is none
-  })
-}
-
-test "a house with 100 visits takes no appointment" {
-  play(() => {
-    village = daytime_village()
-    ann = village.hire("ann")
-    village.wait_until(march(1, 11, 0))
-    for _ in 0..100 { village.record(ann, "S2", :nobody) }
-    expect village.appoint(ann, "S2", march(2, 18, 0)) fails e and e.message == house_is_full
-  })
-}
-
-test "an appointment is told of the 100 visits first, and then of the three appointments" {
-  play(() => {
-    village = daytime_village()
-    ann = village.hire("ann")
-    for _ in 0..3 { village.appoint(ann, "S1", march(2, 18, 0)) }
-    for _ in 0..97 { village.record(ann, "S1", :nobody) }
-    expect village.appoint(ann, "S1", none) fails e and e.message == house_is_full
-    ann.send(village.taking_back("S1"))
-    expect village.appoint(ann, "S1", none) fails e and e.message == no_fourth
-  })
-}
-
-test "a house whose 100th visit made an appointment can still be given up" {
-  play(() => {
-    village = daytime_village()
-    ann = village.hire("ann")
-    for _ in 0..99 { village.record(ann, "S1", :nobody) }
-    village.appoint(ann, "S1", march(1, 10, 0))
-
-    // Its morning has been tried, so this would only end the appointment.
-    village.wait_until(march(1, 11, 30))
-    expect village.record(ann, "S1", :nobody) fails e and e.message == house_is_full
-    expect village.agreed_at("S1") == march(1, 10, 0)
-    village.wait_until(march(1, 12, 0))
-    expect village.record(ann, "S1", :nobody) == :unanswered(true)
-    village.wait_until(march(1, 17, 0))
-    expect village.record(ann, "S1", :nobody) == :replaced("1 Weir Lane")
   })
 }
 

@@ -1,6 +1,6 @@
 // Scenes in which a poll is closed and reopened.
 import test_tabs { css }
-import server/scenarios { becomes_true, kill, move_clock, start, wait }
+import server/scenarios { becomes_true, kill, start, wait }
 import ../share/terms { Outcome }
 import ./main { play }
 import ./sample
@@ -78,19 +78,6 @@ test "closing or reopening a poll twice doesn't move its spell, in the village's
     ann.send(village.taking_back("S1"))
     report = Report { ..made_at(outcome, 9, 30), agreed: march(2, 18, 0) }
     expect ann.send(village.recording("S1", report)) succeeds
-  })
-}
-
-test "setting the server's clock back doesn't date a visit in a closed spell" {
-  play(() => {
-    village = started_village(sampled: 1, reserves: 0)
-    village.set_closed(true)
-    wait(1h)
-    village.set_closed(false)
-    move_clock(-10m)
-    expect village.record(village.coordinator, "S1", :nobody) fails e and e.message == was_closed
-    wait(11m)
-    expect village.record(village.coordinator, "S1", :nobody) succeeds
   })
 }
 

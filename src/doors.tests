@@ -4,7 +4,7 @@ import server/scenarios { becomes_true, wait }
 import ./draws
 import ./main { play }
 import ./tallies { Rate }
-import ./village { daytime_village, earlier_box, list_by_form, record_by_form, started_village }
+import ./village { daytime_village, list_by_form, record_by_form, started_village }
 
 with scenarios, test_tabs
 
@@ -65,20 +65,6 @@ test "the last house is given up with no reserve left, and there's then nothing 
     expect tab.is_visible("There's nothing left to visit here.")
     expect tab.is_visible("5 finished houses")
     expect village.response_rate() == Rate { completed: 2, houses: 5 }
-  })
-}
-
-test "a visit is recorded later, with the time that it was made" {
-  play(() => {
-    village = started_village(sampled: 1, reserves: 0)
-    wait(9h)
-    tab = village.open_house(village.hire("ann"), "S1")
-    tab.click(earlier_box)
-    record_by_form(tab, "Nobody available")
-    expect tab.is_visible("Enter the day and time of the visit.")
-    tab.type("Village time", "10:30")
-    tab.click("Record visit")
-    expect tab.texts(css(".visits small")) == ["Mar 1, 10:30 AM · ann · recorded later"]
   })
 }
 

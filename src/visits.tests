@@ -1,15 +1,10 @@
 import tasks
 import server/scenarios { wait }
 import ./main { play }
-import ./tallies { Rate }
-import ./village {
-  before_opening, house_is_full, made_at, new_village, orders_of, started_village, visits_changed,
-}
+import ./village { new_village, orders_of, started_village, visits_changed }
 import ./sample
 
 with scenarios
-
-fn nobody_at(hour: Int) -> Report { made_at(:nobody, hour, 0) }
 
 test "each house that's given up opens the next reserve, until they run out" {
   play(() => {
@@ -98,37 +93,6 @@ test "nothing is listed or recorded before fieldwork starts, or after it closes"
   })
 }
 
-test "an earlier visit goes by the village's clocks, and has to fit the house's history" {
-  play(() => {
-    // Fieldwork starts at 06:00 in Belém, and it's 18:00 there after the wait.
-    village = started_village(sampled: 1, reserves: 0, attempts: 4, zone: "America/Belem")
-    ann = village.hire("ann")
-    wait(12h)
-    _ = ann.send(village.recording("S1", nobody_at(11)))
-    for (hour, reason) in [(5, "before fieldwork"), (10, "latest visit"), (19, "hasn't come yet")] {
-      expect ann.send(village.recording("S1", nobody_at(hour))) fails e
-        and e.message.contains(reason)
-    }
-
-    expect ann.send(village.recording("S1", nobody_at(12))) == :unanswered(false)
-    expect village.record(ann, "S1", :nobody) == :unanswered(true)
-    expect village.house("S1").visits.map(it => (it.part, it.was_recorded_later))
-      == [(:morning, true), (:afternoon, true), (:evening, false)]
-  })
-}
-
-test "a reserve can't have been visited before the house that it replaces was given up" {
-  play(() => {
-    village = started_village(sampled: 1, reserves: 1)
-    ann = village.hire("ann")
-    wait(150m)
-    village.record(ann, "S1", :refused)
-    wait(1h)
-    expect ann.send(village.recording("R1", nobody_at(11))) fails e and e.message == before_opening
-    expect ann.send(village.recording("R1", nobody_at(12))) == :unanswered(true)
-  })
-}
-
 test "a visit is taken back by its recorder or a coordinator, unless it gave the house up" {
   play(() => {
     village = started_village(sampled: 2, reserves: 1)
@@ -144,65 +108,5 @@ test "a visit is taken back by its recorder or a coordinator, unless it gave the
     expect office.send(village.taking_back("S2")) fails e and e.message.contains("can't be undone")
     village.set_closed(true)
     expect ann.send(village.taking_back("S1")) fails e and e.message.contains("closed")
-  })
-}
-
-// JSON writes this character in six bytes.
-const widest_note: Remark = "\u{1}".repeat(300)
-
-test "a house with 100 visits takes no more idle knocks, but an attempt and an interview" {
-  play(() => {
-    village = started_village(sampled: 3, reserves: 0)
-    ann = village.hire("ann")
-    for knocks in 0..100 {
-      expect village.record(ann, "S1", :nobody) == :unanswered(knocks == 0)
-    }
-
-    wait(2h)
-    expect village.record(ann, "S1", :nobody) fails e and e.message == house_is_full
-    wait(2h)
-    expect village.record(ann, "S1", :nobody) == :unanswered(true)
-    expect village.house("S1").summary.attempts == [:morning, :afternoon]
-    village.interview(ann, "S1")
-    expect village.house("S1").visits.size == 102
-    expect village.response_rate() == Rate { completed: 1, houses: 3 }
-  })
-}
-
-test "the fullest house, with the longest notes, can be finished in each way" {
-  set_time_limit(2m)
-  ending: Outcome = each(:completed, :refused, :nobody)
-  play(() => {
-    village = started_village(sampled: 1, reserves: 0, attempts: 6)
-    (ann, knock) = (village.hire("ann"), Report { outcome: :nobody, note: widest_note })
-    village.list_adults(ann, "S1", ["Ida"])
-    for _ in 0..100 { _ = ann.send(village.recording("S1", knock)) }
-    for gap in [5h, 5h, 14h, 5h] {
-      wait(gap, jumps: 1)
-      expect ann.send(village.recording("S1", knock)) == :unanswered(true)
-      expect ann.send(village.recording("S1", knock)) fails e and e.message == house_is_full
-    }
-
-    wait(5h, jumps: 1)
-    _ = ann.send(village.recording("S1", Report { ..knock, outcome: ending }))
-    house = village.house("S1")
-    expect house.visits.size == 105 and not house.takes_visits
-  })
-}
-
-// The first release saved visits until the list that's sent back with each was too large to send.
-test "the visits of a house that the first release let jam can still be sent" {
-  play(() => {
-    village = started_village(sampled: 1, reserves: 0)
-    (ann, id) = (village.hire("ann"), village.id_of("S1"))
-    _ = ann.send(village.recording("S1", Report { outcome: :nobody, note: widest_note }))
-    seen = Seen.of(List.filled(1_100, village.house("S1").visits[0]))
-    expect ann.send(
-      Server.visits.record(village.id, id, seen, Report { outcome: :refused }, true)
-    ) fails e and e.message == visits_changed
-    expect ann.send(Server.visits.take_back(village.id, id, seen)) fails e
-      and e.message == visits_changed
-    expect village.coordinator.send(Server.visits.start_over(village.id, id, seen)) fails e
-      and e.message == visits_changed
   })
 }

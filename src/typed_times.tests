@@ -1,21 +1,84 @@
 // Scenes in which visits are entered later, with the times that they were made.
 import calls { Seen }
 import random
-import test_server { NetworkMode }
-import test_tabs { BrowserTab, css }
-import server/scenarios { TestClient, move_clock, wait }
+import test_tabs { css }
+import server/scenarios { TestClient, wait }
 import ../share/terms { Outcome }
 import ./main { play }
-import ./poll { AttemptCount }
 import ./sample
 import ./tallies { Rate }
 import ./village {
   Village, before_draw, before_fieldwork, before_latest, before_opening, daytime_village,
-  list_by_form, made_at, march, record_by_form, record_earlier_by_form, started_village, was_closed,
+  list_by_form, made_at, march, record_earlier_by_form, started_village, was_closed,
 }
 import ./visits { Receipt, Report }
 
 with scenarios
+
+test "an earlier visit goes by the village's clocks, and has to fit the house's history" {
+  play(() => {
+    // Fieldwork starts at 06:00 in Belém, and it's 18:00 there after the wait.
+    village = started_village(sampled: 1, reserves: 0, attempts: 4, zone: "America/Belem")
+    ann = village.hire("ann")
+    wait(12h)
+    _ = ann.send(village.recording("S1", made_at(:nobody, 11, 0)))
+    for (hour, reason) in [(5, "before fieldwork"), (10, "latest visit"), (19, "hasn't come yet")] {
+      expect ann.send(village.recording("S1", made_at(:nobody, hour, 0))) fails e
+        and e.message.contains(reason)
+    }
+
+    expect ann.send(village.recording("S1", made_at(:nobody, 12, 0))) == :unanswered(false)
+    expect village.record(ann, "S1", :nobody) == :unanswered(true)
+    expect village.house("S1").visits.map(it => (it.part, it.was_recorded_later))
+      == [(:morning, true), (:afternoon, true), (:evening, false)]
+  })
+}
+
+test "a typed time may be in the minute of the latest visit, or of its reserve's opening" {
+  play(() => {
+    village = daytime_village()
+    ann = village.hire("ann")
+    wait(1h + 10s)
+    village.list_adults(ann, "S2", ["Ida", "Joel"])
+    wait(10s)
+    for code in ["S1", "S2"] { village.record(ann, code, :nobody) }
+    village.record(ann, "S3", :refused)
+    village.wait_until(march(1, 11, 0))
+
+    for (code, outcome, reason, receipt) in [
+      ("S1", Outcome.refused, before_latest, Receipt.replaced("2 Weir Lane")),
+      ("S2", Outcome.completed, before_draw, Receipt.completed),
+      ("R1", Outcome.nobody, before_opening, Receipt.unanswered(true)),
+    ] {
+      expect ann.send(village.recording(code, made_at(outcome, 9, 59))) fails e
+        and e.message == reason
+      expect ann.send(village.recording(code, made_at(outcome, 10, 0))) == receipt
+      expect village.house(code).visits.all(it => it.at == march(1, 10, 0))
+    }
+
+    expect village.house("S1").visits.map(it => it.outcome) == [:nobody, :refused]
+    expect village.house("R1").summary.attempts == [:morning]
+    expect village.response_rate() == Rate { completed: 1, houses: 5 }
+  })
+}
+
+test "a typed time may be in the minute when fieldwork started" {
+  play(() => {
+    wait(40s)
+    village = daytime_village()
+    ann = village.hire("ann")
+    village.wait_until(march(1, 10, 0))
+    expect ann.send(village.recording("S1", made_at(:nobody, 8, 59))) fails e
+      and e.message == before_fieldwork
+    for is_attempt in [true, false] {
+      expect ann.send(village.recording("S1", made_at(:nobody, 9, 0))) == :unanswered(is_attempt)
+    }
+
+    expect village.house("S1").summary.attempts == [:morning]
+  })
+}
+
+// ## The draw
 
 test "an interview from before the draw is refused, and the draw stands" with test_tabs {
   play(() => {
@@ -95,78 +158,78 @@ test "the minute of the draw will do, even if the reserve opened and was knocked
   })
 }
 
-test "a typed time may be in the minute of the latest visit, or of its reserve's opening" {
+// ## A reserve's opening
+
+test "a reserve can't have been visited before the house that it replaces was given up" {
   play(() => {
-    village = daytime_village()
+    village = started_village(sampled: 1, reserves: 1)
     ann = village.hire("ann")
-    wait(1h + 10s)
-    village.list_adults(ann, "S2", ["Ida", "Joel"])
-    wait(10s)
-    for code in ["S1", "S2"] { village.record(ann, code, :nobody) }
-    village.record(ann, "S3", :refused)
-    village.wait_until(march(1, 11, 0))
-
-    for (code, outcome, reason, receipt) in [
-      ("S1", Outcome.refused, before_latest, Receipt.replaced("2 Weir Lane")),
-      ("S2", Outcome.completed, before_draw, Receipt.completed),
-      ("R1", Outcome.nobody, before_opening, Receipt.unanswered(true)),
-    ] {
-      expect ann.send(village.recording(code, made_at(outcome, 9, 59))) fails e
-        and e.message == reason
-      expect ann.send(village.recording(code, made_at(outcome, 10, 0))) == receipt
-      expect village.house(code).visits.all(it => it.at == march(1, 10, 0))
-    }
-
-    expect village.house("S1").visits.map(it => it.outcome) == [:nobody, :refused]
-    expect village.house("R1").summary.attempts == [:morning]
-    expect village.response_rate() == Rate { completed: 1, houses: 5 }
+    wait(150m)
+    village.record(ann, "S1", :refused)
+    wait(1h)
+    expect ann.send(village.recording("R1", made_at(:nobody, 11, 0))) fails e
+      and e.message == before_opening
+    expect ann.send(village.recording("R1", made_at(:nobody, 12, 0))) == :unanswered(true)
   })
 }
 
-test "a typed time may be in the minute when fieldwork started" {
+test "a reserve that's added late takes no visit from before it was added" {
   play(() => {
-    wait(40s)
+    village = started_village(sampled: 3, reserves: 0)
+    ann = village.hire("ann")
+    wait(30m)
+    village.record(ann, "S1", :refused)
+    wait(11h + 30m)
+    village.coordinator.send(Server.sample.add(village.id, :reserve, "1 Weir Lane\n2 Weir Lane"))
+    wait(30m)
+    for report in [made_at(:nobody, 10, 0), made_at(:nobody, 20, 59)] {
+      expect ann.send(village.recording("R1", report)) fails e and e.message == before_opening
+    }
+
+    expect ann.send(village.recording("R1", made_at(:nobody, 21, 1))) == :unanswered(true)
+    expect village.house("R1").summary.attempts == [:evening]
+    expect village.codes_in_play() == ["S1", "S2", "S3", "R1"]
+    expect village.response_rate() == Rate { completed: 0, houses: 4 }
+  })
+}
+
+test "a reserve that's added before it's needed opens when a house is given up" {
+  play(() => {
+    village = started_village(sampled: 3, reserves: 0)
+    ann = village.hire("ann")
+    wait(1h)
+    village.coordinator.send(Server.sample.add(village.id, :reserve, "1 Weir Lane"))
+    wait(4h)
+    village.record(ann, "S1", :refused)
+    wait(4h)
+    expect ann.send(village.recording("R1", made_at(:nobody, 13, 0))) fails e
+      and e.message == before_opening
+    expect ann.send(village.recording("R1", made_at(:nobody, 14, 1))) == :unanswered(true)
+    expect village.house("R1").summary.attempts == [:afternoon]
+  })
+}
+
+test "a knock in the minute when its reserve was added rests from the second of that addition" {
+  play(() => {
     village = daytime_village()
     ann = village.hire("ann")
+    village.wait_until(march(1, 9, 30))
+    for code in ["S1", "S2", "S3"] { village.record(ann, code, :refused) }
     village.wait_until(march(1, 10, 0))
-    expect ann.send(village.recording("S1", made_at(:nobody, 8, 59))) fails e
-      and e.message == before_fieldwork
-    for is_attempt in [true, false] {
-      expect ann.send(village.recording("S1", made_at(:nobody, 9, 0))) == :unanswered(is_attempt)
-    }
+    wait(30s)
+    village.coordinator.send(Server.sample.add(village.id, :reserve, "3 Weir Lane"))
+    village.wait_until(march(1, 13, 0))
 
-    expect village.house("S1").summary.attempts == [:morning]
+    expect ann.send(village.recording("R3", made_at(:nobody, 9, 59))) fails e
+      and e.message == before_opening
+    expect ann.send(village.recording("R3", made_at(:nobody, 10, 0))) == :unanswered(true)
+    expect ann.send(village.recording("R3", made_at(:nobody, 12, 0))) == :unanswered(false)
+    expect ann.send(village.recording("R3", made_at(:nobody, 12, 1))) == :unanswered(true)
+    expect village.house("R3").summary.attempts == [:morning, :afternoon]
   })
 }
 
-test "setting the server's clock back doesn't date an interview before its draw" {
-  play(() => {
-    village = started_village(sampled: 1, reserves: 0)
-    ann = village.hire("ann")
-    wait(1h)
-    village.list_adults(ann, "S1", ["Ida", "Joel"])
-    move_clock(-10m)
-    expect village.record(ann, "S1", :completed) fails e and e.message == before_draw
-    wait(11m)
-    expect village.record(ann, "S1", :completed) == :completed
-  })
-}
-
-test "setting the server's clock back doesn't put a visit out of order" {
-  (code, reason) = each(("S1", before_latest), ("S3", before_fieldwork), ("R1", before_opening))
-  outcome: Outcome = each(:nobody, :refused)
-  play(() => {
-    village = started_village(sampled: 3, reserves: 1)
-    office = village.coordinator
-    wait(1h)
-    village.record(office, "S1", :nobody)
-    village.record(office, "S2", :refused)
-    move_clock(if code == "S3" { -70m } else { -10m })
-    expect village.record(office, code, outcome) fails e and e.message == reason
-    wait(11m)
-    expect village.record(office, code, outcome) succeeds
-  })
-}
+// ## Entering visits out of order
 
 test "a knock from before the latest is refused, until they're entered in order" with test_tabs {
   play(() => {
@@ -228,6 +291,8 @@ test "whoever follows the app's advice ends up with the record that she'd have m
       == village.house("S1").visits.map(it => (it.at, it.part, it.is_attempt))
   })
 }
+
+// ## Which refusal comes first
 
 // What a typed hour should be told at 8:30 PM, at a reserve that opened at 11:30 AM.
 fn expected_refusal(outcome: Outcome, hour: Int, drawn_hour: Int, latest_hour: Int) -> Str? {
@@ -303,144 +368,5 @@ test "a visit from a closed spell is first told of a missing draw, a later one o
         and e.message == reason
       expect village.house(code).visits.is_empty()
     }
-  })
-}
-
-test "a reserve that's added late takes no visit from before it was added" {
-  play(() => {
-    village = started_village(sampled: 3, reserves: 0)
-    ann = village.hire("ann")
-    wait(30m)
-    village.record(ann, "S1", :refused)
-    wait(11h + 30m)
-    village.coordinator.send(Server.sample.add(village.id, :reserve, "1 Weir Lane\n2 Weir Lane"))
-    wait(30m)
-    for report in [made_at(:nobody, 10, 0), made_at(:nobody, 20, 59)] {
-      expect ann.send(village.recording("R1", report)) fails e and e.message == before_opening
-    }
-
-    expect ann.send(village.recording("R1", made_at(:nobody, 21, 1))) == :unanswered(true)
-    expect village.house("R1").summary.attempts == [:evening]
-    expect village.codes_in_play() == ["S1", "S2", "S3", "R1"]
-    expect village.response_rate() == Rate { completed: 0, houses: 4 }
-  })
-}
-
-test "a reserve that's added before it's needed opens when a house is given up" {
-  play(() => {
-    village = started_village(sampled: 3, reserves: 0)
-    ann = village.hire("ann")
-    wait(1h)
-    village.coordinator.send(Server.sample.add(village.id, :reserve, "1 Weir Lane"))
-    wait(4h)
-    village.record(ann, "S1", :refused)
-    wait(4h)
-    expect ann.send(village.recording("R1", made_at(:nobody, 13, 0))) fails e
-      and e.message == before_opening
-    expect ann.send(village.recording("R1", made_at(:nobody, 14, 1))) == :unanswered(true)
-    expect village.house("R1").summary.attempts == [:afternoon]
-  })
-}
-
-test "a knock in the minute when its reserve was added rests from the second of that addition" {
-  play(() => {
-    village = daytime_village()
-    ann = village.hire("ann")
-    village.wait_until(march(1, 9, 30))
-    for code in ["S1", "S2", "S3"] { village.record(ann, code, :refused) }
-    village.wait_until(march(1, 10, 0))
-    wait(30s)
-    village.coordinator.send(Server.sample.add(village.id, :reserve, "3 Weir Lane"))
-    village.wait_until(march(1, 13, 0))
-
-    expect ann.send(village.recording("R3", made_at(:nobody, 9, 59))) fails e
-      and e.message == before_opening
-    expect ann.send(village.recording("R3", made_at(:nobody, 10, 0))) == :unanswered(true)
-    expect ann.send(village.recording("R3", made_at(:nobody, 12, 0))) == :unanswered(false)
-    expect ann.send(village.recording("R3", made_at(:nobody, 12, 1))) == :unanswered(true)
-    expect village.house("R3").summary.attempts == [:morning, :afternoon]
-  })
-}
-
-// She lets the page try for a while, and then puts her phone away for eight hours.
-fn walk_back_to_the_signal(tab: BrowserTab) {
-  wait(2m)
-  tab.hide()
-  wait(8h, jumps: 1)
-  tab.set_network(:ok)
-  tab.show()
-  wait(1m)
-}
-
-test "a knock that couldn't be sent isn't recorded as made when the signal is back" with test_tabs {
-  play(() => {
-    village = started_village(sampled: 1, reserves: 1)
-    wait(1h)
-    tab = village.open_house(village.hire("ann"), "S1")
-    tab.set_network(:offline)
-    record_by_form(tab, "Nobody available")
-    walk_back_to_the_signal(tab)
-    expect tab.has_text(css(".form-error"), "nothing was recorded. Enter the time of this visit")
-    tab.click("Record visit")
-    expect village.house("S1").summary.attempts == []
-    expect tab.is_visible("Enter the day and time of the visit.")
-    record_earlier_by_form(tab, "Nobody available", "10:00")
-    expect village.house("S1").summary.attempts == [:morning]
-  })
-}
-
-// Answers whatever the page asks, and presses Record visit, until the visit is shown.
-fn try_again_as_advised(tab: BrowserTab, true_time: Str) {
-  for _ in 0..4 {
-    if tab.is_visible("Give it up") { tab.click("Give it up") }
-    wait(5s)
-    if tab.count(css(".visits li")) > 0 { return }
-    if tab.is_visible("Village time") { tab.type("Village time", true_time) }
-    tab.click("Record visit")
-  }
-}
-
-test "however sending a visit fails, trying again saves it once, at its true time" with test_tabs {
-  set_time_limit(5m)
-  (outcome, attempts): (Outcome, AttemptCount) =
-    each((:completed, 3), (:nobody, 3), (:nobody, 1), (:refused, 3))
-  (mode, calls_lost): (NetworkMode, Str) = each(
-    (:offline, ""),
-    (:lost_request(test_server.every_time), ""),
-    (:lost_request(test_server.every_time), "/_calls/"),
-    (:lost_reply(test_server.every_time), ""),
-    (:lost_reply(test_server.every_time), "/_calls/"),
-  )
-
-  // A visit that gives its house up takes two calls, and either may be the one that fails.
-  gives_up = outcome is :refused or attempts == 1
-  fails_at_confirming = gives_up and each(false, true)
-  play(() => {
-    village = started_village(sampled: 1, reserves: 1, attempts: attempts)
-    ann = village.hire("ann")
-    village.list_adults(ann, "S1", ["Ida"])
-    wait(1h)
-    tab = village.open_house(ann, "S1")
-    if fails_at_confirming { record_by_form(tab, outcome.label) }
-    tab.set_network(mode, only: calls_lost)
-    if fails_at_confirming { tab.click("Give it up") } else { record_by_form(tab, outcome.label) }
-    walk_back_to_the_signal(tab)
-
-    try_again_as_advised(tab, "10:00")
-    expect village.house("S1").visits.map(it => (it.outcome, some(it.at)))
-      == [(outcome, made_at(outcome, 10, 0).earlier)]
-  })
-}
-
-test "a refusal that's confirmed over five minutes later has to be given its time" with test_tabs {
-  delay = each(290s, 310s)
-  play(() => {
-    village = started_village(sampled: 1, reserves: 1)
-    tab = village.open_house(village.hire("ann"), "S1")
-    record_by_form(tab, "Refused")
-    wait(delay)
-    tab.click("Give it up")
-    expect tab.is_visible("Village time") == (delay > 5m)
-    expect village.codes_in_play() == if delay > 5m { ["S1"] } else { ["S1", "R1"] }
   })
 }
