@@ -3,7 +3,7 @@ import server/scenarios { becomes_true, wait }
 import ../share/calling_hours { daytime, whole_day }
 import ./house { Location }
 import ./main { play }
-import ./village { daytime_village, started_village }
+import ./village { daytime_village, march, started_village }
 import ./visits { Report }
 
 fn at(hour: Size, minute: Size = 0) -> Moment { Moment.epoch() + 1h * hour + 1m * minute }
@@ -86,7 +86,7 @@ test "an interviewer's list follows the clock, and her teammates' visits"
     village.list_adults(bo, "S2", ["Ida"])
     village.record(bo, "S2", :nobody)
     village.interview(bo, "S3")
-    wait(179m)
+    village.wait_until(march(1, 11, 59))
     village.record(bo, "S1", :nobody)
 
     tab = ann.open_tab("/")

@@ -1,5 +1,5 @@
 // Scenes with appointments, through the page.
-import test_tabs { BrowserTab, css }
+import test_tabs { css }
 import server/scenarios { becomes_true, kill, start, wait }
 import ./main { play }
 import ./tallies { Rate }

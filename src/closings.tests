@@ -16,11 +16,12 @@ test "no visit is from a closed spell, though the minutes of closing and reopeni
   play(() => {
     village = started_village(sampled: 3, reserves: 0)
     ann = village.hire("ann")
-    wait(3h + 30s)
+    village.wait_until(march(1, 12, 0))
+    wait(30s)
     village.set_closed(true)
-    wait(4h)
+    village.wait_until(march(1, 16, 0))
     village.set_closed(false)
-    wait(2h - 30s)
+    village.wait_until(march(1, 18, 0))
     for report in [made_at(:refused, 12, 1), made_at(:refused, 15, 59)] {
       expect ann.send(village.recording("S1", report)) fails e and e.message == was_closed
     }
@@ -37,18 +38,18 @@ test "each closed spell is remembered after a restart" {
   play(() => {
     village = started_village(sampled: 3, reserves: 0)
     ann = village.hire("ann")
-    wait(30m)
+    village.wait_until(march(1, 9, 30))
     village.list_adults(ann, "S1", ["Ida", "Joel"])
-    for open_for in [30m, 3h] {
-      wait(open_for)
+    for hour in [10, 14] {
+      village.wait_until(march(1, hour, 0))
       village.set_closed(true)
-      wait(1h)
+      village.wait_until(march(1, hour + 1, 0))
       village.set_closed(false)
     }
 
     kill()
     start([])
-    wait(3h)
+    village.wait_until(march(1, 18, 0))
     for hour in [10, 14] {
       expect ann.send(village.recording("S1", made_at(:completed, hour, 30))) fails e
         and e.message == was_closed
@@ -66,8 +67,8 @@ test "closing or reopening a poll twice doesn't move its spell, in the village's
     village = started_village(sampled: 1, reserves: 0, zone: "America/Belem")
     ann = village.hire("ann")
     village.list_adults(ann, "S1", ["Ida"])
-    for is_closed in [true, true, false, false] {
-      wait(1h)
+    for (hour, is_closed) in [(7, true), (8, true), (9, false), (10, false)] {
+      village.wait_until(march(1, hour, 0))
       village.set_closed(is_closed)
     }
 

@@ -1,5 +1,5 @@
 // Scenes at the door, through the page.
-import test_tabs { BrowserTab, css }
+import test_tabs { css }
 import server/scenarios { becomes_true, wait }
 import ./draws
 import ./main { play }

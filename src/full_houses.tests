@@ -1,6 +1,6 @@
 // Scenes at a house that has reached its 100 visits.
 import calls { Seen }
-import server/scenarios { wait }
+import server/scenarios
 import ../share/terms { Outcome }
 import ./house { Remark }
 import ./main { play }
@@ -20,9 +20,9 @@ test "a house with 100 visits takes no more idle knocks, but an attempt and an i
       expect village.record(ann, "S1", :nobody) == :unanswered(knocks == 0)
     }
 
-    wait(2h)
+    village.wait_until(march(1, 11, 0))
     expect village.record(ann, "S1", :nobody) fails e and e.message == house_is_full
-    wait(2h)
+    village.wait_until(march(1, 13, 0))
     expect village.record(ann, "S1", :nobody) == :unanswered(true)
     expect village.house("S1").summary.attempts == [:morning, :afternoon]
     village.interview(ann, "S1")
@@ -84,13 +84,13 @@ test "the fullest house, with the longest notes, can be finished in each way" {
     (ann, knock) = (village.hire("ann"), Report { outcome: :nobody, note: widest_note })
     village.list_adults(ann, "S1", ["Ida"])
     for _ in 0..100 { _ = ann.send(village.recording("S1", knock)) }
-    for gap in [5h, 5h, 14h, 5h] {
-      wait(gap, jumps: 1)
+    for (day, hour) in [(1, 14), (1, 19), (2, 9), (2, 14)] {
+      village.wait_until(march(day, hour, 0))
       expect ann.send(village.recording("S1", knock)) == :unanswered(true)
       expect ann.send(village.recording("S1", knock)) fails e and e.message == house_is_full
     }
 
-    wait(5h, jumps: 1)
+    village.wait_until(march(2, 19, 0))
     _ = ann.send(village.recording("S1", Report { ..knock, outcome: ending }))
     house = village.house("S1")
     expect house.visits.size == 105 and not house.takes_visits

@@ -29,7 +29,7 @@ fn take_phone_out(tab: BrowserTab) {
 test "a knock that couldn't be sent isn't recorded as made when the signal is back" {
   play(() => {
     village = started_village(sampled: 1, reserves: 1)
-    wait(1h)
+    village.wait_until(march(1, 10, 0))
     tab = village.open_house(village.hire("ann"), "S1")
     tab.set_network(:offline)
     record_by_form(tab, "Nobody available")
@@ -55,7 +55,7 @@ test "an appointment that couldn't be sent keeps its agreed time, and asks for t
     tab.set_network(:offline)
     appoint_by_form(tab, "2027-03-01", "10:30")
     expect becomes_true(1m, () => tab.is_checked(earlier_box))
-    wait(1h)
+    village.wait_until(march(1, 11, 0))
     tab.set_network(:ok)
     tab.type("Village time", "10:00")
     tab.click("Record visit")
@@ -94,7 +94,7 @@ test "however sending a visit fails, trying again saves it once, at its true tim
     village = started_village(sampled: 1, reserves: 1, attempts: attempts)
     ann = village.hire("ann")
     village.list_adults(ann, "S1", ["Ida"])
-    wait(1h)
+    village.wait_until(march(1, 10, 0))
     tab = village.open_house(ann, "S1")
     if fails_at_confirming { record_by_form(tab, outcome.label) }
     tab.set_network(mode, only: calls_lost)

@@ -2,7 +2,7 @@
 // change at a time, so however they overlap, the ending has to be that of some order.
 import calls { Seen }
 import tasks
-import server/scenarios { Reply, TestClient, wait }
+import server/scenarios { TestClient }
 import ../share/terms { Outcome, Standing }
 import ./draws
 import ./index_cards { Card, CardBox, day, hour }
@@ -102,7 +102,7 @@ fn line_up() -> Race {
   village = started_village(sampled: 2, reserves: 1, attempts: 2)
   (ann, bo) = (village.hire("ann"), village.hire("bo"))
   village.record(ann, "S2", :nobody)
-  wait(4h, jumps: 1)
+  village.wait_until(march(1, 13, 0))
   house_ids = village.plan().sample.map(it => it.id)
   Race { village, ann, bo, house_ids, screens: [[], village.house("S2").visits] }
 }

@@ -17,10 +17,10 @@ with scenarios
 
 test "an earlier visit goes by the village's clocks, and has to fit the house's history" {
   play(() => {
-    // Fieldwork starts at 06:00 in Belém, and it's 18:00 there after the wait.
+    // Fieldwork starts at 06:00 in Belém.
     village = started_village(sampled: 1, reserves: 0, attempts: 4, zone: "America/Belem")
     ann = village.hire("ann")
-    wait(12h)
+    village.wait_until(march(1, 18, 0))
     _ = ann.send(village.recording("S1", made_at(:nobody, 11, 0)))
     for (hour, reason) in [(5, "before fieldwork"), (10, "latest visit"), (19, "hasn't come yet")] {
       expect ann.send(village.recording("S1", made_at(:nobody, hour, 0))) fails e
@@ -38,7 +38,8 @@ test "a typed time may be in the minute of the latest visit, or of its reserve's
   play(() => {
     village = daytime_village()
     ann = village.hire("ann")
-    wait(1h + 10s)
+    village.wait_until(march(1, 10, 0))
+    wait(10s)
     village.list_adults(ann, "S2", ["Ida", "Joel"])
     wait(10s)
     for code in ["S1", "S2"] { village.record(ann, code, :nobody) }
@@ -83,7 +84,7 @@ test "a typed time may be in the minute when fieldwork started" {
 test "an interview from before the draw is refused, and the draw stands" with test_tabs {
   play(() => {
     village = started_village(sampled: 3, reserves: 2)
-    wait(9h)
+    village.wait_until(march(1, 18, 0))
     tab = village.open_house(village.hire("ann"), "S1")
     list_by_form(tab, ["Ida", "Joel", "Kit"])
     resident = village.house("S1").summary.resident else panic("nobody was drawn")
@@ -101,9 +102,10 @@ test "an interview may be in the minute of the draw, but not the one before" {
   play(() => {
     village = started_village(sampled: 3, reserves: 2)
     ann = village.hire("ann")
-    wait(5h + 30s)
+    village.wait_until(march(1, 14, 0))
+    wait(30s)
     village.list_adults(ann, "S1", ["Ida", "Joel", "Kit"])
-    wait(4h - 30s)
+    village.wait_until(march(1, 18, 0))
     expect ann.send(village.recording("S1", made_at(:completed, 13, 59))) fails e
       and e.message == before_draw
     expect ann.send(village.recording("S1", made_at(:completed, 14, 0))) == :completed
@@ -115,9 +117,9 @@ test "a refusal or an unanswered visit may be from before the draw" {
   play(() => {
     village = started_village(sampled: 3, reserves: 2)
     ann = village.hire("ann")
-    wait(5h)
+    village.wait_until(march(1, 14, 0))
     village.list_adults(ann, "S1", ["Ida", "Joel", "Kit"])
-    wait(4h)
+    village.wait_until(march(1, 18, 0))
     expect ann.send(village.recording("S1", made_at(:nobody, 10, 0))) == :unanswered(true)
     expect village.house("S1").summary.attempts == [:morning]
     expect ann.send(village.recording("S1", made_at(:refused, 11, 0))) == :replaced("1 Weir Lane")
@@ -129,9 +131,9 @@ test "an interview has to follow the draw, whoever drew and whoever records it" 
   play(() => {
     village = started_village(sampled: 3, reserves: 2)
     (ann, bo) = (village.hire("ann"), village.hire("bo"))
-    wait(5h)
+    village.wait_until(march(1, 14, 0))
     village.list_adults(bo, "S1", ["Ida", "Joel", "Kit"])
-    wait(30m)
+    village.wait_until(march(1, 14, 30))
     expect village.record(ann, "S1", :completed) == :completed
     ann.send(village.taking_back("S1"))
     expect village.coordinator.send(village.recording("S1", made_at(:completed, 13, 0))) fails e
@@ -141,15 +143,15 @@ test "an interview has to follow the draw, whoever drew and whoever records it" 
 
 test "the minute of the draw will do, even if the reserve opened and was knocked at in it" {
   play(() => {
-    // It's 11:00 in Belém after the wait.
     village = started_village(sampled: 1, reserves: 1, zone: "America/Belem")
     ann = village.hire("ann")
-    wait(5h + 10s)
+    village.wait_until(march(1, 11, 0))
+    wait(10s)
     village.record(ann, "S1", :refused)
     village.record(ann, "R1", :nobody)
     wait(20s)
     village.list_adults(ann, "R1", ["Ida", "Joel"])
-    wait(4h)
+    village.wait_until(march(1, 15, 0))
 
     // This is before the latest visit too, but taking that back wouldn't help.
     expect ann.send(village.recording("R1", made_at(:completed, 10, 59))) fails e
@@ -164,9 +166,9 @@ test "a reserve can't have been visited before the house that it replaces was gi
   play(() => {
     village = started_village(sampled: 1, reserves: 1)
     ann = village.hire("ann")
-    wait(150m)
+    village.wait_until(march(1, 11, 30))
     village.record(ann, "S1", :refused)
-    wait(1h)
+    village.wait_until(march(1, 12, 30))
     expect ann.send(village.recording("R1", made_at(:nobody, 11, 0))) fails e
       and e.message == before_opening
     expect ann.send(village.recording("R1", made_at(:nobody, 12, 0))) == :unanswered(true)
@@ -177,11 +179,11 @@ test "a reserve that's added late takes no visit from before it was added" {
   play(() => {
     village = started_village(sampled: 3, reserves: 0)
     ann = village.hire("ann")
-    wait(30m)
+    village.wait_until(march(1, 9, 30))
     village.record(ann, "S1", :refused)
-    wait(11h + 30m)
+    village.wait_until(march(1, 21, 0))
     village.coordinator.send(Server.sample.add(village.id, :reserve, "1 Weir Lane\n2 Weir Lane"))
-    wait(30m)
+    village.wait_until(march(1, 21, 30))
     for report in [made_at(:nobody, 10, 0), made_at(:nobody, 20, 59)] {
       expect ann.send(village.recording("R1", report)) fails e and e.message == before_opening
     }
@@ -197,11 +199,11 @@ test "a reserve that's added before it's needed opens when a house is given up" 
   play(() => {
     village = started_village(sampled: 3, reserves: 0)
     ann = village.hire("ann")
-    wait(1h)
+    village.wait_until(march(1, 10, 0))
     village.coordinator.send(Server.sample.add(village.id, :reserve, "1 Weir Lane"))
-    wait(4h)
+    village.wait_until(march(1, 14, 0))
     village.record(ann, "S1", :refused)
-    wait(4h)
+    village.wait_until(march(1, 18, 0))
     expect ann.send(village.recording("R1", made_at(:nobody, 13, 0))) fails e
       and e.message == before_opening
     expect ann.send(village.recording("R1", made_at(:nobody, 14, 1))) == :unanswered(true)
@@ -235,9 +237,9 @@ test "a knock from before the latest is refused, until they're entered in order"
   play(() => {
     village = started_village(sampled: 3, reserves: 2)
     ann = village.hire("ann")
-    wait(5h)
+    village.wait_until(march(1, 14, 0))
     village.record(ann, "S2", :nobody)
-    wait(4h)
+    village.wait_until(march(1, 18, 0))
     tab = village.open_house(ann, "S2")
     record_earlier_by_form(tab, "Nobody available", "10:00")
     expect tab.is_visible(before_latest)
@@ -280,7 +282,7 @@ test "whoever follows the app's advice ends up with the record that she'd have m
     village = started_village(sampled: 2, reserves: 2, attempts: 4)
     ann = village.hire("ann")
     for hour in 10..=21 {
-      wait(1h)
+      village.wait_until(march(1, hour, 0))
       if hours.has(hour) {
         _ = ann.send(village.recording("S1", made_at(:nobody, hour, 0)))
       }
@@ -311,18 +313,17 @@ test "a visit is saved at the time that's typed, or else is told why not and cha
   play(() => {
     village = started_village(sampled: 1, reserves: 2, attempts: 2)
     ann = village.hire("ann")
-    wait(150m)
+    village.wait_until(march(1, 11, 30))
     village.record(ann, "S1", :refused)
     for hour in 12..=20 {
-      wait(30m)
+      village.wait_until(march(1, hour, 0))
       if hour == drawn_hour { village.list_adults(ann, "R1", ["Ida", "Joel"]) }
       if hour == latest_hour {
         _ = ann.send(village.recording("R1", made_at(:nobody, hour, 0)))
       }
-
-      wait(30m)
     }
 
+    village.wait_until(march(1, 20, 30))
     (before, house_id) = (village.house("R1"), village.id_of("R1"))
     for outcome in Outcome.all {
       for hour in [8, 11, 13, 14, 16, 17, 20, 21] {

@@ -85,7 +85,7 @@ pub fn busy_village() -> Village {
   village.interview(bo, "S1")
   for code in ["S3", "R1"] { village.record(ann, code, :refused) }
   for code in ["S4", "S5", "S5"] { village.record(ann, code, :nobody) }
-  wait(4h)
+  village.wait_until(march(1, 13, 0))
   village.interview(ann, "S2")
   village.interview(bo, "R2")
   village.record(bo, "S4", :nobody)
@@ -147,7 +147,7 @@ pub fn march(day: Int, hour: Int, minute: Int) -> VillageTime {
   VillageTime { date, time: time.TimeOfDay.of(hour, minute, 0) else panic("no such time") }
 }
 
-// Lets time pass until the village's clocks show this minute. They mustn't change on the way.
+// Lets whole minutes pass until the village's clocks show this one. They mustn't change on the way.
 pub fn Village.wait_until(self, then: VillageTime) {
   now = @coordinator.send(Server.doors.round(@id)).now
   wait(then.date.at(then.time) - now.date.at(now.time), jumps: 1)

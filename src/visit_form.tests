@@ -12,7 +12,7 @@ with scenarios, test_tabs
 test "a visit is recorded later, with the time that it was made" {
   play(() => {
     village = started_village(sampled: 1, reserves: 0)
-    wait(9h)
+    village.wait_until(march(1, 18, 0))
     tab = village.open_house(village.hire("ann"), "S1")
     tab.click(earlier_box)
     record_by_form(tab, "Nobody available")

@@ -1,8 +1,8 @@
 import tasks
-import server/scenarios { wait }
+import server/scenarios
 import ./main { play }
-import ./village { new_village, orders_of, started_village, visits_changed }
 import ./sample
+import ./village { march, new_village, orders_of, started_village, visits_changed }
 
 with scenarios
 
@@ -14,7 +14,7 @@ test "each house that's given up opens the next reserve, until they run out" {
     expect village.record(ann, "S1", :nobody) == :unanswered(true)
     expect village.record(ann, "S1", :nobody) == :unanswered(false)
     expect village.codes_in_play() == ["S1", "S2", "S3", "R1"]
-    wait(4h)
+    village.wait_until(march(1, 13, 0))
     expect village.record(ann, "S1", :nobody) == :replaced("2 Weir Lane")
     expect village.record(ann, "R1", :refused) == :replaced("3 Weir Lane")
     expect village.record(ann, "S2", :refused) == :not_replaced

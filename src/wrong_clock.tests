@@ -3,7 +3,7 @@ import server/scenarios { move_clock, wait }
 import ../share/terms { Outcome }
 import ./main { play }
 import ./village {
-  before_draw, before_fieldwork, before_latest, before_opening, started_village, was_closed,
+  before_draw, before_fieldwork, before_latest, before_opening, march, started_village, was_closed,
 }
 
 with scenarios
@@ -12,7 +12,7 @@ test "setting the server's clock back doesn't date an interview before its draw"
   play(() => {
     village = started_village(sampled: 1, reserves: 0)
     ann = village.hire("ann")
-    wait(1h)
+    village.wait_until(march(1, 10, 0))
     village.list_adults(ann, "S1", ["Ida", "Joel"])
     move_clock(-10m)
     expect village.record(ann, "S1", :completed) fails e and e.message == before_draw
@@ -27,7 +27,7 @@ test "setting the server's clock back doesn't put a visit out of order" {
   play(() => {
     village = started_village(sampled: 3, reserves: 1)
     office = village.coordinator
-    wait(1h)
+    village.wait_until(march(1, 10, 0))
     village.record(office, "S1", :nobody)
     village.record(office, "S2", :refused)
     move_clock(if code == "S3" { -70m } else { -10m })
@@ -41,7 +41,7 @@ test "setting the server's clock back doesn't date a visit in a closed spell" {
   play(() => {
     village = started_village(sampled: 1, reserves: 0)
     village.set_closed(true)
-    wait(1h)
+    village.wait_until(march(1, 10, 0))
     village.set_closed(false)
     move_clock(-10m)
     expect village.record(village.coordinator, "S1", :nobody) fails e and e.message == was_closed
