@@ -1,5 +1,5 @@
 // The rules that `State.rules` holds every change to. Each compares the data before a change with
-// the data after it.
+// the data after it. The sections are in the order that they're checked.
 import server/private_rows
 import server/saved_state { Tx }
 import ../share/invisible { looks_empty }
@@ -9,6 +9,20 @@ import ./roles { Role }
 import ./state { HouseKey, State }
 
 pub fn is_by_coordinator(tx: Tx) -> Bool { tx.role >= Role.coordinator.rank() }
+
+// ## Names
+
+pub fn only_own_name_changes(before: State, after: State, tx: Tx) -> Bool {
+  after.names.all_changes(before.names, (member_id, _, _) => member_id == tx.user_id)
+}
+
+// An earlier release may have saved one that can't, so this isn't in their types. The rules can't
+// read the adults' names, which `listing.draw_from` covers.
+pub fn new_names_can_be_seen(before: State, after: State) -> Bool {
+  after.houses.all_new_values(before.houses, it => it.location.address, it => not looks_empty(it))
+    and after.polls.all_new_values(before.polls, it => it.settings.name, it => not looks_empty(it))
+    and after.names.all_new_values(before.names, it => it, it => not looks_empty(it))
+}
 
 // ## The plan
 
@@ -60,47 +74,11 @@ pub fn closed_results_are_kept(before: State, after: State) -> Bool {
   keeps_lists and keeps_visits
 }
 
-// An earlier release may have saved one that can't, so this isn't in their types. The rules can't
-// read the adults' names, which `listing.draw_from` covers.
-pub fn new_names_can_be_seen(before: State, after: State) -> Bool {
-  after.houses.all_new_values(before.houses, it => it.location.address, it => not looks_empty(it))
-    and after.polls.all_new_values(before.polls, it => it.settings.name, it => not looks_empty(it))
-    and after.names.all_new_values(before.names, it => it, it => not looks_empty(it))
+// ## Residents
+
+pub fn listings_are_kept(before: State, after: State) -> Bool {
+  after.listings.all_old_rows(before.listings, _ => false)
 }
-
-// ## Reserves
-// A reserve opens when its poll's `given_up` grows, so these tie that list to the houses' visits.
-
-pub fn each_loss_opens_one_reserve(before: State, after: State) -> Bool {
-  after.houses.all_changes(before.houses, (key, _, _) => {
-    not is_newly_given_up(before, after, key)
-      or given_up_in(after, key.0) == given_up_in(before, key.0) + [key.1]
-  })
-}
-
-pub fn only_losses_open_reserves(before: State, after: State) -> Bool {
-  after.polls.all_changes(before.polls, (poll_id, _, new_poll) => {
-    now = new_poll else return true
-    earlier = given_up_in(before, poll_id)
-    if now.given_up == earlier { return true }
-    house_id = now.given_up.last() else return false
-    now.given_up == earlier + [house_id] and is_newly_given_up(before, after, (poll_id, house_id))
-  })
-}
-
-fn given_up_in(db: State, poll_id: Str) -> List<Text> { db.polls.get(poll_id)?.given_up else [] }
-
-fn is_newly_given_up(before: State, after: State, key: HouseKey) -> Bool {
-  is_given_up(after, key) and not is_given_up(before, key)
-}
-
-fn is_given_up(db: State, key: HouseKey) -> Bool {
-  db.polls.get(key.0) is some(saved)
-    and db.houses.get(key) is some(home)
-    and saved.standing_of(home).is_given_up()
-}
-
-// ## Work at the door
 
 pub fn listings_are_of_open_houses(before: State, after: State, tx: Tx) -> Bool {
   after.listings.all_changes(before.listings, (key, _, _) => {
@@ -111,9 +89,15 @@ pub fn listings_are_of_open_houses(before: State, after: State, tx: Tx) -> Bool 
   })
 }
 
-// A house's visits only change by one being added at the end, by the latest being taken back, or
-// by a coordinator starting the house over.
-pub fn visits_are_added_or_taken_back(before: State, after: State, tx: Tx) -> Bool {
+fn may_work_at(saved: Poll, house_id: Str, tx: Tx) -> Bool {
+  saved.stage is :fieldwork
+    and saved.is_in_play(house_id)
+    and (is_by_coordinator(tx) or saved.team.has(tx.user_id))
+}
+
+// ## Visits
+
+pub fn visits_are_added_taken_back_or_started_over(before: State, after: State, tx: Tx) -> Bool {
   after.houses.all_changes(before.houses, (key, old_house, new_house) => {
     now = new_house else return true
     was = old_house else return now.visits.is_empty()
@@ -122,48 +106,62 @@ pub fn visits_are_added_or_taken_back(before: State, after: State, tx: Tx) -> Bo
     if not may_work_at(saved, key.1, tx) { return false }
 
     if now.visits.last() is some(added) and now.visits == was.visits + [added] {
-      return may_add(saved, was, added, tx)
-        and (added.outcome is not :completed or follows_draw(before, key, added))
+      return saved.standing_of(was).takes_visits() and added.recorder_id == tx.user_id
     }
 
     if saved.standing_of(was).is_given_up() { return false }
-    if now.visits.is_empty() and is_by_coordinator(tx) { return true }
-
-    was.visits.last() is some(removed)
-      and was.visits == now.visits + [removed]
-      and (removed.recorder_id == tx.user_id or is_by_coordinator(tx))
+    is_started_over = now.visits.is_empty() and is_by_coordinator(tx)
+    is_started_over or is_taken_back(was, now, tx)
   })
 }
 
-fn may_work_at(saved: Poll, house_id: Str, tx: Tx) -> Bool {
-  saved.stage is :fieldwork
-    and saved.is_in_play(house_id)
-    and (is_by_coordinator(tx) or saved.team.has(tx.user_id))
+fn is_taken_back(was: House, now: House, tx: Tx) -> Bool {
+  was.visits.last() is some(removed)
+    and was.visits == now.visits + [removed]
+    and (removed.recorder_id == tx.user_id or is_by_coordinator(tx))
 }
 
-fn may_add(saved: Poll, home: House, visit: Visit, tx: Tx) -> Bool {
-  saved.standing_of(home).takes_visits()
-    and visit.recorder_id == tx.user_id
-    and visit.at <= tx.now
-    and visit.is_attempt == saved.would_use_attempt(home, visit.outcome, visit.at, visit.part)
-    // Past 100, each visit has to bring the house nearer to its end, so the list can't grow far.
-    and (home.visits.size < 100 or visit.is_attempt or visit.outcome is :completed | :refused)
+// Past 100, each visit has to bring the house nearer to its end, so the list can't grow far.
+pub fn full_houses_take_no_idle_visits(before: State, after: State) -> Bool {
+  all_added_visits(before, after, (_, _, was, added) => {
+    was.visits.size < 100 or added.is_attempt or added.outcome is :completed | :refused
+  })
+}
+
+// Tests each visit that a change adds, with its house's key, and its poll and house as they were.
+fn all_added_visits(
+  before: State,
+  after: State,
+  rule: fn(HouseKey, Poll, House, Visit) -> Bool,
+) -> Bool {
+  after.houses.all_changes(before.houses, (key, old_house, new_house) => {
+    (some(was), some(now)) = (old_house, new_house) else return true
+    if now.visits.size <= was.visits.size { return true }
+    (some(saved), some(added)) = (before.polls.get(key.0), now.visits.last()) else return false
+    rule(key, saved, was, added)
+  })
 }
 
 // ## Attempts
-// These say what must never cost a house an attempt, however one is worked out.
 
+// This and the next say what must never cost a house an attempt, however one is worked out.
 pub fn attempts_are_in_calling_hours(before: State, after: State) -> Bool {
-  all_added_visits(before, after, (saved, _, added) => {
+  all_added_visits(before, after, (_, saved, _, added) => {
     hours = saved.settings.hours
     not added.is_attempt or hours.start <= saved.clock().hour_at(added.at) < hours.end
   })
 }
 
 pub fn attempts_wait_for_appointments(before: State, after: State) -> Bool {
-  all_added_visits(before, after, (saved, was, added) => {
+  all_added_visits(before, after, (_, saved, was, added) => {
     agreed = was.visits.last()?.appointment else return true
     not added.is_attempt or added.at >= saved.clock().moment_of(agreed)
+  })
+}
+
+pub fn attempts_are_used_when_due(before: State, after: State) -> Bool {
+  all_added_visits(before, after, (_, saved, was, added) => {
+    added.is_attempt == saved.would_use_attempt(was, added.outcome, added.at, added.part)
   })
 }
 
@@ -171,7 +169,7 @@ pub fn attempts_wait_for_appointments(before: State, after: State) -> Bool {
 
 // The appointment that stands is saved with the latest visit, so only a new visit can set it.
 pub fn appointments_follow_from_visits(before: State, after: State) -> Bool {
-  all_added_visits(before, after, (saved, was, added) => {
+  all_added_visits(before, after, (_, saved, was, added) => {
     (clock, standing) = (saved.clock(), was.visits.last()?.appointment)
     match added.outcome {
       :appointment => added.appointment is some(agreed)
@@ -182,16 +180,6 @@ pub fn appointments_follow_from_visits(before: State, after: State) -> Bool {
         added.appointment == standing
       :nobody | :completed | :refused => added.appointment is none
     }
-  })
-}
-
-// Tests each visit that a change adds, with its poll and its house as they were.
-fn all_added_visits(before: State, after: State, rule: fn(Poll, House, Visit) -> Bool) -> Bool {
-  after.houses.all_changes(before.houses, (key, old_house, new_house) => {
-    (some(was), some(now)) = (old_house, new_house) else return true
-    if now.visits.size <= was.visits.size { return true }
-    (some(saved), some(added)) = (before.polls.get(key.0), now.visits.last()) else return false
-    rule(saved, was, added)
   })
 }
 
@@ -240,12 +228,11 @@ pub fn draws_are_dated_now(before: State, after: State, tx: Tx) -> Bool {
 }
 
 pub fn added_visits_fit_the_record(before: State, after: State, tx: Tx) -> Bool {
-  after.houses.all_changes(before.houses, (key, old_house, new_house) => {
-    (some(was), some(now)) = (old_house, new_house) else return true
-    if now.visits.size <= was.visits.size { return true }
-    (some(saved), some(added)) = (before.polls.get(key.0), now.visits.last()) else return false
+  all_added_visits(before, after, (key, saved, was, added) => {
     added.recorded_at == tx.now
+      and added.at <= tx.now
       and added.part == saved.clock().part_at(added.at)
+      and (added.outcome is not :completed or follows_draw(before, key, added))
       and is_no_earlier(added.at, saved.started_at)
       and is_no_earlier(added.at, was.visits.last()?.at)
       and is_no_earlier(added.at, was.added_at)
@@ -274,4 +261,36 @@ fn draw_time(db: State, key: HouseKey) -> Moment? {
 
   stored = try db.listings.get(key)
   stored.read(private_rows.read_as(key.0))?.listed_at
+}
+
+// ## Reserves
+// A reserve opens when its poll's `given_up` grows, so these tie that list to the houses' visits.
+
+pub fn each_loss_opens_one_reserve(before: State, after: State) -> Bool {
+  after.houses.all_changes(before.houses, (key, _, _) => {
+    not is_newly_given_up(before, after, key)
+      or given_up_in(after, key.0) == given_up_in(before, key.0) + [key.1]
+  })
+}
+
+pub fn only_losses_open_reserves(before: State, after: State) -> Bool {
+  after.polls.all_changes(before.polls, (poll_id, _, new_poll) => {
+    now = new_poll else return true
+    earlier = given_up_in(before, poll_id)
+    if now.given_up == earlier { return true }
+    house_id = now.given_up.last() else return false
+    now.given_up == earlier + [house_id] and is_newly_given_up(before, after, (poll_id, house_id))
+  })
+}
+
+fn given_up_in(db: State, poll_id: Str) -> List<Text> { db.polls.get(poll_id)?.given_up else [] }
+
+fn is_newly_given_up(before: State, after: State, key: HouseKey) -> Bool {
+  is_given_up(after, key) and not is_given_up(before, key)
+}
+
+fn is_given_up(db: State, key: HouseKey) -> Bool {
+  db.polls.get(key.0) is some(saved)
+    and db.houses.get(key) is some(home)
+    and saved.standing_of(home).is_given_up()
 }

@@ -246,13 +246,15 @@ test "a draw is dated when it's saved" {
     == "a draw is dated when it's saved"
 }
 
-const visits_rule = "visits are only added or taken back"
+const visits_rule = "visits are only added, taken back or started over"
+const attempts_rule = "an attempt is used exactly when one is due"
+const times_rule = "a visit's time fits the record"
 
 test "a visit is added by its recorder, at an open house, and not ahead of time" {
   expect broken_rule("ann", db => visit(edit db, "s1", 10, :completed)) is none
   expect broken_rule("bo", db => visit(edit db, "s1", 10, :completed)) == visits_rule
-  expect broken_rule("ann", db => visit(edit db, "s1", 21, :completed)) == visits_rule
-  expect broken_rule("ann", db => visit(edit db, "s2", 10, :completed)) == visits_rule
+  expect broken_rule("ann", db => visit(edit db, "s1", 21, :completed)) == times_rule
+  expect broken_rule("ann", db => visit(edit db, "s2", 10, :completed)) == times_rule
   expect broken_rule("ann", db => visit(edit db, each("s3", "r2"), 10, :nobody)) == visits_rule
 }
 
@@ -264,7 +266,7 @@ fn interview_at(edit db: State, at: Moment) {
 test "an interview isn't dated before the minute of its draw" {
   expect broken_rule("ann", db => interview_at(edit db, drawn_at - each(0s, 30s))) is none
   expect broken_rule("ann", db => interview_at(edit db, drawn_at - each(30_001ms, 20m)))
-    == visits_rule
+    == times_rule
 }
 
 test "a visit that isn't due can't be passed off as an attempt" {
@@ -273,7 +275,7 @@ test "a visit that isn't due can't be passed off as an attempt" {
     edit_house(edit db, "s1", home => { home.visits[1].is_attempt = true })
   })
 
-  expect refusal == visits_rule
+  expect refusal == attempts_rule
 }
 
 test "no attempt is used outside the calling hours, by the village's clocks" {
@@ -300,7 +302,7 @@ test "no attempt is used outside the calling hours, by the village's clocks" {
     expect refusal is none
   } else {
     expect refusal
-      == if is_attempt { "no attempt is used outside the calling hours" } else { visits_rule }
+      == if is_attempt { "no attempt is used outside the calling hours" } else { attempts_rule }
   }
 }
 
@@ -341,7 +343,7 @@ test "making an appointment uses no attempt and opens no reserve" {
     edit_poll(edit db, it => it.give_up("s2"))
   })
 
-  expect as_attempt == visits_rule and as_loss == "one reserve opens for each house given up"
+  expect as_attempt == attempts_rule and as_loss == "one reserve opens for each house given up"
 }
 
 test "no attempt is used before an appointment" {
@@ -373,13 +375,13 @@ test "an appointment outlasts an early knock, and no other visit" {
 }
 
 test "after 100 visits, a house only takes an attempt, an interview or a refusal" {
-  count = each(99, 100, 101)
+  (rule, count) = ("a house with 100 visits takes no idle one", each(99, 100, 101))
   var before = village()
   for _ in 1..count { visit(edit before, "s1", 9, :nobody) }
   expect broken_rule_in(before, "ann", db => visit(edit db, "s1", 10, :nobody))
-    == if count < 100 { none } else { some(visits_rule) }
+    == if count < 100 { none } else { some(rule) }
   expect broken_rule_in(before, "ann", db => appoint(edit db, "s1", utc_time(15h)))
-    == if count < 100 { none } else { some(visits_rule) }
+    == if count < 100 { none } else { some(rule) }
   expect broken_rule_in(before, "ann", db => visit(edit db, "s1", 10, :completed)) is none
   expect broken_rule_in(before, "ann", db => lose(edit db, "s1", 10, :refused)) is none
   expect broken_rule_in(before, "ann", db => lose(edit db, "s1", 14, :nobody)) is none
@@ -426,8 +428,6 @@ test "a house that's given up is never started over, even along with its reserve
 
   expect refusal == visits_rule
 }
-
-const times_rule = "a visit's time fits the record"
 
 test "a visit follows the house's latest, the start of fieldwork and its reserve's opening" {
   (id, earliest_hour) = each(("s1", 9), ("s2", 8), ("r1", 11))
