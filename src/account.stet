@@ -1,15 +1,11 @@
 // Joining, signing in, and a user's own account.
 import calls
 import server/backend { Password, Session, User }
-import ../share/invisible { looks_empty }
 import ../share/joining { anyone_may_join }
 import ./account_mail
+import ./new_names { NewUserName }
 import ./roles { Role }
 import ./state { database, State }
-
-// A name as it's entered. One that an earlier release saved may have nothing to be seen.
-pub type UserName = state.UserName
-  where not looks_empty(it), "Enter a name of up to 100 characters."
 
 pub fn name_of(db: State, user_id: Str) -> Text { db.names.get(user_id) else "" }
 
@@ -24,7 +20,7 @@ export query is_admin(user: User) -> Bool { user.role >= Role.admin.rank() }
 // save rows.
 export mutation join(
   edit session: Session,
-  name: UserName,
+  name: NewUserName,
   email: Text,
   password: Password,
   code: Text?,

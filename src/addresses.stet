@@ -2,7 +2,8 @@
 import calls
 import unicode
 import ../share/invisible { looks_empty }
-import ./house { Address, Location, Remark }
+import ./house { Location, Remark }
+import ./new_names { NewAddress }
 import ./spelling
 
 // Each line is an address, which may be followed by a tab or a semicolon and then directions.
@@ -16,7 +17,7 @@ pub fn read_lines(text: Str) -> List<Location> {
     if looks_empty(line) { continue }
     (first, rest) = split_row(line)
       else fail calls.invalid("Line {index + 1} has an unclosed quote. Put each house on one line.")
-    address = address_in(first)
+    address = NewAddress.of(unicode.trim(first))
       else fail calls.invalid("Line {index + 1} needs an address of up to 100 characters.")
     directions = Remark.of(unicode.trim(rest))
       else fail calls.invalid("Keep the directions on line {index + 1} to 300 characters.")
@@ -25,11 +26,6 @@ pub fn read_lines(text: Str) -> List<Location> {
 
   if locations.is_empty() { fail calls.invalid("Enter at least one address.") }
   locations
-}
-
-fn address_in(cell: Str) -> Address? {
-  trimmed = unicode.trim(cell)
-  if looks_empty(trimmed) { none } else { Address.of(trimmed) }
 }
 
 // Returns a line's first cell, and then the others with the separators between them. Returns none

@@ -3,6 +3,7 @@ import ../share/terms { DayPart, Outcome, Standing }
 import ./attempts { Attempt }
 import ./village_time { VillageTime }
 
+// A new one has to be a `NewAddress` too, since this admits old ones in which nothing can be seen.
 pub type Address = Text
   where not it.is_blank() and it.char_count() <= 100, "Enter an address of up to 100 characters."
 

@@ -5,10 +5,11 @@ import ./attempts
 import ./house { House }
 import ./village_time { VillageClock, VillageTime }
 
-// A form shows the message that follows each `where`.
+// A new one has to be a `NewPollName` too, since this admits old ones in which nothing can be seen.
 pub type PollName = Text
   where not it.is_blank() and it.char_count() <= 80, "Enter a name of up to 80 characters."
 
+// A form shows the message that follows a `where`.
 pub type AttemptCount = Int where 1 <= it <= 6, "Choose from 1 to 6 attempts."
 
 // `zone` names the village's time zone, which decides the time of day of each visit.

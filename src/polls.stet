@@ -3,10 +3,10 @@ import calls { Edit }
 import text_search
 import tzdata
 import server/backend { Staff, Tx, User }
-import ../share/invisible { looks_empty }
 import ../share/terms { Stage }
 import ./access
-import ./poll { Poll, Settings }
+import ./new_names { NewPollName, as_if_blank }
+import ./poll { Poll, PollName, Settings }
 import ./state { State }
 
 pub data PollSummary { key id: Text, settings: Settings, stage: Stage, sample_size: Int }
@@ -24,7 +24,7 @@ export query one(user: User, db: State, poll_id: Text) -> PollSummary {
 }
 
 export mutation create(_: Staff, edit db: State, edit tx: Tx, settings: Settings) -> Text {
-  check_name(settings.name)
+  if NewPollName.of(settings.name) is none { fail as_if_blank<PollName>("name") }
   check_zone(settings.zone)
   id = tx.new_id()
   db.polls.insert(id, Poll { settings })
@@ -39,7 +39,10 @@ export mutation change_settings(
 ) -> Settings {
   var saved = access.poll_to_coordinate(db, staff, poll_id)
   settings = change.over(saved.settings)
-  if settings.name != saved.settings.name { check_name(settings.name) }
+  if settings.name != saved.settings.name and NewPollName.of(settings.name) is none {
+    fail as_if_blank<PollName>("name")
+  }
+
   check_zone(settings.zone)
   if saved.stage is not :planning
       and settings.required_attempts != saved.settings.required_attempts {
@@ -62,12 +65,6 @@ export mutation change_settings(
 // Zones' names have underscores where people type spaces.
 export query time_zones(_: Staff, search: Text) -> List<Text> {
   tzdata.names().filter(name => text_search.contains(name, search.trim().replace(" ", "_")))
-}
-
-fn check_name(name: Str) {
-  if looks_empty(name) {
-    fail calls.invalid("Enter a name of up to 80 characters.", field: "name")
-  }
 }
 
 fn check_zone(name: Str) {

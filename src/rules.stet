@@ -16,8 +16,8 @@ pub fn only_own_name_changes(before: State, after: State, tx: Tx) -> Bool {
   after.names.all_changes(before.names, (member_id, _, _) => member_id == tx.user_id)
 }
 
-// An earlier release may have saved one that can't, so this isn't in their types. The rules can't
-// read the adults' names, which `listing.draw_from` covers.
+// This doesn't use the types in new_names.stet, so that it would catch a slip there. The rules
+// can't read the adults' names, which `listing.draw_from` covers.
 pub fn new_names_can_be_seen(before: State, after: State) -> Bool {
   after.houses.all_new_values(before.houses, it => it.location.address, it => not looks_empty(it))
     and after.polls.all_new_values(before.polls, it => it.settings.name, it => not looks_empty(it))

@@ -7,7 +7,8 @@ import ../share/ordering
 import ../share/terms
 import ./access
 import ./addresses
-import ./house { House, Location }
+import ./house { Address, House, Location }
+import ./new_names { NewAddress, as_if_blank }
 import ./poll { Poll }
 import ./spelling
 import ./state { HouseKey, Houses, State }
@@ -116,8 +117,8 @@ export mutation correct(
 ) -> Location {
   saved = access.house_to_coordinate(db, staff, poll_id, house_id)
   location = change.over(saved.location)
-  if location.address != saved.location.address and looks_empty(location.address) {
-    fail calls.invalid("Enter an address of up to 100 characters.", field: "address")
+  if location.address != saved.location.address and NewAddress.of(location.address) is none {
+    fail as_if_blank<Address>("address")
   }
 
   has_started = access.poll_to_coordinate(db, staff, poll_id).stage is not :planning

@@ -10,6 +10,7 @@ import ./poll { Poll }
 import ./roles { Role }
 import ./rules
 
+// A new one has to be a `NewUserName` too, since this admits old ones in which nothing can be seen.
 pub type UserName = Text
   where not it.is_blank() and it.char_count() <= 100, "Enter a name of up to 100 characters."
 

@@ -3,6 +3,7 @@ import calls
 import icons { Icon }
 import ../../share/joining { anyone_may_join }
 import ../../src/account
+import ../../src/new_names { NewUserName }
 import ./layout { Field }
 
 pub view SignInForm() {
@@ -45,7 +46,7 @@ pub view SignInForm() {
 view JoinForm() {
   var needs_code = false
 
-  action join(name: account.UserName, email: Text, password: Text, code: Text?) {
+  action join(name: NewUserName, email: Text, password: Text, code: Text?) {
     skip if running
 
     await Server.account.join(name, email, password, code) catch error {
