@@ -17,8 +17,8 @@ test "the form asks for the agreed time, and the list of visits shows each one" 
     village.wait_until(march(1, 14, 0))
     tab = village.open_house(village.hire("ann"), "S1")
     expect not tab.is_visible("Agreed day")
-    for (day, hour) in [("2027-03-01", "14:00"), ("2027-03-02", ""), ("", "18:00")] {
-      appoint_by_form(tab, day, hour)
+    for (day, typed_time) in [("2027-03-01", "14:00"), ("2027-03-02", ""), ("", "18:00")] {
+      appoint_by_form(tab, day, typed_time)
       expect tab.is_visible("Choose a time after this visit, within 14 days.")
       expect not tab.is_checked(earlier_box) and tab.count(css(".visits li")) == 0
     }

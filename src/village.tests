@@ -228,10 +228,10 @@ pub fn record_earlier_by_form(tab: BrowserTab, outcome: Str, typed_time: Str) {
   record_by_form(tab, outcome)
 }
 
-pub fn appoint_by_form(tab: BrowserTab, day: Str, hour: Str) {
+pub fn appoint_by_form(tab: BrowserTab, day: Str, typed_time: Str) {
   tab.click("Appointment made")
   tab.type("Agreed day", day)
-  tab.type("Agreed village time", hour)
+  tab.type("Agreed village time", typed_time)
   tab.click("Record visit")
 }
 
