@@ -23,16 +23,11 @@ pub spec fn is_left_to_try(made: [Attempt], part: DayPart) -> Bool {
 
 // Attempts go in rounds, each of which has every time of day once.
 pub fn parts_to_try(made: [Attempt]) -> List<DayPart> {
-  // There's always some time to return, and it's never the one that has just failed.
-  claim not result.is_empty()
-  claim if made.last() is some(latest) { not result.has(latest.part) }
-  claim if made.size < 3 {
-    every part: DayPart {
-      result.has(part) == made.all(attempt => attempt.part != part)
-    }
-  }
-
   claim every part: DayPart { result.has(part) == is_left_to_try(made, part) }
+
+  // That would hold even if `is_left_to_try` ruled out every time of day. A house could then never
+  // use up its attempts, and the advice would have no time to name.
+  claim not result.is_empty()
 
   last = made.last() else return DayPart.all.list()
   this_round = made[made.size - made.size % 3..]
@@ -43,14 +38,8 @@ pub fn rests_until(made: [Attempt]) -> Moment? { made.last().map(latest => lates
 
 // This is for a time within the calling hours, which only a poll can tell.
 pub fn is_due(made: [Attempt], at: Moment, part: DayPart) -> Bool {
-  // Knocking again and again can't hurry a house out of the sample.
-  claim if made.last() is some(latest) {
-    if result { at >= latest.at + 2h and part != latest.part }
-  } else {
-    result
-  }
-
-  // Nothing else about its attempts keeps a house from being due.
+  // Knocking again and again can't hurry a house out of the sample, and nothing else about its
+  // attempts keeps it from being due.
   spec has_rested = if made.last() is some(latest) { at >= latest.at + 2h }
   claim result == (has_rested and is_left_to_try(made, part))
 

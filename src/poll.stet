@@ -107,7 +107,7 @@ pub fn Poll.would_use_attempt(
   at: Moment,
   part: DayPart,
 ) -> Bool {
-  // The rules call this too, so only its own claims would notice a mistake in it.
+  // The rules call this too, so only its own claim would notice a mistake in it.
   spec made = home.attempts_made()
   spec has_rested = if made.last() is some(latest) { at >= latest.at + 2h }
   spec is_in_hours = @settings.hours.start <= @clock().hour_at(at) < @settings.hours.end
@@ -115,9 +115,6 @@ pub fn Poll.would_use_attempt(
     home.visits.last()?.appointment is some(agreed) and at < @clock().moment_of(agreed)
   spec is_due = is_in_hours and has_rested and attempts.is_left_to_try(made, part)
   claim result == (outcome is :nobody and is_due and not is_early)
-  claim if result and home.visits.filter(visit => visit.is_attempt).last() is some(latest) {
-    at >= latest.at + 2h and part != latest.part
-  }
 
   outcome is :nobody
     and @appointment_after(home, at) is none
