@@ -1,4 +1,4 @@
-// What the claims about visits mean. Nothing runs this code. It shares no helper or limit with
+// What the claims about visits mean. Nothing runs this code. It uses no function or limit from
 // visit_checks.stet, so that a slip there can't change both.
 import calls { Seen }
 import server/private_rows
