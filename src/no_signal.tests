@@ -1,7 +1,7 @@
 // Scenes in which a phone has no signal, or a visit is lost on its way.
 import test_server { NetworkMode }
 import test_tabs { BrowserTab, css }
-import server/scenarios { becomes_true, wait }
+import server/scenarios { becomes_true, move_clock, wait }
 import ../share/terms { Outcome }
 import ./main { play }
 import ./poll { AttemptCount }
@@ -101,7 +101,10 @@ test "however sending a visit fails, trying again saves it once, at its true tim
     if fails_at_confirming { tab.click("Give it up") } else { record_by_form(tab, outcome.label) }
     wait(2m)  // The page tries for a while.
     tab.hide()
-    village.wait_until(march(1, 18, 0))
+
+    // While replies are lost, the page keeps asking. A wait would send hours of those requests at
+    // once, which the simulator may take for a loop. So that phone sleeps until about 6 PM.
+    if mode is :lost_reply(_) { move_clock(8h) } else { village.wait_until(march(1, 18, 0)) }
     take_phone_out(tab)
 
     try_again_as_advised(tab, "10:00")
