@@ -1,3 +1,4 @@
+// Scenes with the calls that record a visit and take one back.
 import tasks
 import server/scenarios
 import ./main { play }
